@@ -1,0 +1,2 @@
+# treefold
+Evaluates even a long, thin tree in logarithmically many rounds of independent jobs.
