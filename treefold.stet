@@ -2,9 +2,14 @@
 
 pub module
 
+import ./job
+import ./plan
 import ./shape
 import ./tree
 
 pub type Tree<Label: Owned> = tree.Tree<Label>
 pub type Shape = shape.Shape
 pub type BadChild = shape.BadChild
+pub type Plan = plan.Plan
+pub type Job = job.Job
+pub type Join = job.Join

@@ -1,0 +1,20 @@
+// The unit of work in a plan.
+
+// Each job changes one node. A node starts untouched, may come to wait for one value, and ends up
+// finished.
+pub type Job =
+  // Works out the node's value, now that all that it needs has one.
+  | finish(Size)
+  | join(Join)
+
+// `outer` awaits only `inner`, which awaits only `source`. The job composes their operations, so
+// that `outer` awaits `source` directly.
+pub data Join { outer: Size, inner: Size, source: Size }
+
+// The node that the job changes.
+pub fn Job.node(self) -> Size {
+  match self {
+    :finish(node) => node
+    :join(join) => join.outer
+  }
+}
