@@ -1,0 +1,38 @@
+// What the tests compare a run with.
+
+import ./algebra { Algebra }
+import ./shape { Shape }
+
+// The ordinary bottom-up fold.
+pub fn plain_fold<A: Algebra>(algebra: A, shape: Shape, labels: [A.Label]) -> List<A.Value> {
+  var values = List<A.Value>()
+  for node, label in labels {
+    values.push(algebra.evaluate(label, shape.children(node).map(child => values[child])))
+  }
+
+  values
+}
+
+// Writes each subtree out in full, so that a child that's lost, repeated or moved always shows.
+pub data Spelling {}
+
+pub Spelling is Algebra {
+  Label = Int
+  Value = Text
+  Waiting = (Text, Text)
+
+  fn evaluate(self, label: Int, children: [Text]) -> Text { "{label}({children.join("")})" }
+
+  fn partial(self, label: Int, before: [Text], after: [Text]) -> (Text, Text) {
+    ("{label}({before.join("")}", "{after.join("")})")
+  }
+
+  fn compose(self, outer: (Text, Text), inner: (Text, Text)) -> (Text, Text) {
+    (outer.0 + inner.0, inner.1 + outer.1)
+  }
+
+  fn apply(self, waiting: (Text, Text), value: Text) -> Text { "{waiting.0}{value}{waiting.1}" }
+}
+
+// Labels each node with its own number.
+pub fn numbers(shape: Shape) -> List<Int> { List.filled_by(shape.size(), node => node) }

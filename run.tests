@@ -1,0 +1,82 @@
+import random
+import ./reference { Spelling, numbers, plain_fold }
+import ./samples { Family, Growth }
+import ./shape { Shape }
+
+fn all_outcomes(run: Run<Spelling>) -> List<Outcome<Spelling>> {
+  List.filled_by(run.jobs().size, index => run.work(index))
+}
+
+// Hands each round's outcomes back shuffled, and checks every value as soon as it appears.
+fn check_run(shape: Shape, seed: u64 = 0) {
+  plan = Plan.new(shape)
+  labels = numbers(shape)
+  expected = plain_fold(Spelling {}, shape, labels)
+  var run = Run.new(Spelling {}, plan, labels), rng = random.new(seed)
+  while not run.is_done() {
+    var outcomes = all_outcomes(run)
+    rng.shuffle(edit outcomes)
+    run.end_round(outcomes)
+    for node, value in expected { expect run.value(node) is none or run.value(node) == value }
+  }
+
+  expect run.round == plan.rounds.size
+  expect run.into_values() == expected
+}
+
+test "a node's children stay in order, whichever of them it waits for" {
+  var shape = Shape.new()
+  deep = shape.add([shape.add([shape.add([shape.add([])])])])
+  (first, last) = (shape.add([]), shape.add([]))
+  root = shape.add([shape.add([first, deep, last])])
+  plan = Plan.new(shape)
+  labels = numbers(shape)
+  var run = Run.new(Spelling {}, plan, labels)
+  while not run.is_done() { run.end_round(all_outcomes(run)) }
+  expect run.value(root) == "7(6(4()3(2(1(0())))5()))"
+}
+
+test "every forest of up to eight nodes gets the plain fold's values" {
+  samples.each_forest(8, shape => check_run(shape))
+}
+
+test "a generated forest gets the plain fold's values" (steps: List<Growth>, seed: u64) {
+  check_run(samples.grown(steps), seed)
+}
+
+test "a large tree gets the plain fold's values" { check_run(samples.large(each(Family.all), 600)) }
+
+test "the root is finished before the reverse sweep" {
+  plan = Plan.new(samples.large(:spine, 5))
+  labels = numbers(plan.shape)
+  var run = Run.new(Spelling {}, plan, labels)
+  while run.value(4) is none { run.end_round(all_outcomes(run)) }
+  expect run.round == 3 and run.value(3) is none and not run.is_done()
+}
+
+test "a round can't end without one of its jobs, and can be tried again" {
+  plan = Plan.new(samples.large(:spine, 5))
+  labels = numbers(plan.shape)
+  var run = Run.new(Spelling {}, plan, labels)
+  expect run.end_round([]) fails :missing(0)
+  expect run.end_round([run.work(0), run.work(2), run.work(2)]) fails :missing(1)
+  expect run.round == 0 and run.value(0) is none
+
+  run.end_round([run.work(2), run.work(0), run.work(2), run.work(1)])
+  expect run.round == 1 and run.value(0) == "0()"
+}
+
+test "a late outcome from an earlier round is refused" {
+  plan = Plan.new(samples.large(:spine, 5))
+  labels = numbers(plan.shape)
+  var run = Run.new(Spelling {}, plan, labels)
+  late = run.work(each(0..3))
+  run.end_round(all_outcomes(run))
+  expect run.end_round([run.work(0), late]) fails :from_another_round
+  expect run.round == 1 and run.value(2) is none
+}
+
+test "a refusal says what's wrong" {
+  expect "{BadOutcomes.missing(3)}" == "job 3 of this round has no outcome"
+  expect "{BadOutcomes.from_another_round}" == "an outcome isn't from this round"
+}
