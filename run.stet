@@ -1,5 +1,6 @@
 // One evaluation of a plan, whose jobs the caller runs.
 
+import parallel
 import ./algebra { Algebra }
 import ./job { Job, Join }
 import ./plan { Plan }
@@ -85,6 +86,14 @@ pub fn Run.end_round(edit self, take outcomes: List<Outcome<A>>) fails BadOutcom
 
   for outcome in take outcomes { @slots[jobs[outcome.index].node()] = outcome.slot }
   @round += 1
+}
+
+// Does the current round's jobs on all cores, and ends the round.
+pub fn Run.run_round(edit self) {
+  require not @is_done()
+
+  outcomes = parallel.filled_by(@jobs().size, index => @work(index))
+  @end_round(outcomes) catch _ { panic("every job of this round was just done") }
 }
 
 // Returns none until the node is finished. A root is finished before the reverse sweep starts.

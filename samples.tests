@@ -2,6 +2,7 @@
 
 import random
 import ./shape { Shape }
+import ./tree { Tree }
 
 // Each step adds a node, and has it adopt up to `count` of the latest roots.
 pub data Growth { count: u8 where it <= 4, is_reversed: Bool }
@@ -88,4 +89,14 @@ fn add_balanced(edit shape: Shape, size: Int, stretch: Size) -> Size {
   var top = shape.add(children)
   for _ in 0..stretch { top = shape.add([top]) }
   top
+}
+
+// Gives a shape these labels in turn, starting again when they run out.
+pub fn labeled<Label: Owned + Copy>(shape: Shape, labels: [Label]) -> Tree<Label> {
+  var tree = Tree<Label>.new()
+  for node in 0..shape.size() {
+    _ = tree.add(labels[node % labels.size], shape.children(node))
+  }
+
+  tree
 }

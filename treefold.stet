@@ -2,20 +2,29 @@
 
 pub module
 
-import ./algebra
-import ./job
-import ./plan
-import ./run
-import ./shape
-import ./tree
+import ./algebra as algebras
+import ./job as jobs
+import ./plan as plans
+import ./run as runs
+import ./shape as shapes
+import ./tree as trees
 
-pub type Tree<Label: Owned> = tree.Tree<Label>
-pub type Shape = shape.Shape
-pub type BadChild = shape.BadChild
-pub type Plan = plan.Plan
-pub type Job = job.Job
-pub type Join = job.Join
-pub trait Algebra = algebra.Algebra
-pub type Run<A: Algebra> = run.Run<A>
-pub type Outcome<A: Algebra> = run.Outcome<A>
-pub type BadOutcomes = run.BadOutcomes
+pub type Tree<Label: Owned> = trees.Tree<Label>
+pub type Shape = shapes.Shape
+pub type BadChild = shapes.BadChild
+pub type Plan = plans.Plan
+pub type Job = jobs.Job
+pub type Join = jobs.Join
+pub trait Algebra = algebras.Algebra
+pub type Run<A: Algebra> = runs.Run<A>
+pub type Outcome<A: Algebra> = runs.Outcome<A>
+pub type BadOutcomes = runs.BadOutcomes
+
+// Returns the value of every node, indexed by node. Each round's jobs run on all cores. To run them
+// yourself, or to use one plan many times, make a Plan and a Run.
+pub fn fold<A: Algebra>(take algebra: A, tree: Tree<A.Label>) -> List<A.Value> {
+  plan = Plan.new(tree.shape)
+  var run = Run.new(algebra, plan, tree.labels)
+  while not run.is_done() { run.run_round() }
+  run.into_values()
+}

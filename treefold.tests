@@ -1,0 +1,17 @@
+import ./reference { Spelling, numbers, plain_fold }
+import ./samples { Growth }
+
+test "an empty tree has no values" { expect fold(Spelling {}, Tree<Int>.new()).is_empty() }
+
+test "each tree of a forest is folded" {
+  var tree = Tree<Int>.new()
+  _ = tree.add(7, [tree.add(8), tree.add(9)])
+  _ = tree.add(6)
+  expect fold(Spelling {}, tree) == ["8()", "9()", "7(8()9())", "6()"]
+}
+
+test "fold gives the plain fold's values" (steps: List<Growth>) {
+  shape = samples.grown(steps)
+  tree = samples.labeled(shape, numbers(shape))
+  expect fold(Spelling {}, tree) == plain_fold(Spelling {}, shape, tree.labels)
+}
