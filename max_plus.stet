@@ -1,0 +1,82 @@
+// Maxima and sums, as in a longest path or the earliest time that some work can end.
+
+pub module
+
+import ./algebra { Algebra }
+
+pub type Operation =
+  // This number plus the children. On a leaf, it's just the number.
+  | plus(Int)
+  // The greatest of the children, or minus infinity if there are none.
+  | max
+
+// Minus infinity stands for "impossible": it loses every maximum, and takes over every sum. A
+// finite score adds up at most one Int from each node, so no tree can overflow an i128.
+pub type Score = minus_infinity | finite(i128)
+
+Score is Shown {
+  fn text(self) -> Text {
+    match self {
+      :minus_infinity => "-infinity"
+      :finite(number) => "{number}"
+    }
+  }
+}
+
+// The function from x to `max(x + shift, floor)`.
+pub data Ramp { shift: Score, floor: Score }
+
+pub data MaxPlus {}
+
+pub MaxPlus is Algebra {
+  Label = Operation
+  Value = Score
+  Waiting = Ramp
+
+  fn evaluate(self, label: Operation, children: [Score]) -> Score {
+    match label {
+      :plus(number) => sum(children).plus(:finite(number))
+      :max => greatest(children)
+    }
+  }
+
+  fn partial(self, label: Operation, before: [Score], after: [Score]) -> Ramp {
+    match label {
+      :plus(number) => Ramp {
+        shift: sum(before).plus(sum(after)).plus(:finite(number)),
+        floor: :minus_infinity,
+      }
+      :max => Ramp { shift: :finite(0), floor: greatest(before).at_least(greatest(after)) }
+    }
+  }
+
+  fn compose(self, outer: Ramp, inner: Ramp) -> Ramp {
+    Ramp { shift: outer.shift.plus(inner.shift), floor: outer.at(inner.floor) }
+  }
+
+  fn apply(self, waiting: Ramp, value: Score) -> Score { waiting.at(value) }
+}
+
+fn Ramp.at(self, x: Score) -> Score { x.plus(@shift).at_least(@floor) }
+
+fn Score.plus(self, other: Score) -> Score {
+  if self is :finite(a) and other is :finite(b) { :finite(a + b) } else { :minus_infinity }
+}
+
+fn Score.at_least(self, other: Score) -> Score {
+  :finite(a) = self else return other
+  :finite(b) = other else return self
+  :finite(max(a, b))
+}
+
+fn sum(scores: [Score]) -> Score {
+  var total = Score.finite(0)
+  for score in scores { total = total.plus(score) }
+  total
+}
+
+fn greatest(scores: [Score]) -> Score {
+  var best = Score.minus_infinity
+  for score in scores { best = best.at_least(score) }
+  best
+}
