@@ -12,6 +12,7 @@ import ./tree as trees
 pub type Tree<Label: Owned> = trees.Tree<Label>
 pub type Shape = shapes.Shape
 pub type BadChild = shapes.BadChild
+pub type BadParent = trees.BadParent
 pub type Plan = plans.Plan
 pub type Job = jobs.Job
 pub type Join = jobs.Join
