@@ -18,3 +18,12 @@ pub fn Job.node(self) -> Size {
     :join(join) => join.outer
   }
 }
+
+// No two of the jobs change the same node, and none changes a node that another one joins to.
+pub spec fn are_separate(jobs: [Job]) -> Bool {
+  jobs.all_distinct(job => job.node()) and every job in jobs {
+    if job is :join(join) {
+      every other in jobs { other.node() != join.inner }
+    }
+  }
+}

@@ -1,0 +1,97 @@
+// What it means for rounds of jobs to be sound. Only claims use this module.
+
+import ./job { Job, are_separate }
+import ./shape { Shape }
+
+// A waiting node has been joined, and awaits this other node.
+pub type Stage = untouched | waiting(Size) | finished
+
+// How far each node of a tree has got.
+pub spec data Progress { shape: Shape, stages: List<Stage> }
+
+pub spec fn Progress.start(shape: Shape) -> Progress {
+  Progress { shape, stages: range_list(0, shape.size()).map(_ => Stage.untouched) }
+}
+
+pub spec fn Progress.is_unfinished(self, node: Int) -> Bool {
+  0 <= node < @stages.size and @stages[node] is not :finished
+}
+
+pub spec fn Progress.is_complete(self) -> Bool {
+  every stage in @stages { stage is :finished }
+}
+
+// Whether the node needs the other's value, which isn't there yet.
+pub spec fn Progress.awaits(self, node: Int, other: Int) -> Bool {
+  @is_unfinished(node) and @is_unfinished(other) and match @stages[node] {
+    :waiting(source) => other == source
+    else => other < @shape.size() and @shape.parent(other) is some(parent) and parent == node
+  }
+}
+
+pub spec fn Progress.awaits_only(self, node: Int, awaited: Int) -> Bool {
+  @awaits(node, awaited)
+    and every other in 0..@stages.size { other == awaited or not @awaits(node, other) }
+}
+
+// Whether all that the job reads is there already.
+pub spec fn Progress.is_ready(self, job: Job) -> Bool {
+  match job {
+    :finish(node) => @is_unfinished(node)
+      and every other in 0..@stages.size { not @awaits(node, other) }
+    :join(join) => @awaits_only(join.outer, join.inner) and @awaits_only(join.inner, join.source)
+  }
+}
+
+// A job reads its own node, the inner node of a join, and finished nodes. So none of these jobs
+// reads or changes what another one changes.
+pub spec fn Progress.allows_round(self, jobs: [Job]) -> Bool {
+  are_separate(jobs) and every job in jobs { @is_ready(job) }
+}
+
+pub spec fn Progress.allows(self, rounds: [List<Job>]) -> Bool {
+  rounds.is_empty() or (@allows_round(rounds[0]) and @after_round(rounds[0]).allows(rounds[1..]))
+}
+
+// The stage that a job leaves its node in.
+pub spec fn stage_after(job: Job) -> Stage {
+  match job {
+    :finish(_) => :finished
+    :join(join) => :waiting(join.source)
+  }
+}
+
+pub spec fn Progress.after_round(self, jobs: [Job]) -> Progress {
+  opaque
+
+  claim result.shape == @shape and result.stages.size == @stages.size
+  claim every node, stage in result.stages {
+    if jobs.any(job => job.node() == node) {
+      any job in jobs { job.node() == node and stage == stage_after(job) }
+    } else {
+      stage == @stages[node]
+    }
+  }
+
+  job = jobs.last() else return self
+  var next = @after_round(jobs[..jobs.size - 1])
+  if job.node() < next.stages.size { next.stages[job.node()] = stage_after(job) }
+  next
+}
+
+pub spec fn Progress.after(self, rounds: [List<Job>]) -> Progress {
+  claim result.shape == @shape and result.stages.size == @stages.size
+
+  if rounds.is_empty() { self } else { @after_round(rounds[0]).after(rounds[1..]) }
+}
+
+pub proof fn one_more_round(progress: Progress, rounds: [List<Job>], jobs: List<Job>) {
+  decreases rounds.size
+  claim progress.after(rounds + [jobs]) == progress.after(rounds).after_round(jobs)
+  claim progress.allows(rounds + [jobs])
+    == (progress.allows(rounds) and progress.after(rounds).allows_round(jobs))
+
+  if not rounds.is_empty() {
+    one_more_round(progress.after_round(rounds[0]), rounds[1..], jobs)
+  }
+}
