@@ -11,11 +11,22 @@ pub type Job =
 // that `outer` awaits `source` directly.
 pub data Join { outer: Size, inner: Size, source: Size }
 
+// A waiting node has been joined, and awaits this other node.
+pub type Stage = untouched | waiting(Size) | finished
+
 // The node that the job changes.
 pub fn Job.node(self) -> Size {
   match self {
     :finish(node) => node
     :join(join) => join.outer
+  }
+}
+
+// The stage that the job leaves its node in.
+internal fn Job.stage(self) -> Stage {
+  match self {
+    :finish(_) => :finished
+    :join(join) => :waiting(join.source)
   }
 }
 

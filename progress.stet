@@ -1,10 +1,7 @@
 // What it means for rounds of jobs to be sound. Only claims use this module.
 
-import ./job { Job, are_separate }
+import ./job { Job, Stage, are_separate }
 import ./shape { Shape }
-
-// A waiting node has been joined, and awaits this other node.
-pub type Stage = untouched | waiting(Size) | finished
 
 // How far each node of a tree has got.
 pub spec data Progress { shape: Shape, stages: List<Stage> }
@@ -53,21 +50,13 @@ pub spec fn Progress.allows(self, rounds: [List<Job>]) -> Bool {
   rounds.is_empty() or (@allows_round(rounds[0]) and @after_round(rounds[0]).allows(rounds[1..]))
 }
 
-// The stage that a job leaves its node in.
-pub spec fn stage_after(job: Job) -> Stage {
-  match job {
-    :finish(_) => :finished
-    :join(join) => :waiting(join.source)
-  }
-}
-
 pub spec fn Progress.after_round(self, jobs: [Job]) -> Progress {
   opaque
 
   claim result.shape == @shape and result.stages.size == @stages.size
   claim every node, stage in result.stages {
     if jobs.any(job => job.node() == node) {
-      any job in jobs { job.node() == node and stage == stage_after(job) }
+      any job in jobs { job.node() == node and stage == job.stage() }
     } else {
       stage == @stages[node]
     }
@@ -75,7 +64,7 @@ pub spec fn Progress.after_round(self, jobs: [Job]) -> Progress {
 
   job = jobs.last() else return self
   var next = @after_round(jobs[..jobs.size - 1])
-  if job.node() < next.stages.size { next.stages[job.node()] = stage_after(job) }
+  if job.node() < next.stages.size { next.stages[job.node()] = job.stage() }
   next
 }
 

@@ -3,32 +3,10 @@
 import parallel
 import ./algebra { Algebra }
 import ./job { Job, Join }
+import ./outcome { BadOutcomes, Outcome, Slot, are_complete, are_recorded, check_outcomes, record }
 import ./plan { Plan }
-
-// What's known about a node so far.
-type Slot<A: Algebra> =
-  | untouched
-  // The node's value is this operation of another node's value.
-  | waiting(A.Waiting, Size)
-  | finished(A.Value)
-
-// The result of one job, to be handed back to the run that it came from.
-pub type Outcome<A: Algebra> { round: Size, index: Size, slot: Slot<A> }
-
-// Why a round couldn't be ended.
-pub type BadOutcomes =
-  // The job with this index has no outcome.
-  | missing(Size)
-  | from_another_round
-
-BadOutcomes is Shown {
-  fn text(self) -> LogLine {
-    match self {
-      :missing(index) => "job {index} of this round has no outcome"
-      :from_another_round => "an outcome isn't from this round"
-    }
-  }
-}
+import ./progress { Progress }
+import ./shape { Shape, parent_has_child }
 
 // A run borrows its plan and its labels.
 pub type Run<A: Algebra> {
@@ -39,12 +17,21 @@ pub type Run<A: Algebra> {
   // How many rounds are over.
   pub readonly round: Size = 0,
 }
+  claim @slots.size == @labels.size == @plan.shape.size() and @round <= @plan.rounds.size
+  claim every slot in @slots {
+    if slot is :waiting(_, source) { source < @slots.size }
+  }
+  // The rounds that are left are sound from here, and finish every node.
+  claim progress_of(@plan.shape, @slots).allows(@plan.rounds[@round..])
+  claim progress_of(@plan.shape, @slots).after(@plan.rounds[@round..]).is_complete()
 
 // `labels` has one label for each of the plan's nodes.
 pub fn Run.new(take algebra: A, plan: Plan, labels: [A.Label]) -> Run<A> {
   require labels.size == plan.shape.size()
 
-  Run { algebra, plan, labels, slots: List.filled_by(labels.size, _ => Slot<A>.untouched) }
+  slots = List.filled_by(labels.size, _ => Slot<A>.untouched)
+  prove progress_of(plan.shape, slots).stages == Progress.start(plan.shape).stages
+  Run { algebra, plan, labels, slots }
 }
 
 pub fn Run.is_done(self) -> Bool { @round == @plan.rounds.size }
@@ -60,31 +47,34 @@ pub fn Run.jobs(self) -> [Job] {
 // any number of threads.
 pub fn Run.work(self, index: Size) -> Outcome<A> {
   require not @is_done(), index < @jobs().size
+  claim result.index == index and result.is_for(@jobs())
 
-  slot: Slot<A> = match @jobs()[index] {
+  job = @jobs()[index]
+  slot: Slot<A> = match job {
     :finish(node) => :finished(@final_value(node))
     :join(Join { outer, inner, source }) =>
       :waiting(@algebra.compose(@operation(outer, inner), @operation(inner, source)), source)
   }
 
-  Outcome { round: @round, index, slot }
+  Outcome { index, node: job.node(), slot }
 }
 
 // Records the outcomes of all of this round's jobs, and moves on to the next round. They may come
 // in any order, and a job may have been done twice.
 pub fn Run.end_round(edit self, take outcomes: List<Outcome<A>>) fails BadOutcomes {
   require not @is_done()
-
-  jobs = @plan.rounds[@round]
-  var is_present = List.filled(jobs.size, false)
-  for outcome in outcomes {
-    if outcome.round != @round or outcome.index >= jobs.size { fail :from_another_round }
-    is_present[outcome.index] = true
+  claim succeeds == are_complete(old outcomes, (old self).jobs())
+  claim if fails {
+    identical(self, old self)
+  } else {
+    @round == old @round + 1 and are_recorded(old @slots, old outcomes, @slots)
   }
 
-  if is_present.find(false) is some(index) { fail :missing(index) }
-
-  for outcome in take outcomes { @slots[jobs[outcome.index].node()] = outcome.slot }
+  jobs = @plan.rounds[@round]
+  check_outcomes(outcomes, jobs)
+  record(edit @slots, outcomes)
+  prove progress_of(@plan.shape, @slots).stages == (old self).progress().after_round(jobs).stages
+  prove @plan.rounds[@round..][1..] == @plan.rounds[@round + 1..]
   @round += 1
 }
 
@@ -106,6 +96,7 @@ pub fn Run.value(self, node: Size) -> read A.Value? {
 // Returns the values of all nodes, indexed by node.
 pub fn Run.into_values(take self) -> List<A.Value> {
   require @is_done()
+  claim never panics
 
   var values = List<A.Value>()
   for slot in take @slots {
@@ -117,6 +108,8 @@ pub fn Run.into_values(take self) -> List<A.Value> {
 }
 
 fn Run.final_value(self, node: Size) -> A.Value {
+  proved require @progress().is_ready(:finish(node))
+
   if @slots[node] is :waiting(operation, source) {
     @algebra.apply(operation, @input(source))
   } else {
@@ -126,15 +119,31 @@ fn Run.final_value(self, node: Size) -> A.Value {
 
 // What a node will do with the value of the one node that it awaits.
 fn Run.operation(self, node: Size, awaited: Size) -> A.Waiting {
+  proved require @progress().awaits_only(node, awaited)
+
   if @slots[node] is :waiting(operation, _) { return operation }
 
   children = @plan.shape.children(node)
+  proof parent_has_child(@plan.shape, awaited)
+  prove children.has(awaited)
   gap = children.find(awaited) else panic("an untouched node awaits one of its children")
   @algebra.partial(@labels[node], @inputs(children[..gap]), @inputs(children[gap + 1..]))
 }
 
-fn Run.inputs(self, nodes: [Size]) -> List<A.Value> { nodes.map(node => @input(node)) }
+fn Run.inputs(self, nodes: [Size]) -> List<A.Value> {
+  proved require every node in nodes { node < @slots.size and @slots[node] is :finished(_) }
+
+  nodes.map(node => @input(node))
+}
 
 fn Run.input(self, node: Size) -> read A.Value {
+  proved require node < @slots.size and @slots[node] is :finished(_)
+
   @value(node) else panic("a job's inputs are finished in earlier rounds")
+}
+
+spec fn Run.progress(self) -> Progress { progress_of(@plan.shape, @slots) }
+
+spec fn progress_of<A: Algebra>(shape: Shape, slots: [Slot<A>]) -> Progress {
+  Progress { shape, stages: slots.map(slot => slot.stage()) }
 }

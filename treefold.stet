@@ -4,6 +4,7 @@ pub module
 
 import ./algebra as algebras
 import ./job as jobs
+import ./outcome as outcomes
 import ./plan as plans
 import ./run as runs
 import ./shape as shapes
@@ -18,8 +19,8 @@ pub type Job = jobs.Job
 pub type Join = jobs.Join
 pub trait Algebra = algebras.Algebra
 pub type Run<A: Algebra> = runs.Run<A>
-pub type Outcome<A: Algebra> = runs.Outcome<A>
-pub type BadOutcomes = runs.BadOutcomes
+pub type Outcome<A: Algebra> = outcomes.Outcome<A>
+pub type BadOutcomes = outcomes.BadOutcomes
 
 // Returns the value of every node, indexed by node. Each round's jobs run on all cores. To run them
 // yourself, or to use one plan many times, make a Plan and a Run.

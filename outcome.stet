@@ -1,0 +1,90 @@
+// What a job makes, and how a round's outcomes are checked and recorded.
+
+import ./algebra { Algebra }
+import ./job { Job, Stage }
+
+// What's known about a node so far.
+internal type Slot<A: Algebra> =
+  | untouched
+  // The node's value is this operation of another node's value.
+  | waiting(A.Waiting, Size)
+  | finished(A.Value)
+
+// The result of one job, to be handed back to the run that it came from.
+pub type Outcome<A: Algebra> { internal index: Size, internal node: Size, internal slot: Slot<A> }
+
+// Why a round couldn't be ended.
+pub type BadOutcomes =
+  // The job with this index has no outcome.
+  | missing(Size)
+  | from_another_round
+
+BadOutcomes is Shown {
+  fn text(self) -> LogLine {
+    match self {
+      :missing(index) => "job {index} of this round has no outcome"
+      :from_another_round => "an outcome isn't from this round"
+    }
+  }
+}
+
+internal fn Slot.stage(self) -> Stage {
+  match self {
+    :untouched => :untouched
+    :waiting(_, source) => :waiting(source)
+    :finished(_) => :finished
+  }
+}
+
+// A plan takes a node to each stage only once, so this tells one round's outcomes from another's.
+internal fn Outcome.is_for(self, jobs: [Job]) -> Bool {
+  jobs.get(@index) is some(job) and job.node() == @node and job.stage() == @slot.stage()
+}
+
+internal fn check_outcomes<A: Algebra>(outcomes: [Outcome<A>], jobs: [Job]) fails BadOutcomes {
+  claim succeeds == are_complete(outcomes, jobs)
+
+  var is_present = List.filled(jobs.size, false)
+  for done, outcome in outcomes {
+    invariant outcomes[..done].all(earlier => earlier.is_for(jobs))
+    invariant every index, present in is_present {
+      present == outcomes[..done].any(earlier => earlier.index == index)
+    }
+
+    if not outcome.is_for(jobs) { fail :from_another_round }
+    is_present[outcome.index] = true
+  }
+
+  if is_present.find(false) is some(index) { fail :missing(index) }
+}
+
+internal fn record<A: Algebra>(edit slots: [Slot<A>], take outcomes: List<Outcome<A>>) {
+  claim are_recorded(old slots, old outcomes, slots)
+
+  for done, outcome in take outcomes {
+    invariant are_recorded(old slots, (old outcomes)[..done], slots)
+
+    slots[outcome.node] = outcome.slot
+  }
+}
+
+// Each job has an outcome, and each outcome is for one of the jobs.
+internal spec fn are_complete<A: Algebra>(outcomes: [Outcome<A>], jobs: [Job]) -> Bool {
+  outcomes.all(outcome => outcome.is_for(jobs))
+    and every index in 0..jobs.size { outcomes.any(outcome => outcome.index == index) }
+}
+
+// A node that has an outcome takes its slot from one, and the others are left alone.
+internal spec fn are_recorded<A: Algebra>(
+  before: [Slot<A>],
+  outcomes: [Outcome<A>],
+  after: [Slot<A>],
+) -> Bool {
+  after.size == before.size and every node, slot in after {
+    if outcomes.any(outcome => outcome.node == node) {
+      any outcome in outcomes { outcome.node == node and identical(slot, outcome.slot) }
+    } else {
+      identical(slot, before[node])
+    }
+  }
+}
