@@ -1,6 +1,6 @@
 // What a job makes, and how a round's outcomes are checked and recorded.
 
-import ./algebra { Algebra }
+import ./algebra { Algebra, gives }
 import ./job { Job, Stage }
 
 // What's known about a node so far.
@@ -86,5 +86,15 @@ internal spec fn are_recorded<A: Algebra>(
     } else {
       identical(slot, before[node])
     }
+  }
+}
+
+// Whether the slot says only what's true of a node, if the nodes have these values.
+internal spec fn Slot.agrees(self, algebra: A, node: Size, values: [A.Value]) -> Bool {
+  node < values.size and match self {
+    :untouched => true
+    :waiting(operation, source) =>
+      source < values.size and gives(algebra, operation, values[source], values[node])
+    :finished(value) => identical(value, values[node])
   }
 }

@@ -1,7 +1,9 @@
 // One evaluation of a plan, whose jobs the caller runs.
 
 import parallel
-import ./algebra { Algebra }
+import ./algebra {
+  Algebra, evaluates_to, gives, is_fold, is_lawful, keeps_compose_law, keeps_partial_law,
+}
 import ./job { Job, Join }
 import ./outcome { BadOutcomes, Outcome, Slot, are_complete, are_recorded, check_outcomes, record }
 import ./plan { Plan }
@@ -28,6 +30,11 @@ pub type Run<A: Algebra> {
 // `labels` has one label for each of the plan's nodes.
 pub fn Run.new(take algebra: A, plan: Plan, labels: [A.Label]) -> Run<A> {
   require labels.size == plan.shape.size()
+  claim every values: List<A.Value> {
+    if is_lawful(old algebra) and is_fold(old algebra, plan.shape, labels, values) {
+      result.leads_to(values)
+    }
+  }
 
   slots = List.filled_by(labels.size, _ => Slot<A>.untouched)
   prove progress_of(plan.shape, slots).stages == Progress.start(plan.shape).stages
@@ -48,12 +55,14 @@ pub fn Run.jobs(self) -> [Job] {
 pub fn Run.work(self, index: Size) -> Outcome<A> {
   require not @is_done(), index < @jobs().size
   claim result.index == index and result.is_for(@jobs())
+  claim every values: List<A.Value> {
+    if @leads_to(values) { result.slot.agrees(@algebra, result.node, values) }
+  }
 
   job = @jobs()[index]
   slot: Slot<A> = match job {
     :finish(node) => :finished(@final_value(node))
-    :join(Join { outer, inner, source }) =>
-      :waiting(@algebra.compose(@operation(outer, inner), @operation(inner, source)), source)
+    :join(join) => :waiting(@joined_operation(join), join.source)
   }
 
   Outcome { index, node: job.node(), slot }
@@ -81,6 +90,10 @@ pub fn Run.end_round(edit self, take outcomes: List<Outcome<A>>) fails BadOutcom
 // Does the current round's jobs on all cores, and ends the round.
 pub fn Run.run_round(edit self) {
   require not @is_done()
+  claim @round == old @round + 1
+  claim every values: List<A.Value> {
+    if (old self).leads_to(values) { @leads_to(values) }
+  }
 
   outcomes = parallel.filled_by(@jobs().size, index => @work(index))
   @end_round(outcomes) catch _ { panic("every job of this round was just done") }
@@ -97,18 +110,28 @@ pub fn Run.value(self, node: Size) -> read A.Value? {
 pub fn Run.into_values(take self) -> List<A.Value> {
   require @is_done()
   claim never panics
-
-  var values = List<A.Value>()
-  for slot in take @slots {
-    :finished(value) = take slot else panic("a plan finishes every node")
-    values.push(value)
+  claim every values: List<A.Value> {
+    if (old self).leads_to(values) { identical(result, values) }
   }
 
-  values
+  var found = List<A.Value>()
+  for node, slot in take @slots {
+    invariant found.size == node and every at in 0..node {
+      (old @slots)[at] is :finished(value) and identical(found[at], value)
+    }
+
+    :finished(value) = take slot else panic("a plan finishes every node")
+    found.push(value)
+  }
+
+  found
 }
 
 fn Run.final_value(self, node: Size) -> A.Value {
   proved require @progress().is_ready(:finish(node))
+  claim every values: List<A.Value> {
+    if @leads_to(values) { identical(result, values[node]) }
+  }
 
   if @slots[node] is :waiting(operation, source) {
     @algebra.apply(operation, @input(source))
@@ -117,9 +140,36 @@ fn Run.final_value(self, node: Size) -> A.Value {
   }
 }
 
+fn Run.joined_operation(self, join: Join) -> A.Waiting {
+  proved require @progress().is_ready(:join(join))
+  claim every values: List<A.Value> {
+    if @leads_to(values) {
+      gives(@algebra, result, values[join.source], values[join.outer])
+    }
+  }
+
+  outer = @operation(join.outer, join.inner)
+  inner = @operation(join.inner, join.source)
+  composed = @algebra.compose(outer, inner)
+  prove every values: List<A.Value> {
+    if @leads_to(values) {
+      gives(@algebra, composed, values[join.source], values[join.outer])
+    }
+  } by {
+    prove keeps_compose_law(@algebra, outer, inner, values[join.source])
+    prove gives(@algebra, inner, values[join.source], values[join.inner])
+    prove gives(@algebra, outer, values[join.inner], values[join.outer])
+  }
+
+  composed
+}
+
 // What a node will do with the value of the one node that it awaits.
 fn Run.operation(self, node: Size, awaited: Size) -> A.Waiting {
   proved require @progress().awaits_only(node, awaited)
+  claim every values: List<A.Value> {
+    if @leads_to(values) { gives(@algebra, result, values[awaited], values[node]) }
+  }
 
   if @slots[node] is :waiting(operation, _) { return operation }
 
@@ -127,11 +177,26 @@ fn Run.operation(self, node: Size, awaited: Size) -> A.Waiting {
   proof parent_has_child(@plan.shape, awaited)
   prove children.has(awaited)
   gap = children.find(awaited) else panic("an untouched node awaits one of its children")
-  @algebra.partial(@labels[node], @inputs(children[..gap]), @inputs(children[gap + 1..]))
+  (before, after) = (@inputs(children[..gap]), @inputs(children[gap + 1..]))
+  partial = @algebra.partial(@labels[node], before, after)
+  prove every values: List<A.Value> {
+    if @leads_to(values) { gives(@algebra, partial, values[awaited], values[node]) }
+  } by {
+    all = children.map(child => values[child])
+    prove identical(before, all[..gap]) and identical(after, all[gap + 1..])
+    prove identical(all[gap], values[awaited])
+    prove evaluates_to(@algebra, @labels[node], all, values[node])
+    prove keeps_partial_law(@algebra, @labels[node], all, gap)
+  }
+
+  partial
 }
 
 fn Run.inputs(self, nodes: [Size]) -> List<A.Value> {
   proved require every node in nodes { node < @slots.size and @slots[node] is :finished(_) }
+  claim every values: List<A.Value> {
+    if @leads_to(values) { identical(result, nodes.map(node => values[node])) }
+  }
 
   nodes.map(node => @input(node))
 }
@@ -143,6 +208,14 @@ fn Run.input(self, node: Size) -> read A.Value {
 }
 
 spec fn Run.progress(self) -> Progress { progress_of(@plan.shape, @slots) }
+
+// The algebra is lawful, these are the ordinary fold's values, and all that's known agrees with
+// them.
+pub spec fn Run.leads_to(self, values: [A.Value]) -> Bool {
+  is_lawful(@algebra)
+    and is_fold(@algebra, @plan.shape, @labels, values)
+    and every node, slot in @slots { slot.agrees(@algebra, node, values) }
+}
 
 spec fn progress_of<A: Algebra>(shape: Shape, slots: [Slot<A>]) -> Progress {
   Progress { shape, stages: slots.map(slot => slot.stage()) }
