@@ -26,6 +26,8 @@ pub Arithmetic is Algebra {
   Waiting = Affine
 
   fn evaluate(self, label: Operation, children: [Integer]) -> Integer {
+    claim result.value() == exact(label, children)
+
     match label {
       :add(number) => sum(children).add_int(number)
       :multiply(number) => product(children).mul_int(number)
@@ -56,17 +58,79 @@ pub Arithmetic is Algebra {
 fn Affine.at(self, x: Integer) -> Integer { @scale.mul(x).add(@offset) }
 
 fn sum(numbers: [Integer]) -> Integer {
+  claim result.value() == exact_sum(numbers)
+
   var total = Integer.from_int(0)
-  for number in numbers { total = total.add(number) }
+  for done, number in numbers {
+    invariant total.value() == exact_sum(numbers[..done])
+
+    total = total.add(number)
+  }
+
   total
 }
 
 fn product(numbers: [Integer]) -> Integer {
+  claim result.value() == exact_product(numbers)
+
   var total = Integer.from_int(1)
-  for number in numbers { total = total.mul(number) }
+  for done, number in numbers {
+    invariant total.value() == exact_product(numbers[..done])
+
+    total = total.mul(number)
+  }
+
   total
 }
 
 fn difference(numbers: [Integer]) -> Integer {
   if numbers.is_empty() { Integer.from_int(0) } else { numbers[0].sub(sum(numbers[1..])) }
+}
+
+// A node's value, in whole numbers with no limit.
+spec fn exact(label: Operation, children: [Integer]) -> Int {
+  match label {
+    :add(number) => number + exact_sum(children)
+    :multiply(number) => number * exact_product(children)
+    :subtract => if children.is_empty() {
+      0
+    } else {
+      children[0].value() - exact_sum(children[1..])
+    }
+  }
+}
+
+spec fn exact_sum(numbers: [Integer]) -> Int { numbers.sum(number => number.value()) }
+
+spec fn exact_product(numbers: [Integer]) -> Int {
+  last = numbers.last() else return 1
+  exact_product(numbers[..numbers.size - 1]) * last.value()
+}
+
+pub proof fn partial_is_lawful(label: Operation, children: [Integer], gap: Size) {
+  require gap < children.size
+
+  spec waiting = Arithmetic {}.partial(label, children[..gap], children[gap + 1..])
+  claim Arithmetic {}.apply(waiting, children[gap]) == Arithmetic {}.evaluate(label, children)
+
+  product_splits(children, gap)
+  Arithmetic {}.apply(waiting, children[gap])
+    .equals_by_value(Arithmetic {}.evaluate(label, children))
+}
+
+pub proof fn compose_is_lawful(outer: Affine, inner: Affine, x: Integer) {
+  spec at_once = Arithmetic {}.apply(Arithmetic {}.compose(outer, inner), x)
+  spec in_turn = Arithmetic {}.apply(outer, Arithmetic {}.apply(inner, x))
+  claim at_once == in_turn
+
+  at_once.equals_by_value(in_turn)
+}
+
+proof fn product_splits(numbers: [Integer], at: Size) {
+  require at < numbers.size
+  decreases numbers.size
+  claim exact_product(numbers)
+    == exact_product(numbers[..at]) * numbers[at].value() * exact_product(numbers[at + 1..])
+
+  if at < numbers.size - 1 { product_splits(numbers[..numbers.size - 1], at) }
 }

@@ -70,13 +70,41 @@ fn Score.at_least(self, other: Score) -> Score {
 }
 
 fn sum(scores: [Score]) -> Score {
+  claim match result {
+    :minus_infinity => scores.has(:minus_infinity)
+    :finite(total) => not scores.has(:minus_infinity) and total == scores.sum(finite_part)
+  }
+
   var total = Score.finite(0)
   for score in scores { total = total.plus(score) }
   total
 }
 
 fn greatest(scores: [Score]) -> Score {
+  claim result == :minus_infinity or scores.has(result)
+  claim every score in scores { is_at_most(score, result) }
+
   var best = Score.minus_infinity
   for score in scores { best = best.at_least(score) }
   best
+}
+
+spec fn finite_part(score: Score) -> Int {
+  if score is :finite(number) { number } else { 0 }
+}
+
+spec fn is_at_most(low: Score, high: Score) -> Bool {
+  if low is :finite(a) { high is :finite(b) and a <= b }
+}
+
+pub proof fn partial_is_lawful(label: Operation, children: [Score], gap: Size) {
+  require gap < children.size
+
+  spec waiting = MaxPlus {}.partial(label, children[..gap], children[gap + 1..])
+  claim MaxPlus {}.apply(waiting, children[gap]) == MaxPlus {}.evaluate(label, children)
+}
+
+pub proof fn compose_is_lawful(outer: Ramp, inner: Ramp, x: Score) {
+  claim MaxPlus {}.apply(MaxPlus {}.compose(outer, inner), x)
+    == MaxPlus {}.apply(outer, MaxPlus {}.apply(inner, x))
 }
