@@ -56,7 +56,7 @@ pub fn Run.work(self, index: Size) -> Outcome<A> {
   require not @is_done(), index < @jobs().size
   claim result.index == index and result.is_for(@jobs())
   claim every values: List<A.Value> {
-    if @leads_to(values) { result.slot.agrees(@algebra, result.node, values) }
+    if @leads_to(values) { @is_right(result, values) }
   }
 
   job = @jobs()[index]
@@ -69,7 +69,8 @@ pub fn Run.work(self, index: Size) -> Outcome<A> {
 }
 
 // Records the outcomes of all of this round's jobs, and moves on to the next round. They may come
-// in any order, and a job may have been done twice.
+// in any order, and a job may have been done twice. They have to come from this run: one from
+// another run of the same plan looks just the same, and would bring that run's values with it.
 pub fn Run.end_round(edit self, take outcomes: List<Outcome<A>>) fails BadOutcomes {
   require not @is_done()
   claim succeeds == are_complete(old outcomes, (old self).jobs())
@@ -79,12 +80,15 @@ pub fn Run.end_round(edit self, take outcomes: List<Outcome<A>>) fails BadOutcom
     @round == old @round + 1 and are_recorded(old @slots, old outcomes, @slots)
   }
 
-  jobs = @plan.rounds[@round]
-  check_outcomes(outcomes, jobs)
-  record(edit @slots, outcomes)
-  prove progress_of(@plan.shape, @slots).stages == (old self).progress().after_round(jobs).stages
-  prove @plan.rounds[@round..][1..] == @plan.rounds[@round + 1..]
-  @round += 1
+  claim every values: List<A.Value> {
+    if (old self).leads_to(values)
+        and (old outcomes).all(outcome => (old self).is_right(outcome, values)) {
+      @leads_to(values)
+    }
+  }
+
+  check_outcomes(outcomes, @jobs())
+  @advance(outcomes)
 }
 
 // Does the current round's jobs on all cores, and ends the round.
@@ -96,12 +100,16 @@ pub fn Run.run_round(edit self) {
   }
 
   outcomes = parallel.filled_by(@jobs().size, index => @work(index))
-  @end_round(outcomes) catch _ { panic("every job of this round was just done") }
+  @advance(outcomes)
 }
 
 // Returns none until the node is finished. A root is finished before the reverse sweep starts.
 pub fn Run.value(self, node: Size) -> read A.Value? {
   require node < @plan.shape.size()
+  claim if @is_done() { result is not none }
+  claim every values: List<A.Value> {
+    if @leads_to(values) and result is some(value) { identical(value, values[node]) }
+  }
 
   if @slots[node] is :finished(value) { value } else { none }
 }
@@ -125,6 +133,16 @@ pub fn Run.into_values(take self) -> List<A.Value> {
   }
 
   found
+}
+
+fn Run.advance(edit self, take outcomes: List<Outcome<A>>) {
+  proved require not @is_done() and are_complete(outcomes, @jobs())
+
+  record(edit @slots, outcomes)
+  prove progress_of(@plan.shape, @slots).stages
+    == (old self).progress().after_round((old self).jobs()).stages
+  prove @plan.rounds[@round..][1..] == @plan.rounds[@round + 1..]
+  @round += 1
 }
 
 fn Run.final_value(self, node: Size) -> A.Value {
@@ -215,6 +233,10 @@ pub spec fn Run.leads_to(self, values: [A.Value]) -> Bool {
   is_lawful(@algebra)
     and is_fold(@algebra, @plan.shape, @labels, values)
     and every node, slot in @slots { slot.agrees(@algebra, node, values) }
+}
+
+pub spec fn Run.is_right(self, outcome: Outcome<A>, values: [A.Value]) -> Bool {
+  outcome.slot.agrees(@algebra, outcome.node, values)
 }
 
 spec fn progress_of<A: Algebra>(shape: Shape, slots: [Slot<A>]) -> Progress {

@@ -76,6 +76,26 @@ test "a late outcome from an earlier round is refused" {
   expect run.round == 1 and run.value(2) is none
 }
 
+test "an outcome of another plan's job is refused" {
+  (spine, star) = (Plan.new(samples.large(:spine, 3)), Plan.new(samples.large(:star, 3)))
+  labels = numbers(spine.shape)
+  other = Run.new(Spelling {}, star, labels)
+  var run = Run.new(Spelling {}, spine, labels)
+  expect run.end_round([run.work(0), other.work(1)]) fails :from_another_round
+}
+
+test "two runs with different labels can share a plan" {
+  plan = Plan.new(samples.large(:spine, 3))
+  (low, high) = ([1, 2, 3], [7, 8, 9])
+  var first = Run.new(Spelling {}, plan, low), second = Run.new(Spelling {}, plan, high)
+  while not first.is_done() {
+    first.run_round()
+    second.run_round()
+  }
+
+  expect first.value(2) == "3(2(1()))" and second.value(2) == "9(8(7()))"
+}
+
 test "a refusal says what's wrong" {
   expect "{BadOutcomes.missing(3)}" == "job 3 of this round has no outcome"
   expect "{BadOutcomes.from_another_round}" == "an outcome isn't from this round"
