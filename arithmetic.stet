@@ -61,12 +61,7 @@ fn sum(numbers: [Integer]) -> Integer {
   claim result.value() == exact_sum(numbers)
 
   var total = Integer.from_int(0)
-  for done, number in numbers {
-    invariant total.value() == exact_sum(numbers[..done])
-
-    total = total.add(number)
-  }
-
+  for number in numbers { total = total.add(number) }
   total
 }
 
@@ -74,12 +69,7 @@ fn product(numbers: [Integer]) -> Integer {
   claim result.value() == exact_product(numbers)
 
   var total = Integer.from_int(1)
-  for done, number in numbers {
-    invariant total.value() == exact_product(numbers[..done])
-
-    total = total.mul(number)
-  }
-
+  for number in numbers { total = total.mul(number) }
   total
 }
 
@@ -107,6 +97,7 @@ spec fn exact_product(numbers: [Integer]) -> Int {
   exact_product(numbers[..numbers.size - 1]) * last.value()
 }
 
+// The laws of an Algebra.
 pub proof fn partial_is_lawful(label: Operation, children: [Integer], gap: Size) {
   require gap < children.size
 

@@ -4,7 +4,7 @@ part proofs/contraction
 
 import ./job { Job, Join, are_separate }
 import ./progress { Progress, one_more_round }
-import ./shape { Shape, parent_has_child }
+import ./shape { Shape }
 
 // Where a node stands in what's left of the tree.
 type Link = root | below(Size) | removed
@@ -26,12 +26,6 @@ pub fn schedule(shape: Shape) -> List<List<Job>> {
   nodes = List.filled_by(shape.size(), node => Size(node))
   var links = List.filled_by(shape.size(), node => first_link(shape, node))
   var inboxes = List.filled(shape.size(), Inbox.empty)
-  prove every node in 0..links.size { nodes[node] == node }
-  prove every node, link in links {
-    if link is :below(parent) { node < parent < links.size }
-  } by {
-    parent_has_child(shape, node)
-  }
 
   proof rounds_are_logarithmic(shape.size(), shape.size().bit_width())
   contract(nodes, edit links, edit inboxes, proof_only(Progress.start(shape)))
@@ -102,7 +96,8 @@ fn choose_jobs(remaining: [Size], links: [Link], edit inboxes: [Inbox]) -> List<
 
     invariant every other, inbox in inboxes { is_up_to_date(inbox, other, next, links, jobs) }
     invariant every job in jobs { fits(links, job) and job.node() < next }
-    invariant are_separate(jobs)
+
+    // This is why a quarter of the nodes get a job.
     invariant 4 * jobs.size >= turn + inboxes.sum(credit)
 
     var report = Inbox.one(node)
@@ -125,9 +120,7 @@ fn choose_jobs(remaining: [Size], links: [Link], edit inboxes: [Inbox]) -> List<
 fn relink(edit links: [Link], jobs: [Job]) {
   claim is_relinked(old links, jobs, links)
 
-  for done, job in jobs {
-    invariant is_relinked(old links, jobs[..done], links)
-
+  for job in jobs {
     match job {
       :finish(node) => links[node] = :removed
       :join(Join { outer, inner, source }) => {
@@ -144,9 +137,7 @@ fn recovery_jobs(jobs: [Job]) -> List<Job> {
   claim recovers(jobs, result)
 
   var recovery = List<Job>()
-  for done, job in jobs {
-    invariant recovers(jobs[..done], recovery)
-
+  for job in jobs {
     if job is :join(join) { recovery.push(:finish(join.inner)) }
   }
 

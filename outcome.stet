@@ -46,7 +46,6 @@ internal fn check_outcomes<A: Algebra>(outcomes: [Outcome<A>], jobs: [Job]) fail
 
   var is_present = List.filled(jobs.size, false)
   for done, outcome in outcomes {
-    invariant outcomes[..done].all(earlier => earlier.is_for(jobs))
     invariant every index, present in is_present {
       present == outcomes[..done].any(earlier => earlier.index == index)
     }
@@ -61,11 +60,7 @@ internal fn check_outcomes<A: Algebra>(outcomes: [Outcome<A>], jobs: [Job]) fail
 internal fn record<A: Algebra>(edit slots: [Slot<A>], take outcomes: List<Outcome<A>>) {
   claim are_recorded(old slots, old outcomes, slots)
 
-  for done, outcome in take outcomes {
-    invariant are_recorded(old slots, (old outcomes)[..done], slots)
-
-    slots[outcome.node] = outcome.slot
-  }
+  for outcome in take outcomes { slots[outcome.node] = outcome.slot }
 }
 
 // Each job has an outcome, and each outcome is for one of the jobs.

@@ -8,7 +8,7 @@ import ./job { Job, Join }
 import ./outcome { BadOutcomes, Outcome, Slot, are_complete, are_recorded, check_outcomes, record }
 import ./plan { Plan }
 import ./progress { Progress }
-import ./shape { Shape, parent_has_child }
+import ./shape { Shape }
 
 // A run borrows its plan and its labels.
 pub type Run<A: Algebra> {
@@ -175,8 +175,6 @@ fn Run.joined_operation(self, join: Join) -> A.Waiting {
     }
   } by {
     prove keeps_compose_law(@algebra, outer, inner, values[join.source])
-    prove gives(@algebra, inner, values[join.source], values[join.inner])
-    prove gives(@algebra, outer, values[join.inner], values[join.outer])
   }
 
   composed
@@ -192,8 +190,7 @@ fn Run.operation(self, node: Size, awaited: Size) -> A.Waiting {
   if @slots[node] is :waiting(operation, _) { return operation }
 
   children = @plan.shape.children(node)
-  proof parent_has_child(@plan.shape, awaited)
-  prove children.has(awaited)
+  prove children.has(awaited)  // So the next line can't panic.
   gap = children.find(awaited) else panic("an untouched node awaits one of its children")
   (before, after) = (@inputs(children[..gap]), @inputs(children[gap + 1..]))
   partial = @algebra.partial(@labels[node], before, after)

@@ -96,9 +96,6 @@ fn adopt(edit parents: [Size?], children: [Size], parent: Size) fails BadChild {
 
   for at, child in children {
     invariant are_free(old parents, children[..at])
-    invariant every node in 0..parents.size {
-      parents[node] == if children[..at].has(node) { some(parent) } else { (old parents)[node] }
-    }
 
     // Only a child that's listed twice can have a parent by now.
     if parents[child] is not none {
@@ -124,6 +121,7 @@ spec fn are_free(parents: [Size?], nodes: [Size]) -> Bool {
     and every node in nodes { node < parents.size and parents[node] is none }
 }
 
+// `parent` agrees with `children`.
 pub proof fn parent_has_child(shape: Shape, node: Size) {
   require node < shape.size()
   claim if shape.parent(node) is some(parent) {

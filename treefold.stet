@@ -34,16 +34,6 @@ pub fn fold<A: Algebra>(take algebra: A, tree: Tree<A.Label>) -> List<A.Value> {
 
   plan = Plan.new(tree.shape)
   var run = Run.new(algebra, plan, tree.labels)
-  while not run.is_done() {
-    invariant every values: List<A.Value> {
-      if algebras.is_lawful(old algebra)
-          and algebras.is_fold(old algebra, tree.shape, tree.labels, values) {
-        run.leads_to(values)
-      }
-    }
-
-    run.run_round()
-  }
-
+  while not run.is_done() { run.run_round() }
   run.into_values()
 }

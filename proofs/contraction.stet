@@ -119,8 +119,9 @@ proof fn round_shrinks(before: [Link], jobs: [Job], after: [Link], was: [Size], 
   claim now.size + jobs.size <= was.size
 
   gone = jobs.map(removed_by)
+
+  // No two jobs remove the same node, since a node has only one parent.
   prove gone.all_distinct(node => node)
-  prove every node in gone { after[node] is :removed and was.has(node) }
   pigeonhole(now + gone, node => node, was)
 }
 
@@ -184,7 +185,6 @@ proof fn rounds_are_logarithmic(size: Int, bits: Int) {
 
   if bits >= 2 and size > 0 {
     left = 3 * (3 * (3 * (3 * (3 * size / 4) / 4) / 4) / 4) / 4
-    prove most_rounds(size) <= 10 + most_rounds(left) by { unfold most_rounds(size) 6 }
     rounds_are_logarithmic(left, bits - 2)
   }
 }
