@@ -16,3 +16,12 @@
 5. The supplied arithmetic and maximum-plus operations compose lawfully, and never round or wrap.
 6. A call that's refused changes nothing. I can't build something that isn't a tree, or end a round
    while one of its jobs is missing.
+
+## Other rules
+- An empty tree has no rounds and no values. No round is ever empty.
+- `:subtract` with no children is 0, and with one child is that child. `:max` with no children is
+  minus infinity.
+- `from_parents` orders siblings by their rows. It refuses a parent that isn't a row, and a cycle,
+  where it names the first row that's on one.
+- `end_round` accepts the same job's outcome twice, so that a job can be retried.
+- An algebra's functions can't fail or use ports. One that can go wrong says so in its Value.
