@@ -3,12 +3,14 @@
 // Each job changes one node. A node starts untouched, may come to wait for one value, and ends up
 // finished.
 pub type Job =
-  // Works out the node's value, now that all that it needs has one.
+  // Works out the node's value. That's `apply` if it has been the outer node of a join, and
+  // otherwise `evaluate`.
   | finish(Size)
   | join(Join)
 
 // `outer` awaits only `inner`, which awaits only `source`. The job composes their operations, so
-// that `outer` awaits `source` directly.
+// that `outer` awaits `source` directly. A node's operation is what its last join made, or else its
+// `partial`. The job doesn't read `source`, which may have a job of its own in the same round.
 pub data Join { outer: Size, inner: Size, source: Size }
 
 // A waiting node has been joined, and awaits this other node.

@@ -63,7 +63,7 @@ pub fn Shape.parent(self, node: Size) -> Size? {
 
 // Adds a node above these roots, which become its children in this order, and returns its number.
 pub fn Shape.add(edit self, children: [Size]) -> Size fails BadChild {
-  claim succeeds == are_free(old @parents, children)
+  claim succeeds == (old self).can_adopt(children)
   claim if fails { identical(self, old self) }
   claim if succeeds {
     result == (old self).size() and @size() == result + 1 and @children(result) == children
@@ -114,6 +114,8 @@ fn adopt(edit parents: [Size?], children: [Size], parent: Size) fails BadChild {
     parents[child] = parent
   }
 }
+
+pub spec fn Shape.can_adopt(self, children: [Size]) -> Bool { are_free(@parents, children) }
 
 // Whether these are different nodes, and all of them are roots.
 spec fn are_free(parents: [Size?], nodes: [Size]) -> Bool {

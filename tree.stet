@@ -10,6 +10,7 @@ pub fn Tree.new() -> Tree<Label> { Tree { shape: Shape.new(), labels: [] } }
 
 // Adds a node above these roots, which become its children in this order, and returns its number.
 pub fn Tree.add(edit self, take label: Label, children: [Size] = []) -> Size fails BadChild {
+  claim succeeds == (old @shape).can_adopt(children)
   claim if fails { identical(self, old self) }
   claim if succeeds {
     @shape.children(result) == children and identical(@labels, old @labels + [old label])

@@ -25,6 +25,7 @@ pub type BadOutcomes = outcomes.BadOutcomes
 // Returns the value of every node, indexed by node. Each round's jobs run on all cores. To run them
 // yourself, or to use one plan many times, make a Plan and a Run.
 pub fn fold<A: Algebra>(take algebra: A, tree: Tree<A.Label>) -> List<A.Value> {
+  // Whatever values the ordinary fold gives, these are the same.
   claim every values: List<A.Value> {
     if algebras.is_lawful(old algebra)
         and algebras.is_fold(old algebra, tree.shape, tree.labels, values) {
@@ -34,6 +35,11 @@ pub fn fold<A: Algebra>(take algebra: A, tree: Tree<A.Label>) -> List<A.Value> {
 
   plan = Plan.new(tree.shape)
   var run = Run.new(algebra, plan, tree.labels)
-  while not run.is_done() { run.run_round() }
+  while not run.is_done() {
+    decreases plan.rounds.size - run.round
+
+    run.run_round()
+  }
+
   run.into_values()
 }
