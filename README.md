@@ -88,7 +88,7 @@ rounds and under 2 GB, where the plain loop took 0.1 s. test/large_tree.stet mea
   and after the last one every node has a value.
 - **The supplied operations** obey both laws whenever their calls return. Arithmetic's sums,
   differences and products are exact, and so are the sum and the maximum of a `max_plus` node's
-  children.
+  children. That their calls do return, as the proof of the values supposes, is only tested.
 - **Refusals.** A Shape is always a forest. `add` refuses just the children that are unknown, taken
   or repeated, and `end_round` just the outcomes that don't match the round's jobs. Neither changes
   anything when it refuses.
