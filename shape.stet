@@ -1,33 +1,39 @@
 // Which node is whose child, apart from what the nodes hold.
 
+import hint
+import ./column { Column }
+
 // Nodes are numbered from 0 in the order that they're added, so a child's number is always below
 // its parent's. There may be several roots.
 pub type Shape {
   // The children of all nodes, one node's after another's.
   child_list: List<Size> = [],
-  // Where each node's children are in child_list.
-  spans: List<Span> = [],
-  parents: List<Size?> = [],
+  // Where each node's children start in child_list, and lastly where they end.
+  starts: Column = :narrow([0]),
+  parents: Column = :narrow([]),
 }
-  claim @spans.size == @parents.size
-  claim every span in @spans { span.end <= @child_list.size }
+  tested claim @starts.size() == @parents.size() + 1
+  tested claim @starts.get(0) == 0 and @starts.get(@parents.size()) == @child_list.size
+  tested claim every node in 0..@parents.size() { @starts.get(node) <= @starts.get(node + 1) }
   // A node's children come before it, have no other parent, and are all different.
-  claim every node, span in @spans {
-    every at in span.start..span.end {
+  tested claim every node in 0..@parents.size() {
+    every at in @starts.get(node)..@starts.get(node + 1) {
       @child_list[at] < node
-        and @parents[@child_list[at]] == node
-        and every earlier in span.start..at { @child_list[earlier] != @child_list[at] }
+        and @parents.get(@child_list[at]) == node
+        and every earlier in @starts.get(node)..at { @child_list[earlier] != @child_list[at] }
     }
   }
   // A node is among its parent's children.
-  claim every node, parent in @parents {
-    if parent is some(above) {
-      above < @spans.size
-        and any at in @spans[above].start..@spans[above].end { @child_list[at] == node }
+  tested claim every node in 0..@parents.size() {
+    above = @parents.get(node)
+    if above != no_parent {
+      above < @parents.size()
+        and any at in @starts.get(above)..@starts.get(above + 1) { @child_list[at] == node }
     }
   }
 
-data Span { start: Size, end: Size } where start <= end
+// Node 0 can't have children, so its number is free to mark a root.
+const no_parent = 0
 
 // Why a node couldn't be added. Each case holds the child that's at fault.
 pub type BadChild = unknown(Int) | already_a_child(Int)
@@ -43,90 +49,81 @@ BadChild is Shown {
 
 pub fn Shape.new() -> Shape { Shape {} }
 
-pub fn Shape.size(self) -> Size { @parents.size }
+pub fn Shape.size(self) -> Size { @parents.size() }
 
 pub fn Shape.children(self, node: Size) -> [Size] {
   require node < @size()
-  claim every child in result { child < node and @parent(child) == node }
-  claim result.all_distinct(child => child)
+  tested claim every child in result { child < node and @parent(child) == node }
+  tested claim result.all_distinct(child => child)
 
-  span = @spans[node]
-  @child_list[span.start..span.end]
+  (start, end) = @starts.pair(node)
+  @child_list[start..end]
 }
 
 // Returns none for a root.
 pub fn Shape.parent(self, node: Size) -> Size? {
   require node < @size()
 
-  @parents[node]
+  parent = @parents.get(node)
+  if parent == no_parent { none } else { parent }
 }
 
 // Adds a node above these roots, which become its children in this order, and returns its number.
-pub fn Shape.add(edit self, children: [Size]) -> Size fails BadChild {
-  claim succeeds == (old self).can_adopt(children)
-  claim if fails { identical(self, old self) }
-  claim if succeeds {
+pub inline fn Shape.add(edit self, children: [Size]) -> Size fails BadChild {
+  tested claim succeeds == (old self).can_adopt(children)
+  tested claim if fails { identical(self, old self) }
+  tested claim if succeeds {
     result == (old self).size() and @size() == result + 1 and @children(result) == children
   }
 
-  claim every other in 0..(old self).size() { @children(other) == (old self).children(other) }
+  tested claim every other in 0..(old self).size() {
+    @children(other) == (old self).children(other)
+  }
 
   node = @size()
   adopt(edit @parents, children, node)
 
-  start = @child_list.size
   @child_list.extend(children)
-  @spans.push(Span { start, end: @child_list.size })
-  @parents.push(none)
+  @starts.push(@child_list.size)
+  @parents.push(no_parent)
   node
 }
 
 // Gives all of the children this parent, or else none of them.
-fn adopt(edit parents: [Size?], children: [Size], parent: Size) fails BadChild {
-  claim succeeds == are_free(old parents, children)
-  claim every node in 0..parents.size {
-    parents[node]
-      == if succeeds and children.has(node) { some(parent) } else { (old parents)[node] }
-  }
-
-  for child in children {
-    if child >= parents.size { fail :unknown(child) }
-    if parents[child] is not none { fail :already_a_child(child) }
-  }
-
+inline fn adopt(edit parents: Column, children: [Size], parent: Size) fails BadChild {
   for at, child in children {
-    invariant are_free(old parents, children[..at])
-
-    // Only a child that's listed twice can have a parent by now.
-    if parents[child] is not none {
-      for undone in 0..at {
-        invariant every node in 0..parents.size {
-          parents[node]
-            == if children[undone..at].has(node) { some(parent) } else { (old parents)[node] }
-        }
-
-        parents[children[undone]] = none
-      }
-
-      fail :already_a_child(child)
+    if child >= parents.size() or parents.get(child) != no_parent {
+      fail refuse(edit parents, children, at)
     }
 
-    parents[child] = parent
+    parents.set(child, parent)
   }
 }
 
-pub spec fn Shape.can_adopt(self, children: [Size]) -> Bool { are_free(@parents, children) }
+// Lets go of the children before the one that couldn't be adopted, and says what's wrong. A child
+// that's listed twice is only reported if none is unknown or taken.
+fn refuse(edit parents: Column, children: [Size], stuck_at: Size) -> BadChild {
+  hint.no_inline()
+  for child in children[..stuck_at] { parents.set(child, no_parent) }
+
+  for child in children[stuck_at..] {
+    if child >= parents.size() { return :unknown(child) }
+    if parents.get(child) != no_parent { return :already_a_child(child) }
+  }
+
+  :already_a_child(children[stuck_at])
+}
 
 // Whether these are different nodes, and all of them are roots.
-spec fn are_free(parents: [Size?], nodes: [Size]) -> Bool {
-  nodes.all_distinct(node => node)
-    and every node in nodes { node < parents.size and parents[node] is none }
+pub spec fn Shape.can_adopt(self, children: [Size]) -> Bool {
+  children.all_distinct(node => node)
+    and every node in children { node < @size() and @parent(node) is none }
 }
 
 // `parent` agrees with `children`.
 pub proof fn parent_has_child(shape: Shape, node: Size) {
   require node < shape.size()
-  claim if shape.parent(node) is some(parent) {
+  tested claim if shape.parent(node) is some(parent) {
     node < parent < shape.size() and shape.children(parent).has(node)
   }
 }

@@ -9,7 +9,7 @@ pub type Tree<Label: Owned> { pub readonly shape: Shape, pub readonly labels: Li
 pub fn Tree.new() -> Tree<Label> { Tree { shape: Shape.new(), labels: [] } }
 
 // Adds a node above these roots, which become its children in this order, and returns its number.
-pub fn Tree.add(edit self, take label: Label, children: [Size] = []) -> Size fails BadChild {
+pub inline fn Tree.add(edit self, take label: Label, children: [Size] = []) -> Size fails BadChild {
   claim succeeds == (old @shape).can_adopt(children)
   claim if fails { identical(self, old self) }
   claim if succeeds {

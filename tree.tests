@@ -19,6 +19,8 @@ test "a child that's unknown, taken or listed twice is refused, and nothing chan
   expect tree.add("its own child", [free, 3]) fails :unknown(3)
   expect tree.add("second parent", [free, taken]) fails :already_a_child(0)
   expect tree.add("twins", [root, free, free]) fails :already_a_child(2)
+  expect tree.add("twins, and worse", [free, free, taken]) fails :already_a_child(0)
+  expect tree.add("twins, and worse", [free, free, 9]) fails :unknown(9)
   expect tree == before
   expect tree.add("fine", [free, root]) == 3
 }
