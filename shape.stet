@@ -1,7 +1,11 @@
 // Which node is whose child, apart from what the nodes hold.
 
+part numbering
+
 import hint
-import ./column { Column }
+import parallel
+import ./bits { Bits }
+import ./column { Column, most_narrow }
 
 // Nodes are numbered from 0 in the order that they're added, so a child's number is always below
 // its parent's. There may be several roots.

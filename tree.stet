@@ -1,18 +1,18 @@
 // A tree with a label on each node.
 
-import ./shape { BadChild, Shape }
+import ./shape { BadChild, Shape, number_rows }
 
 // A label says what a node does with its children's values. `labels` is indexed by node.
 pub type Tree<Label: Owned> { pub readonly shape: Shape, pub readonly labels: List<Label> }
-  claim @labels.size == @shape.size()
+  tested claim @labels.size == @shape.size()
 
 pub fn Tree.new() -> Tree<Label> { Tree { shape: Shape.new(), labels: [] } }
 
 // Adds a node above these roots, which become its children in this order, and returns its number.
 pub inline fn Tree.add(edit self, take label: Label, children: [Size] = []) -> Size fails BadChild {
-  claim succeeds == (old @shape).can_adopt(children)
-  claim if fails { identical(self, old self) }
-  claim if succeeds {
+  tested claim succeeds == (old @shape).can_adopt(children)
+  tested claim if fails { identical(self, old self) }
+  tested claim if succeeds {
     @shape.children(result) == children and identical(@labels, old @labels + [old label])
   }
 
@@ -33,9 +33,27 @@ BadParent is Shown {
   }
 }
 
+// A smaller table isn't worth the threads.
+const least_to_share = 1000
+
 // Builds a tree from rows in any order, each with a label and the row of its parent, or none for a
 // root. Children keep the order of their rows. Returns the tree, and the node that each row became.
 pub fn Tree.from_parents<Label: Owned + Copy>(
+  labels: [Label],
+  parents: [Size?],
+) -> (Tree<Label>, List<Size>) fails BadParent {
+  require labels.size == parents.size
+  tested claim same as plain_from_parents
+
+  if parents.size >= least_to_share and number_rows(labels, parents) is some(table) {
+    return (Tree { shape: table.shape, labels: table.labels }, table.nodes)
+  }
+
+  plain_from_parents(labels, parents)
+}
+
+// Does the same on one thread, for any number of rows, and finds the row that's at fault.
+fn plain_from_parents<Label: Owned + Copy>(
   labels: [Label],
   parents: [Size?],
 ) -> (Tree<Label>, List<Size>) fails BadParent {

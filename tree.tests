@@ -1,3 +1,7 @@
+import random
+import ./samples { Family }
+import ./shape { Numbered }
+
 test "nodes are numbered as they're added, and keep their children in order" {
   var tree = Tree<Text>.new()
   left = tree.add("left")
@@ -72,4 +76,52 @@ test "every table of five rows becomes its tree, unless it has a cycle" {
         == rows.filter(child => parents[child] == row)
     }
   }
+}
+
+// The fast numbering has to give up on just the tables that the plain one refuses.
+fn check_numbering(parents: [Size?], least_share: Size) {
+  labels = List.filled_by(parents.size, row => row)
+  fast = number_rows(labels, parents, least_share)
+  (tree, nodes) = plain_from_parents(labels, parents) catch _ {
+    expect fast is none
+    return
+  }
+
+  expect fast == Numbered { shape: tree.shape, labels: tree.labels, nodes }
+}
+
+test "every table of up to five rows is numbered as the plain version does it" {
+  size = each(0..=5)
+  for code in 0..(size + 1).pow(size) {
+    parents = List.filled_by(size, row => Size.of(code / (size + 1).pow(row) % (size + 1) - 1))
+    check_numbering(parents, 1 + code % 5)
+  }
+}
+
+test "so is a generated table, good or bad" (picks: List<u8?>, is_sorted: Bool) {
+  // A parent before its row can't make a cycle. Any other may even be out of range.
+  parents = List.filled_by(picks.size, row => {
+    choices = if is_sorted { row } else { picks.size + 1 }
+    if picks[row] is some(pick) and choices > 0 { some(Size(pick % choices)) } else { none }
+  })
+
+  check_numbering(parents, 1)
+}
+
+test "so is a large table, shuffled or not, and with a cycle" {
+  shape = samples.large(each(Family.all), 1500)
+  var rows = List.filled_by(shape.size(), row => Size(row)), rng = random.new(7)
+  if each(false, true) { rng.shuffle(edit rows) }
+  var parents = List<Size?>.filled(rows.size, none)
+  for node, row in rows {
+    parents[row] = shape.parent(node).map(parent => rows[parent])
+  }
+
+  for least_share in [1, 1 << 14] { check_numbering(parents, Size(least_share)) }
+  expect Tree<Size>.from_parents(rows, parents) == plain_from_parents(rows, parents)
+
+  root = rows[rows.size - 1]
+  parents[root] = root
+  check_numbering(parents, 1)
+  expect Tree<Size>.from_parents(rows, parents) fails :cycle(row) and row == root
 }
