@@ -11,3 +11,26 @@ pub inline fn Bits.has(self, number: Size) -> Bool {
 pub inline fn Bits.add(edit self, number: Size) { @words[number / 64] |= 1 << (number % 64) }
 
 pub inline fn Bits.remove(edit self, number: Size) { @words[number / 64] &= ~(1 << (number % 64)) }
+
+// Calls `visit` with the position of each bit that's set, lowest first.
+pub inline fn each_bit(word: u64, visit: fn(Int)) {
+  var rest = word
+  while rest != 0 {
+    visit(rest.trailing_zeros())
+    rest &= rest - 1
+  }
+}
+
+pub inline fn ones_below(word: u64, bit: Int) -> Int { (word & ((1 << bit) - 1)).count_ones() }
+
+// A word with this many of its lowest bits set, or all of them.
+pub inline fn lowest_bits(count: Int) -> u64 {
+  if count < 64 { (1 << count) - 1 } else { u64.max_value() }
+}
+
+// Keeps the first, third, fifth and so on of the bits that are set.
+pub inline fn every_other_bit(word: u64) -> u64 {
+  var parity = word
+  for shift in [1, 2, 4, 8, 16, 32] { parity ^= parity <<% shift }
+  word & parity
+}

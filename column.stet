@@ -1,6 +1,7 @@
 // A list of node numbers, at half the size of a List<Size> for as long as they fit.
 
 import hint
+import parallel
 
 // No number is greater than the column's size, so only a column of billions has to be wide.
 pub type Column = narrow(List<u32>) | wide(List<Size>)
@@ -47,4 +48,16 @@ pub inline fn Column.push(edit self, number: Size) {
 pub fn Column.widen(edit self) {
   hint.no_inline()
   self = :wide(List.filled_by(@size(), at => @get(at)))
+}
+
+pub fn Column.duplicate(self) -> Column {
+  match self {
+    :narrow(numbers) => :narrow(duplicate(numbers))
+    :wide(numbers) => :wide(duplicate(numbers))
+  }
+}
+
+// Copies a long list on all cores.
+pub fn duplicate<T: Plain>(numbers: [T]) -> List<T> {
+  if numbers.size < 1 << 16 { copy numbers } else { parallel.map(numbers, number => number) }
 }

@@ -8,16 +8,15 @@ import ./shape { Shape }
 // A plan depends only on the tree's shape, so it can be run many times with different labels.
 pub type Plan { pub readonly shape: Shape, pub readonly rounds: List<List<Job>> }
   // Each job needs only what earlier rounds have done, and keeps clear of the others in its round.
-  claim Progress.start(@shape).allows(@rounds)
+  tested claim Progress.start(@shape).allows(@rounds)
   // Every node is finished in the end.
-  claim Progress.start(@shape).after(@rounds).is_complete()
+  tested claim Progress.start(@shape).after(@rounds).is_complete()
   // There are at most five rounds for each binary digit of the number of nodes.
-  claim @rounds.size <= 5 * @shape.size().bit_width()
+  tested claim @rounds.size <= 5 * @shape.size().bit_width()
 
 // Takes time and memory in proportion to the number of nodes.
-pub fn Plan.new(take shape: Shape) -> Plan {
-  claim result.shape == old shape
+pub fn Plan.new(shape: Shape) -> Plan {
+  tested claim result.shape == shape
 
-  rounds = contraction.schedule(shape)
-  Plan { shape, rounds }
+  Plan { rounds: contraction.schedule(shape), shape: shape.duplicate() }
 }

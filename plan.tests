@@ -1,10 +1,13 @@
 import ./job { Join }
+import ./plain_contraction { plain_schedule }
 import ./samples { Family, Growth }
 
 // Plays a plan on paper. Each node has a list of the nodes that it needs, and a job may only rely
 // on what earlier rounds have done.
 fn check_plan(shape: Shape) {
   plan = Plan.new(shape)
+  expect plan.rounds == plain_schedule(shape)
+
   var needs = List.filled_by(shape.size(), node => copy shape.children(node))
   var has_value = List.filled(shape.size(), false)
   for round in plan.rounds {
@@ -61,6 +64,19 @@ test "a generated forest has a sound plan" (steps: List<Growth>) {
 }
 
 test "a large tree has a sound plan" { check_plan(samples.large(each(Family.all), 5000)) }
+
+test "a tree of several blocks gets the plain version's rounds" {
+  shape = samples.large(each(Family.all), 2 * 4096 + 1)
+  expect Plan.new(shape).rounds == plain_schedule(shape)
+}
+
+test "so does a spine, wherever the groups cut it" (lone_nodes: u8, length: u8) {
+  var shape = Shape.new()
+  for _ in 0..lone_nodes { _ = shape.add([]) }
+  var top = shape.add([])
+  for _ in 0..length { top = shape.add([top]) }
+  expect Plan.new(shape).rounds == plain_schedule(shape)
+}
 
 test "doubling a spine adds just two rounds" {
   doublings = each(3..14)

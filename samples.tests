@@ -36,7 +36,7 @@ pub fn each_forest<E>(
   }
 }
 
-pub type Family = spine | comb | zigzag | star | balanced | stretched | scattered
+pub type Family = spine | comb | zigzag | star | balanced | stretched | scattered | braided
 
 // Returns a shape of about this many nodes.
 pub fn large(family: Family, size: Size) -> Shape {
@@ -71,6 +71,17 @@ pub fn large(family: Family, size: Size) -> Shape {
 
         roots.push(shape.add(children))
       }
+    }
+    // Spines of many lengths, which grow in a random order, below one wide node.
+    :braided => {
+      var rng = random.new(2), tops = List.filled_by(100, _ => shape.add([]))
+      while shape.size() < size - 1 {
+        spine = rng.below(rng.below(tops.size) + 1)
+        tops[spine] = shape.add([tops[spine]])
+      }
+
+      rng.shuffle(edit tops)
+      _ = shape.add(tops)
     }
   }
 

@@ -5,7 +5,7 @@ part numbering
 import hint
 import parallel
 import ./bits { Bits }
-import ./column { Column, most_narrow }
+import ./column { Column, duplicate, most_narrow }
 
 // Nodes are numbered from 0 in the order that they're added, so a child's number is always below
 // its parent's. There may be several roots.
@@ -53,6 +53,17 @@ BadChild is Shown {
 
 pub fn Shape.new() -> Shape { Shape {} }
 
+// Makes the copy on all cores.
+internal fn Shape.duplicate(self) -> Shape {
+  tested claim result == self
+
+  Shape {
+    child_list: duplicate(@child_list),
+    starts: @starts.duplicate(),
+    parents: @parents.duplicate(),
+  }
+}
+
 pub fn Shape.size(self) -> Size { @parents.size() }
 
 pub fn Shape.children(self, node: Size) -> [Size] {
@@ -62,6 +73,12 @@ pub fn Shape.children(self, node: Size) -> [Size] {
 
   (start, end) = @starts.pair(node)
   @child_list[start..end]
+}
+
+// How many children a node has, and the first of them. For a leaf, that's just some node.
+internal inline fn Shape.count_and_first_child(self, node: Size) -> (Int, Size) {
+  (start, end) = @starts.pair(node)
+  (end - start, @child_list.get(start) else 0)
 }
 
 // Returns none for a root.
