@@ -1,5 +1,6 @@
 // What a user has to say about their operations.
 
+import ./cell { Cell, Inputs, Optional, values_of }
 import ./shape { Shape }
 
 // How a node's value comes from its children's, and how nodes that await one value compose.
@@ -33,6 +34,27 @@ pub trait Algebra {
   compose(self, outer: Self.Waiting, inner: Self.Waiting) -> Self.Waiting uses nothing
 
   apply(self, waiting: Self.Waiting, value: Self.Value) -> Self.Value uses nothing
+
+  // Leave out the rest. It's how a run calls the functions above, and the supplied algebras replace
+  // it with faster code that gives the same values.
+  type Cell: Cell<Self.Value> = Optional<Self.Value>
+
+  evaluate_inputs(self, label: Self.Label, children: Inputs<Self.Cell>) -> Self.Value uses nothing {
+    @evaluate(label, values_of<Self.Value, Self.Cell>(children))
+  }
+
+  partial_inputs(
+    self,
+    label: Self.Label,
+    before: Inputs<Self.Cell>,
+    after: Inputs<Self.Cell>,
+  ) -> Self.Waiting uses nothing {
+    @partial(
+      label,
+      values_of<Self.Value, Self.Cell>(before),
+      values_of<Self.Value, Self.Cell>(after),
+    )
+  }
 }
 
 // The two laws above, for all arguments. Where the right side of one returns, so must its `apply`.

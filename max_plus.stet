@@ -3,6 +3,7 @@
 pub module
 
 import ./algebra { Algebra }
+import ./cell { Cell, Inputs }
 
 pub type Operation =
   // This number plus the children. On a leaf, it's just the number.
@@ -55,6 +56,56 @@ pub MaxPlus is Algebra {
   }
 
   fn apply(self, waiting: Ramp, value: Score) -> Score { waiting.at(value) }
+
+  Cell = Score
+
+  inline fn evaluate_inputs(self, label: Operation, children: Inputs<Score>) -> Score {
+    match label {
+      :plus(number) => sum_with(:finite(number), children)
+      :max => greatest_with(:minus_infinity, children)
+    }
+  }
+
+  inline fn partial_inputs(
+    self,
+    label: Operation,
+    before: Inputs<Score>,
+    after: Inputs<Score>,
+  ) -> Ramp {
+    match label {
+      :plus(number) => Ramp {
+        shift: sum_with(sum_with(:finite(number), before), after),
+        floor: :minus_infinity,
+      }
+      :max => Ramp {
+        shift: :finite(0),
+        floor: greatest_with(greatest_with(:minus_infinity, before), after),
+      }
+    }
+  }
+}
+
+// A score is its own cell, so a run's list of them is already its result.
+pub Score is Cell<Score> {
+  fn blank() -> Score { :minus_infinity }
+
+  fn of(take value: Score) -> Score { value }
+
+  fn value(self) -> read Score { self }
+
+  fn into_values(take cells: List<Score>) -> List<Score> { cells }
+}
+
+inline fn sum_with(start: Score, scores: Inputs<Score>) -> Score {
+  var total = start
+  for at in 0..scores.nodes.size { total = total.plus(scores.get(at)) }
+  total
+}
+
+inline fn greatest_with(start: Score, scores: Inputs<Score>) -> Score {
+  var best = start
+  for at in 0..scores.nodes.size { best = best.at_least(scores.get(at)) }
+  best
 }
 
 fn Ramp.at(self, x: Score) -> Score { x.plus(@shift).at_least(@floor) }

@@ -1,5 +1,6 @@
 // What a job makes, and how a round's outcomes are checked and recorded.
 
+import parallel
 import ./algebra { Algebra, gives }
 import ./job { Job, Stage }
 
@@ -41,6 +42,20 @@ internal fn Outcome.is_for(self, jobs: [Job]) -> Bool {
   jobs.get(@index) is some(job) and job.node() == @node and job.stage() == @slot.stage()
 }
 
+// Whether there's just one outcome for each job, in the same order. It's checked on all cores.
+internal fn are_in_order<A: Algebra>(outcomes: [Outcome<A>], jobs: [Job]) -> Bool {
+  outcomes.size == jobs.size
+    and parallel.fold(
+      jobs.size,
+      jobs.size / 4096 + 1,
+      true,
+      (edit so_far, at) => {
+        so_far = so_far and outcomes[at].index == at and outcomes[at].is_for(jobs)
+      },
+      (edit so_far, take later) => { so_far = so_far and later },
+    )
+}
+
 internal fn check_outcomes<A: Algebra>(outcomes: [Outcome<A>], jobs: [Job]) fails BadOutcomes {
   claim succeeds == are_complete(outcomes, jobs)
 
@@ -55,12 +70,6 @@ internal fn check_outcomes<A: Algebra>(outcomes: [Outcome<A>], jobs: [Job]) fail
   }
 
   if is_present.find(false) is some(index) { fail :missing(index) }
-}
-
-internal fn record<A: Algebra>(edit slots: [Slot<A>], take outcomes: List<Outcome<A>>) {
-  claim are_recorded(old slots, old outcomes, slots)
-
-  for outcome in take outcomes { slots[outcome.node] = outcome.slot }
 }
 
 // Each job has an outcome, and each outcome is for one of the jobs.

@@ -24,6 +24,28 @@ fn check_run(shape: Shape, seed: u64 = 0) {
   expect run.into_values() == expected
 }
 
+// Small blocks put a small tree through the paths that share a round among the cores.
+fn check_blocks(shape: Shape, block_bits: BlockBits) {
+  plan = Plan.new(shape)
+  labels = numbers(shape)
+  var own = Run.with_blocks(Spelling {}, plan, labels, block_bits)
+  var callers = Run.with_blocks(Spelling {}, plan, labels, block_bits)
+  var is_finished = List.filled(shape.size(), false)
+  expected = plain_fold(Spelling {}, shape, labels)
+  for jobs in plan.rounds {
+    expect own.jobs() == jobs
+    own.run_round()
+    callers.end_round(all_outcomes(callers))
+    for job in jobs { is_finished[job.node()] = job is :finish(_) }
+    for node, value in expected {
+      known = if is_finished[node] { some(value) } else { none }
+      expect own.value(node) == known and callers.value(node) == known
+    }
+  }
+
+  expect own.into_values() == expected and callers.into_values() == expected
+}
+
 test "a node's children stay in order, whichever of them it waits for" {
   var shape = Shape.new()
   deep = shape.add([shape.add([shape.add([shape.add([])])])])
@@ -45,6 +67,16 @@ test "a generated forest gets the plain fold's values" (steps: List<Growth>, see
 }
 
 test "a large tree gets the plain fold's values" { check_run(samples.large(each(Family.all), 600)) }
+
+test "a generated forest gets them in blocks of any size" (steps: List<Growth>, bits: u8) {
+  check_blocks(samples.grown(steps), bits % 4)
+}
+
+test "so does a large tree" {
+  shape = samples.large(each(Family.all), 600)
+  check_blocks(shape, 2)
+  check_blocks(shape, 4)
+}
 
 test "the root is finished before the reverse sweep" {
   plan = Plan.new(samples.large(:spine, 5))

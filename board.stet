@@ -1,0 +1,266 @@
+// What a run has worked out so far, and how a round is shared among the cores.
+//
+// A thread can change only its own block, and can't read the others while they're changing. A
+// round's jobs come in the order of their nodes, or in the sweep nearly so, and so each block has a
+// *share* of them. A *stray* is an outcome that turns out to be for another block.
+
+import parallel
+import ./algebra { Algebra }
+import ./block { Block, BlockBits }
+import ./job { Job }
+import ./outcome { Outcome, Slot }
+import ./shape { Shape }
+import ./worker { Worker }
+
+// How many jobs are looked at to tell whether a round is scattered.
+const sample_count = 16
+
+// How many jobs ahead a scattered round prefetches, and for how many of a node's children.
+const lookahead = 8
+const most_to_prefetch = 8
+
+internal type Board<A: Algebra> {
+  internal readonly algebra: A,
+  shape: read Shape,
+  internal readonly labels: [A.Label],
+  cells: List<A.Cell>,
+  block_bits: BlockBits,
+  blocks: List<Block<A>>,
+  // This round's jobs, and whether many of them have inputs far from their own nodes.
+  internal readonly jobs: [Job] = [],
+  is_scattered: Bool = false,
+}
+
+internal fn Board.new(
+  take algebra: A,
+  shape: Shape,
+  labels: [A.Label],
+  block_bits: BlockBits,
+) -> Board<A> {
+  (size, block_size) = (labels.size, 1 << block_bits)
+  blocks = List.filled_by(size.ceil_div(block_size), at => {
+    Block<A>.new(at * block_size, min(size - at * block_size, block_size))
+  })
+
+  Board { algebra, shape, labels, cells: List.filled(size, A.Cell.blank()), block_bits, blocks }
+}
+
+internal inline fn Board.value(self, node: Size) -> read A.Value? {
+  if @block_of(node).is_finished(node) { @cells[node].value() } else { none }
+}
+
+internal fn Board.into_values(take self) -> List<A.Value> {
+  @blocks = []
+  A.Cell.into_values(@cells)
+}
+
+inline fn Board.block_size(self) -> Size { 1 << @block_bits }
+
+inline fn Board.block_of(self, node: Size) -> read Block<A> { @blocks[node >> @block_bits] }
+
+internal spec fn Board.slots(self) -> List<Slot<A>> {
+  range_list(0, @cells.size).map(node => @block_of(node).slot(node, @cells[node]))
+}
+
+internal fn Board.start_round(edit self, take jobs: [Job]) {
+  @jobs = jobs
+  @is_scattered = @jobs.size >= @block_size() / 16 + 1 and 3 * @count_far_samples() > sample_count
+}
+
+fn Board.count_far_samples(self) -> Int {
+  var count = 0
+  for sample in 0..sample_count {
+    node = @jobs[@jobs.size * (2 * sample + 1) / (2 * sample_count)].node()
+    children = @shape.children(node).first_items(most_to_prefetch)
+    count += Int(children.any(child => node - child > @block_size()))
+  }
+
+  count
+}
+
+internal inline fn Board.work(self, index: Size) -> Outcome<A> {
+  if @is_scattered { @prefetch_after(index) }
+  worker = Worker { algebra: @algebra, shape: @shape, labels: @labels, cells: @cells, first: 0 }
+
+  match @jobs[index] {
+    :finish(node) => Outcome {
+      index,
+      node,
+      slot: :finished(worker.final_value(node, @block_of(node))),
+    }
+    :join(join) => {
+      operation = worker.joined_operation(join, @block_of(join.outer), @block_of(join.inner))
+      Outcome { index, node: join.outer, slot: :waiting(operation, join.source) }
+    }
+  }
+}
+
+// Jobs are usually done in order, so this asks for the inputs of one that's coming up.
+inline fn Board.prefetch_after(self, index: Size) {
+  job = @jobs.get(index + lookahead) else return
+  for child in @shape.children(job.node()).first_items(most_to_prefetch) { @cells.prefetch(child) }
+}
+
+internal fn Board.run_round(edit self) {
+  // A round that fills only a few blocks is shared out by jobs, since each one may be costly.
+  if @jobs.size < 4 * @block_size() {
+    @record_in_order(parallel.filled_by(@jobs.size, index => @work(index)))
+  } else {
+    @run_by_blocks()
+  }
+}
+
+// Where each block's share of the jobs starts, and lastly where they end.
+fn Board.shares(self) -> List<Int> {
+  parallel.filled_by(@blocks.size + 1, at => {
+    @jobs.partition_point(job => job.node() < at * @block_size())
+  })
+}
+
+// Jobs that need nothing from another block are done in place. The rest make outcomes first.
+fn Board.run_by_blocks(edit self) {
+  shares = @shares()
+  left = if @is_scattered { [] } else { @work_in_place(shares) }
+  var outcomes = parallel.filled_by(@blocks.size, at => {
+    count = if @is_scattered { shares[at + 1] - shares[at] } else { left[at].size }
+    List.filled_by(
+      count,
+      job => @work(shares[at] + if @is_scattered { job } else { left[at][job] }),
+    )
+  })
+
+  block_size = @block_size()
+  edit cells = @cells[..]
+  edit blocks = @blocks[..]
+  parallel.each_index(blocks.size, at => {
+    edit own = outcomes[at]
+    own = record_block(edit own, edit blocks[at], edit cells.chunk_up_to(at, block_size))
+  })
+
+  for strays in take outcomes { @record(strays) }
+}
+
+// Returns the jobs that each block has left, as indexes into its share.
+fn Board.work_in_place(edit self, shares: [Int]) -> List<List<Size>> {
+  var left = List.filled(@blocks.size, List<Size>())
+  block_size = @block_size()
+  edit cells = @cells[..]
+  edit blocks = @blocks[..]
+  parallel.each_index(blocks.size, at => {
+    jobs = @jobs[shares[at]..shares[at + 1]]
+    edit own_cells = cells.chunk_up_to(at, block_size)
+    left[at] = work_in_block(@algebra, @shape, @labels, jobs, edit blocks[at], edit own_cells)
+  })
+
+  left
+}
+
+fn work_in_block<A: Algebra>(
+  algebra: A,
+  shape: Shape,
+  labels: [A.Label],
+  jobs: [Job],
+  edit block: Block<A>,
+  edit cells: [A.Cell],
+) -> List<Size> {
+  var left = List<Size>()
+  for index, job in jobs {
+    worker = Worker { algebra, shape, labels, cells, first: block.first }
+    match job {
+      :finish(node) if is_local(shape, block, node) => {
+        value = worker.final_value(node, block)
+        block.put(edit cells, node, :finished(value))
+      }
+      :join(join) if is_local(shape, block, join.outer) and is_local(shape, block, join.inner) => {
+        operation = worker.joined_operation(join, block, block)
+        block.put(edit cells, join.outer, :waiting(operation, join.source))
+      }
+      else => left.push(index)
+    }
+  }
+
+  left
+}
+
+// Whether the block has the node, and all that it depends on directly.
+inline fn is_local<A: Algebra>(shape: Shape, block: Block<A>, node: Size) -> Bool {
+  if not block.has(node) { return false }
+  if block.pending(node) is some(pending) { return pending.source >= block.first }
+  shape.children(node).all(child => child >= block.first)
+}
+
+// `outcomes` has one for each job, in the same order.
+internal fn Board.record_in_order(edit self, take outcomes: List<Outcome<A>>) {
+  if 2 * outcomes.size < @block_size() { return @record(outcomes) }
+
+  shares = @shares()
+  @record(record_blocks(edit outcomes, shares, edit @blocks, edit @cells, @block_size()))
+}
+
+// Moves the outcomes into their blocks on all cores, and returns the strays.
+fn record_blocks<A: Algebra>(
+  edit outcomes: [Outcome<A>],
+  shares: [Int],
+  edit blocks: [Block<A>],
+  edit cells: [A.Cell],
+  block_size: Size,
+) -> List<Outcome<A>> {
+  if outcomes.is_empty() { return [] }
+  if blocks.size == 1 {
+    return record_block(edit outcomes, edit blocks[0], edit cells)
+  }
+
+  half = blocks.size / 2
+  outcomes.edit_split(shares[half] - shares[0], (low_outcomes, high_outcomes) => {
+    blocks.edit_split(half, (low_blocks, high_blocks) => {
+      cells.edit_split(half * block_size, (low_cells, high_cells) => {
+        (low, high) = parallel.both_complete(
+          () => record_blocks(
+            edit low_outcomes,
+            shares[..=half],
+            edit low_blocks,
+            edit low_cells,
+            block_size,
+          ),
+          () => record_blocks(
+            edit high_outcomes,
+            shares[half..],
+            edit high_blocks,
+            edit high_cells,
+            block_size,
+          ),
+        )
+
+        low + high
+      })
+    })
+  })
+}
+
+fn record_block<A: Algebra>(
+  edit outcomes: [Outcome<A>],
+  edit block: Block<A>,
+  edit cells: [A.Cell],
+) -> List<Outcome<A>> {
+  var strays = List<Outcome<A>>()
+  for edit outcome in outcomes {
+    slot = replace(edit outcome.slot, :untouched)
+    if block.has(outcome.node) {
+      block.put(edit cells, outcome.node, slot)
+    } else {
+      strays.push(Outcome { index: outcome.index, node: outcome.node, slot })
+    }
+  }
+
+  block.tidy()
+  strays
+}
+
+// Records any outcomes, one after another.
+internal fn Board.record(edit self, take outcomes: List<Outcome<A>>) {
+  block_size = @block_size()
+  for outcome in take outcomes {
+    at = outcome.node >> @block_bits
+    @blocks[at].put(edit @cells.chunk_up_to(at, block_size), outcome.node, outcome.slot)
+  }
+}
