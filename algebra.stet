@@ -1,6 +1,6 @@
 // What a user has to say about their operations.
 
-import ./cell { Cell, Inputs, Optional, values_of }
+import ./cell { AsIs, Cell, Inputs, Optional, Packs, values_of }
 import ./shape { Shape }
 
 // How a node's value comes from its children's, and how nodes that await one value compose.
@@ -38,6 +38,7 @@ pub trait Algebra {
   // Leave out the rest. It's how a run calls the functions above, and the supplied algebras replace
   // it with faster code that gives the same values.
   type Cell: Cell<Self.Value> = Optional<Self.Value>
+  type Packed: Packs<Self.Waiting> = AsIs<Self.Waiting>
 
   evaluate_inputs(self, label: Self.Label, children: Inputs<Self.Cell>) -> Self.Value uses nothing {
     @evaluate(label, values_of<Self.Value, Self.Cell>(children))
@@ -48,12 +49,18 @@ pub trait Algebra {
     label: Self.Label,
     before: Inputs<Self.Cell>,
     after: Inputs<Self.Cell>,
-  ) -> Self.Waiting uses nothing {
-    @partial(
-      label,
-      values_of<Self.Value, Self.Cell>(before),
-      values_of<Self.Value, Self.Cell>(after),
-    )
+  ) -> Self.Packed uses nothing {
+    earlier = values_of<Self.Value, Self.Cell>(before)
+    later = values_of<Self.Value, Self.Cell>(after)
+    Self.Packed.pack(@partial(label, earlier, later))
+  }
+
+  compose_packed(self, outer: Self.Packed, inner: Self.Packed) -> Self.Packed uses nothing {
+    Self.Packed.pack(outer.unpack(last => inner.unpack(first => @compose(last, first))))
+  }
+
+  apply_packed(self, waiting: Self.Packed, value: Self.Value) -> Self.Value uses nothing {
+    waiting.unpack(operation => @apply(operation, value))
   }
 }
 

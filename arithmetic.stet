@@ -5,7 +5,10 @@
 pub module
 
 import big { Integer }
+import hint
 import ./algebra { Algebra }
+import ./cell { Inputs, Packs, values_of }
+import ./small { SmallAffine, small_value, to_integer }
 
 pub type Operation =
   // This number plus the children. On a leaf, it's just the number.
@@ -53,6 +56,130 @@ pub Arithmetic is Algebra {
   }
 
   fn apply(self, waiting: Affine, value: Integer) -> Integer { waiting.at(value) }
+
+  Cell = Integer
+  Packed = PackedAffine
+
+  inline fn evaluate_inputs(self, label: Operation, children: Inputs<Integer>) -> Integer {
+    count = children.nodes.size
+    if count == 0 {
+      return to_integer(match label {
+        :add(number) | :multiply(number) => number
+        :subtract => 0
+      })
+    }
+
+    // The node is a small function of its one long child, if it has no other.
+    var gap = 0
+    while gap < count - 1 and small_value(children.get(gap)) is not none { gap += 1 }
+    if small_partial(label, children.part(0, gap), children.part(gap + 1, count)) is some(small) {
+      return small.at(children.get(gap))
+    }
+
+    long_evaluate(label, children)
+  }
+
+  inline fn partial_inputs(
+    self,
+    label: Operation,
+    before: Inputs<Integer>,
+    after: Inputs<Integer>,
+  ) -> PackedAffine {
+    if small_partial(label, before, after) is some(small) {
+      return PackedAffine { form: :small(small) }
+    }
+
+    long_partial(label, before, after)
+  }
+
+  inline fn compose_packed(self, outer: PackedAffine, inner: PackedAffine) -> PackedAffine {
+    if outer.form is :small(last)
+        and inner.form is :small(first)
+        and last.after(first) is some(both) {
+      return PackedAffine { form: :small(both) }
+    }
+
+    long_compose(outer, inner)
+  }
+
+  inline fn apply_packed(self, waiting: PackedAffine, value: Integer) -> Integer {
+    match waiting.form {
+      :small(small) => small.at(value)
+      :long(affine) => affine.at(value)
+    }
+  }
+}
+
+// How a run keeps an Affine. Callers have no use for it.
+pub type PackedAffine { form: Form }
+type Form = small(SmallAffine) | long(Box<Affine>)
+
+pub PackedAffine is Packs<Affine> {
+  fn pack(take waiting: Affine) -> PackedAffine { PackedAffine { form: :long(Box.of(waiting)) } }
+
+  fn unpack<R: Owned>(self, use: pure fn(Affine) -> R uses nothing) -> R {
+    match @form {
+      :small(small) => {
+        (scale, offset) = small.coefficients()
+        use(Affine { scale, offset })
+      }
+      :long(affine) => use(affine)
+    }
+  }
+}
+
+// The same as `partial`, or none if that's too large.
+inline fn small_partial(
+  label: Operation,
+  before: Inputs<Integer>,
+  after: Inputs<Integer>,
+) -> SmallAffine? {
+  match label {
+    :add(number) => SmallAffine.of(1, try small_sum(try small_sum(number, before), after))
+    :multiply(number) =>
+      SmallAffine.of(try small_product(try small_product(number, before), after), 0)
+    :subtract if before.nodes.is_empty() =>
+      SmallAffine.of(1, try i128(0).checked_sub(try small_sum(0, after)))
+    :subtract => {
+      others = try small_sum(try small_sum(0, before.part(1, before.nodes.size)), after)
+      SmallAffine.of(-1, try (try small_value(before.get(0))).checked_sub(others))
+    }
+  }
+}
+
+inline fn small_sum(start: i128, numbers: Inputs<Integer>) -> i128? {
+  var total = start
+  for at in 0..numbers.nodes.size {
+    total = try total.checked_add(try small_value(numbers.get(at)))
+  }
+
+  total
+}
+
+inline fn small_product(start: i128, numbers: Inputs<Integer>) -> i128? {
+  var total = start
+  for at in 0..numbers.nodes.size {
+    total = try total.checked_mul(try small_value(numbers.get(at)))
+  }
+
+  total
+}
+
+// These three keep the general code out of a round's loop.
+fn long_evaluate(label: Operation, children: Inputs<Integer>) -> Integer {
+  hint.no_inline()
+  Arithmetic {}.evaluate(label, values_of<Integer, Integer>(children))
+}
+
+fn long_partial(label: Operation, before: Inputs<Integer>, after: Inputs<Integer>) -> PackedAffine {
+  hint.no_inline()
+  (earlier, later) = (values_of<Integer, Integer>(before), values_of<Integer, Integer>(after))
+  PackedAffine.pack(Arithmetic {}.partial(label, earlier, later))
+}
+
+fn long_compose(outer: PackedAffine, inner: PackedAffine) -> PackedAffine {
+  hint.no_inline()
+  PackedAffine.pack(outer.unpack(last => inner.unpack(first => Arithmetic {}.compose(last, first))))
 }
 
 fn Affine.at(self, x: Integer) -> Integer { @scale.mul(x).add(@offset) }

@@ -1,3 +1,5 @@
+import random
+import ./cell { Cell }
 import ./reference { plain_fold }
 import ./samples { Family, Growth }
 import ./treefold { Tree, fold }
@@ -49,4 +51,74 @@ test "a large tree gets the plain fold's values" {
   labels = [Operation.add(7), :subtract, :multiply(-3), :add(-1), :subtract]
   tree = samples.labeled(samples.large(each(Family.all), 1000), labels)
   expect fold(Arithmetic {}, tree) == plain_fold(Arithmetic {}, tree.shape, tree.labels)
+}
+
+test "so does one whose numbers are at the edges of a word" {
+  edges = [
+    0,
+    1,
+    -1,
+    2,
+    1 << 31,
+    (1 << 62) - 1,
+    1 << 62,
+    -(1 << 62),
+    Int.max_value(),
+    Int.min_value(),
+  ]
+  shape = samples.large(each(Family.all), 150)
+  var rng = random.new(3)
+  for _ in 0..20 {
+    labels = List.filled_by(shape.size(), _ => {
+      number = edges[rng.below(edges.size)]
+      [Operation.add(number), :add(number), :multiply(number), :subtract][rng.below(4)]
+    })
+
+    tree = samples.labeled(shape, labels)
+    expect fold(Arithmetic {}, tree) == plain_fold(Arithmetic {}, shape, labels)
+  }
+}
+
+// Numbers on either side of each limit in the fast code.
+fn edge_integers() -> List<Integer> {
+  [0, 62, 63, 64, 125, 126, 127, 128, 192, 256].flat_map(bits => {
+    power = Integer.from_int(1).shl(Size(bits))
+    [power, power.sub_int(1), power.neg(), power.neg().add_int(1)].list()
+  })
+}
+
+test "a run's functions agree with the plain ones on children at the edges" {
+  label = each(Operation.add(Int.min_value()), :multiply(-1), :multiply(3), :subtract)
+  algebra = Arithmetic {}
+  edges = edge_integers()
+  for a in edges {
+    for b in edges {
+      cells = [a, b, b]
+      children = Inputs { cells, first: 0, nodes: [0, 1, 2] }
+      for count in 1..=3 {
+        expected = algebra.evaluate(label, cells[..count])
+        expect algebra.evaluate_inputs(label, children.part(0, count)) == expected
+        for gap in 0..count {
+          once = algebra.partial_inputs(label, children.part(0, gap), children.part(gap + 1, count))
+          expect algebra.apply_packed(once, cells[gap]) == expected
+          expect algebra.apply_packed(algebra.compose_packed(once, once), cells[gap])
+            == algebra.apply_packed(once, expected)
+        }
+      }
+    }
+  }
+}
+
+test "a cell with room set aside takes any integer, and then another" {
+  var cells = Integer.blanks(1 << 16)
+  edges = edge_integers()
+  for at, first in edges {
+    for other, second in edges {
+      edit cell = cells[at * edges.size + other]
+      cell.fill(first)
+      expect cell == first
+      cell.fill(second)
+      expect cell == second
+    }
+  }
 }

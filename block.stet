@@ -8,7 +8,7 @@ import ./outcome { Slot }
 internal type BlockBits = Int where 0 <= it <= 15
 
 // A node's value is this operation of the source's value.
-internal data Pending<A: Algebra> { operation: A.Waiting, source: Size }
+internal data Pending<A: Algebra> { operation: A.Packed, source: Size }
 
 internal type Block<A: Algebra> {
   internal readonly first: Size,
@@ -44,7 +44,7 @@ internal inline fn Block.put(edit self, edit cells: [A.Cell], node: Size, take s
   edit stage = @stages[node - @first]
   match take slot {
     :finished(value) => {
-      cells[node - @first] = A.Cell.of(value)
+      cells[node - @first].fill(value)
       @waiting -= Int((stage != untouched) & (stage != finished))
       stage = finished
     }

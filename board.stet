@@ -16,8 +16,8 @@ import ./worker { Worker }
 const sample_count = 16
 
 // How many jobs ahead a scattered round prefetches, and for how many of a node's children.
-const lookahead = 8
-const most_to_prefetch = 8
+const lookahead = 4
+const most_to_prefetch = 32
 
 internal type Board<A: Algebra> {
   internal readonly algebra: A,
@@ -42,7 +42,7 @@ internal fn Board.new(
     Block<A>.new(at * block_size, min(size - at * block_size, block_size))
   })
 
-  Board { algebra, shape, labels, cells: List.filled(size, A.Cell.blank()), block_bits, blocks }
+  Board { algebra, shape, labels, cells: A.Cell.blanks(size), block_bits, blocks }
 }
 
 internal inline fn Board.value(self, node: Size) -> read A.Value? {
@@ -95,10 +95,33 @@ internal inline fn Board.work(self, index: Size) -> Outcome<A> {
   }
 }
 
-// Jobs are usually done in order, so this asks for the inputs of one that's coming up.
+// Jobs are usually done in order, so this asks for what the next few will read. Each step needs the
+// memory that the one before it asked for, some jobs earlier.
 inline fn Board.prefetch_after(self, index: Size) {
-  job = @jobs.get(index + lookahead) else return
-  for child in @shape.children(job.node()).first_items(most_to_prefetch) { @cells.prefetch(child) }
+  if index + 4 * lookahead >= @jobs.size { return }
+
+  node = @jobs[index + 4 * lookahead].node()
+  @labels.prefetch(node)
+  @shape.prefetch(node)
+  @children_of_job(index + 3 * lookahead).prefetch(0)
+  each_of_first(@children_of_job(index + 2 * lookahead), child => @cells.prefetch(child))
+  if A.Cell.has_heap_words {
+    each_of_first(
+      @children_of_job(index + lookahead),
+      child => @cells[child].heap_words().prefetch(0),
+    )
+  }
+}
+
+inline fn Board.children_of_job(self, index: Size) -> [Size] {
+  @shape.children(@jobs[index].node())
+}
+
+// It goes four at a time, even if that repeats the last, so that the loop is easy to predict.
+inline fn each_of_first(children: [Size], visit: fn(Size)) {
+  for first in 0..min(children.size, most_to_prefetch) by 4 {
+    for lane in 0..4 { visit(children[min(first + lane, children.size - 1)]) }
+  }
 }
 
 internal fn Board.run_round(edit self) {

@@ -1,26 +1,33 @@
-// How a run stores values, and lends them to a job without copying them.
+// How a run stores values and operations, and lends them to a job without copying them.
 //
 // Callers have no use for this module. It is only public because Algebra names its types.
 
 pub module
 
+import big { Integer }
+import ./small { integer }
+
 // A place for one node's value. It's blank until the node is finished.
 internal trait Cell<Value: Owned + Copy>: Owned + Copy {
-  blank() -> Self uses nothing
-  of(take value: Value) -> Self uses nothing
+  blanks(count: Size) -> List<Self> uses nothing
+  fill(edit self, take value: Value) uses nothing
 
   // These two are only for cells that aren't blank.
   value(self) -> read Value uses nothing
   into_values(take cells: List<Self>) -> List<Value> uses nothing
+
+  // Any words that the value keeps elsewhere, and that are worth prefetching.
+  const has_heap_words: Bool = false
+  heap_words(self) -> [u64] uses nothing { [] }
 }
 
 // The cell for any type of value.
 pub type Optional<Value: Owned + Copy> { held: Value? }
 
 pub Optional<Value: Owned + Copy> is Cell<Value> {
-  fn blank() -> Optional<Value> { Optional { held: none } }
+  fn blanks(count: Size) -> List<Optional<Value>> { List.filled(count, Optional { held: none }) }
 
-  fn of(take value: Value) -> Optional<Value> { Optional { held: value } }
+  fn fill(edit self, take value: Value) { @held = value }
 
   fn value(self) -> read Value {
     @held else panic("a job's inputs are finished in earlier rounds")
@@ -37,10 +44,69 @@ pub Optional<Value: Owned + Copy> is Cell<Value> {
   }
 }
 
+// The smallest block that the allocator gives out has room for this many digits.
+const spare_digits = 4
+
+// An integer is its own cell, so a run's list of them is already its result.
+pub Integer is Cell<Integer> {
+  // A long list gets room for its digits now, in the order of the nodes. Left to the rounds, they'd
+  // be so mixed up among the threads' heaps that freeing the list would take four times as long.
+  fn blanks(count: Size) -> List<Integer> {
+    var cells = List.filled(count, integer(false, []))
+    if count < 1 << 16 { return cells }
+
+    cells.parallel_chunks(1 << 14, (_, edit chunk) => {
+      for edit cell in chunk { cell = integer(false, List.filled(spare_digits, 1)) }
+    })
+
+    cells
+  }
+
+  inline fn fill(edit self, take value: Integer) {
+    digits = value.magnitude.limbs
+    if not (@magnitude.limbs.size == spare_digits and 0 < digits.size <= spare_digits) {
+      self = value
+      return
+    }
+
+    var limbs = replace(edit self, integer(false, [])).magnitude.limbs
+    for at in 0..spare_digits { limbs[at] = digits[min(at, digits.size - 1)] }
+    limbs.truncate(digits.size)
+    self = integer(value.negative, limbs)
+  }
+
+  fn value(self) -> read Integer { self }
+
+  fn into_values(take cells: List<Integer>) -> List<Integer> { cells }
+
+  has_heap_words = true
+
+  fn heap_words(self) -> [u64] { @magnitude.limbs }
+}
+
+// A waiting operation, in the form that a run keeps.
+internal trait Packs<Waiting: Owned + Copy>: Owned + Copy {
+  pack(take waiting: Waiting) -> Self uses nothing
+  unpack<R: Owned>(self, use: pure fn(Waiting) -> R uses nothing) -> R uses nothing
+}
+
+// The form for any type of operation.
+pub type AsIs<Waiting: Owned + Copy> { internal waiting: Waiting }
+
+pub AsIs<Waiting: Owned + Copy> is Packs<Waiting> {
+  fn pack(take waiting: Waiting) -> AsIs<Waiting> { AsIs { waiting } }
+
+  fn unpack<R: Owned>(self, use: pure fn(Waiting) -> R uses nothing) -> R { use(@waiting) }
+}
+
 // The cells of some of a node's children, in order. `cells` starts at node `first`.
 pub type Inputs<C: Owned> { internal cells: [C], internal first: Size, internal nodes: [Size] }
 
 internal inline fn Inputs.get(self, at: Int) -> read C { @cells[@nodes[at] - @first] }
+
+internal inline fn Inputs.part(self, start: Int, end: Int) -> Inputs<C> {
+  Inputs { cells: @cells, first: @first, nodes: @nodes[start..end] }
+}
 
 internal inline fn values_of<Value: Owned + Copy, C: Cell<Value>>(
   inputs: Inputs<C>,

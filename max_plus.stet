@@ -3,7 +3,7 @@
 pub module
 
 import ./algebra { Algebra }
-import ./cell { Cell, Inputs }
+import ./cell { AsIs, Cell, Inputs }
 
 pub type Operation =
   // This number plus the children. On a leaf, it's just the number.
@@ -71,8 +71,8 @@ pub MaxPlus is Algebra {
     label: Operation,
     before: Inputs<Score>,
     after: Inputs<Score>,
-  ) -> Ramp {
-    match label {
+  ) -> AsIs<Ramp> {
+    waiting = match label {
       :plus(number) => Ramp {
         shift: sum_with(sum_with(:finite(number), before), after),
         floor: :minus_infinity,
@@ -82,14 +82,16 @@ pub MaxPlus is Algebra {
         floor: greatest_with(greatest_with(:minus_infinity, before), after),
       }
     }
+
+    AsIs { waiting }
   }
 }
 
 // A score is its own cell, so a run's list of them is already its result.
 pub Score is Cell<Score> {
-  fn blank() -> Score { :minus_infinity }
+  fn blanks(count: Size) -> List<Score> { List.filled(count, Score.minus_infinity) }
 
-  fn of(take value: Score) -> Score { value }
+  fn fill(edit self, take value: Score) { self = value }
 
   fn value(self) -> read Score { self }
 

@@ -8,7 +8,7 @@ import ./job { Job, Stage }
 internal type Slot<A: Algebra> =
   | untouched
   // The node's value is this operation of another node's value.
-  | waiting(A.Waiting, Size)
+  | waiting(A.Packed, Size)
   | finished(A.Value)
 
 // The result of one job, to be handed back to the run that it came from.
@@ -97,8 +97,8 @@ internal spec fn are_recorded<A: Algebra>(
 internal spec fn Slot.agrees(self, algebra: A, node: Size, values: [A.Value]) -> Bool {
   node < values.size and match self {
     :untouched => true
-    :waiting(operation, source) =>
-      source < values.size and gives(algebra, operation, values[source], values[node])
+    :waiting(operation, source) => source < values.size
+      and operation.unpack(waiting => gives(algebra, waiting, values[source], values[node]))
     :finished(value) => identical(value, values[node])
   }
 }

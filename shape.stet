@@ -81,6 +81,11 @@ internal inline fn Shape.count_and_first_child(self, node: Size) -> (Int, Size) 
   (end - start, @child_list.get(start) else 0)
 }
 
+// Asks for the memory that says where a node's children are.
+internal inline fn Shape.prefetch(self, node: Size) {
+  if @starts is :narrow(starts) { starts.prefetch(node) }
+}
+
 // Returns none for a root.
 pub fn Shape.parent(self, node: Size) -> Size? {
   require node < @size()

@@ -19,7 +19,7 @@ internal data Worker<A: Algebra> {
 // `block` is the one that has the node.
 internal inline fn Worker.final_value(self, node: Size, block: Block<A>) -> A.Value {
   if block.pending(node) is some(pending) {
-    @algebra.apply(pending.operation, @cells[pending.source - @first].value())
+    @algebra.apply_packed(pending.operation, @cells[pending.source - @first].value())
   } else {
     @algebra.evaluate_inputs(@labels[node], @inputs(@shape.children(node)))
   }
@@ -30,8 +30,8 @@ internal inline fn Worker.joined_operation(
   join: Join,
   outer_block: Block<A>,
   inner_block: Block<A>,
-) -> A.Waiting {
-  @algebra.compose(
+) -> A.Packed {
+  @algebra.compose_packed(
     if outer_block.pending(join.outer) is some(outer) {
       outer.operation
     } else {
@@ -46,7 +46,7 @@ internal inline fn Worker.joined_operation(
 }
 
 // What an untouched node will do with the value of the one child that it awaits.
-inline fn Worker.partial(self, node: Size, awaited: Size) -> A.Waiting {
+inline fn Worker.partial(self, node: Size, awaited: Size) -> A.Packed {
   children = @shape.children(node)
   var gap = 0
   while children[gap] != awaited { gap += 1 }
