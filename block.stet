@@ -39,6 +39,8 @@ internal inline fn Block.pending(self, node: Size) -> read Pending<A>? {
   @pendings.get(Int(@stages[node - @first]) - 1)
 }
 
+internal inline fn Block.prefetch(self, node: Size) { @stages.prefetch(node - @first) }
+
 // Records what a job has made. `cells` are those of this block's nodes.
 internal inline fn Block.put(edit self, edit cells: [A.Cell], node: Size, take slot: Slot<A>) {
   edit stage = @stages[node - @first]

@@ -13,10 +13,10 @@ import ./shape { Shape }
 import ./worker { Worker }
 
 // How many jobs are looked at to tell whether a round is scattered.
-const sample_count = 16
+const sample_count = 32
 
 // How many jobs ahead a scattered round prefetches, and for how many of a node's children.
-const lookahead = 4
+const lookahead = 6
 const most_to_prefetch = 32
 
 internal type Board<A: Algebra> {
@@ -64,7 +64,7 @@ internal spec fn Board.slots(self) -> List<Slot<A>> {
 
 internal fn Board.start_round(edit self, take jobs: [Job]) {
   @jobs = jobs
-  @is_scattered = @jobs.size >= @block_size() / 16 + 1 and 3 * @count_far_samples() > sample_count
+  @is_scattered = @jobs.size >= @block_size() / 16 + 1 and 6 * @count_far_samples() > sample_count
 }
 
 fn Board.count_far_samples(self) -> Int {
@@ -103,6 +103,7 @@ inline fn Board.prefetch_after(self, index: Size) {
   node = @jobs[index + 4 * lookahead].node()
   @labels.prefetch(node)
   @shape.prefetch(node)
+  @block_of(node).prefetch(node)
   @children_of_job(index + 3 * lookahead).prefetch(0)
   each_of_first(@children_of_job(index + 2 * lookahead), child => @cells.prefetch(child))
   if A.Cell.has_heap_words {
@@ -143,19 +144,29 @@ fn Board.shares(self) -> List<Int> {
 // Jobs that need nothing from another block are done in place. The rest make outcomes first.
 fn Board.run_by_blocks(edit self) {
   shares = @shares()
-  left = if @is_scattered { [] } else { @work_in_place(shares) }
-  var outcomes = parallel.filled_by(@blocks.size, at => {
-    count = if @is_scattered { shares[at + 1] - shares[at] } else { left[at].size }
-    List.filled_by(
-      count,
-      job => @work(shares[at] + if @is_scattered { job } else { left[at][job] }),
-    )
-  })
+  if not @is_scattered {
+    left = @work_in_place(shares)
+    return @record_wave(0, parallel.map(left, indexes => indexes.map(index => @work(index))))
+  }
 
+  // A few blocks at a time, so that their outcomes stay in the cache and reuse the same memory.
+  width = @blocks.size.ceil_div(@jobs.size / (4 * @block_size()))
+  for first in 0..@blocks.size by width {
+    outcomes = parallel.filled_by(min(width, @blocks.size - first), at => {
+      start = shares[first + at]
+      List.filled_by(shares[first + at + 1] - start, index => @work(start + index))
+    })
+
+    @record_wave(first, outcomes)
+  }
+}
+
+// `outcomes` has a list for each of some blocks, from `first` on.
+fn Board.record_wave(edit self, first: Int, take outcomes: List<List<Outcome<A>>>) {
   block_size = @block_size()
-  edit cells = @cells[..]
-  edit blocks = @blocks[..]
-  parallel.each_index(blocks.size, at => {
+  edit cells = @cells[first * block_size..]
+  edit blocks = @blocks[first..]
+  parallel.each_index(outcomes.size, at => {
     edit own = outcomes[at]
     own = record_block(edit own, edit blocks[at], edit cells.chunk_up_to(at, block_size))
   })
@@ -163,7 +174,7 @@ fn Board.run_by_blocks(edit self) {
   for strays in take outcomes { @record(strays) }
 }
 
-// Returns the jobs that each block has left, as indexes into its share.
+// Returns the indexes of the jobs that each block has left.
 fn Board.work_in_place(edit self, shares: [Int]) -> List<List<Size>> {
   var left = List.filled(@blocks.size, List<Size>())
   block_size = @block_size()
@@ -173,6 +184,7 @@ fn Board.work_in_place(edit self, shares: [Int]) -> List<List<Size>> {
     jobs = @jobs[shares[at]..shares[at + 1]]
     edit own_cells = cells.chunk_up_to(at, block_size)
     left[at] = work_in_block(@algebra, @shape, @labels, jobs, edit blocks[at], edit own_cells)
+      .map(index => Size(shares[at] + index))
   })
 
   left
@@ -267,7 +279,7 @@ fn record_block<A: Algebra>(
 ) -> List<Outcome<A>> {
   var strays = List<Outcome<A>>()
   for edit outcome in outcomes {
-    slot = replace(edit outcome.slot, :untouched)
+    slot = if A.Cell.is_plain { copy outcome.slot } else { replace(edit outcome.slot, :untouched) }
     if block.has(outcome.node) {
       block.put(edit cells, outcome.node, slot)
     } else {
@@ -282,8 +294,19 @@ fn record_block<A: Algebra>(
 // Records any outcomes, one after another.
 internal fn Board.record(edit self, take outcomes: List<Outcome<A>>) {
   block_size = @block_size()
-  for outcome in take outcomes {
-    at = outcome.node >> @block_bits
-    @blocks[at].put(edit @cells.chunk_up_to(at, block_size), outcome.node, outcome.slot)
+  for index in 0..outcomes.size {
+    if outcomes.get(index + 4 * lookahead) is some(later) {
+      @cells.prefetch(later.node)
+      @block_of(later.node).prefetch(later.node)
+    }
+
+    if outcomes.get(index + 2 * lookahead) is some(later) {
+      @cells[later.node].heap_words().prefetch(0)
+    }
+
+    node = outcomes[index].node
+    at = node >> @block_bits
+    slot = replace(edit outcomes[index].slot, :untouched)
+    @blocks[at].put(edit @cells.chunk_up_to(at, block_size), node, slot)
   }
 }

@@ -16,6 +16,9 @@ internal trait Cell<Value: Owned + Copy>: Owned + Copy {
   value(self) -> read Value uses nothing
   into_values(take cells: List<Self>) -> List<Value> uses nothing
 
+  // Whether values and operations own nothing, so that it's quicker to copy one than to take it.
+  const is_plain: Bool = false
+
   // Any words that the value keeps elsewhere, and that are worth prefetching.
   const has_heap_words: Bool = false
   heap_words(self) -> [u64] uses nothing { [] }

@@ -122,6 +122,16 @@ fn Contraction.survey(edit self) {
     edit own_awaited = awaited.chunk_up_to(block, block_size)
     edit own_margins = margins.chunk_up_to(block, block_size)
     each_bit(@live[block], at => {
+      forks = own_groups[at].remaining & ~own_singles[at]
+      if forks.count_ones() <= 16 {
+        each_bit(forks, bit => {
+          @shape.children(block * block_size + 64 * at + bit).prefetch(0)
+          own_awaited.prefetch(64 * at + bit)
+        })
+      }
+    })
+
+    each_bit(@live[block], at => {
       var survey = Survey.new(own_groups[at].remaining)
       each_bit(own_groups[at].remaining, bit => {
         place = 64 * at + bit

@@ -2,6 +2,7 @@
 
 pub module
 
+import parallel
 import ./algebra { Algebra }
 import ./cell { AsIs, Cell, Inputs }
 
@@ -89,7 +90,13 @@ pub MaxPlus is Algebra {
 
 // A score is its own cell, so a run's list of them is already its result.
 pub Score is Cell<Score> {
-  fn blanks(count: Size) -> List<Score> { List.filled(count, Score.minus_infinity) }
+  is_plain = true
+
+  // Writing a long list on all cores saves the small rounds from touching its pages one by one.
+  fn blanks(count: Size) -> List<Score> {
+    if count < 1 << 16 { return List.filled(count, Score.minus_infinity) }
+    parallel.filled_by(count, _ => Score.minus_infinity)
+  }
 
   fn fill(edit self, take value: Score) { self = value }
 

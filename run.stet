@@ -45,6 +45,8 @@ internal fn Run.with_blocks(
   labels: [A.Label],
   block_bits: BlockBits,
 ) -> Run<A> {
+  require labels.size == plan.shape.size()
+
   var board = Board.new(algebra, plan.shape, labels, block_bits)
   board.start_round(jobs_of(plan, 0))
   Run { plan, board }
