@@ -51,6 +51,53 @@ data Bounds { jobs: List<Int>, joins: List<Int> }
 
 // Returns the rounds that fold the tree up to its roots, followed by those of the reverse sweep.
 pub fn schedule(shape: Shape) -> List<List<Job>> {
+  if shape.size() <= 64 { schedule_one_group(shape) } else { schedule_by_blocks(shape) }
+}
+
+// Keeps all that it knows in words, since for a tiny tree the lists would cost more than the work.
+fn schedule_one_group(shape: Shape) -> List<List<Job>> {
+  require shape.size() <= 64
+
+  var awaits = [u64(0); 64], rounds = List<List<Job>>(), sweep = List<List<Job>>()
+  for node in 0..shape.size() {
+    for child in shape.children(node) { awaits[node] |= 1 << child }
+  }
+
+  var remaining = lowest_bits(shape.size())
+  while remaining != 0 {
+    var jobs = List<Job>(), recovery = List<Job>(), unpaired: u64 = 0, removed: u64 = 0
+    each_bit(remaining, node => {
+      awaited = awaits[node] & remaining
+      if awaited == 0 {
+        jobs.push(:finish(node))
+        removed |= 1 << node
+      } else if awaited.is_power_of_two() and (awaited & unpaired) != 0 {
+        inner = awaited.trailing_zeros()
+        awaits[node] = awaits[inner] & remaining
+        jobs.push(:join(Join { outer: node, inner, source: awaits[node].trailing_zeros() }))
+        recovery.push(:finish(inner))
+        removed |= awaited
+      } else if awaited.is_power_of_two() {
+        unpaired |= 1 << node
+      }
+    })
+
+    remaining &= ~removed
+    rounds.push(jobs)
+    if not recovery.is_empty() { sweep.push(recovery) }
+  }
+
+  with_sweep(rounds, sweep)
+}
+
+// `sweep` has a round for each one that had joins, in the same order.
+fn with_sweep(take rounds: List<List<Job>>, take sweep: List<List<Job>>) -> List<List<Job>> {
+  sweep.reverse()
+  rounds.append(sweep)
+  rounds
+}
+
+pub fn schedule_by_blocks(shape: Shape) -> List<List<Job>> {
   var left = Contraction.new(shape), rounds = List<List<Job>>(), sweep = List<List<Job>>()
   while left.live.any(groups => groups != 0) {
     left.find_stacked()
@@ -63,9 +110,7 @@ pub fn schedule(shape: Shape) -> List<List<Job>> {
     rounds.push(jobs)
   }
 
-  sweep.reverse()
-  rounds.append(sweep)
-  rounds
+  with_sweep(rounds, sweep)
 }
 
 // Does the first survey too, when a node just awaits all of its children.
