@@ -1,0 +1,80 @@
+// Builds a large forest from shuffled rows, and folds it on real threads in both ways. It has bushy
+// parts, whose rounds are scattered, and long chains, whose jobs are done in place.
+
+import parallel
+import random
+import treefold { Algebra, Plan, Run, Tree }
+import treefold/arithmetic { Arithmetic }
+import treefold/max_plus { MaxPlus }
+
+const size = 600_000
+
+// Each node hangs below a random earlier one, or else below the one just before it.
+fn shuffled_parents(chain_percent: Int, edit rng: random.Rng) -> List<Size?> {
+  var rows = List.filled_by(size, row => Size(row)), parents = List<Size?>.filled(size, none)
+  rng.shuffle(edit rows)
+  for at in 3..size {
+    parents[rows[at]] = rows[if rng.below(100) < chain_percent { at - 1 } else { rng.below(at) }]
+  }
+
+  parents
+}
+
+fn has_the_rows(tree: Tree<Int>, nodes: [Size], parents: [Size?]) -> Bool {
+  for row, node in nodes {
+    if tree.labels[node] != row { return false }
+    if tree.shape.parent(node) != parents[row].map(parent => nodes[parent]) { return false }
+    children = tree.shape.children(node)
+    if not children.all(child => child < node and tree.shape.parent(child) == node) { return false }
+    if not children.map(child => tree.labels[child]).is_sorted() { return false }
+  }
+
+  true
+}
+
+fn folds_plainly<A: Algebra + Copy>(
+  algebra: A,
+  plan: Plan,
+  labels: [A.Label],
+  are_same: fn([A.Value], [A.Value]) -> Bool,
+) -> Bool {
+  var expected = List<A.Value>()
+  for node, label in labels {
+    expected.push(algebra.evaluate(label, plan.shape.children(node).map(child => expected[child])))
+  }
+
+  var own = Run.new(algebra, plan, labels), callers = Run.new(algebra, plan, labels)
+  while not own.is_done() {
+    own.run_round()
+    callers.end_round(parallel.filled_by(callers.jobs().size, index => callers.work(index)))
+  }
+
+  are_same(own.into_values(), expected) and are_same(callers.into_values(), expected)
+}
+
+fn main() -> u8 {
+  var rng = random.new(1)
+  for chain_percent in [0, 90] {
+    parents = shuffled_parents(chain_percent, edit rng)
+    (tree, nodes) = Tree<Int>.from_parents(List.filled_by(size, row => row), parents)
+    plan = Plan.new(tree.shape)
+    scores =
+      List.filled_by(size, _ => [max_plus.Operation.plus(rng.below(99) - 49), :max][rng.below(2)])
+    sums = List.filled_by(size, node => {
+      if tree.shape.children(node).size == 1 and rng.below(4) == 0 {
+        return arithmetic.Operation.multiply(1 - rng.below(1 << 20))
+      }
+
+      if rng.below(2) == 0 { :add(rng.below(Int.max_value())) } else { :subtract }
+    })
+
+    if not has_the_rows(tree, nodes, parents)
+        or not folds_plainly(MaxPlus {}, plan, scores, (a, b) => a == b)
+        or not folds_plainly(Arithmetic {}, plan, sums, (a, b) => a == b) {
+      Log.line("something differs, with {chain_percent}% of the nodes in chains")
+      return 1
+    }
+  }
+
+  0
+}
