@@ -62,6 +62,7 @@ internal spec fn Board.slots(self) -> List<Slot<A>> {
   range_list(0, @cells.size).map(node => @block_of(node).slot(node, @cells[node]))
 }
 
+// A round is scattered if over a sixth of its jobs read a node that's more than a block away.
 internal fn Board.start_round(edit self, take jobs: [Job]) {
   @jobs = jobs
   @is_scattered = @jobs.size >= @block_size() / 16 + 1 and 6 * @count_far_samples() > sample_count
@@ -126,12 +127,22 @@ inline fn each_of_first(children: [Size], visit: fn(Size)) {
 }
 
 internal fn Board.run_round(edit self) {
-  // A round that fills only a few blocks is shared out by jobs, since each one may be costly.
-  if @jobs.size < 4 * @block_size() {
-    @record_in_order(parallel.filled_by(@jobs.size, index => @work(index)))
-  } else {
-    @run_by_blocks()
+  // Blocks only keep the cores busy if there are enough shares, and none has too much.
+  if @jobs.size >= 4 * @block_size() {
+    shares = @shares()
+    if @are_fair(shares) { return @run_by_blocks(shares) }
   }
+
+  @record_in_order(parallel.filled_by(@jobs.size, index => @work(index)))
+}
+
+// A share can only outgrow its block in a sweep whose nodes are far out of order.
+fn Board.are_fair(self, shares: [Int]) -> Bool {
+  for at in 1..shares.size {
+    if shares[at] - shares[at - 1] > @block_size() { return false }
+  }
+
+  true
 }
 
 // Where each block's share of the jobs starts, and lastly where they end.
@@ -142,22 +153,25 @@ fn Board.shares(self) -> List<Int> {
 }
 
 // Jobs that need nothing from another block are done in place. The rest make outcomes first.
-fn Board.run_by_blocks(edit self) {
-  shares = @shares()
+fn Board.run_by_blocks(edit self, shares: [Int]) {
   if not @is_scattered {
     left = @work_in_place(shares)
     return @record_wave(0, parallel.map(left, indexes => indexes.map(index => @work(index))))
   }
 
   // A few blocks at a time, so that their outcomes stay in the cache and reuse the same memory.
-  width = @blocks.size.ceil_div(@jobs.size / (4 * @block_size()))
-  for first in 0..@blocks.size by width {
-    outcomes = parallel.filled_by(min(width, @blocks.size - first), at => {
+  var first = 0
+  while first < @blocks.size {
+    width = shares[first..@blocks.size].partition_point(
+      start => start < shares[first] + 4 * @block_size()
+    )
+    outcomes = parallel.filled_by(width, at => {
       start = shares[first + at]
       List.filled_by(shares[first + at + 1] - start, index => @work(start + index))
     })
 
     @record_wave(first, outcomes)
+    first += width
   }
 }
 

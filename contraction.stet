@@ -166,6 +166,8 @@ fn Contraction.survey(edit self) {
     edit own_singles = singles.chunk_up_to(block, 64)
     edit own_awaited = awaited.chunk_up_to(block, block_size)
     edit own_margins = margins.chunk_up_to(block, block_size)
+
+    // Once few nodes are left, each one's children are a cache miss, so ask for them all first.
     each_bit(@live[block], at => {
       forks = own_groups[at].remaining & ~own_singles[at]
       if forks.count_ones() <= 16 {

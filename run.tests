@@ -78,6 +78,13 @@ test "so does a large tree" {
   check_blocks(shape, 4)
 }
 
+test "so does one whose sweep goes from the last node to the first" {
+  var shape = Shape.new()
+  inners = List.filled_by(40, _ => shape.add([shape.add([])]))
+  for inner in reverse inners { _ = shape.add([inner]) }
+  check_blocks(shape, 2)
+}
+
 test "the root is finished before the reverse sweep" {
   plan = Plan.new(samples.large(:spine, 5))
   labels = numbers(plan.shape)
