@@ -254,6 +254,9 @@ fn record_blocks<A: Algebra>(
   edit cells: [A.Cell],
   block_size: Size,
 ) -> List<Outcome<A>> {
+  require not blocks.is_empty()
+  decreases blocks.size
+
   if outcomes.is_empty() { return [] }
   if blocks.size == 1 {
     return record_block(edit outcomes, edit blocks[0], edit cells)

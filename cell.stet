@@ -10,7 +10,9 @@ import ./small { integer }
 // A place for one node's value. It's blank until the node is finished.
 internal trait Cell<Value: Owned + Copy>: Owned + Copy {
   blanks(count: Size) -> List<Self> uses nothing
+
   fill(edit self, take value: Value) uses nothing
+    claim identical(@value(), old value)
 
   // These two are only for cells that aren't blank.
   value(self) -> read Value uses nothing

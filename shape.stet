@@ -16,7 +16,7 @@ pub type Shape {
   starts: Column = :narrow([0]),
   parents: Column = :narrow([]),
 }
-  tested claim @starts.size() == @parents.size() + 1
+  claim @starts.size() == @parents.size() + 1
   tested claim @starts.get(0) == 0 and @starts.get(@parents.size()) == @child_list.size
   tested claim every node in 0..@parents.size() { @starts.get(node) <= @starts.get(node + 1) }
   // A node's children come before it, have no other parent, and are all different.
@@ -55,7 +55,7 @@ pub fn Shape.new() -> Shape { Shape {} }
 
 // Makes the copy on all cores.
 internal fn Shape.duplicate(self) -> Shape {
-  tested claim result == self
+  claim result == self
 
   Shape {
     child_list: duplicate(@child_list),
