@@ -5,6 +5,9 @@
   where the ordinary fold wouldn't, as in `(0 * big) * big`. So it uses integers of any size.
 - **Should a very wide node be split among workers?** That would ask more of the user's operations
   than lawful composition. So one job folds all of a node's children.
+- **May `from_parents` number the nodes in another order?** Keeping each subtree together should
+  speed up a bushy tree's runs, which mostly wait for memory. But callers can see the numbers, so
+  they stay as they were.
 
 ## Rules that must always hold
 1. If my operations compose lawfully, every node gets the value that an ordinary bottom-up fold

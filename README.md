@@ -65,37 +65,49 @@ For your own, give a type a line for `Algebra`, as the demo's `Markup` does. It 
 | `compose(outer, inner)` | The operation that does `inner` and then `outer` |
 | `apply(waiting, value)` | An operation's result |
 
-They have to obey two laws, which nothing checks for you. Nothing has to be commutative.
+Leave out the trait's other members, which are how the supplied operations run faster. These four
+have to obey two laws, which nothing checks for you. Nothing has to be commutative.
 
     apply(partial(label, before, after), x) == evaluate(label, before + [x] + after)
     apply(compose(outer, inner), x) == apply(outer, apply(inner, x))
 
 ## What it costs
-A tree of n nodes takes at most 2n jobs, and planning is linear, on one thread. One job folds all of
-a node's children, so split a very wide node if you want it shared out.
+A tree of n nodes takes at most 2n jobs, and planning is linear. `from_parents`, `Plan.new` and
+`end_round` use all cores too, and `end_round` is fastest if the outcomes are in the jobs' order.
+One job folds all of a node's children, so split a very wide node if you want it shared out.
 
-Rounds pay when the operations are costly. With ones as cheap as `max_plus`, a plain loop is much
-faster. On four cores, a thin tree of ten million nodes took 0.6 s to plan and 0.8 s to run, in 45
-rounds and under 2 GB, where the plain loop took 0.1 s. test/large_tree.stet measures that.
+A shape takes 16 bytes a node. A plan has a copy of it, and 25 bytes for each job.
+
+Rounds pay when the operations are costly. With ones as cheap as `max_plus`, they about keep up with
+a plain loop. On four cores, a thin tree of ten million nodes took 0.11 s to plan and 0.09 s to run,
+in 45 rounds and 1.1 GB, where the plain loop took 0.08 s. test/large_tree.stet measures that, and
+bench/ times other shapes and sizes.
 
 ## What's proved
-- **The values.** If your operations obey the laws, `fold` gives every node the value of the
-  ordinary bottom-up fold, with children in order. So does a run that's given its own outcomes.
-  This is about calls that return, and supposes that `apply` returns where a law's right side does.
+- **The supplied operations' four functions** obey both laws whenever their calls return.
+  Arithmetic's sums, differences and products are exact, and so are the sum and the maximum of a
+  `max_plus` node's children. A run calls faster versions of them, and that those give the same
+  values is only tested.
+- **The check on a round's outcomes** refuses just those that don't match the round's jobs. The
+  shortcut for outcomes that come in order is only tested.
+
+## What's only tested
+The first four were proved before the package was tuned. They're still written as claims, marked
+`tested`, and have yet to be proved of the new code.
+- **The values.** If your operations obey the laws, every node gets the value of the ordinary
+  bottom-up fold, with children in order. The tests compare runs with a plain fold on every forest
+  of up to eight nodes, and on generated and large ones. The scripts in test/ do so on real threads.
 - **Independence.** Each job needs only what earlier rounds have made, and no job reads or changes a
   node that another job in its round changes.
 - **The rounds.** There are at most 5 for each binary digit of the node count, counting the sweep,
-  and after the last one every node has a value.
-- **The supplied operations** obey both laws whenever their calls return. Arithmetic's sums,
-  differences and products are exact, and so are the sum and the maximum of a `max_plus` node's
-  children. That their calls do return, as the proof of the values supposes, is only tested.
+  and after the last one every node has a value. The tests compare them, job for job, with those of
+  a plain planner.
 - **Refusals.** A Shape is always a forest. `add` refuses just the children that are unknown, taken
-  or repeated, and `end_round` just the outcomes that don't match the round's jobs. Neither changes
-  anything when it refuses.
+  or repeated. Neither it nor `end_round` changes anything when it refuses.
+- `from_parents`, which is compared with a plain version, the limit of 2n jobs, the root being
+  finished before the sweep, and which case a refusal reports.
 
-`from_parents`, the limit of 2n jobs, the root being finished before the sweep, and which case a
-refusal reports are only tested. The tests also compare runs with a plain fold on every forest of up
-to eight nodes, and on generated and large ones. That a `max_plus` sum fits an i128 is checked at run
-time, though no tree that fits in memory has enough nodes to overflow it. Node numbers, job indexes
-and the number of labels are checked at run time too, and a wrong one panics, except as `add` and
-`from_parents` refuse it.
+A shape of over four billion nodes switches to wider numbers. Those are tested by themselves, but no
+tree that large is. That a `max_plus` sum fits an i128 is checked at run time, though no tree that
+fits in memory has enough nodes to overflow it. Node numbers, job indexes and the number of labels
+are checked at run time too, and a wrong one panics, except as `add` and `from_parents` refuse it.
