@@ -5,7 +5,6 @@
 pub module
 
 import big { Integer }
-import hint
 import ./algebra { Algebra }
 import ./cell { Inputs, Packs, values_of }
 import ./small { SmallAffine, small_value, to_integer }
@@ -165,20 +164,17 @@ inline fn small_product(start: i128, numbers: Inputs<Integer>) -> i128? {
   total
 }
 
-// These three keep the general code out of a round's loop.
+// These three are for numbers that are too large for the fast code.
 fn long_evaluate(label: Operation, children: Inputs<Integer>) -> Integer {
-  hint.no_inline()
   Arithmetic {}.evaluate(label, values_of<Integer, Integer>(children))
 }
 
 fn long_partial(label: Operation, before: Inputs<Integer>, after: Inputs<Integer>) -> PackedAffine {
-  hint.no_inline()
   (earlier, later) = (values_of<Integer, Integer>(before), values_of<Integer, Integer>(after))
   PackedAffine.pack(Arithmetic {}.partial(label, earlier, later))
 }
 
 fn long_compose(outer: PackedAffine, inner: PackedAffine) -> PackedAffine {
-  hint.no_inline()
   PackedAffine.pack(outer.unpack(last => inner.unpack(first => Arithmetic {}.compose(last, first))))
 }
 

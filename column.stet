@@ -1,6 +1,5 @@
 // A list of node numbers, at half the size of a List<Size> for as long as they fit.
 
-import hint
 import parallel
 
 // No number is greater than the column's size, so only a column of billions has to be wide.
@@ -45,10 +44,7 @@ pub inline fn Column.push(edit self, number: Size) {
   }
 }
 
-pub fn Column.widen(edit self) {
-  hint.no_inline()
-  self = :wide(List.filled_by(@size(), at => @get(at)))
-}
+pub fn Column.widen(edit self) { self = :wide(List.filled_by(@size(), at => @get(at))) }
 
 pub fn Column.duplicate(self) -> Column {
   match self {

@@ -2,7 +2,6 @@
 
 part numbering
 
-import hint
 import parallel
 import ./bits { Bits }
 import ./column { Column, duplicate, most_narrow }
@@ -129,7 +128,6 @@ inline fn adopt(edit parents: Column, children: [Size], parent: Size) fails BadC
 // Lets go of the children before the one that couldn't be adopted, and says what's wrong. A child
 // that's listed twice is only reported if none is unknown or taken.
 fn refuse(edit parents: Column, children: [Size], stuck_at: Size) -> BadChild {
-  hint.no_inline()
   for child in children[..stuck_at] { parents.set(child, no_parent) }
 
   for child in children[stuck_at..] {
