@@ -10,3 +10,10 @@ test "a column keeps its numbers when it's widened, and then holds larger ones" 
   expect column.size() == 4 and column.get(0) == most_narrow
   expect column.pair(1) == (1 << 32, 1) and column.get(3) == 1 << 40
 }
+
+test "a column that's long enough to be copied on all cores keeps its numbers" {
+  var column = Column.narrow(List.filled_by((1 << 16) + each(-1, 0, 1), at => u32(at)))
+  expect column.duplicate() == column
+  column.widen()
+  expect column.duplicate() == column
+}

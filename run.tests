@@ -1,4 +1,5 @@
 import random
+import ./max_plus { MaxPlus, Score }
 import ./reference { Spelling, numbers, plain_fold }
 import ./samples { Family, Growth }
 import ./shape { Shape }
@@ -103,6 +104,32 @@ test "a round can't end without one of its jobs, and can be tried again" {
 
   run.end_round([run.work(2), run.work(0), run.work(2), run.work(1)])
   expect run.round == 1 and run.value(0) == "0()"
+}
+
+// A round this large is checked in several parts, and any one of them may have the fault.
+test "a round of thousands of jobs is refused for one bad outcome, wherever that is" {
+  plan = Plan.new(samples.large(:spine, 20_003))
+  labels = List.filled(plan.shape.size(), max_plus.Operation.plus(1))
+  var run = Run.new(MaxPlus {}, plan, labels)
+  late = run.work(1)
+  run.run_round()
+  outcomes = List.filled_by(run.jobs().size, index => run.work(index))
+  expect outcomes.size == 5001
+
+  for index in [0, 1, 2499, 2500, 2501, 4999, 5000] {
+    var wrong = copy outcomes
+    wrong[index] = outcomes[(index + 1) % outcomes.size]
+    expect run.end_round(wrong) fails :missing(missing) and missing == index
+    wrong[index] = late
+    expect run.end_round(wrong) fails :from_another_round
+    wrong.remove(index)
+    expect run.end_round(wrong) fails :missing(lost) and lost == index
+  }
+
+  expect run.round == 1 and run.value(2) is none
+  run.end_round(outcomes)
+  while not run.is_done() { run.run_round() }
+  expect run.into_values() == List.filled_by(labels.size, node => Score.finite(node + 1))
 }
 
 test "a late outcome from an earlier round is refused" {

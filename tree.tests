@@ -125,3 +125,21 @@ test "so is a large table, shuffled or not, and with a cycle" {
   check_numbering(parents, 1)
   expect Tree<Size>.from_parents(rows, parents) fails :cycle(row) and row == root
 }
+
+// A table this large is checked in several parts, and any one of them may have the fault.
+test "a table of many thousands of rows is refused for one bad row, wherever that is" {
+  size = 20_000
+  row = Size(each(1, 9000, 16_383, size - 3))
+  labels = List.filled(size, 0)
+  var parents = List.filled_by(size, at => if at == 0 { none } else { some(Size(0)) })
+
+  parents[row] = Size(size)
+  expect Tree<Int>.from_parents(labels, parents) fails :unknown(unknown) and unknown == row
+
+  // No climb gets to a cycle that has no leaf below it.
+  (parents[row], parents[row + 1]) = (row + 1, row)
+  expect Tree<Int>.from_parents(labels, parents) fails :cycle(bare) and bare == row
+
+  parents[row + 2] = row + 1
+  expect Tree<Int>.from_parents(labels, parents) fails :cycle(leafy) and leafy == row
+}
