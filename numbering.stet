@@ -36,6 +36,11 @@ internal fn number_rows<Label: Owned + Copy>(
   least_share: Size = 1 << 14,
 ) -> Numbered<Label>? {
   require labels.size == parents.size, least_share > 0
+  claim if result is some(table) {
+    is_table(table.shape, parents, table.nodes)
+      and table.labels.size == labels.size
+      and every row, node in table.nodes { identical(table.labels[node], labels[row]) }
+  }
 
   size = parents.size
   if size >= most_narrow { return none }
@@ -43,7 +48,8 @@ internal fn number_rows<Label: Owned + Copy>(
 
   // The roots go below an extra row, which spares each loop a test.
   above = parallel.map(parents, parent => u32(parent else size))
-  siblings = count_siblings(above)
+  prove has_parents(above, parents)
+  siblings = count_siblings(above, proof_only(parents))
   rows = try list_climbs(above, siblings.counts, max(size.ceil_div(8), least_share))
 
   (nodes, starts) = parallel.both_complete(
@@ -56,47 +62,110 @@ internal fn number_rows<Label: Owned + Copy>(
     nodes.get(above[row]) else no_parent
   })
 
-  if has_cycle(above, nodes, parent_nodes) { return none }
+  if not is_bottom_up(above, rows, nodes, parent_nodes) { return none }
+  proof {
+    prove every row, node in nodes { node < size and rows[node] == row }
+    inverts_both_ways(rows, nodes)
+    prove has_parent_nodes(parent_nodes, parents, nodes)
+    prove has_starts(starts, parents, rows)
+  }
 
-  // Where each row goes in the child list. A root goes past its end.
-  places = parallel.filled_by(size, row => {
-    starts.prefetch(parent_nodes.get(row + lookahead) else 0)
-    if above[row] == size { starts[size] } else { starts[parent_nodes[row]] + siblings.ranks[row] }
-  })
-
-  (child_list, node_parents) = parallel.both_complete(
-    () => scatter(places, starts[size], row => nodes[row]),
-    () => gather(parent_nodes, rows),
+  child_list = list_children(
+    above,
+    siblings,
+    nodes,
+    starts,
+    parent_nodes,
+    proof_only(parents),
+    proof_only(rows),
   )
-
   Numbered {
-    shape: Shape {
-      child_list: widened(child_list),
-      starts: :narrow(starts),
-      parents: :narrow(node_parents),
-    },
+    shape: assemble(
+      child_list,
+      starts,
+      gather(parent_nodes, rows),
+      proof_only(parents),
+      proof_only(rows),
+      proof_only(nodes),
+    ),
     labels: gather(labels, rows),
     nodes: widened(nodes),
   }
 }
 
-// A climb that goes round a cycle leaves a row whose parent doesn't come after it.
-fn has_cycle(above: [u32], nodes: [u32], parent_nodes: [u32]) -> Bool {
-  size = above.size
-  parallel.fold(
-    size,
-    size / 4096 + 1,
-    false,
-    (edit found, row) => {
-      found = found | ((parent_nodes[row] <= nodes[row]) & (above[row] != size))
-    },
-    (edit found, take later) => { found = found or later },
-  )
+// Whether each row is in a climb, and comes before its parent. A climb that goes round a cycle
+// breaks that. This is all that the proofs need to know about the climbs.
+fn is_bottom_up(above: [u32], rows: [u32], nodes: [u32], parent_nodes: [u32]) -> Bool {
+  require rows.size == above.size, nodes.size == above.size, parent_nodes.size == above.size
+  claim result == every row, node in nodes {
+    (node != 0 or rows[0] == row) and (node < parent_nodes[row] or above[row] == above.size)
+  }
+
+  (size, first_row) = (above.size, rows.first() else 0)
+  holds_below(size, row => {
+    ((nodes[row] != 0) | (row == first_row))
+      & ((nodes[row] < parent_nodes[row]) | (above[row] == size))
+  })
 }
 
-fn count_siblings(above: [u32]) -> Siblings {
+fn list_children(
+  above: [u32],
+  siblings: Siblings,
+  nodes: [u32],
+  starts: [u32],
+  parent_nodes: [u32],
+  parents: ProofOnly<List<Size?>>,
+  rows: ProofOnly<List<u32>>,
+) -> List<u32> {
+  proved require has_parents(above, parents) and has_ranks(siblings.ranks, parents, parents.size)
+  proved require are_inverse(rows, nodes) and has_parent_nodes(parent_nodes, parents, nodes)
+  proved require has_starts(starts, parents, rows)
+  claim has_children(result, starts, parents, rows, nodes)
+
+  // Where each row goes in the child list. A root goes past its end.
+  size = above.size
+  places = parallel.filled_by(size, row => {
+    starts.prefetch(parent_nodes.get(row + lookahead) else 0)
+    if above[row] == size { starts[size] } else { starts[parent_nodes[row]] + siblings.ranks[row] }
+  })
+
+  proof places_are_apart(places, siblings.ranks, starts, parents, rows, nodes)
+  scatter(places, starts[size], row => nodes[row])
+}
+
+fn assemble(
+  child_list: [u32],
+  take starts: List<u32>,
+  take node_parents: List<u32>,
+  parents: ProofOnly<List<Size?>>,
+  rows: ProofOnly<List<u32>>,
+  nodes: ProofOnly<List<u32>>,
+) -> Shape {
+  proved require are_inverse(rows, nodes) and has_starts(starts, parents, rows)
+  proved require has_children(child_list, starts, parents, rows, nodes)
+  proved require node_parents.size == rows.size
+    and every node, row in rows { is_parent_node(node_parents[node], row, parents, nodes) }
+  claim is_table(result, parents, nodes)
+
+  prove every node in 0..rows.size {
+    every at in starts[node]..starts[node + 1] {
+      child_list[at] == nodes[child_rows(parents, rows[node])[at - starts[node]]]
+    }
+  }
+
+  Shape { child_list: widened(child_list), starts: :narrow(starts), parents: :narrow(node_parents) }
+}
+
+fn count_siblings(above: [u32], parents: ProofOnly<List<Size?>>) -> Siblings {
+  proved require has_parents(above, parents)
+  claim result.counts.size == above.size + 1 and has_ranks(result.ranks, parents, parents.size)
+  claim every row in 0..above.size { result.counts[row] == child_rows(parents, row).size }
+
   var counts = List<u32>.filled(above.size + 1, 0), ranks = List<u32>.filled(above.size, 0)
   for row, parent in above {
+    invariant every other in 0..above.size { counts[other] == rows_below(parents, other, row).size }
+    invariant has_ranks(ranks, parents, row)
+
     counts.prefetch(above.get(row + lookahead) else 0)
     ranks[row] = counts[parent]
     counts[parent] += 1
@@ -107,6 +176,8 @@ fn count_siblings(above: [u32]) -> Siblings {
 
 // Returns each node's row, or none if some rows are above no leaf, and so on a cycle.
 fn list_climbs(above: [u32], counts: [u32], share_size: Size) -> List<u32>? {
+  claim if result is some(rows) { rows.size == above.size }
+
   size = above.size
   var shares = parallel.filled_by(size.ceil_div(share_size), share => {
     leaves = leaves_in(counts, share * share_size, min((share + 1) * share_size, size))
@@ -250,11 +321,22 @@ fn climb_abreast(
   count
 }
 
-fn widened(numbers: [u32]) -> List<Size> { parallel.map(numbers, number => Size(number)) }
+fn widened(numbers: [u32]) -> List<Size> {
+  claim result == numbers
+
+  parallel.map(numbers, number => Size(number))
+}
 
 fn running_totals(counts: [u32]) -> List<u32> {
+  claim result.size == counts.size + 1 and result[0] == 0
+  claim every at, count in counts { result[at + 1] == result[at] + count }
+  claim is_rising(result)
+
   var totals = List<u32>.filled(counts.size + 1, 0), total: u32 = 0
   for at, count in counts {
+    invariant totals[0] == 0 and totals[at] == total and is_rising(totals[..=at])
+    invariant every earlier in 0..at { totals[earlier + 1] == totals[earlier] + counts[earlier] }
+
     total += count
     totals[at + 1] = total
   }
@@ -263,6 +345,9 @@ fn running_totals(counts: [u32]) -> List<u32> {
 }
 
 fn gather<T: Owned + Copy>(items: [T], places: [u32]) -> List<T> {
+  claim result.size == places.size
+  claim every at, place in places { place < items.size and identical(result[at], items[place]) }
+
   parallel.filled_by(places.size, at => {
     items.prefetch(places.get(at + lookahead) else 0)
     copy items[places[at]]
@@ -271,8 +356,19 @@ fn gather<T: Owned + Copy>(items: [T], places: [u32]) -> List<T> {
 
 // Returns a list of this size that has `item(at)` at `places[at]`, for the places that are in it.
 inline fn scatter(places: [u32], size: Size, item: pure fn(Int) -> u32) -> List<u32> {
+  claim result.size == size
+  claim every place, found in result {
+    (any at in 0..places.size { places[at] == place and found == item(at) })
+      or (found == 0 and every other in places { other != place })
+  }
+
   var items = List<u32>.filled(size, 0)
   for at, place in places {
+    invariant every other, found in items {
+      (any earlier in 0..at { places[earlier] == other and found == item(earlier) })
+        or (found == 0 and every earlier in 0..at { places[earlier] != other })
+    }
+
     items.prefetch(places.get(at + lookahead) else 0)
     if place < size { items[place] = item(at) }
   }

@@ -1,10 +1,12 @@
 // Which node is whose child, apart from what the nodes hold.
 
-part numbering
+part numbering, proofs/numbering
 
 import parallel
 import ./bits { Bits }
 import ./column { Column, duplicate, most_narrow }
+import ./parts { holds_below }
+import ./table { child_rows, is_below, is_table, rows_below }
 
 // Nodes are numbered from 0 in the order that they're added, so a child's number is always below
 // its parent's. There may be several roots.
@@ -16,10 +18,10 @@ pub type Shape {
   parents: Column = :narrow([]),
 }
   claim @starts.size() == @parents.size() + 1
-  tested claim @starts.get(0) == 0 and @starts.get(@parents.size()) == @child_list.size
-  tested claim every node in 0..@parents.size() { @starts.get(node) <= @starts.get(node + 1) }
+  claim @starts.get(0) == 0 and @starts.get(@parents.size()) == @child_list.size
+  claim every node in 0..@parents.size() { @starts.get(node) <= @starts.get(node + 1) }
   // A node's children come before it, have no other parent, and are all different.
-  tested claim every node in 0..@parents.size() {
+  claim every node in 0..@parents.size() {
     every at in @starts.get(node)..@starts.get(node + 1) {
       @child_list[at] < node
         and @parents.get(@child_list[at]) == node
@@ -27,7 +29,7 @@ pub type Shape {
     }
   }
   // A node is among its parent's children.
-  tested claim every node in 0..@parents.size() {
+  claim every node in 0..@parents.size() {
     above = @parents.get(node)
     if above != no_parent {
       above < @parents.size()
@@ -67,8 +69,8 @@ pub fn Shape.size(self) -> Size { @parents.size() }
 
 pub fn Shape.children(self, node: Size) -> [Size] {
   require node < @size()
-  tested claim every child in result { child < node and @parent(child) == node }
-  tested claim result.all_distinct(child => child)
+  claim every child in result { child < node and @parent(child) == node }
+  claim result.all_distinct(child => child)
 
   (start, end) = @starts.pair(node)
   @child_list[start..end]
@@ -95,15 +97,13 @@ pub fn Shape.parent(self, node: Size) -> Size? {
 
 // Adds a node above these roots, which become its children in this order, and returns its number.
 pub inline fn Shape.add(edit self, children: [Size]) -> Size fails BadChild {
-  tested claim succeeds == (old self).can_adopt(children)
-  tested claim if fails { identical(self, old self) }
-  tested claim if succeeds {
+  claim succeeds == (old self).can_adopt(children)
+  claim if fails { identical(self, old self) }
+  claim if succeeds {
     result == (old self).size() and @size() == result + 1 and @children(result) == children
   }
 
-  tested claim every other in 0..(old self).size() {
-    @children(other) == (old self).children(other)
-  }
+  claim every other in 0..(old self).size() { @children(other) == (old self).children(other) }
 
   node = @size()
   adopt(edit @parents, children, node)
@@ -116,9 +116,16 @@ pub inline fn Shape.add(edit self, children: [Size]) -> Size fails BadChild {
 
 // Gives all of the children this parent, or else none of them.
 inline fn adopt(edit parents: Column, children: [Size], parent: Size) fails BadChild {
+  proved require parent == parents.size()
+  claim succeeds == are_free(old parents, children)
+  claim if fails { parents == old parents } else { has_adopted(old parents, children, parents) }
+
   for at, child in children {
+    invariant are_free(old parents, children[..at])
+    invariant has_adopted(old parents, children[..at], parents)
+
     if child >= parents.size() or parents.get(child) != no_parent {
-      fail refuse(edit parents, children, at)
+      fail refuse(edit parents, children, at, proof_only(old parents))
     }
 
     parents.set(child, parent)
@@ -127,8 +134,21 @@ inline fn adopt(edit parents: Column, children: [Size], parent: Size) fails BadC
 
 // Lets go of the children before the one that couldn't be adopted, and says what's wrong. A child
 // that's listed twice is only reported if none is unknown or taken.
-fn refuse(edit parents: Column, children: [Size], stuck_at: Size) -> BadChild {
-  for child in children[..stuck_at] { parents.set(child, no_parent) }
+fn refuse(
+  edit parents: Column,
+  children: [Size],
+  stuck_at: Size,
+  before: ProofOnly<Column>,
+) -> BadChild {
+  proved require stuck_at < children.size and are_free(before, children[..stuck_at])
+  proved require has_adopted(before, children[..stuck_at], parents)
+  claim parents == before
+
+  for at, child in children[..stuck_at] {
+    invariant has_adopted(before, children[at..stuck_at], parents)
+
+    parents.set(child, no_parent)
+  }
 
   for child in children[stuck_at..] {
     if child >= parents.size() { return :unknown(child) }
@@ -144,10 +164,24 @@ pub spec fn Shape.can_adopt(self, children: [Size]) -> Bool {
     and every node in children { node < @size() and @parent(node) is none }
 }
 
+spec fn are_free(parents: Column, nodes: [Size]) -> Bool {
+  nodes.all_distinct(node => node)
+    and every node in nodes { node < parents.size() and parents.get(node) == no_parent }
+}
+
+// `after` has the next node as the parent of these children, and is otherwise the same as `before`.
+spec fn has_adopted(before: Column, children: [Size], after: Column) -> Bool {
+  after.size() == before.size()
+    and (after is :narrow(_)) == (before is :narrow(_))
+    and every node in 0..after.size() {
+      after.get(node) == if children.has(node) { before.size() } else { before.get(node) }
+    }
+}
+
 // `parent` agrees with `children`.
 pub proof fn parent_has_child(shape: Shape, node: Size) {
   require node < shape.size()
-  tested claim if shape.parent(node) is some(parent) {
+  claim if shape.parent(node) is some(parent) {
     node < parent < shape.size() and shape.children(parent).has(node)
   }
 }

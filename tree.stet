@@ -4,15 +4,15 @@ import ./shape { BadChild, Shape, number_rows }
 
 // A label says what a node does with its children's values. `labels` is indexed by node.
 pub type Tree<Label: Owned> { pub readonly shape: Shape, pub readonly labels: List<Label> }
-  tested claim @labels.size == @shape.size()
+  claim @labels.size == @shape.size()
 
 pub fn Tree.new() -> Tree<Label> { Tree { shape: Shape.new(), labels: [] } }
 
 // Adds a node above these roots, which become its children in this order, and returns its number.
 pub inline fn Tree.add(edit self, take label: Label, children: [Size] = []) -> Size fails BadChild {
-  tested claim succeeds == (old @shape).can_adopt(children)
-  tested claim if fails { identical(self, old self) }
-  tested claim if succeeds {
+  claim succeeds == (old @shape).can_adopt(children)
+  claim if fails { identical(self, old self) }
+  claim if succeeds {
     @shape.children(result) == children and identical(@labels, old @labels + [old label])
   }
 
