@@ -37,9 +37,7 @@ internal fn number_rows<Label: Owned + Copy>(
 ) -> Numbered<Label>? {
   require labels.size == parents.size, least_share > 0
   claim if result is some(table) {
-    is_table(table.shape, parents, table.nodes)
-      and table.labels.size == labels.size
-      and every row, node in table.nodes { identical(table.labels[node], labels[row]) }
+    is_table(table.shape, parents, table.nodes) and has_labels(table.labels, labels, table.nodes)
   }
 
   size = parents.size

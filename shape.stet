@@ -6,7 +6,7 @@ import parallel
 import ./bits { Bits }
 import ./column { Column, duplicate, most_narrow }
 import ./parts { holds_below }
-import ./table { child_rows, is_below, is_table, rows_below }
+import ./table { child_rows, has_labels, is_table, rows_below }
 
 // Nodes are numbered from 0 in the order that they're added, so a child's number is always below
 // its parent's. There may be several roots.
