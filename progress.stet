@@ -74,6 +74,37 @@ pub spec fn Progress.after(self, rounds: [List<Job>]) -> Progress {
   if rounds.is_empty() { self } else { @after_round(rounds[0]).after(rounds[1..]) }
 }
 
+// The nodes that these rounds' joins skip aren't finished yet.
+pub spec fn Progress.has_skipped(self, rounds: [List<Job>]) -> Bool {
+  every round in rounds {
+    every job in round {
+      if job is :join(join) { @is_unfinished(join.inner) }
+    }
+  }
+}
+
+// There's a point at which every root is finished, and the sweep hasn't yet recovered any node.
+pub spec fn has_roots_first(shape: Shape, rounds: [List<Job>]) -> Bool {
+  any sweep_start in 0..=rounds.size {
+    top = Progress.start(shape).after(rounds[..sweep_start])
+    top.has_skipped(rounds) and every node, stage in top.stages {
+      if shape.parent(node) is none { stage is :finished }
+    }
+  }
+}
+
+pub spec fn job_count(rounds: [List<Job>]) -> Int { rounds.sum(round => round.size) }
+
+// All that a Plan claims.
+pub spec fn are_good_rounds(shape: Shape, rounds: [List<Job>]) -> Bool {
+  Progress.start(shape).allows(rounds)
+    and Progress.start(shape).after(rounds).is_complete()
+    and rounds.size <= 5 * shape.size().bit_width()
+    and job_count(rounds) <= 2 * shape.size()
+    and (every round in rounds { not round.is_empty() })
+    and has_roots_first(shape, rounds)
+}
+
 pub proof fn one_more_round(progress: Progress, rounds: [List<Job>], jobs: List<Job>) {
   decreases rounds.size
   claim progress.after(rounds + [jobs]) == progress.after(rounds).after_round(jobs)

@@ -39,11 +39,14 @@ pub spec fn is_table(shape: Shape, parents: [Size?], nodes: [Size]) -> Bool {
 
 // Whether any shape at all has these rows.
 pub spec fn is_tree(parents: [Size?]) -> Bool {
-  any shape: Shape { any nodes: List<Size> { is_table(shape, parents, nodes) } }
+  any shape: Shape {
+    any nodes: List<Size> { is_table(shape, parents, nodes) }
+  }
 }
 
 // Each row's label has gone to its node.
 pub spec fn has_labels<Label: Exact>(by_node: [Label], by_row: [Label], nodes: [Size]) -> Bool {
-  by_node.size == by_row.size == nodes.size
-    and every row, node in nodes { node < by_node.size and identical(by_node[node], by_row[row]) }
+  by_node.size == by_row.size == nodes.size and every row, node in nodes {
+    node < by_node.size and identical(by_node[node], by_row[row])
+  }
 }

@@ -35,7 +35,7 @@ proof fn children_are_roots(
 
   rows = child_rows(parents, order[shape.size()])
   prove every at, child in children { child < shape.size() and order[child] == rows[at] }
-  prove every at, child in children { shape.parent(child) is none } by {
+  prove every child in children { shape.parent(child) is none } by {
     parent_has_child(shape, child)
     if shape.parent(child) is some(parent) and shape.children(parent).find(child) is some(rank) {
       prove order[child] == child_rows(parents, order[parent])[rank]
