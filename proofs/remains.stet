@@ -155,7 +155,27 @@ proof fn awaits_next(remains: Remains, next: Progress, node: Int, other: Int) {
   if remains.has(other) { awaits_below(remains, other) }
 }
 
-proof fn counts_add_up(remains: Remains, end: Int) {
+// Where no node remains, none has a job.
+pub proof fn has_no_nodes(remains: Remains, role: Role, start: Int, end: Int) {
+  require 0 <= start <= end, role is not :finished
+  require every node in start..end { not remains.has(node) }
+  decreases end
+  claim remains.count(role, end) == remains.count(role, start)
+  claim remains.nodes(role, end) == remains.nodes(role, start)
+
+  if start < end { has_no_nodes(remains, role, start, end - 1) }
+}
+
+// At first, a node awaits just its children.
+pub proof fn starts_with_children(shape: Shape, node: Int) {
+  require 0 <= node < shape.size()
+  claim every other in 0..1 << 56 { (Remains.start(shape).waiter(other) == node) == shape.children(node).has(other) } by {
+    unfold Remains.start(shape).waiter(other)
+    if other < shape.size() { parent_has_child(shape, other) }
+  }
+}
+
+pub proof fn counts_add_up(remains: Remains, end: Int) {
   decreases end
 
   spec (leaves, outers) = (remains.count(:leaf, end), remains.count(:outer, end))
@@ -196,7 +216,7 @@ spec fn Remains.also_awaited(self, node: Int) -> Int {
 }
 
 // Each job takes a node out of the tree, and at least a quarter of the nodes have a job.
-proof fn round_shrinks(remains: Remains) {
+pub proof fn round_shrinks(remains: Remains) {
   claim remains.next().left() + remains.jobs().size <= remains.left() <= 4 * remains.jobs().size
   claim remains.recovery().size <= remains.jobs().size
 
@@ -390,4 +410,17 @@ proof fn rounds_are_logarithmic(size: Int, bits: Int) {
     left = 3 * (3 * (3 * (3 * (3 * size / 4) / 4) / 4) / 4) / 4
     rounds_are_logarithmic(left, bits - 2)
   }
+}
+
+// After a round, an outer node awaits its join's source, and any other what it did, if that's left.
+pub proof fn awaits_in_next(remains: Remains, node: Int, other: Int) {
+  require remains.next().has(node)
+  spec was_awaited = if remains.is_outer(node) { other == remains.awaited(remains.awaited(node)) } else { remains.waiter(other) == node }
+  claim (remains.next().waiter(other) == node) == (was_awaited and remains.next().has(other))
+  claim if was_awaited { remains.has(other) and remains.next().has(other) != remains.is_leaf(other) }
+
+  unfold remains.next().waiter(other)
+  unfold remains.waiter(other)
+  waiter_awaits(remains, other)
+  waiter_awaits(remains, remains.waiter(other))
 }
