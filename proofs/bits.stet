@@ -59,3 +59,24 @@ pub proof fn has_one_bit(word: u64) {
   prove word.is_power_of_two() == (word & (word - 1) == 0)
   prove every bit in 0..64 { has_bit(word & (word - 1), bit) == (has_bit(word, bit) and bit != lowest) }
 }
+
+pub proof fn keeps_lowest_bit(word: u64) {
+  claim every bit in 0..64 { has_bit(word & ~(word -% 1), bit) == (bit == word.trailing_zeros()) }
+  claim every bit in 0..64 { (bit == word.trailing_zeros()) == (has_bit(word, bit) and every lower in 0..bit { not has_bit(word, lower) }) }
+
+  has_lowest_bit(word)
+}
+
+pub proof fn has_highest_bit(word: u64) {
+  require word != 0
+  claim has_bit(word, word.bit_width() - 1)
+  claim every bit in 0..64 { if has_bit(word, bit) { bit < word.bit_width() } }
+}
+
+pub proof fn counts_no_ones(word: u64, start: Int, end: Int) {
+  require 0 <= start <= end, every bit in start..end { not has_bit(word, bit) }
+  decreases end
+  claim ones_before(word, end) == ones_before(word, start)
+
+  if start < end { counts_no_ones(word, start, end - 1) }
+}

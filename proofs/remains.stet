@@ -33,7 +33,7 @@ pub proof fn waiter_awaits(remains: Remains, node: Int) {
 }
 
 // The links say what the progress does.
-proof fn awaits_below(remains: Remains, node: Int) {
+pub proof fn awaits_below(remains: Remains, node: Int) {
   require remains.has(node)
   claim remains.progress.is_unfinished(node)
   claim every other in 0..remains.size() {
@@ -423,4 +423,44 @@ pub proof fn awaits_in_next(remains: Remains, node: Int, other: Int) {
   unfold remains.waiter(other)
   waiter_awaits(remains, other)
   waiter_awaits(remains, remains.waiter(other))
+}
+
+pub proof fn round_changes(remains: Remains) {
+  spec next = remains.next()
+  claim next.size() == remains.size() and next.progress.shape == remains.progress.shape
+  claim every node in 0..remains.size() {
+    next.has(node) == (remains.has(node) and not remains.is_leaf(node) and not remains.is_inner(node))
+  }
+  claim every node in 0..remains.size() { next.is_finished(node) == (remains.is_finished(node) or remains.is_leaf(node)) } by {
+    round_is_allowed(remains)
+    if remains.has(node) { awaits_below(remains, node) }
+  }
+}
+
+// Only a join touches a node that stays, and it then awaits one node or none.
+pub proof fn fork_is_untouched(remains: Remains, node: Int) {
+  require remains.next().has(node), not remains.is_single(node)
+  claim remains.next().progress.stages[node] is :untouched
+
+  round_is_allowed(remains)
+  awaits_below(remains, node)
+  prove remains.progress.awaits(node, remains.awaited(node))
+  prove remains.progress.awaits(node, remains.also_awaited(node))
+}
+
+pub proof fn untouched_awaits_children(remains: Remains, node: Int, other: Int) {
+  require remains.has(node), remains.progress.stages[node] is :untouched
+  claim (remains.waiter(other) == node)
+    == (0 <= other < node and remains.progress.shape.children(node).has(other) and not remains.is_finished(other))
+
+  awaits_below(remains, node)
+  if 0 <= other < remains.size() { parent_has_child(remains.progress.shape, other) }
+}
+
+pub proof fn count_rises(remains: Remains, role: Role, start: Int, end: Int) {
+  require start <= end
+  decreases end - start
+  claim remains.count(role, start) <= remains.count(role, end)
+
+  if start < end { count_rises(remains, role, start, end - 1) }
 }
