@@ -15,17 +15,35 @@ pub inline fn Bits.add(edit self, number: Size) { @words[number / 64] |= 1 << (n
 pub inline fn Bits.remove(edit self, number: Size) { @words[number / 64] &= ~(1 << (number % 64)) }
 
 // Calls `visit` with the position of each bit that's set, lowest first.
+//
+// It has no invariant, since its proof would then have to cover any closure's requirements.
 pub inline fn each_bit(word: u64, visit: fn(Int)) {
-  var rest = word
-  proof has_lowest_bit(rest)
-  while rest != 0 {
-    invariant is_rest_of(word, rest)
-    decreases rest
-
-    proof drops_lowest_bit(word, rest)
-    visit(rest.trailing_zeros())
-    rest &= rest - 1
+  var left = BitsLeft.new(word)
+  while left.rest != 0 {
+    visit(left.rest.trailing_zeros())
+    left.drop_lowest()
   }
+}
+
+type BitsLeft { word: u64, rest: u64 }
+  claim is_rest_of(@word, @rest)
+  claim if @rest == 0 { @rest.trailing_zeros() == 64 } else { has_bit(@rest, @rest.trailing_zeros()) }
+
+inline fn BitsLeft.new(word: u64) -> BitsLeft {
+  claim result.word == word and result.rest == word
+  claim every bit in 0..word.trailing_zeros() { not has_bit(word, bit) }
+
+  proof has_lowest_bit(word)
+  BitsLeft { word, rest: word }
+}
+
+inline fn BitsLeft.drop_lowest(edit self) {
+  spec lowest = (old @rest).trailing_zeros()
+  claim if old @rest != 0 { lowest < @rest.trailing_zeros() and every bit in lowest + 1..@rest.trailing_zeros() { not has_bit(@word, bit) } }
+
+  proof if @rest != 0 { drops_lowest_bit(@word, @rest) }
+  @rest &= @rest -% 1
+  proof has_lowest_bit(@rest)
 }
 
 pub inline fn ones_below(word: u64, bit: Int) -> Int { (word & ((1 << bit) - 1)).count_ones() }

@@ -726,7 +726,16 @@ inline fn list_jobs(at: Int, group: Group, awaited: [Size], edit jobs: [Job], pl
 
   (first, busy) = (64 * at, group.leaves | group.outers)
   spec end = min(busy.count_ones(), jobs.size)
-  proof places_in_group(plain, :busy, busy, at)
+  proof {
+    unfold marks(plain, group.leaves, :leaf, at)
+    unfold marks(plain, group.outers, :outer, at)
+    places_in_group(plain, :busy, busy, at)
+    prove every place in 0..end {
+      node = nth(plain, :busy, base + place)
+      has_bit(if plain.is_leaf(node) { group.leaves } else { group.outers }, node - first)
+        and ones_below(busy, node - first) == place
+    }
+  }
   each_bit(group.leaves, bit => {
     invariant every place in 0..end {
       node = nth(plain, :busy, base + place)
