@@ -1,6 +1,6 @@
 // What a user has to say about their operations.
 
-import ./cell { AsIs, Cell, Inputs, Optional, Packs, values_of }
+import ./cell { AsIs, Cell, Inputs, Optional, Packs, holds, surround, values_of }
 import ./shape { Shape }
 
 // How a node's value comes from its children's, and how nodes that await one value compose.
@@ -35,13 +35,25 @@ pub trait Algebra {
 
   apply(self, waiting: Self.Waiting, value: Self.Value) -> Self.Value uses nothing
 
+  // Whether this operation takes x to y. It's only for the laws, so leave it out, unless `apply` can
+  // overflow and you want to prove them. Then say what it would give if it couldn't.
+  spec gives(self, waiting: Self.Waiting, x: Self.Value, y: Self.Value) -> Bool {
+    @apply(waiting, x) returns _ and identical(@apply(waiting, x), y)
+  }
+
   // Leave out the rest. It's how a run calls the functions above, and the supplied algebras replace
-  // it with faster code that gives the same values.
+  // it with faster code. Whatever code is used has to prove these claims.
   type Cell: Cell<Self.Value> = Optional<Self.Value>
   type Packed: Packs<Self.Waiting> = AsIs<Self.Waiting>
 
   evaluate_inputs(self, label: Self.Label, children: Inputs<Self.Cell>) -> Self.Value uses nothing {
-    @evaluate(label, values_of<Self.Value, Self.Cell>(children))
+    claim every values: List<Self.Value> {
+      if holds(children, values) and @evaluate(label, values) returns value { identical(result, value) }
+    }
+
+    found = values_of<Self.Value, Self.Cell>(children)
+    prove every values: List<Self.Value> { if holds(children, values) { identical(values, found) } }
+    @evaluate(label, found)
   }
 
   partial_inputs(
@@ -50,30 +62,60 @@ pub trait Algebra {
     before: Inputs<Self.Cell>,
     after: Inputs<Self.Cell>,
   ) -> Self.Packed uses nothing {
+    claim every values: List<Self.Value> {
+      if is_lawful(self) and surround(before, after, values, before.size()) and @evaluate(label, values) returns value {
+        @gives(result.unpacked(), values[before.size()], value)
+      }
+    }
+
     earlier = values_of<Self.Value, Self.Cell>(before)
     later = values_of<Self.Value, Self.Cell>(after)
-    Self.Packed.pack(@partial(label, earlier, later))
+    waiting = @partial(label, earlier, later)
+    prove every values: List<Self.Value> {
+      if is_lawful(self) and surround(before, after, values, before.size()) and @evaluate(label, values) returns value {
+        @gives(waiting, values[before.size()], value)
+      }
+    } by {
+      prove identical(values[..before.size()], earlier) and identical(values[before.size() + 1..], later)
+      prove keeps_partial_law(self, label, values, before.size())
+    }
+
+    Self.Packed.pack(waiting)
   }
 
   compose_packed(self, outer: Self.Packed, inner: Self.Packed) -> Self.Packed uses nothing {
+    claim if is_lawful(self) { composes(self, outer.unpacked(), inner.unpacked(), result.unpacked()) }
+
     Self.Packed.pack(outer.unpack(last => inner.unpack(first => @compose(last, first))))
   }
 
   apply_packed(self, waiting: Self.Packed, value: Self.Value) -> Self.Value uses nothing {
+    claim every y: Self.Value {
+      if is_lawful(self) and @gives(waiting.unpacked(), value, y) { identical(result, y) }
+    }
+
     waiting.unpack(operation => @apply(operation, value))
   }
 }
 
-// The two laws above, for all arguments. Where the right side of one returns, so must its `apply`.
+// The two laws above, for all arguments. Where the right side of one returns, so must its `apply`,
+// unless the algebra has a `gives` of its own. `apply` then has to agree with that where it returns.
 pub spec fn is_lawful<A: Algebra>(algebra: A) -> Bool {
   (every label: A.Label {
     every children: List<A.Value> {
       every gap in 0..children.size { keeps_partial_law(algebra, label, children, gap) }
     }
   })
-    and every outer: A.Waiting {
+    and (every outer: A.Waiting {
       every inner: A.Waiting {
-        every x: A.Value { keeps_compose_law(algebra, outer, inner, x) }
+        if algebra.compose(outer, inner) returns both { composes(algebra, outer, inner, both) }
+      }
+    })
+    and every waiting: A.Waiting {
+      every x: A.Value {
+        every y: A.Value {
+          if algebra.gives(waiting, x, y) and algebra.apply(waiting, x) returns found { identical(found, y) }
+        }
       }
     }
 }
@@ -88,26 +130,19 @@ pub spec fn keeps_partial_law<A: Algebra>(
 
   if algebra.partial(label, children[..gap], children[gap + 1..]) returns waiting
       and algebra.evaluate(label, children) returns value {
-    gives(algebra, waiting, children[gap], value)
+    algebra.gives(waiting, children[gap], value)
   }
 }
 
-pub spec fn keeps_compose_law<A: Algebra>(
-  algebra: A,
-  outer: A.Waiting,
-  inner: A.Waiting,
-  x: A.Value,
-) -> Bool {
-  if algebra.compose(outer, inner) returns composed
-      and algebra.apply(inner, x) returns y
-      and algebra.apply(outer, y) returns z {
-    gives(algebra, composed, x, z)
+// Whether `both` does `inner`, and then `outer`.
+pub spec fn composes<A: Algebra>(algebra: A, outer: A.Waiting, inner: A.Waiting, both: A.Waiting) -> Bool {
+  every x: A.Value {
+    every y: A.Value {
+      every z: A.Value {
+        if algebra.gives(inner, x, y) and algebra.gives(outer, y, z) { algebra.gives(both, x, z) }
+      }
+    }
   }
-}
-
-// Whether applying this operation to x returns y.
-pub spec fn gives<A: Algebra>(algebra: A, waiting: A.Waiting, x: A.Value, y: A.Value) -> Bool {
-  algebra.apply(waiting, x) returns _ and identical(algebra.apply(waiting, x), y)
 }
 
 // Whether these are the values of the ordinary bottom-up fold.

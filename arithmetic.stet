@@ -5,9 +5,9 @@
 pub module
 
 import big { Integer }
-import ./algebra { Algebra }
-import ./cell { Inputs, Packs, values_of }
-import ./small { SmallAffine, small_value, to_integer }
+import ./algebra { Algebra, is_lawful, keeps_partial_law }
+import ./cell { Inputs, Packs, holds, surround, values_of }
+import ./small { SmallAffine, integer_of, small_value, to_integer }
 
 pub type Operation =
   // This number plus the children. On a leaf, it's just the number.
@@ -38,6 +38,8 @@ pub Arithmetic is Algebra {
   }
 
   fn partial(self, label: Operation, before: [Integer], after: [Integer]) -> Affine {
+    claim is_partial(label, before, after, result.scale.value(), result.offset.value())
+
     (one, zero) = (Integer.from_int(1), Integer.from_int(0))
     match label {
       :add(number) => Affine { scale: one, offset: sum(before).add(sum(after)).add_int(number) }
@@ -56,26 +58,24 @@ pub Arithmetic is Algebra {
 
   fn apply(self, waiting: Affine, value: Integer) -> Integer { waiting.at(value) }
 
+  // Unlike the default, this doesn't ask that `apply` has the memory to return.
+  spec fn gives(self, waiting: Affine, x: Integer, y: Integer) -> Bool {
+    y.value() == waiting.scale.value() * x.value() + waiting.offset.value()
+  }
+
   Cell = Integer
   Packed = PackedAffine
 
   inline fn evaluate_inputs(self, label: Operation, children: Inputs<Integer>) -> Integer {
-    count = children.nodes.size
-    if count == 0 {
-      return to_integer(match label {
-        :add(number) | :multiply(number) => number
-        :subtract => 0
-      })
+    found = fast_evaluate(label, children)
+    prove every values: List<Integer> {
+      if holds(children, values) and @evaluate(label, values) returns value { found == value }
+    } by {
+      prove values == integers_of(children)
+      found.equals_by_value(@evaluate(label, values))
     }
 
-    // The node is a small function of its one long child, if it has no other.
-    var gap = 0
-    while gap < count - 1 and small_value(children.get(gap)) is not none { gap += 1 }
-    if small_partial(label, children.part(0, gap), children.part(gap + 1, count)) is some(small) {
-      return small.at(children.get(gap))
-    }
-
-    long_evaluate(label, children)
+    found
   }
 
   inline fn partial_inputs(
@@ -84,11 +84,25 @@ pub Arithmetic is Algebra {
     before: Inputs<Integer>,
     after: Inputs<Integer>,
   ) -> PackedAffine {
-    if small_partial(label, before, after) is some(small) {
-      return PackedAffine { form: :small(small) }
+    packed = if small_partial(label, before, after) is some(small) {
+      PackedAffine { form: :small(small) }
+    } else {
+      long_partial(label, before, after)
     }
 
-    long_partial(label, before, after)
+    spec (scale, offset) = (packed.unpacked().scale.value(), packed.unpacked().offset.value())
+    prove is_partial(label, integers_of(before), integers_of(after), scale, offset)
+    prove every values: List<Integer> {
+      if surround(before, after, values, before.size()) {
+        exact(label, values) == scale * values[before.size()].value() + offset
+      }
+    } by {
+      prove values[..before.size()] == integers_of(before)
+        and values[before.size() + 1..] == integers_of(after)
+      fills_the_gap(label, values, before.size(), scale, offset)
+    }
+
+    packed
   }
 
   inline fn compose_packed(self, outer: PackedAffine, inner: PackedAffine) -> PackedAffine {
@@ -102,11 +116,47 @@ pub Arithmetic is Algebra {
   }
 
   inline fn apply_packed(self, waiting: PackedAffine, value: Integer) -> Integer {
-    match waiting.form {
+    found = match waiting.form {
       :small(small) => small.at(value)
       :long(affine) => affine.at(value)
     }
+
+    prove every y: Integer {
+      if @gives(waiting.unpacked(), value, y) { found == y }
+    } by {
+      found.equals_by_value(y)
+    }
+
+    found
   }
+}
+
+inline fn fast_evaluate(label: Operation, children: Inputs<Integer>) -> Integer {
+  claim result.value() == exact(label, integers_of(children))
+
+  count = children.nodes.size
+  if count == 0 {
+    return to_integer(match label {
+      :add(number) | :multiply(number) => number
+      :subtract => 0
+    })
+  }
+
+  // The node is a small function of its one long child, if it has no other.
+  var gap = 0
+  while gap < count - 1 and small_value(children.get(gap)) is not none { gap += 1 }
+  (before, after) = (children.part(0, gap), children.part(gap + 1, count))
+  if small_partial(label, before, after) is some(small) {
+    proof {
+      values = integers_of(children)
+      prove values[..gap] == integers_of(before) and values[gap + 1..] == integers_of(after)
+      fills_the_gap(label, values, gap, small.scale, small.offset)
+    }
+
+    return small.at(children.get(gap))
+  }
+
+  long_evaluate(label, children)
 }
 
 // How a run keeps an Affine. Callers have no use for it.
@@ -114,12 +164,28 @@ pub type PackedAffine { form: Form }
 type Form = small(SmallAffine) | long(Box<Affine>)
 
 pub PackedAffine is Packs<Affine> {
+  spec fn unpacked(self) -> Affine {
+    claim if @form is :small(small) {
+      result.scale.value() == small.scale and result.offset.value() == small.offset
+    }
+
+    match @form {
+      :small(small) => Affine { scale: integer_of(small.scale), offset: integer_of(small.offset) }
+      :long(affine) => affine
+    }
+  }
+
   fn pack(take waiting: Affine) -> PackedAffine { PackedAffine { form: :long(Box.of(waiting)) } }
 
   fn unpack<R: Owned>(self, use: pure fn(Affine) -> R uses nothing) -> R {
     match @form {
       :small(small) => {
         (scale, offset) = small.coefficients()
+        proof {
+          scale.equals_by_value(@unpacked().scale)
+          offset.equals_by_value(@unpacked().offset)
+        }
+
         use(Affine { scale, offset })
       }
       :long(affine) => use(affine)
@@ -133,6 +199,10 @@ inline fn small_partial(
   before: Inputs<Integer>,
   after: Inputs<Integer>,
 ) -> SmallAffine? {
+  claim if result is some(small) {
+    is_partial(label, integers_of(before), integers_of(after), small.scale, small.offset)
+  }
+
   match label {
     :add(number) => SmallAffine.of(1, try small_sum(try small_sum(number, before), after))
     :multiply(number) =>
@@ -140,15 +210,21 @@ inline fn small_partial(
     :subtract if before.nodes.is_empty() =>
       SmallAffine.of(1, try i128(0).checked_sub(try small_sum(0, after)))
     :subtract => {
-      others = try small_sum(try small_sum(0, before.part(1, before.nodes.size)), after)
+      rest = before.part(1, before.nodes.size)
+      prove integers_of(rest) == integers_of(before)[1..]
+      others = try small_sum(try small_sum(0, rest), after)
       SmallAffine.of(-1, try (try small_value(before.get(0))).checked_sub(others))
     }
   }
 }
 
 inline fn small_sum(start: i128, numbers: Inputs<Integer>) -> i128? {
+  claim if result is some(total) { total == start + exact_sum(integers_of(numbers)) }
+
   var total = start
   for at in 0..numbers.nodes.size {
+    invariant total == start + exact_sum(integers_of(numbers)[..at])
+
     total = try total.checked_add(try small_value(numbers.get(at)))
   }
 
@@ -156,8 +232,12 @@ inline fn small_sum(start: i128, numbers: Inputs<Integer>) -> i128? {
 }
 
 inline fn small_product(start: i128, numbers: Inputs<Integer>) -> i128? {
+  claim if result is some(total) { total == start * exact_product(integers_of(numbers)) }
+
   var total = start
   for at in 0..numbers.nodes.size {
+    invariant total == start * exact_product(integers_of(numbers)[..at])
+
     total = try total.checked_mul(try small_value(numbers.get(at)))
   }
 
@@ -166,16 +246,32 @@ inline fn small_product(start: i128, numbers: Inputs<Integer>) -> i128? {
 
 // These three are for numbers that are too large for the fast code.
 fn long_evaluate(label: Operation, children: Inputs<Integer>) -> Integer {
-  Arithmetic {}.evaluate(label, values_of<Integer, Integer>(children))
+  claim result.value() == exact(label, integers_of(children))
+
+  Arithmetic {}.evaluate(label, copies_of(children))
 }
 
 fn long_partial(label: Operation, before: Inputs<Integer>, after: Inputs<Integer>) -> PackedAffine {
-  (earlier, later) = (values_of<Integer, Integer>(before), values_of<Integer, Integer>(after))
-  PackedAffine.pack(Arithmetic {}.partial(label, earlier, later))
+  spec affine = result.unpacked()
+  claim is_partial(
+    label,
+    integers_of(before),
+    integers_of(after),
+    affine.scale.value(),
+    affine.offset.value(),
+  )
+
+  PackedAffine.pack(Arithmetic {}.partial(label, copies_of(before), copies_of(after)))
 }
 
 fn long_compose(outer: PackedAffine, inner: PackedAffine) -> PackedAffine {
   PackedAffine.pack(outer.unpack(last => inner.unpack(first => Arithmetic {}.compose(last, first))))
+}
+
+inline fn copies_of(numbers: Inputs<Integer>) -> List<Integer> {
+  claim result == integers_of(numbers)
+
+  values_of<Integer, Integer>(numbers)
 }
 
 fn Affine.at(self, x: Integer) -> Integer { @scale.mul(x).add(@offset) }
@@ -213,6 +309,27 @@ spec fn exact(label: Operation, children: [Integer]) -> Int {
   }
 }
 
+// Whether a node's value is `scale * x + offset`, if x is the child between these others.
+spec fn is_partial(
+  label: Operation,
+  before: [Integer],
+  after: [Integer],
+  scale: Int,
+  offset: Int,
+) -> Bool {
+  match label {
+    :add(number) => scale == 1 and offset == number + exact_sum(before) + exact_sum(after)
+    :multiply(number) =>
+      scale == number * exact_product(before) * exact_product(after) and offset == 0
+    :subtract => scale == (if before.is_empty() { 1 } else { -1 })
+      and offset == exact(label, before) - exact_sum(after)
+  }
+}
+
+spec fn integers_of(inputs: Inputs<Integer>) -> List<Integer> {
+  inputs.nodes.map(node => inputs.cells.get(node - inputs.first) else integer_of(0))
+}
+
 spec fn exact_sum(numbers: [Integer]) -> Int { numbers.sum(number => number.value()) }
 
 spec fn exact_product(numbers: [Integer]) -> Int {
@@ -240,8 +357,41 @@ pub proof fn compose_is_lawful(outer: Affine, inner: Affine, x: Integer) {
   at_once.equals_by_value(in_turn)
 }
 
-proof fn product_splits(numbers: [Integer], at: Size) {
-  require at < numbers.size
+// So `fold` and `Run` give the ordinary fold's values with these operations.
+pub proof fn obeys_the_laws() {
+  claim is_lawful(Arithmetic {})
+
+  algebra = Arithmetic {}
+  prove every label: Operation {
+    every children: List<Integer> {
+      every gap in 0..children.size { keeps_partial_law(algebra, label, children, gap) }
+    }
+  } by {
+    waiting = algebra.partial(label, children[..gap], children[gap + 1..])
+    fills_the_gap(label, children, gap, waiting.scale.value(), waiting.offset.value())
+  }
+
+  prove every waiting: Affine {
+    every x: Integer {
+      every y: Integer {
+        if algebra.gives(waiting, x, y) and algebra.apply(waiting, x) returns found { found == y }
+      }
+    }
+  } by {
+    algebra.apply(waiting, x).equals_by_value(y)
+  }
+}
+
+proof fn fills_the_gap(label: Operation, children: [Integer], gap: Int, scale: Int, offset: Int) {
+  require 0 <= gap < children.size,
+    is_partial(label, children[..gap], children[gap + 1..], scale, offset)
+  claim exact(label, children) == scale * children[gap].value() + offset
+
+  product_splits(children, gap)
+}
+
+proof fn product_splits(numbers: [Integer], at: Int) {
+  require 0 <= at < numbers.size
   decreases numbers.size
   claim exact_product(numbers)
     == exact_product(numbers[..at]) * numbers[at].value() * exact_product(numbers[at + 1..])

@@ -9,14 +9,22 @@ import ./small { integer }
 
 // A place for one node's value. It's blank until the node is finished.
 internal trait Cell<Value: Owned + Copy>: Owned + Copy {
+  // The value that it was last filled with. A blank cell may hold none, or any value at all.
+  spec held(self) -> Value?
+
   blanks(count: Size) -> List<Self> uses nothing
+    claim result.size == count
 
   fill(edit self, take value: Value) uses nothing
-    claim identical(@value(), old value)
+    claim identical(@held(), some(old value))
 
   // These two are only for cells that aren't blank.
   value(self) -> read Value uses nothing
+    claim identical(@held(), some(result))
+
   into_values(take cells: List<Self>) -> List<Value> uses nothing
+    claim result.size == cells.size
+    claim every at, cell in cells { identical(cell.held(), some(result[at])) }
 
   // Whether values and operations own nothing, so that it's quicker to copy one than to take it.
   const is_plain: Bool = false
@@ -27,22 +35,26 @@ internal trait Cell<Value: Owned + Copy>: Owned + Copy {
 }
 
 // The cell for any type of value.
-pub type Optional<Value: Owned + Copy> { held: Value? }
+pub type Optional<Value: Owned + Copy> { filling: Value? }
 
 pub Optional<Value: Owned + Copy> is Cell<Value> {
-  fn blanks(count: Size) -> List<Optional<Value>> { List.filled(count, Optional { held: none }) }
+  spec fn held(self) -> Value? { @filling }
 
-  fn fill(edit self, take value: Value) { @held = value }
+  fn blanks(count: Size) -> List<Optional<Value>> { List.filled(count, Optional { filling: none }) }
+
+  fn fill(edit self, take value: Value) { @filling = value }
 
   fn value(self) -> read Value {
-    @held else panic("a job's inputs are finished in earlier rounds")
+    @filling else panic("a job's inputs are finished in earlier rounds")
   }
 
   fn into_values(take cells: List<Optional<Value>>) -> List<Value> {
     var values = List<Value>()
     values.reserve_exact(cells.size)
-    for cell in take cells {
-      values.push(take cell.held else panic("a plan finishes every node"))
+    for at, cell in take cells {
+      invariant values.size == at and every earlier in 0..at { identical((old cells)[earlier].filling, some(values[earlier])) }
+
+      values.push(take cell.filling else panic("a plan finishes every node"))
     }
 
     values
@@ -54,6 +66,8 @@ const spare_digits = 4
 
 // An integer is its own cell, so a run's list of them is already its result.
 pub Integer is Cell<Integer> {
+  spec fn held(self) -> Integer? { self }
+
   // A long list gets room for its digits now, in the order of the nodes. Left to the rounds, they'd
   // be so mixed up among the threads' heaps that freeing the list would take four times as long.
   fn blanks(count: Size) -> List<Integer> {
@@ -91,14 +105,21 @@ pub Integer is Cell<Integer> {
 
 // A waiting operation, in the form that a run keeps.
 internal trait Packs<Waiting: Owned + Copy>: Owned + Copy {
+  spec unpacked(self) -> Waiting
+
   pack(take waiting: Waiting) -> Self uses nothing
+    claim identical(result.unpacked(), old waiting)
+
   unpack<R: Owned>(self, use: pure fn(Waiting) -> R uses nothing) -> R uses nothing
+    claim identical(result, use(@unpacked()))
 }
 
 // The form for any type of operation.
 pub type AsIs<Waiting: Owned + Copy> { internal waiting: Waiting }
 
 pub AsIs<Waiting: Owned + Copy> is Packs<Waiting> {
+  spec fn unpacked(self) -> Waiting { @waiting }
+
   fn pack(take waiting: Waiting) -> AsIs<Waiting> { AsIs { waiting } }
 
   fn unpack<R: Owned>(self, use: pure fn(Waiting) -> R uses nothing) -> R { use(@waiting) }
@@ -116,5 +137,22 @@ internal inline fn Inputs.part(self, start: Int, end: Int) -> Inputs<C> {
 internal inline fn values_of<Value: Owned + Copy, C: Cell<Value>>(
   inputs: Inputs<C>,
 ) -> List<Value> {
+  claim holds(inputs, result)
+
   List.filled_by(inputs.nodes.size, at => copy inputs.get(at).value())
 }
+
+// Whether the cells have these values.
+pub spec fn holds<Value: Owned + Copy, C: Cell<Value>>(inputs: Inputs<C>, values: [Value]) -> Bool {
+  inputs.nodes.size == values.size and every at, node in inputs.nodes {
+    inputs.first <= node < inputs.first + inputs.cells.size
+      and identical(inputs.cells[node - inputs.first].held(), some(values[at]))
+  }
+}
+
+// Whether the cells have all of these values but the one at `gap`.
+pub spec fn surround<Value: Owned + Copy, C: Cell<Value>>(before: Inputs<C>, after: Inputs<C>, values: [Value], gap: Int) -> Bool {
+  0 <= gap < values.size and holds(before, values[..gap]) and holds(after, values[gap + 1..])
+}
+
+pub spec fn Inputs.size(self) -> Int { @nodes.size }

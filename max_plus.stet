@@ -3,8 +3,8 @@
 pub module
 
 import parallel
-import ./algebra { Algebra }
-import ./cell { AsIs, Cell, Inputs }
+import ./algebra { Algebra, composes, is_lawful, keeps_partial_law }
+import ./cell { AsIs, Cell, Inputs, holds, surround }
 
 pub type Operation =
   // This number plus the children. On a leaf, it's just the number.
@@ -36,6 +36,8 @@ pub MaxPlus is Algebra {
   Waiting = Ramp
 
   fn evaluate(self, label: Operation, children: [Score]) -> Score {
+    claim is_value(label, children, result)
+
     match label {
       :plus(number) => sum(children).plus(:finite(number))
       :max => greatest(children)
@@ -43,6 +45,8 @@ pub MaxPlus is Algebra {
   }
 
   fn partial(self, label: Operation, before: [Score], after: [Score]) -> Ramp {
+    claim is_partial(label, before, after, result)
+
     match label {
       :plus(number) => Ramp {
         shift: sum(before).plus(sum(after)).plus(:finite(number)),
@@ -58,13 +62,30 @@ pub MaxPlus is Algebra {
 
   fn apply(self, waiting: Ramp, value: Score) -> Score { waiting.at(value) }
 
+  // A composed shift can overflow on a score that its floor hides, so this uses exact sums.
+  spec fn gives(self, waiting: Ramp, x: Score, y: Score) -> Bool {
+    floor = waiting.floor
+    if x is :finite(a) and waiting.shift is :finite(b) {
+      y is :finite(c) and c == if floor is :finite(least) { max(a + b, least) } else { a + b }
+    } else {
+      y == floor
+    }
+  }
+
   Cell = Score
 
   inline fn evaluate_inputs(self, label: Operation, children: Inputs<Score>) -> Score {
-    match label {
+    value = match label {
       :plus(number) => sum_with(:finite(number), children)
       :max => greatest_with(:minus_infinity, children)
     }
+
+    prove is_value(label, scores_of(children), value)
+    prove every scores: List<Score> {
+      if holds(children, scores) { scores == scores_of(children) }
+    }
+
+    value
   }
 
   inline fn partial_inputs(
@@ -84,6 +105,17 @@ pub MaxPlus is Algebra {
       }
     }
 
+    prove is_partial(label, scores_of(before), scores_of(after), waiting)
+    prove every scores: List<Score> {
+      if surround(before, after, scores, before.size()) and @evaluate(label, scores) returns value {
+        @gives(waiting, scores[before.size()], value)
+      }
+    } by {
+      prove scores[..before.size()] == scores_of(before)
+        and scores[before.size() + 1..] == scores_of(after)
+      fills_the_gap(label, scores, before.size(), waiting, @evaluate(label, scores))
+    }
+
     AsIs { waiting }
   }
 }
@@ -91,6 +123,8 @@ pub MaxPlus is Algebra {
 // A score is its own cell, so a run's list of them is already its result.
 pub Score is Cell<Score> {
   is_plain = true
+
+  spec fn held(self) -> Score? { self }
 
   // Writing a long list on all cores saves the small rounds from touching its pages one by one.
   fn blanks(count: Size) -> List<Score> {
@@ -106,14 +140,28 @@ pub Score is Cell<Score> {
 }
 
 inline fn sum_with(start: Score, scores: Inputs<Score>) -> Score {
+  claim is_sum(start, scores_of(scores), result)
+
   var total = start
-  for at in 0..scores.nodes.size { total = total.plus(scores.get(at)) }
+  for at in 0..scores.nodes.size {
+    invariant is_sum(start, scores_of(scores)[..at], total)
+
+    total = total.plus(scores.get(at))
+  }
+
   total
 }
 
 inline fn greatest_with(start: Score, scores: Inputs<Score>) -> Score {
+  claim is_greatest(start, scores_of(scores), result)
+
   var best = start
-  for at in 0..scores.nodes.size { best = best.at_least(scores.get(at)) }
+  for at in 0..scores.nodes.size {
+    invariant is_greatest(start, scores_of(scores)[..at], best)
+
+    best = best.at_least(scores.get(at))
+  }
+
   best
 }
 
@@ -149,6 +197,39 @@ fn greatest(scores: [Score]) -> Score {
   best
 }
 
+// A node's value, in whole numbers with no limit.
+spec fn is_value(label: Operation, children: [Score], value: Score) -> Bool {
+  match label {
+    :plus(number) => is_sum(:finite(number), children, value)
+    :max => is_greatest(:minus_infinity, children, value)
+  }
+}
+
+spec fn is_partial(label: Operation, before: [Score], after: [Score], ramp: Ramp) -> Bool {
+  match label {
+    :plus(_) => is_value(label, before + after, ramp.shift) and ramp.floor == :minus_infinity
+    :max => is_value(label, before + after, ramp.floor) and ramp.shift == :finite(0)
+  }
+}
+
+spec fn is_sum(start: Score, scores: [Score], total: Score) -> Bool {
+  is_impossible = start == :minus_infinity or scores.has(:minus_infinity)
+  match total {
+    :minus_infinity => is_impossible
+    :finite(number) => not is_impossible and number == finite_part(start) + scores.sum(finite_part)
+  }
+}
+
+spec fn is_greatest(start: Score, scores: [Score], best: Score) -> Bool {
+  (best == start or scores.has(best))
+    and is_at_most(start, best)
+    and every score in scores { is_at_most(score, best) }
+}
+
+spec fn scores_of(inputs: Inputs<Score>) -> List<Score> {
+  inputs.nodes.map(node => inputs.cells.get(node - inputs.first) else :minus_infinity)
+}
+
 spec fn finite_part(score: Score) -> Int {
   if score is :finite(number) { number } else { 0 }
 }
@@ -168,4 +249,33 @@ pub proof fn partial_is_lawful(label: Operation, children: [Score], gap: Size) {
 pub proof fn compose_is_lawful(outer: Ramp, inner: Ramp, x: Score) {
   claim MaxPlus {}.apply(MaxPlus {}.compose(outer, inner), x)
     == MaxPlus {}.apply(outer, MaxPlus {}.apply(inner, x))
+}
+
+// So `fold` and `Run` give the ordinary fold's values with these operations.
+pub proof fn obeys_the_laws() {
+  claim is_lawful(MaxPlus {})
+
+  algebra = MaxPlus {}
+  prove every label: Operation {
+    every children: List<Score> {
+      every gap in 0..children.size { keeps_partial_law(algebra, label, children, gap) }
+    }
+  } by {
+    fills_the_gap(
+      label,
+      children,
+      gap,
+      algebra.partial(label, children[..gap], children[gap + 1..]),
+      algebra.evaluate(label, children),
+    )
+  }
+}
+
+proof fn fills_the_gap(label: Operation, children: [Score], gap: Int, ramp: Ramp, value: Score) {
+  require 0 <= gap < children.size
+  require is_partial(label, children[..gap], children[gap + 1..], ramp),
+    is_value(label, children, value)
+  claim MaxPlus {}.gives(ramp, children[gap], value)
+
+  prove children == children[..gap] + [children[gap]] + children[gap + 1..]
 }

@@ -1,7 +1,7 @@
 // What a job makes, and how a round's outcomes are checked and recorded.
 
 import parallel
-import ./algebra { Algebra, gives }
+import ./algebra { Algebra }
 import ./job { Job, Stage }
 
 // What's known about a node so far.
@@ -98,7 +98,7 @@ internal spec fn Slot.agrees(self, algebra: A, node: Size, values: [A.Value]) ->
   node < values.size and match self {
     :untouched => true
     :waiting(operation, source) => source < values.size
-      and operation.unpack(waiting => gives(algebra, waiting, values[source], values[node]))
+      and algebra.gives(operation.unpacked(), values[source], values[node])
     :finished(value) => identical(value, values[node])
   }
 }
