@@ -35,8 +35,8 @@ pub trait Algebra {
 
   apply(self, waiting: Self.Waiting, value: Self.Value) -> Self.Value uses nothing
 
-  // Whether this operation takes x to y. It's only for the laws, so leave it out, unless `apply` can
-  // overflow and you want to prove them. Then say what it would give if it couldn't.
+  // Whether this operation takes x to y. It's only for the laws, so leave it out, unless `apply`
+  // can overflow and you want to prove them. Then say what it would give if it couldn't.
   spec gives(self, waiting: Self.Waiting, x: Self.Value, y: Self.Value) -> Bool {
     @apply(waiting, x) returns _ and identical(@apply(waiting, x), y)
   }
@@ -48,11 +48,16 @@ pub trait Algebra {
 
   evaluate_inputs(self, label: Self.Label, children: Inputs<Self.Cell>) -> Self.Value uses nothing {
     claim every values: List<Self.Value> {
-      if holds(children, values) and @evaluate(label, values) returns value { identical(result, value) }
+      if holds(children, values) and @evaluate(label, values) returns value {
+        identical(result, value)
+      }
     }
 
     found = values_of<Self.Value, Self.Cell>(children)
-    prove every values: List<Self.Value> { if holds(children, values) { identical(values, found) } }
+    prove every values: List<Self.Value> {
+      if holds(children, values) { identical(values, found) }
+    }
+
     @evaluate(label, found)
   }
 
@@ -63,7 +68,9 @@ pub trait Algebra {
     after: Inputs<Self.Cell>,
   ) -> Self.Packed uses nothing {
     claim every values: List<Self.Value> {
-      if is_lawful(self) and surround(before, after, values, before.size()) and @evaluate(label, values) returns value {
+      if is_lawful(self)
+          and surround(before, after, values, before.size())
+          and @evaluate(label, values) returns value {
         @gives(result.unpacked(), values[before.size()], value)
       }
     }
@@ -72,11 +79,14 @@ pub trait Algebra {
     later = values_of<Self.Value, Self.Cell>(after)
     waiting = @partial(label, earlier, later)
     prove every values: List<Self.Value> {
-      if is_lawful(self) and surround(before, after, values, before.size()) and @evaluate(label, values) returns value {
+      if is_lawful(self)
+          and surround(before, after, values, before.size())
+          and @evaluate(label, values) returns value {
         @gives(waiting, values[before.size()], value)
       }
     } by {
-      prove identical(values[..before.size()], earlier) and identical(values[before.size() + 1..], later)
+      prove identical(values[..before.size()], earlier)
+        and identical(values[before.size() + 1..], later)
       prove keeps_partial_law(self, label, values, before.size())
     }
 
@@ -84,7 +94,9 @@ pub trait Algebra {
   }
 
   compose_packed(self, outer: Self.Packed, inner: Self.Packed) -> Self.Packed uses nothing {
-    claim if is_lawful(self) { composes(self, outer.unpacked(), inner.unpacked(), result.unpacked()) }
+    claim if is_lawful(self) {
+      composes(self, outer.unpacked(), inner.unpacked(), result.unpacked())
+    }
 
     Self.Packed.pack(outer.unpack(last => inner.unpack(first => @compose(last, first))))
   }
@@ -99,7 +111,8 @@ pub trait Algebra {
 }
 
 // The two laws above, for all arguments. Where the right side of one returns, so must its `apply`,
-// unless the algebra has a `gives` of its own. `apply` then has to agree with that where it returns.
+// unless the algebra has a `gives` of its own. `apply` then has to agree with that where it
+// returns.
 pub spec fn is_lawful<A: Algebra>(algebra: A) -> Bool {
   (every label: A.Label {
     every children: List<A.Value> {
@@ -114,7 +127,9 @@ pub spec fn is_lawful<A: Algebra>(algebra: A) -> Bool {
     and every waiting: A.Waiting {
       every x: A.Value {
         every y: A.Value {
-          if algebra.gives(waiting, x, y) and algebra.apply(waiting, x) returns found { identical(found, y) }
+          if algebra.gives(waiting, x, y) and algebra.apply(waiting, x) returns found {
+            identical(found, y)
+          }
         }
       }
     }
@@ -135,7 +150,12 @@ pub spec fn keeps_partial_law<A: Algebra>(
 }
 
 // Whether `both` does `inner`, and then `outer`.
-pub spec fn composes<A: Algebra>(algebra: A, outer: A.Waiting, inner: A.Waiting, both: A.Waiting) -> Bool {
+pub spec fn composes<A: Algebra>(
+  algebra: A,
+  outer: A.Waiting,
+  inner: A.Waiting,
+  both: A.Waiting,
+) -> Bool {
   every x: A.Value {
     every y: A.Value {
       every z: A.Value {

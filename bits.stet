@@ -27,7 +27,11 @@ pub inline fn each_bit(word: u64, visit: fn(Int)) {
 
 type BitsLeft { word: u64, rest: u64 }
   claim is_rest_of(@word, @rest)
-  claim if @rest == 0 { @rest.trailing_zeros() == 64 } else { has_bit(@rest, @rest.trailing_zeros()) }
+  claim if @rest == 0 {
+    @rest.trailing_zeros() == 64
+  } else {
+    has_bit(@rest, @rest.trailing_zeros())
+  }
 
 inline fn BitsLeft.new(word: u64) -> BitsLeft {
   claim result.word == word and result.rest == word
@@ -39,7 +43,10 @@ inline fn BitsLeft.new(word: u64) -> BitsLeft {
 
 inline fn BitsLeft.drop_lowest(edit self) {
   spec lowest = (old @rest).trailing_zeros()
-  claim if old @rest != 0 { lowest < @rest.trailing_zeros() and every bit in lowest + 1..@rest.trailing_zeros() { not has_bit(@word, bit) } }
+  claim if old @rest != 0 {
+    lowest < @rest.trailing_zeros()
+      and every bit in lowest + 1..@rest.trailing_zeros() { not has_bit(@word, bit) }
+  }
 
   proof if @rest != 0 { drops_lowest_bit(@word, @rest) }
   @rest &= @rest -% 1

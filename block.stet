@@ -2,6 +2,7 @@
 // at a time.
 
 import ./algebra { Algebra }
+import ./job { Stage }
 import ./outcome { Slot }
 
 // A block has two to the power of this many nodes, so that an index into it fits a u16.
@@ -18,12 +19,24 @@ internal type Block<A: Algebra> {
   // How many of those belong to nodes that aren't finished.
   waiting: Int = 0,
 }
+  // No node has two operations, so their indexes stay below `finished`.
+  claim @pendings.size + @stages.count(stage => stage == untouched) <= @stages.size < finished
+  claim @waiting == @stages.count(stage => is_index(stage))
+  claim every at, stage in @stages {
+    if is_index(stage) {
+      stage <= @pendings.size and every earlier in 0..at { @stages[earlier] != stage }
+    }
+  }
 
 const untouched = 0
 const finished = 0xffff
 
+spec fn is_index(stage: u16) -> Bool { stage != untouched and stage != finished }
+
 internal fn Block.new(first: Size, size: Size) -> Block<A> {
   require size < finished
+  claim result.first == first and result.size() == size
+  claim every node in first..first + size { result.stage(node) is :untouched }
 
   Block { first, stages: List<u16>.filled(size, untouched) }
 }
@@ -31,11 +44,15 @@ internal fn Block.new(first: Size, size: Size) -> Block<A> {
 internal inline fn Block.has(self, node: Size) -> Bool { @first <= node < @first + @stages.size }
 
 internal inline fn Block.is_finished(self, node: Size) -> Bool {
+  claim result == (@stage(node) is :finished)
+
   @stages[node - @first] == finished
 }
 
 // Returns none unless the node is waiting.
 internal inline fn Block.pending(self, node: Size) -> read Pending<A>? {
+  claim @covers(node) and identical(result, @waits_with(node))
+
   @pendings.get(Int(@stages[node - @first]) - 1)
 }
 
@@ -43,6 +60,20 @@ internal inline fn Block.prefetch(self, node: Size) { @stages.prefetch(node - @f
 
 // Records what a job has made. `cells` are those of this block's nodes.
 internal inline fn Block.put(edit self, edit cells: [A.Cell], node: Size, take slot: Slot<A>) {
+  claim @first == old @first and @size() == (old self).size() and @covers(node)
+  claim if node - @first < cells.size and slot is not :untouched {
+    identical(@slot(node, cells, @first), slot)
+  }
+
+  claim every other in @first..@end() {
+    other == node
+      or identical(@slot(other, cells, @first), (old self).slot(other, old cells, @first))
+  }
+
+  claim every place, cell in cells {
+    place == node - @first or identical(cell, (old cells)[place])
+  }
+
   edit stage = @stages[node - @first]
   match take slot {
     :finished(value) => {
@@ -62,12 +93,40 @@ internal inline fn Block.put(edit self, edit cells: [A.Cell], node: Size, take s
 
 // Frees the operations, if no node needs its own any more.
 internal fn Block.tidy(edit self) {
+  claim @first == old @first and @size() == (old self).size()
+  claim every node in @first..@end() {
+    @stage(node) == (old self).stage(node)
+      and identical(@waits_with(node), (old self).waits_with(node))
+  }
+
   if @waiting == 0 { @pendings = [] }
 }
 
-// What's known about a node, if this is its cell.
-internal spec fn Block.slot(self, node: Size, cell: A.Cell) -> Slot<A> {
-  if @is_finished(node) { return :finished(cell.value()) }
-  pending = @pending(node) else return :untouched
-  :waiting(pending.operation, pending.source)
+internal spec fn Block.size(self) -> Int { @stages.size }
+
+internal spec fn Block.end(self) -> Int { @first + @stages.size }
+
+internal spec fn Block.covers(self, node: Int) -> Bool { @first <= node < @end() }
+
+internal spec fn Block.waits_with(self, node: Int) -> Pending<A>? {
+  if @covers(node) { @pendings.get(@stages[node - @first] - 1) } else { none }
+}
+
+internal spec fn Block.stage(self, node: Int) -> Stage {
+  if @covers(node) and @stages[node - @first] == finished { return :finished }
+  if @waits_with(node) is some(pending) { :waiting(pending.source) } else { :untouched }
+}
+
+// What's known about a node, if `cells` starts at node `base`.
+internal spec fn Block.slot(self, node: Int, cells: [A.Cell], base: Int) -> Slot<A> {
+  @slot_with(node, if 0 <= node - base < cells.size { cells[node - base].held() } else { none })
+}
+
+internal spec fn Block.slot_with(self, node: Int, held: A.Value?) -> Slot<A> {
+  if @stage(node) is :finished and held is some(value) { return :finished(value) }
+  if @waits_with(node) is some(pending) {
+    :waiting(pending.operation, pending.source)
+  } else {
+    :untouched
+  }
 }

@@ -4,11 +4,14 @@
 // round's jobs come in the order of their nodes, or in the sweep nearly so, and so each block has a
 // *share* of them. A *stray* is an outcome that turns out to be for another block.
 
+part proofs/board
+
 import parallel
 import ./algebra { Algebra }
 import ./block { Block, BlockBits }
 import ./job { Job }
-import ./outcome { Outcome, Slot }
+import ./known { Known, is_left_alone, job_is_ready, makes }
+import ./outcome { Outcome, Slot, are_news, are_recorded, comes_from, has_node, is_recorded }
 import ./shape { Shape }
 import ./worker { Worker }
 
@@ -21,7 +24,7 @@ const most_to_prefetch = 32
 
 internal type Board<A: Algebra> {
   internal readonly algebra: A,
-  shape: read Shape,
+  internal readonly shape: read Shape,
   internal readonly labels: [A.Label],
   cells: List<A.Cell>,
   block_bits: BlockBits,
@@ -29,7 +32,10 @@ internal type Board<A: Algebra> {
   // This round's jobs, and whether many of them have inputs far from their own nodes.
   internal readonly jobs: [Job] = [],
   is_scattered: Bool = false,
+  // What was known when the round started.
+  internal readonly before: ProofOnly<List<Slot<A>>> = proof_only([]),
 }
+  claim @cells.size == @labels.size and tiles(@blocks, 0, @cells.size, 1 << @block_bits)
 
 internal fn Board.new(
   take algebra: A,
@@ -37,33 +43,83 @@ internal fn Board.new(
   labels: [A.Label],
   block_bits: BlockBits,
 ) -> Board<A> {
+  claim identical(result.algebra, algebra)
+    and result.shape == shape
+    and identical(result.labels, labels)
+  claim result.slots().size == labels.size and every slot in result.slots() { slot is :untouched }
+
   (size, block_size) = (labels.size, 1 << block_bits)
   blocks = List.filled_by(size.ceil_div(block_size), at => {
     Block<A>.new(at * block_size, min(size - at * block_size, block_size))
   })
 
-  Board { algebra, shape, labels, cells: A.Cell.blanks(size), block_bits, blocks }
+  cells = A.Cell.blanks(size)
+  proof {
+    prove are_in_a_row(blocks, 0, size, block_size)
+    row_tiles(blocks, 0, size, block_size)
+    prove every node, slot in slots_of(blocks, cells, block_bits) { slot is :untouched } by {
+      locates(blocks, cells, block_bits, node)
+    }
+  }
+
+  Board { algebra, shape, labels, cells, block_bits, blocks }
 }
 
 internal inline fn Board.value(self, node: Size) -> read A.Value? {
+  proved require node < @labels.size
+  claim if result is some(value) {
+    identical(@slots()[node], :finished(value))
+  } else {
+    @slots()[node] is not :finished(_)
+  }
+
+  proof locates(@blocks, @cells, @block_bits, node)
   if @block_of(node).is_finished(node) { @cells[node].value() } else { none }
 }
 
 internal fn Board.into_values(take self) -> List<A.Value> {
-  @blocks = []
-  A.Cell.into_values(@cells)
+  proved require every slot in @slots() { slot is :finished(_) }
+  claim result.size == @labels.size
+  claim every node, slot in @slots() { identical(slot, :finished(result[node])) }
+
+  prove every node, cell in @cells {
+    @slots()[node] is :finished(value) and identical(cell.held(), some(value))
+  } by {
+    locates(@blocks, @cells, @block_bits, node)
+  }
+
+  Board { cells, blocks, .. } = take self
+  _ = take blocks
+  A.Cell.into_values(cells)
 }
 
 inline fn Board.block_size(self) -> Size { 1 << @block_bits }
 
 inline fn Board.block_of(self, node: Size) -> read Block<A> { @blocks[node >> @block_bits] }
 
-internal spec fn Board.slots(self) -> List<Slot<A>> {
-  range_list(0, @cells.size).map(node => @block_of(node).slot(node, @cells[node]))
+internal spec fn Board.slots(self) -> List<Slot<A>> { slots_of(@blocks, @cells, @block_bits) }
+
+internal spec fn Board.known(self) -> Known<A> {
+  Known { algebra: @algebra, shape: @shape, labels: @labels, slots: @before }
 }
+
+spec fn Board.is_midway(self) -> Bool { @known().is_midway(@jobs, @slots()) }
+
+internal spec fn Board.is_at_start(self) -> Bool {
+  identical(@slots(), @before) and @known().allows(@jobs)
+}
+
+spec fn Board.has_left(self, index: Int) -> Bool { @known().has_left(@jobs, index, @slots()) }
+
+spec fn Board.has_done(self, index: Int) -> Bool { @known().has_done(@jobs, index, @slots()) }
+
+internal spec fn Board.is_over(self) -> Bool { @known().is_over(@jobs, @slots()) }
 
 // A round is scattered if over a sixth of its jobs read a node that's more than a block away.
 internal fn Board.start_round(edit self, take jobs: [Job]) {
+  claim @jobs == jobs and identical(@before, @slots()) and identical(@slots(), (old self).slots())
+
+  @before = proof_only(@slots())
   @jobs = jobs
   @is_scattered = @jobs.size >= @block_size() / 16 + 1 and 6 * @count_far_samples() > sample_count
 }
@@ -80,10 +136,22 @@ fn Board.count_far_samples(self) -> Int {
 }
 
 internal inline fn Board.work(self, index: Size) -> Outcome<A> {
-  if @is_scattered { @prefetch_after(index) }
-  worker = Worker { algebra: @algebra, shape: @shape, labels: @labels, cells: @cells, first: 0 }
+  proved require @is_midway() and @has_left(index)
+  claim result.index == index and result.is_for(@jobs) and @known().is_outcome(@jobs, index, result)
 
-  match @jobs[index] {
+  if @is_scattered { @prefetch_after(index) }
+  worker = Worker {
+    algebra: @algebra,
+    shape: @shape,
+    labels: @labels,
+    cells: @cells,
+    first: 0,
+    before: @before,
+  }
+
+  proof can_do_job(worker, @blocks, @block_bits, @jobs, index)
+
+  outcome: Outcome<A> = match @jobs[index] {
     :finish(node) => Outcome {
       index,
       node,
@@ -94,6 +162,9 @@ internal inline fn Board.work(self, index: Size) -> Outcome<A> {
       Outcome { index, node: join.outer, slot: :waiting(operation, join.source) }
     }
   }
+
+  proof makes(@known(), @jobs, index, outcome.slot)
+  outcome
 }
 
 // Jobs are usually done in order, so this asks for what the next few will read. Each step needs the
@@ -127,19 +198,47 @@ inline fn each_of_first(children: [Size], visit: fn(Size)) {
 }
 
 internal fn Board.run_round(edit self) {
+  proved require @is_at_start()
+  claim @is_over()
+
   // Blocks only keep the cores busy if there are enough shares, and none has too much.
   if @jobs.size >= 4 * @block_size() {
     shares = @shares()
-    if @are_fair(shares) { return @run_by_blocks(shares) }
+    if @are_fair(shares) {
+      if @is_scattered { @run_by_waves(shares) } else { @run_in_place(shares) }
+      return
+    }
   }
 
-  @record_in_order(parallel.filled_by(@jobs.size, index => @work(index)))
+  @run_job_by_job()
+}
+
+fn Board.run_job_by_job(edit self) {
+  proved require @is_at_start()
+  claim @is_over()
+
+  outcomes = @work_all()
+  spec made = outcomes
+  @record_in_order(outcomes)
+  proof records_made(@known(), @jobs, (old self).slots(), made, @slots())
+}
+
+fn Board.work_all(self) -> List<Outcome<A>> {
+  proved require @is_at_start()
+  claim result.size == @jobs.size
+    and every index, outcome in result { @known().is_outcome(@jobs, index, outcome) }
+
+  parallel.filled_by(@jobs.size, index => @work(index))
 }
 
 // A share can only outgrow its block in a sweep whose nodes are far out of order.
 fn Board.are_fair(self, shares: [Int]) -> Bool {
+  claim if result { is_rising(shares) }
+
   for at in 1..shares.size {
-    if shares[at] - shares[at - 1] > @block_size() { return false }
+    invariant is_rising(shares[..min(at, shares.size)])
+
+    if not (0 <= shares[at] - shares[at - 1] <= @block_size()) { return false }
   }
 
   true
@@ -147,88 +246,339 @@ fn Board.are_fair(self, shares: [Int]) -> Bool {
 
 // Where each block's share of the jobs starts, and lastly where they end.
 fn Board.shares(self) -> List<Int> {
+  claim result.size == @blocks.size + 1 and result[0] == 0
+  claim if every job in @jobs { job.node() < @labels.size } { result[@blocks.size] == @jobs.size }
+
   parallel.filled_by(@blocks.size + 1, at => {
     @jobs.partition_point(job => job.node() < at * @block_size())
   })
 }
 
 // Jobs that need nothing from another block are done in place. The rest make outcomes first.
-fn Board.run_by_blocks(edit self, shares: [Int]) {
-  if not @is_scattered {
-    left = @work_in_place(shares)
-    return @record_wave(0, parallel.map(left, indexes => indexes.map(index => @work(index))))
-  }
+fn Board.run_in_place(edit self, shares: [Int]) {
+  proved require @is_at_start() and are_shares(shares, @blocks.size, @jobs.size)
+  claim @is_over()
 
-  // A few blocks at a time, so that their outcomes stay in the cache and reuse the same memory.
+  left = @work_in_place(shares)
+  outcomes = parallel.map(left, indexes => @work_each(indexes))
+  spec made = outcomes
+  prove every at, indexes in left { are_outcomes(@known(), @jobs, indexes, made[at]) }
+  @record_wave(0, outcomes)
+  prove every at, indexes in left {
+    every place, index in indexes { @has_done(index) }
+  } by {
+    prove @known().is_outcome(@jobs, index, made[at][place])
+  }
+}
+
+inline fn Board.work_each(self, indexes: [Size]) -> List<Outcome<A>> {
+  proved require @is_midway() and every index in indexes { @has_left(index) }
+  claim are_outcomes(@known(), @jobs, indexes, result)
+
+  indexes.map(index => @work(index))
+}
+
+inline fn Board.work_range(self, start: Int, end: Int) -> List<Outcome<A>> {
+  proved require @is_midway() and every index in start..end { @has_left(index) }
+  claim result.size == end - start
+  claim every place, outcome in result { @known().is_outcome(@jobs, start + place, outcome) }
+
+  List.filled_by(end - start, place => @work(start + place))
+}
+
+// A few blocks at a time, so that their outcomes stay in the cache and reuse the same memory.
+fn Board.run_by_waves(edit self, shares: [Int]) {
+  proved require @is_at_start() and are_shares(shares, @blocks.size, @jobs.size)
+  claim @is_over()
+
   var first = 0
   while first < @blocks.size {
+    invariant 0 <= first <= @blocks.size == shares.size - 1 and @has_done_before(shares[first])
+
     width = shares[first..@blocks.size].partition_point(
       start => start < shares[first] + 4 * @block_size()
     )
-    outcomes = parallel.filled_by(width, at => {
-      start = shares[first + at]
-      List.filled_by(shares[first + at + 1] - start, index => @work(start + index))
-    })
-
-    @record_wave(first, outcomes)
+    @run_wave(first, shares[first..=first + width])
     first += width
   }
 }
 
+// `shares` has those of some blocks, from `first` on.
+fn Board.run_wave(edit self, first: Int, shares: [Int]) {
+  proved require not shares.is_empty()
+    and is_rising(shares)
+    and 0 <= shares[0]
+    and shares[shares.size - 1] <= @jobs.size
+  proved require @has_done_before(shares[0])
+  claim @has_done_before(shares[shares.size - 1]) and @blocks.size == old @blocks.size
+
+  outcomes = parallel.filled_by(shares.size - 1, at => @work_range(shares[at], shares[at + 1]))
+  spec made = outcomes
+  prove is_wave(@known(), @jobs, shares, made)
+  @record_wave(first, outcomes)
+  proof ends_wave(@known(), @jobs, shares, made, (old self).slots(), @slots())
+}
+
 // `outcomes` has a list for each of some blocks, from `first` on.
 fn Board.record_wave(edit self, first: Int, take outcomes: List<List<Outcome<A>>>) {
-  block_size = @block_size()
-  edit cells = @cells[first * block_size..]
-  edit blocks = @blocks[first..]
-  parallel.each_index(outcomes.size, at => {
-    edit own = outcomes[at]
-    own = record_block(edit own, edit blocks[at], edit cells.chunk_up_to(at, block_size))
-  })
+  proved require every own in outcomes { are_made(@known(), @jobs, own) }
+  claim has_taken(@known(), @jobs, (old self).slots(), old outcomes, @slots())
+    and @blocks.size == old @blocks.size
 
-  for strays in take outcomes { @record(strays) }
+  spec made = outcomes
+  block_size = @block_size()
+  record_each(edit outcomes, first, edit @blocks, edit @cells, block_size)
+  proof sorts_out_wave(
+    @known(),
+    @jobs,
+    made,
+    outcomes,
+    first,
+    old @blocks,
+    old @cells,
+    @blocks,
+    @cells,
+    @block_bits,
+  )
+
+  spec strays = outcomes
+  for at, own in take outcomes {
+    invariant @blocks.size == old @blocks.size
+    invariant is_taking(@known(), @jobs, (old self).slots(), made, strays, at, @slots())
+
+    spec slots = @slots()
+    @record(own)
+    proof takes_strays(@known(), @jobs, (old self).slots(), made, strays, at, slots, @slots())
+  }
+}
+
+// Moves each list into its block on all cores, and leaves it with the strays.
+fn record_each<A: Algebra>(
+  edit outcomes: [List<Outcome<A>>],
+  first: Int,
+  edit blocks: [Block<A>],
+  edit cells: [A.Cell],
+  block_size: Size,
+) {
+  proved require tiles(blocks, 0, cells.size, block_size)
+  claim stays(old blocks, blocks)
+    and 0 <= first
+    and (outcomes.is_empty() or first + outcomes.size <= blocks.size)
+  claim each_is_recorded(
+    old outcomes,
+    outcomes,
+    first,
+    outcomes.size,
+    old blocks,
+    old cells,
+    blocks,
+    cells,
+  )
+
+  edit later_cells = cells[first * block_size..]
+  edit later_blocks = blocks[first..]
+  parallel.each_index(outcomes.size, at => {
+    invariant at <= later_blocks.size and stays((old blocks)[first..], later_blocks)
+    invariant every other, own in outcomes { other < at or identical(own, (old outcomes)[other]) }
+    invariant every other, block in later_blocks {
+      other < at or identical(block, (old blocks)[first + other])
+    }
+
+    invariant every place, cell in later_cells {
+      place < at * block_size or identical(cell, (old cells)[first * block_size + place])
+    }
+
+    invariant every other in 0..at {
+      are_strays(
+        (old outcomes)[other],
+        later_blocks[other].first,
+        later_blocks[other].end(),
+        outcomes[other],
+      )
+    }
+
+    invariant every other in 0..at {
+      every node in later_blocks[other].first..later_blocks[other].end() {
+        if are_news((old outcomes)[other]) {
+          is_recorded(
+            (old outcomes)[other],
+            node,
+            (old blocks)[first + other].slot(node, old cells, 0),
+            later_blocks[other].slot(node, later_cells, first * block_size),
+          )
+        }
+      }
+    }
+
+    edit own = outcomes[at]
+    own = record_block(
+      edit own,
+      edit later_blocks[at],
+      edit later_cells.chunk_up_to(at, block_size),
+    )
+  })
 }
 
 // Returns the indexes of the jobs that each block has left.
 fn Board.work_in_place(edit self, shares: [Int]) -> List<List<Size>> {
+  proved require @is_at_start() and are_shares(shares, @blocks.size, @jobs.size)
+  claim @is_midway()
+  claim every indexes in result {
+    every index in indexes { @has_left(index) }
+  }
+
+  claim every index in 0..@jobs.size {
+    @has_done(index) or any indexes in result { indexes.has(index) }
+  }
+
+  spec known = @known()
   var left = List.filled(@blocks.size, List<Size>())
   block_size = @block_size()
   edit cells = @cells[..]
   edit blocks = @blocks[..]
   parallel.each_index(blocks.size, at => {
-    jobs = @jobs[shares[at]..shares[at + 1]]
-    edit own_cells = cells.chunk_up_to(at, block_size)
-    left[at] = work_in_block(@algebra, @shape, @labels, jobs, edit blocks[at], edit own_cells)
-      .map(index => Size(shares[at] + index))
+    invariant stays(old @blocks, blocks)
+    invariant every other, block in blocks { other < at or identical(block, (old @blocks)[other]) }
+    invariant every place, cell in cells {
+      place < at * block_size or identical(cell, (old @cells)[place])
+    }
+
+    invariant every other in 0..at {
+      has_tried(
+        @jobs,
+        shares[other],
+        shares[other + 1],
+        left[other],
+        blocks[other].first,
+        blocks[other].end(),
+      )
+    }
+
+    invariant every other in 0..at {
+      every node in blocks[other].first..blocks[other].end() {
+        is_worked(
+          known,
+          @jobs,
+          shares[other],
+          shares[other + 1],
+          left[other],
+          node,
+          blocks[other].slot(node, cells, 0),
+        )
+      }
+    }
+
+    proof starts_work(
+      known,
+      @jobs,
+      shares[at],
+      old @blocks,
+      old @cells,
+      @block_bits,
+      at,
+      cells.chunk_up_to(at, block_size),
+    )
+    left[at] = work_in_block(
+      @algebra,
+      @shape,
+      @labels,
+      @before,
+      @jobs,
+      shares[at],
+      shares[at + 1],
+      edit blocks[at],
+      edit cells.chunk_up_to(at, block_size),
+    )
   })
 
+  proof worked_in_place(@known(), @jobs, shares, left, @blocks, @cells, @block_bits)
   left
 }
 
+// Does the jobs from `start` up to `end` that it can, and returns the indexes of the others.
 fn work_in_block<A: Algebra>(
   algebra: A,
   shape: Shape,
   labels: [A.Label],
+  before: ProofOnly<List<Slot<A>>>,
   jobs: [Job],
+  start: Int,
+  end: Int,
   edit block: Block<A>,
   edit cells: [A.Cell],
 ) -> List<Size> {
+  spec known = Known { algebra, shape, labels, slots: before }
+  spec starts_well = (old cells).size == (old block).size()
+    and has_worked(known, jobs, start, start, [], old block, old cells, (old block).first)
+  proved require known.allows(jobs) and 0 <= start <= end <= jobs.size
+  claim block.first == old block.first and block.size() == (old block).size()
+  claim if starts_well {
+    has_worked(known, jobs, start, end, result, block, cells, block.first)
+  }
+
   var left = List<Size>()
-  for index, job in jobs {
-    worker = Worker { algebra, shape, labels, cells, first: block.first }
-    match job {
-      :finish(node) if is_local(shape, block, node) => {
-        value = worker.final_value(node, block)
-        block.put(edit cells, node, :finished(value))
-      }
-      :join(join) if is_local(shape, block, join.outer) and is_local(shape, block, join.inner) => {
-        operation = worker.joined_operation(join, block, block)
-        block.put(edit cells, join.outer, :waiting(operation, join.source))
-      }
-      else => left.push(index)
+  for index in start..end {
+    invariant block.first == old block.first and block.size() == (old block).size()
+    invariant if starts_well {
+      has_worked(known, jobs, start, index, left, block, cells, block.first)
+    }
+
+    spec (was, were, was_left) = (block, cells, left)
+    proof if starts_well { is_next_job(known, jobs, start, index, left, block, cells) }
+    is_done = work_if_local(algebra, shape, labels, before, jobs[index], edit block, edit cells)
+    if not is_done { left.push(index) }
+    proof if starts_well {
+      works_one_more(known, jobs, start, index, is_done, was_left, was, were, block, cells)
     }
   }
 
   left
+}
+
+// Returns false, and does nothing, if the job needs another block.
+inline fn work_if_local<A: Algebra>(
+  algebra: A,
+  shape: Shape,
+  labels: [A.Label],
+  before: ProofOnly<List<Slot<A>>>,
+  job: Job,
+  edit block: Block<A>,
+  edit cells: [A.Cell],
+) -> Bool {
+  spec known = Known { algebra, shape, labels, slots: before }
+  claim block.first == old block.first and block.size() == (old block).size()
+  claim every node in block.first..block.end() {
+    (result and node == job.node())
+      or identical(
+        block.slot(node, cells, block.first),
+        (old block).slot(node, old cells, block.first),
+      )
+  }
+
+  claim if result and can_start(known, job, old block, old cells) {
+    slot = block.slot(job.node(), cells, block.first)
+    block.covers(job.node()) and slot.stage() == job.stage() and known.vouches_for(job.node(), slot)
+  }
+
+  worker = Worker { algebra, shape, labels, cells, first: block.first, before }
+  match job {
+    :finish(node) if is_local(shape, block, node) => {
+      prove if can_start(known, job, block, cells) { worker.can_read(node, block) }
+      value = worker.final_value(node, block)
+      block.put(edit cells, node, :finished(value))
+    }
+    :join(join) if is_local(shape, block, join.outer) and is_local(shape, block, join.inner) => {
+      prove if can_start(known, job, block, cells) {
+        worker.can_read(join.outer, block) and worker.can_read(join.inner, block)
+      }
+
+      operation = worker.joined_operation(join, block, block)
+      block.put(edit cells, join.outer, :waiting(operation, join.source))
+    }
+    else => return false
+  }
+
+  true
 }
 
 // Whether the block has the node, and all that it depends on directly.
@@ -240,10 +590,20 @@ inline fn is_local<A: Algebra>(shape: Shape, block: Block<A>, node: Size) -> Boo
 
 // `outcomes` has one for each job, in the same order.
 internal fn Board.record_in_order(edit self, take outcomes: List<Outcome<A>>) {
+  proved require are_news(outcomes)
+  claim are_recorded((old self).slots(), old outcomes, @slots())
+
   if 2 * outcomes.size < @block_size() { return @record(outcomes) }
 
+  spec made = outcomes
   shares = @shares()
-  @record(record_blocks(edit outcomes, shares, edit @blocks, edit @cells, @block_size()))
+  block_size = @block_size()
+  strays =
+    record_blocks(edit outcomes, shares, edit @blocks, edit @cells, block_size, proof_only(0))
+  spec (slots, left) = (@slots(), strays)
+  proof blocks_are_recorded(made, left, old @blocks, old @cells, @blocks, @cells, @block_bits)
+  @record(strays)
+  proof records_strays(made, left, (old self).slots(), slots, @slots())
 }
 
 // Moves the outcomes into their blocks on all cores, and returns the strays.
@@ -253,26 +613,35 @@ fn record_blocks<A: Algebra>(
   edit blocks: [Block<A>],
   edit cells: [A.Cell],
   block_size: Size,
+  base: ProofOnly<Int>,
 ) -> List<Outcome<A>> {
   require not blocks.is_empty()
   decreases blocks.size
+  spec is_sound = tiles(old blocks, base, (old cells).size, block_size) and are_news(old outcomes)
+  claim stays(old blocks, blocks)
+  claim if is_sound {
+    has_recorded(old outcomes, result, old blocks, old cells, blocks, cells, base)
+  }
 
   if outcomes.is_empty() { return [] }
   if blocks.size == 1 {
     return record_block(edit outcomes, edit blocks[0], edit cells)
   }
 
-  half = blocks.size / 2
-  outcomes.edit_split(shares[half] - shares[0], (low_outcomes, high_outcomes) => {
+  (half, cut) = (blocks.size / 2, shares[blocks.size / 2] - shares[0])
+  middle: ProofOnly<Int> = proof_only(blocks[half].first)
+  proof if is_sound { splits_tiles(blocks, base, cells.size, block_size, half) }
+  (low, high) = outcomes.edit_split(cut, (low_outcomes, high_outcomes) => {
     blocks.edit_split(half, (low_blocks, high_blocks) => {
       cells.edit_split(half * block_size, (low_cells, high_cells) => {
-        (low, high) = parallel.both_complete(
+        parallel.both_complete(
           () => record_blocks(
             edit low_outcomes,
             shares[..=half],
             edit low_blocks,
             edit low_cells,
             block_size,
+            base,
           ),
           () => record_blocks(
             edit high_outcomes,
@@ -280,13 +649,30 @@ fn record_blocks<A: Algebra>(
             edit high_blocks,
             edit high_cells,
             block_size,
+            middle,
           ),
         )
-
-        low + high
       })
     })
   })
+
+  proof if is_sound {
+    joins_halves(
+      old outcomes,
+      low,
+      high,
+      old blocks,
+      old cells,
+      blocks,
+      cells,
+      base,
+      block_size,
+      half,
+      cut,
+    )
+  }
+
+  low + high
 }
 
 fn record_block<A: Algebra>(
@@ -294,8 +680,35 @@ fn record_block<A: Algebra>(
   edit block: Block<A>,
   edit cells: [A.Cell],
 ) -> List<Outcome<A>> {
+  claim block.first == old block.first and block.size() == (old block).size()
+  claim are_strays(old outcomes, block.first, block.end(), result)
+  claim if are_news(old outcomes) and cells.size == block.size() {
+    every node in block.first..block.end() {
+      is_recorded(
+        old outcomes,
+        node,
+        (old block).slot(node, old cells, block.first),
+        block.slot(node, cells, block.first),
+      )
+    }
+  }
+
   var strays = List<Outcome<A>>()
-  for edit outcome in outcomes {
+  for at, edit outcome in outcomes {
+    invariant block.first == old block.first and block.size() == (old block).size()
+    invariant every later in at..outcomes.size { identical(outcomes[later], (old outcomes)[later]) }
+    invariant are_strays((old outcomes)[..at], block.first, block.end(), strays)
+    invariant if are_news(old outcomes) and cells.size == block.size() {
+      every node in block.first..block.end() {
+        is_recorded(
+          (old outcomes)[..at],
+          node,
+          (old block).slot(node, old cells, block.first),
+          block.slot(node, cells, block.first),
+        )
+      }
+    }
+
     slot = if A.Cell.is_plain { copy outcome.slot } else { replace(edit outcome.slot, :untouched) }
     if block.has(outcome.node) {
       block.put(edit cells, outcome.node, slot)
@@ -310,8 +723,18 @@ fn record_block<A: Algebra>(
 
 // Records any outcomes, one after another.
 internal fn Board.record(edit self, take outcomes: List<Outcome<A>>) {
-  block_size = @block_size()
+  proved require are_news(outcomes)
+  claim are_recorded((old self).slots(), old outcomes, @slots())
+    and @blocks.size == old @blocks.size
+
   for index in 0..outcomes.size {
+    invariant outcomes.size == (old outcomes).size and @blocks.size == old @blocks.size
+    invariant every later in index..outcomes.size {
+      identical(outcomes[later], (old outcomes)[later])
+    }
+
+    invariant are_recorded((old self).slots(), (old outcomes)[..index], @slots())
+
     if outcomes.get(index + 4 * lookahead) is some(later) {
       @cells.prefetch(later.node)
       @block_of(later.node).prefetch(later.node)
@@ -322,8 +745,19 @@ internal fn Board.record(edit self, take outcomes: List<Outcome<A>>) {
     }
 
     node = outcomes[index].node
-    at = node >> @block_bits
-    slot = replace(edit outcomes[index].slot, :untouched)
-    @blocks[at].put(edit @cells.chunk_up_to(at, block_size), node, slot)
+    @put(node, replace(edit outcomes[index].slot, :untouched))
   }
+}
+
+inline fn Board.put(edit self, node: Size, take slot: Slot<A>) {
+  proved require slot is not :untouched
+  claim @blocks.size == old @blocks.size
+  claim every other, found in @slots() {
+    identical(found, if other == node { slot } else { (old self).slots()[other] })
+  }
+
+  (at, block_size) = (node >> @block_bits, @block_size())
+  spec new = slot
+  @blocks[at].put(edit @cells.chunk_up_to(at, block_size), node, slot)
+  proof puts_one(old @blocks, old @cells, @blocks, @cells, @block_bits, at, node, new)
 }

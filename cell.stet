@@ -52,7 +52,9 @@ pub Optional<Value: Owned + Copy> is Cell<Value> {
     var values = List<Value>()
     values.reserve_exact(cells.size)
     for at, cell in take cells {
-      invariant values.size == at and every earlier in 0..at { identical((old cells)[earlier].filling, some(values[earlier])) }
+      invariant values.size == at and every earlier in 0..at {
+        identical((old cells)[earlier].filling, some(values[earlier]))
+      }
 
       values.push(take cell.filling else panic("a plan finishes every node"))
     }
@@ -151,7 +153,12 @@ pub spec fn holds<Value: Owned + Copy, C: Cell<Value>>(inputs: Inputs<C>, values
 }
 
 // Whether the cells have all of these values but the one at `gap`.
-pub spec fn surround<Value: Owned + Copy, C: Cell<Value>>(before: Inputs<C>, after: Inputs<C>, values: [Value], gap: Int) -> Bool {
+pub spec fn surround<Value: Owned + Copy, C: Cell<Value>>(
+  before: Inputs<C>,
+  after: Inputs<C>,
+  values: [Value],
+  gap: Int,
+) -> Bool {
   0 <= gap < values.size and holds(before, values[..gap]) and holds(after, values[gap + 1..])
 }
 

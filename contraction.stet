@@ -6,9 +6,13 @@
 part proofs/contraction, proofs/blocks
 
 import parallel
-import ./bits { Bits, each_bit, every_other_bit, has_lowest_bit, lowest_bits, ones_before, ones_below }
+import ./bits {
+  Bits, each_bit, every_other_bit, has_lowest_bit, lowest_bits, ones_before, ones_below,
+}
 import ./job { Job, Join }
-import ./remains { Remains, Role, finish, has_no_nodes, waiter_awaits, round_shrinks, starts_with_children }
+import ./remains {
+  Remains, Role, finish, has_no_nodes, waiter_awaits, round_shrinks, starts_with_children,
+}
 import ./shape { Shape }
 
 // A *group* is 64 nodes in a row, and a *block* is 64 groups. A thread takes a block at a time.
@@ -77,6 +81,7 @@ fn schedule_one_group(shape: Shape) -> List<List<Job>> {
       prove plain.has(remaining.trailing_zeros())
       takes_a_round(plain, shape, rounds, sweep, remaining.trailing_zeros())
     }
+
     (jobs, recovery) = contract_group(edit awaits, edit remaining, proof_only(plain))
     rounds.push(jobs)
     if not recovery.is_empty() { sweep.push(recovery) }
@@ -87,19 +92,24 @@ fn schedule_one_group(shape: Shape) -> List<List<Job>> {
     prove every node in 0..plain.size() { plain.has(node) == has_bit(remaining, node) }
     has_no_more_rounds(plain, shape, rounds, sweep)
   }
+
   with_sweep(rounds, sweep)
 }
 
 inline fn children_as_words(shape: Shape) -> [u64; 64] {
   require shape.size() <= 64
   claim every node in 0..shape.size() {
-    every other in 0..64 { has_bit(result[node], other) == (Remains.start(shape).waiter(other) == node) }
+    every other in 0..64 {
+      has_bit(result[node], other) == (Remains.start(shape).waiter(other) == node)
+    }
   }
 
   var words = [u64(0); 64]
   for node in 0..shape.size() {
     invariant every earlier in 0..node {
-      every other in 0..64 { has_bit(words[earlier], other) == (Remains.start(shape).waiter(other) == earlier) }
+      every other in 0..64 {
+        has_bit(words[earlier], other) == (Remains.start(shape).waiter(other) == earlier)
+      }
     }
 
     var word: u64 = 0
@@ -118,7 +128,11 @@ inline fn children_as_words(shape: Shape) -> [u64; 64] {
 }
 
 // Returns a round's jobs, and those that recover the nodes that it skips.
-inline fn contract_group(edit awaits: [u64; 64], edit remaining: u64, plain: ProofOnly<Remains>) -> (List<Job>, List<Job>) {
+inline fn contract_group(
+  edit awaits: [u64; 64],
+  edit remaining: u64,
+  plain: ProofOnly<Remains>,
+) -> (List<Job>, List<Job>) {
   proved require has_words(plain, remaining, awaits)
   claim result.0 == plain.jobs() and result.1 == plain.recovery()
   claim has_words(plain.next(), remaining, awaits)
@@ -128,10 +142,20 @@ inline fn contract_group(edit awaits: [u64; 64], edit remaining: u64, plain: Pro
   each_bit(remaining, node => {
     invariant 0 <= done <= node and done <= plain.size() and is_gone(plain, done, node)
     invariant has_jobs_before(plain, done, jobs, recovery)
-    invariant every other in 0..64 { has_bit(unpaired, other) == (other < node and plain.plays(:unpaired, other)) }
-    invariant every other in 0..64 { has_bit(removed, other) == is_removed_before(plain, other, node) }
+    invariant every other in 0..64 {
+      has_bit(unpaired, other) == (other < node and plain.plays(:unpaired, other))
+    }
+
+    invariant every other in 0..64 {
+      has_bit(removed, other) == is_removed_before(plain, other, node)
+    }
+
     invariant every other, word in awaits {
-      if other < node and plain.is_outer(other) { is_only_bit(word, plain.awaited(plain.awaited(other))) } else { word == (old awaits)[other] }
+      if other < node and plain.is_outer(other) {
+        is_only_bit(word, plain.awaited(plain.awaited(other)))
+      } else {
+        word == (old awaits)[other]
+      }
     }
 
     awaited = awaits[node] & remaining
@@ -139,6 +163,7 @@ inline fn contract_group(edit awaits: [u64; 64], edit remaining: u64, plain: Pro
       word_tells_role(plain, node, awaited)
       lists_one_more_job(plain, done, node, jobs, recovery)
     }
+
     if awaited == 0 {
       jobs.push(:finish(node))
       removed |= 1 << node
@@ -194,6 +219,7 @@ pub fn schedule_by_blocks(shape: Shape) -> List<List<Job>> {
     none_is_live(plain, left.live)
     has_no_more_rounds(plain, shape, rounds, sweep)
   }
+
   with_sweep(rounds, sweep)
 }
 
@@ -265,7 +291,14 @@ inline fn Survey.new(remaining: u64) -> Survey {
 }
 
 // The node is at this bit of group `at`.
-inline fn Survey.add(edit self, at: Int, bit: Int, count: Int, awaited: Size, plain: ProofOnly<Remains>) {
+inline fn Survey.add(
+  edit self,
+  at: Int,
+  bit: Int,
+  count: Int,
+  awaited: Size,
+  plain: ProofOnly<Remains>,
+) {
   proved require 0 <= at and 0 <= bit < 64 and @has_seen(plain, at, bit)
   proved require tallies(plain, 64 * at + bit, count, awaited)
   claim @has_seen(plain, at, bit + 1)
@@ -290,16 +323,30 @@ fn Contraction.survey(edit self, was: ProofOnly<Remains>, plain: ProofOnly<Remai
     invariant every at, group in groups {
       if at < 64 * block and is_live(plain, at) { is_fresh(plain, at, group, singles[at]) }
     }
+
     invariant every at, group in groups {
       if at >= 64 * block and is_live(plain, at) { marks(plain, group.remaining, :remaining, at) }
     }
-    invariant every at, word in singles { if at >= 64 * block and is_live(plain, at) { marks(was, word, :single, at) } }
-    invariant every node, own in awaited { if node < block * block_size { knows(plain, node, own) } }
-    invariant every node, own in awaited { if node >= block * block_size { knew(was, node, own) } }
+
+    invariant every at, word in singles {
+      if at >= 64 * block and is_live(plain, at) { marks(was, word, :single, at) }
+    }
+
+    invariant every node, own in awaited {
+      if node < block * block_size { knows(plain, node, own) }
+    }
+
+    invariant every node, own in awaited {
+      if node >= block * block_size { knew(was, node, own) }
+    }
+
     invariant every node, own in margins { has_margins(plain, node, own) }
 
     survey_block(
-      @shape, @finished, block, @live[block],
+      @shape,
+      @finished,
+      block,
+      @live[block],
       edit groups.chunk_up_to(block, 64),
       edit singles.chunk_up_to(block, 64),
       edit awaited.chunk_up_to(block, block_size),
@@ -328,11 +375,22 @@ inline fn survey_block(
   proved require shape == plain.progress.shape and marks_finished(plain, finished.words)
   proved require is_block(plain, block, live, groups.size, awaited.size)
   proved require singles.size == groups.size and margins.size == awaited.size
-  proved require every at, group in groups { if is_live(plain, 64 * block + at) { marks(plain, group.remaining, :remaining, 64 * block + at) } }
-  proved require every at, word in singles { if is_live(plain, 64 * block + at) { marks(was, word, :single, 64 * block + at) } }
+  proved require every at, group in groups {
+    if is_live(plain, 64 * block + at) {
+      marks(plain, group.remaining, :remaining, 64 * block + at)
+    }
+  }
+
+  proved require every at, word in singles {
+    if is_live(plain, 64 * block + at) { marks(was, word, :single, 64 * block + at) }
+  }
+
   proved require every place, own in awaited { knew(was, first + place, own) }
   proved require every place, own in margins { has_margins(plain, first + place, own) }
-  claim every at, group in groups { if has_bit(live, at) { is_fresh(plain, 64 * block + at, group, singles[at]) } }
+  claim every at, group in groups {
+    if has_bit(live, at) { is_fresh(plain, 64 * block + at, group, singles[at]) }
+  }
+
   claim every place, own in awaited { knows(plain, first + place, own) }
   claim every place, own in margins { has_margins(plain, first + place, own) }
 
@@ -350,15 +408,35 @@ inline fn survey_block(
   each_bit(live, at => {
     invariant every other, group in groups {
       if has_bit(live, other) {
-        if other < at { is_fresh(plain, 64 * block + other, group, singles[other]) } else { is_stale(was, plain, 64 * block + other, group, singles[other]) }
+        if other < at {
+          is_fresh(plain, 64 * block + other, group, singles[other])
+        } else {
+          is_stale(was, plain, 64 * block + other, group, singles[other])
+        }
       }
     }
+
     invariant every place, own in awaited {
-      if place >= 64 * at { knew(was, first + place, own) } else if has_bit(live, place / 64) { knows(plain, first + place, own) }
+      if place >= 64 * at {
+        knew(was, first + place, own)
+      } else if has_bit(live, place / 64) {
+        knows(plain, first + place, own)
+      }
     }
+
     invariant every place, own in margins { has_margins(plain, first + place, own) }
 
-    survey = survey_group(shape, finished, 64 * block + at, groups[at], singles[at], edit awaited.chunk_up_to(at, 64), edit margins.chunk_up_to(at, 64), was, plain)
+    survey = survey_group(
+      shape,
+      finished,
+      64 * block + at,
+      groups[at],
+      singles[at],
+      edit awaited.chunk_up_to(at, 64),
+      edit margins.chunk_up_to(at, 64),
+      was,
+      plain,
+    )
     (groups[at], singles[at]) = (survey.group, survey.singles)
   })
 
@@ -392,9 +470,19 @@ inline fn survey_group(
     invariant every other, own in awaited {
       if other < bit { knows(plain, 64 * at + other, own) } else { knew(was, 64 * at + other, own) }
     }
+
     invariant every other, own in margins { has_margins(plain, 64 * at + other, own) }
 
-    (count, child) = tally(shape, finished, 64 * at + bit, (singles >> bit) & 1 == 1, awaited[bit], edit margins[bit], was, plain)
+    (count, child) = tally(
+      shape,
+      finished,
+      64 * at + bit,
+      (singles >> bit) & 1 == 1,
+      awaited[bit],
+      edit margins[bit],
+      was,
+      plain,
+    )
     survey.add(at, bit, count, child, plain)
     awaited[bit] = child
   })
@@ -423,6 +511,7 @@ inline fn tally(
     unfold follows(plain, was)
     finished_bits(plain, finished)
   }
+
   if was_single {
     proof single_tally(was, node, awaited)
     return (Int(not finished.has(awaited)), awaited)
@@ -435,19 +524,30 @@ inline fn tally(
     open_children_tally(plain, node, count, child)
     unfold has_margins(plain, node, margins)
   }
+
   (count, child)
 }
 
 // Returns whether there are 0, 1 or more unfinished children, and if there's one, which it is.
-inline fn unfinished(children: [Size], finished: Bits, edit margins: Margins, plain: ProofOnly<Remains>) -> (Int, Size) {
-  proved require every child in children { child < 64 * finished.words.size and finished.has(child) == plain.is_finished(child) }
+inline fn unfinished(
+  children: [Size],
+  finished: Bits,
+  edit margins: Margins,
+  plain: ProofOnly<Remains>,
+) -> (Int, Size) {
+  proved require every child in children {
+    child < 64 * finished.words.size and finished.has(child) == plain.is_finished(child)
+  }
+
   proved require are_finished(plain, children, margins)
   claim counts_open(plain, children, result.0, result.1) and are_finished(plain, children, margins)
 
   if children.size <= most_to_rescan {
     var count = 0, found = 0
     for at, child in children {
-      invariant counts_open(plain, children[..at], count, found) and 0 <= found and (count > 0 or found == 0)
+      invariant counts_open(plain, children[..at], count, found)
+        and 0 <= found
+        and (count > 0 or found == 0)
 
       is_open = Int(not finished.has(child))
       count += is_open
@@ -465,7 +565,8 @@ inline fn unfinished(children: [Size], finished: Bits, edit margins: Margins, pl
   }
 
   while front < end and finished.has(children[end - 1]) {
-    invariant front <= end <= children.size and every at in end..children.size { plain.is_finished(children[at]) }
+    invariant front <= end <= children.size
+      and every at in end..children.size { plain.is_finished(children[at]) }
 
     end -= 1
   }
@@ -482,7 +583,10 @@ fn Contraction.find_stacked(edit self, plain: ProofOnly<Remains>) {
   edit groups = @groups[..]
   parallel.each_index(@live.size, block => {
     invariant every at, group in groups {
-      if is_live(plain, at) { is_fresh(plain, at, group, @singles.words[at]) and (at >= 64 * block or is_stacked(plain, at, group)) }
+      if is_live(plain, at) {
+        is_fresh(plain, at, group, @singles.words[at])
+          and (at >= 64 * block or is_stacked(plain, at, group))
+      }
     }
 
     stack_block(block, @live[block], edit groups.chunk_up_to(block, 64), @singles, @awaited, plain)
@@ -490,18 +594,36 @@ fn Contraction.find_stacked(edit self, plain: ProofOnly<Remains>) {
 }
 
 // `groups` are the block's own.
-inline fn stack_block(block: Int, live: u64, edit groups: [Group], singles: Bits, awaited: [Size], plain: ProofOnly<Remains>) {
-  proved require 0 <= block and marks_live(plain, live, block) and groups.size == min(singles.words.size - 64 * block, 64)
+inline fn stack_block(
+  block: Int,
+  live: u64,
+  edit groups: [Group],
+  singles: Bits,
+  awaited: [Size],
+  plain: ProofOnly<Remains>,
+) {
+  proved require 0 <= block
+    and marks_live(plain, live, block)
+    and groups.size == min(singles.words.size - 64 * block, 64)
   proved require has_singles(plain, singles) and knows_all(plain, awaited)
-  proved require every at, group in groups { if has_bit(live, at) { is_fresh(plain, 64 * block + at, group, singles.words[64 * block + at]) } }
+  proved require every at, group in groups {
+    if has_bit(live, at) {
+      is_fresh(plain, 64 * block + at, group, singles.words[64 * block + at])
+    }
+  }
+
   claim every at, group in groups {
-    if has_bit(live, at) { is_fresh(plain, 64 * block + at, group, singles.words[64 * block + at]) and is_stacked(plain, 64 * block + at, group) }
+    if has_bit(live, at) {
+      is_fresh(plain, 64 * block + at, group, singles.words[64 * block + at])
+        and is_stacked(plain, 64 * block + at, group)
+    }
   }
 
   each_bit(live, at => {
     invariant every other, group in groups {
       if has_bit(live, other) {
-        is_fresh(plain, 64 * block + other, group, singles.words[64 * block + other]) and (other >= at or is_stacked(plain, 64 * block + other, group))
+        is_fresh(plain, 64 * block + other, group, singles.words[64 * block + other])
+          and (other >= at or is_stacked(plain, 64 * block + other, group))
       }
     }
 
@@ -509,7 +631,13 @@ inline fn stack_block(block: Int, live: u64, edit groups: [Group], singles: Bits
   })
 }
 
-inline fn stack_group(at: Int, edit group: Group, singles: Bits, awaited: [Size], plain: ProofOnly<Remains>) {
+inline fn stack_group(
+  at: Int,
+  edit group: Group,
+  singles: Bits,
+  awaited: [Size],
+  plain: ProofOnly<Remains>,
+) {
   proved require has_singles(plain, singles) and knows_all(plain, awaited)
   proved require 0 <= at < singles.words.size and is_fresh(plain, at, group, singles.words[at])
   claim is_fresh(plain, at, group, singles.words[at]) and is_stacked(plain, at, group)
@@ -520,7 +648,8 @@ inline fn stack_group(at: Int, edit group: Group, singles: Bits, awaited: [Size]
   var stacked: u64 = 0
   each_bit(looked_at, bit => {
     invariant every other in 0..64 {
-      has_bit(stacked, other) == (other < bit and has_bit(looked_at, other) and plain.is_stacked(first + other))
+      has_bit(stacked, other)
+        == (other < bit and has_bit(looked_at, other) and plain.is_stacked(first + other))
     }
 
     stacked |= u64(Int(singles.has(awaited[first + bit]))) << bit
@@ -528,20 +657,25 @@ inline fn stack_group(at: Int, edit group: Group, singles: Bits, awaited: [Size]
 
   group.stacked = stacked
   proof has_lowest_bit(stacked)
-  if stacked != 0 { group.first_awaited = awaited[first + stacked.trailing_zeros()] }
+  if stacked != 0 {
+    group.first_awaited = awaited[first + stacked.trailing_zeros()]
+  }
 }
 
 // A single joins the single that it awaits, unless that has joined another.
 fn Contraction.pair_up(edit self, plain: ProofOnly<Remains>) -> Bounds {
   proved require @fits(plain) and @is_surveyed(plain) and are_stacked(plain, @groups)
   claim @fits(plain) and @has_all_pairs(plain)
-  claim are_bounds(plain, :busy, result.jobs, @live.size) and are_bounds(plain, :outer, result.joins, @live.size)
+  claim are_bounds(plain, :busy, result.jobs, @live.size)
+    and are_bounds(plain, :outer, result.joins, @live.size)
 
   var bounds = Bounds { jobs: [0], joins: [0] }, leaves = 0, joins = 0
   for block, live in @live {
     invariant is_pairing(plain, @groups, block * block_size)
-    invariant leaves == plain.count(:leaf, block * block_size) and joins == plain.count(:outer, block * block_size)
-    invariant are_bounds(plain, :busy, bounds.jobs, block) and are_bounds(plain, :outer, bounds.joins, block)
+    invariant leaves == plain.count(:leaf, block * block_size)
+      and joins == plain.count(:outer, block * block_size)
+    invariant are_bounds(plain, :busy, bounds.jobs, block)
+      and are_bounds(plain, :outer, bounds.joins, block)
 
     (more_leaves, more_joins) = pair_up_block(edit @groups, block, live, @awaited, plain)
     leaves += more_leaves
@@ -555,12 +689,19 @@ fn Contraction.pair_up(edit self, plain: ProofOnly<Remains>) -> Bounds {
 }
 
 // Returns how many leaves and joins the block has.
-inline fn pair_up_block(edit groups: [Group], block: Int, live: u64, awaited: [Size], plain: ProofOnly<Remains>) -> (Int, Int) {
+inline fn pair_up_block(
+  edit groups: [Group],
+  block: Int,
+  live: u64,
+  awaited: [Size],
+  plain: ProofOnly<Remains>,
+) -> (Int, Int) {
   spec first = block * block_size
   proved require 0 <= block and marks_live(plain, live, block) and knows_all(plain, awaited)
   proved require is_pairing(plain, groups, first)
   claim is_pairing(plain, groups, first + block_size)
-  claim result.0 == in_block(plain, :leaf, block, 64) and result.1 == in_block(plain, :outer, block, 64)
+  claim result.0 == in_block(plain, :leaf, block, 64)
+    and result.1 == in_block(plain, :outer, block, 64)
 
   var leaves = 0, joins = 0
   spec var done = 0
@@ -568,18 +709,22 @@ inline fn pair_up_block(edit groups: [Group], block: Int, live: u64, awaited: [S
     skips_dead_groups(plain, :leaf, block, live)
     skips_dead_groups(plain, :outer, block, live)
   }
+
   each_bit(live, at => {
     invariant 0 <= done <= at and every other in done..at { not has_bit(live, other) }
     invariant is_pairing(plain, groups, first + 64 * done)
-    invariant leaves == in_block(plain, :leaf, block, done) and joins == in_block(plain, :outer, block, done)
+    invariant leaves == in_block(plain, :leaf, block, done)
+      and joins == in_block(plain, :outer, block, done)
 
     proof pairs_dead_groups(plain, groups, block, live, done, at)
     pair_up_group(edit groups, 64 * block + at, awaited, plain)
     proof {
       places_in_group(plain, :leaf, groups[64 * block + at].leaves, 64 * block + at)
       places_in_group(plain, :outer, groups[64 * block + at].outers, 64 * block + at)
-      prove in_block(plain, :leaf, block, at) == leaves and in_block(plain, :outer, block, at) == joins
+      prove in_block(plain, :leaf, block, at) == leaves
+        and in_block(plain, :outer, block, at) == joins
     }
+
     leaves += groups[64 * block + at].leaves.count_ones()
     joins += groups[64 * block + at].outers.count_ones()
     spec done = at + 1
@@ -590,16 +735,22 @@ inline fn pair_up_block(edit groups: [Group], block: Int, live: u64, awaited: [S
 }
 
 inline fn pair_up_group(edit groups: [Group], at: Int, awaited: [Size], plain: ProofOnly<Remains>) {
-  proved require 0 <= at and is_live(plain, at) and knows_all(plain, awaited) and is_pairing(plain, groups, 64 * at)
+  proved require 0 <= at
+    and is_live(plain, at)
+    and knows_all(plain, awaited)
+    and is_pairing(plain, groups, 64 * at)
   claim is_pairing(plain, groups, 64 * at + 64)
-  claim at < groups.size and marks(plain, groups[at].leaves, :leaf, at) and marks(plain, groups[at].outers, :outer, at)
+  claim at < groups.size
+    and marks(plain, groups[at].leaves, :leaf, at)
+    and marks(plain, groups[at].outers, :outer, at)
 
   proof opens_group(plain, groups, at, 64 * at)
   Group { remaining, is_chain, stacked, first_awaited, .. } = groups[at]
   spec end = if is_chain { remaining.trailing_zeros() + 1 } else { 64 }
   spec var done = 0
   each_bit(stacked, bit => {
-    invariant 0 <= done <= min(bit, end) and every other in done..bit { not has_bit(stacked, other) }
+    invariant 0 <= done <= min(bit, end)
+      and every other in done..bit { not has_bit(stacked, other) }
     invariant is_pairing(plain, groups, 64 * at + done)
 
     inner = if bit == stacked.trailing_zeros() { first_awaited } else { awaited[64 * at + bit] }
@@ -621,7 +772,13 @@ inline fn pair_up_group(edit groups: [Group], at: Int, awaited: [Size], plain: P
   proof opens_group(plain, groups, at, 64 * at + 64)
 }
 
-inline fn pair_up_node(edit groups: [Group], at: Int, bit: Int, inner: Size, plain: ProofOnly<Remains>) {
+inline fn pair_up_node(
+  edit groups: [Group],
+  at: Int,
+  bit: Int,
+  inner: Size,
+  plain: ProofOnly<Remains>,
+) {
   spec node = 64 * at + bit
   proved require 0 <= at and 0 <= bit < 64 and is_pairing(plain, groups, node)
   proved require plain.is_stacked(node) and inner == plain.awaited(node)
@@ -631,6 +788,7 @@ inline fn pair_up_node(edit groups: [Group], at: Int, bit: Int, inner: Size, pla
     node_is_live(plain, inner)
     opens_group(plain, groups, inner / 64, node)
   }
+
   joins = (~groups[inner / 64].outers >> (inner % 64)) & 1
   prove joins == u64(Int(not has_bit(groups[inner / 64].outers, inner % 64)))
   prove joins == u64(Int(plain.is_outer(node)))
@@ -641,10 +799,14 @@ inline fn pair_up_node(edit groups: [Group], at: Int, bit: Int, inner: Size, pla
 
 inline fn pair_up_chain(edit group: Group, at: Int, plain: ProofOnly<Remains>) {
   spec end = 64 * at + (old group).remaining.trailing_zeros() + 1
-  proved require 0 <= at and group.remaining != 0 and marks(plain, group.remaining, :remaining, at) and is_a_chain(plain, at)
+  proved require 0 <= at
+    and group.remaining != 0
+    and marks(plain, group.remaining, :remaining, at)
+    and is_a_chain(plain, at)
   proved require marks_outers(plain, group.outers, at, end)
   claim group == Group { ..old group, outers: group.outers, inners: group.inners }
-  claim marks_outers(plain, group.outers, at, 64 * at + 64) and marks_inners(plain, group.inners, at, 64 * at + 64)
+  claim marks_outers(plain, group.outers, at, 64 * at + 64)
+    and marks_inners(plain, group.inners, at, 64 * at + 64)
 
   remaining = group.remaining
   odd = every_other_bit(remaining)
@@ -654,6 +816,7 @@ inline fn pair_up_chain(edit group: Group, at: Int, plain: ProofOnly<Remains>) {
     prove (group.outers == 0) == not plain.is_outer(64 * at + remaining.trailing_zeros())
     chain_alternates(plain, at, remaining)
   }
+
   group.outers = if group.outers == 0 { remaining & ~odd } else { odd }
   prove marks(plain, group.outers, :outer, at)
   group.inners = remaining & ~group.outers & ~(1 << (remaining.bit_width() - 1))
@@ -661,13 +824,17 @@ inline fn pair_up_chain(edit group: Group, at: Int, plain: ProofOnly<Remains>) {
 }
 
 fn Contraction.jobs(self, bounds: [Int], plain: ProofOnly<Remains>) -> List<Job> {
-  proved require @fits(plain) and @has_all_pairs(plain) and are_bounds(plain, :busy, bounds, @live.size)
+  proved require @fits(plain)
+    and @has_all_pairs(plain)
+    and are_bounds(plain, :busy, bounds, @live.size)
   claim result == plain.jobs()
 
   proof lists_by_place(plain, :busy, @live.size * block_size)
   var jobs = List.filled(bounds[bounds.size - 1], Job.finish(0))
   parallel.parts(edit jobs, bounds, (block, edit own) => {
-    invariant every place in 0..min(bounds[block], jobs.size) { jobs[place] == job_at(plain, :busy, place) }
+    invariant every place in 0..min(bounds[block], jobs.size) {
+      jobs[place] == job_at(plain, :busy, place)
+    }
 
     @list_block(block, edit own, true, plain)
   })
@@ -677,13 +844,17 @@ fn Contraction.jobs(self, bounds: [Int], plain: ProofOnly<Remains>) -> List<Job>
 
 // A join skips its inner node, which can be finished once all of the later rounds are over.
 fn Contraction.recovery_jobs(self, bounds: [Int], plain: ProofOnly<Remains>) -> List<Job> {
-  proved require @fits(plain) and @has_all_pairs(plain) and are_bounds(plain, :outer, bounds, @live.size)
+  proved require @fits(plain)
+    and @has_all_pairs(plain)
+    and are_bounds(plain, :outer, bounds, @live.size)
   claim result == plain.recovery()
 
   proof lists_by_place(plain, :outer, @live.size * block_size)
   var jobs = List.filled(bounds[bounds.size - 1], Job.finish(0))
   parallel.parts(edit jobs, bounds, (block, edit own) => {
-    invariant every place in 0..min(bounds[block], jobs.size) { jobs[place] == job_at(plain, :outer, place) }
+    invariant every place in 0..min(bounds[block], jobs.size) {
+      jobs[place] == job_at(plain, :outer, place)
+    }
 
     @list_block(block, edit own, false, plain)
   })
@@ -692,7 +863,13 @@ fn Contraction.recovery_jobs(self, bounds: [Int], plain: ProofOnly<Remains>) -> 
 }
 
 // Writes a block's share of this round's jobs, or else of those that recover its skipped nodes.
-inline fn Contraction.list_block(self, block: Int, edit jobs: [Job], is_now: Bool, plain: ProofOnly<Remains>) {
+inline fn Contraction.list_block(
+  self,
+  block: Int,
+  edit jobs: [Job],
+  is_now: Bool,
+  plain: ProofOnly<Remains>,
+) {
   spec role = if is_now { Role.busy } else { Role.outer }
   spec base = plain.count(role, block * block_size)
   proved require @fits(plain) and @has_all_pairs(plain) and 0 <= block < @live.size
@@ -703,7 +880,9 @@ inline fn Contraction.list_block(self, block: Int, edit jobs: [Job], is_now: Boo
   proof skips_dead_groups(plain, role, block, @live[block])
   each_bit(@live[block], at => {
     invariant 0 <= count == in_block(plain, role, block, at)
-    invariant every place in 0..min(count, jobs.size) { jobs[place] == job_at(plain, role, base + place) }
+    invariant every place in 0..min(count, jobs.size) {
+      jobs[place] == job_at(plain, role, base + place)
+    }
 
     proof opens_group(plain, @groups, 64 * block + at, plain.size())
     group = @groups[64 * block + at]
@@ -712,17 +891,26 @@ inline fn Contraction.list_block(self, block: Int, edit jobs: [Job], is_now: Boo
     } else {
       list_recovery(64 * block + at, group, @awaited, edit jobs[count..], plain)
     }
+
     prove count == in_block(plain, role, block, at + 1)
   })
 }
 
 // Writes a group's jobs at the start of the list, and returns how many there are.
-inline fn list_jobs(at: Int, group: Group, awaited: [Size], edit jobs: [Job], plain: ProofOnly<Remains>) -> Int {
+inline fn list_jobs(
+  at: Int,
+  group: Group,
+  awaited: [Size],
+  edit jobs: [Job],
+  plain: ProofOnly<Remains>,
+) -> Int {
   spec base = plain.count(:busy, 64 * at)
   proved require 0 <= at and knows_all(plain, awaited)
   proved require marks(plain, group.leaves, :leaf, at) and marks(plain, group.outers, :outer, at)
   claim 0 <= result == plain.count(:busy, 64 * at + 64) - base
-  claim every place in 0..min(result, jobs.size) { jobs[place] == job_at(plain, :busy, base + place) }
+  claim every place in 0..min(result, jobs.size) {
+    jobs[place] == job_at(plain, :busy, base + place)
+  }
 
   (first, busy) = (64 * at, group.leaves | group.outers)
   spec end = min(busy.count_ones(), jobs.size)
@@ -736,10 +924,13 @@ inline fn list_jobs(at: Int, group: Group, awaited: [Size], edit jobs: [Job], pl
         and ones_below(busy, node - first) == place
     }
   }
+
   each_bit(group.leaves, bit => {
     invariant every place in 0..end {
       node = nth(plain, :busy, base + place)
-      if node < first + bit and plain.is_leaf(node) { jobs[place] == job_at(plain, :busy, base + place) }
+      if node < first + bit and plain.is_leaf(node) {
+        jobs[place] == job_at(plain, :busy, base + place)
+      }
     }
 
     jobs[ones_below(busy, bit)] = :finish(first + bit)
@@ -748,7 +939,9 @@ inline fn list_jobs(at: Int, group: Group, awaited: [Size], edit jobs: [Job], pl
   each_bit(group.outers, bit => {
     invariant every place in 0..end {
       node = nth(plain, :busy, base + place)
-      if node < first + bit or plain.is_leaf(node) { jobs[place] == job_at(plain, :busy, base + place) }
+      if node < first + bit or plain.is_leaf(node) {
+        jobs[place] == job_at(plain, :busy, base + place)
+      }
     }
 
     (outer, inner) = (first + bit, awaited[first + bit])
@@ -760,16 +953,26 @@ inline fn list_jobs(at: Int, group: Group, awaited: [Size], edit jobs: [Job], pl
   busy.count_ones()
 }
 
-inline fn list_recovery(at: Int, group: Group, awaited: [Size], edit jobs: [Job], plain: ProofOnly<Remains>) -> Int {
+inline fn list_recovery(
+  at: Int,
+  group: Group,
+  awaited: [Size],
+  edit jobs: [Job],
+  plain: ProofOnly<Remains>,
+) -> Int {
   spec base = plain.count(:outer, 64 * at)
   proved require 0 <= at and knows_all(plain, awaited) and marks(plain, group.outers, :outer, at)
   claim 0 <= result == plain.count(:outer, 64 * at + 64) - base
-  claim every place in 0..min(result, jobs.size) { jobs[place] == job_at(plain, :outer, base + place) }
+  claim every place in 0..min(result, jobs.size) {
+    jobs[place] == job_at(plain, :outer, base + place)
+  }
 
   proof places_in_group(plain, :outer, group.outers, at)
   each_bit(group.outers, bit => {
     invariant every place in 0..min(group.outers.count_ones(), jobs.size) {
-      if nth(plain, :outer, base + place) < 64 * at + bit { jobs[place] == job_at(plain, :outer, base + place) }
+      if nth(plain, :outer, base + place) < 64 * at + bit {
+        jobs[place] == job_at(plain, :outer, base + place)
+      }
     }
 
     jobs[ones_below(group.outers, bit)] = :finish(awaited[64 * at + bit])
@@ -779,7 +982,13 @@ inline fn list_recovery(at: Int, group: Group, awaited: [Size], edit jobs: [Job]
 }
 
 // Takes one node out of the tree for each job.
-fn Contraction.remove(edit self, jobs: [Job], bounds: [Int], plain: ProofOnly<Remains>, next: ProofOnly<Remains>) {
+fn Contraction.remove(
+  edit self,
+  jobs: [Job],
+  bounds: [Int],
+  plain: ProofOnly<Remains>,
+  next: ProofOnly<Remains>,
+) {
   proved require next == plain.next()
   proved require @fits(plain) and @has_all_pairs(plain)
   proved require jobs == plain.jobs() and are_bounds(plain, :busy, bounds, @live.size)
@@ -791,22 +1000,48 @@ fn Contraction.remove(edit self, jobs: [Job], bounds: [Int], plain: ProofOnly<Re
     lists_by_place(plain, :busy, @live.size * block_size)
     stays_dead(plain)
   }
+
   edit live = @live[..]
   edit groups = @groups[..]
   edit finished = @finished.words[..]
   edit awaited = @awaited[..]
   parallel.each_index(bounds.size - 1, block => {
-    invariant every other, word in live { if other < block { marks_live(next, word, other) } }
-    invariant every other, word in live { if other >= block { marks_live(plain, word, other) } }
-    invariant every at, group in groups { if at < 64 * block and is_live(plain, at) { marks(next, group.remaining, :remaining, at) } }
-    invariant every at, group in groups { if at >= 64 * block and is_live(plain, at) { is_paired(plain, at, group) } }
-    invariant every at, word in finished { if at < 64 * block { marks(next, word, :finished, at) } }
-    invariant every at, word in finished { if at >= 64 * block { marks(plain, word, :finished, at) } }
-    invariant every node, own in awaited { if node < block * block_size { knew(plain, node, own) } }
-    invariant every node, own in awaited { if node >= block * block_size { knows(plain, node, own) } }
+    invariant every other, word in live {
+      if other < block { marks_live(next, word, other) }
+    }
+
+    invariant every other, word in live {
+      if other >= block { marks_live(plain, word, other) }
+    }
+
+    invariant every at, group in groups {
+      if at < 64 * block and is_live(plain, at) { marks(next, group.remaining, :remaining, at) }
+    }
+
+    invariant every at, group in groups {
+      if at >= 64 * block and is_live(plain, at) { is_paired(plain, at, group) }
+    }
+
+    invariant every at, word in finished {
+      if at < 64 * block { marks(next, word, :finished, at) }
+    }
+
+    invariant every at, word in finished {
+      if at >= 64 * block { marks(plain, word, :finished, at) }
+    }
+
+    invariant every node, own in awaited {
+      if node < block * block_size { knew(plain, node, own) }
+    }
+
+    invariant every node, own in awaited {
+      if node >= block * block_size { knows(plain, node, own) }
+    }
 
     remove_block(
-      block, jobs, bounds[block],
+      block,
+      jobs,
+      bounds[block],
       edit live[block],
       edit groups.chunk_up_to(block, 64),
       edit finished.chunk_up_to(block, 64),
@@ -831,13 +1066,20 @@ inline fn remove_block(
 ) {
   spec first = block * block_size
   proved require next == plain.next()
-  proved require is_block(plain, block, live, groups.size, awaited.size) and finished.size == groups.size
+  proved require is_block(plain, block, live, groups.size, awaited.size)
+    and finished.size == groups.size
   proved require lists_jobs(plain, jobs) and start == plain.count(:busy, first)
-  proved require every at, group in groups { if is_live(plain, 64 * block + at) { is_paired(plain, 64 * block + at, group) } }
+  proved require every at, group in groups {
+    if is_live(plain, 64 * block + at) { is_paired(plain, 64 * block + at, group) }
+  }
+
   proved require every at, word in finished { marks(plain, word, :finished, 64 * block + at) }
   proved require every place, own in awaited { knows(plain, first + place, own) }
   claim marks_live(next, live, block)
-  claim every at, group in groups { if has_bit(old live, at) { marks(next, group.remaining, :remaining, 64 * block + at) } }
+  claim every at, group in groups {
+    if has_bit(old live, at) { marks(next, group.remaining, :remaining, 64 * block + at) }
+  }
+
   claim every at, word in finished { marks(next, word, :finished, 64 * block + at) }
   claim every place, own in awaited { knew(plain, first + place, own) }
 
@@ -847,21 +1089,46 @@ inline fn remove_block(
   each_bit(was_live, at => {
     invariant count == start + in_block(plain, :busy, block, at)
     invariant every other in 0..64 {
-      has_bit(live, other) == (has_bit(was_live, other) and (other >= at or is_live(next, 64 * block + other)))
-    }
-    invariant every other, group in groups {
-      if has_bit(was_live, other) {
-        if other < at { marks(next, group.remaining, :remaining, 64 * block + other) } else { is_paired(plain, 64 * block + other, group) }
-      }
-    }
-    invariant every other, word in finished {
-      if other < at and has_bit(was_live, other) { marks(next, word, :finished, 64 * block + other) } else { marks(plain, word, :finished, 64 * block + other) }
-    }
-    invariant every place, own in awaited {
-      if place >= 64 * at { knows(plain, first + place, own) } else if has_bit(was_live, place / 64) { knew(plain, first + place, own) }
+      has_bit(live, other)
+        == (has_bit(was_live, other) and (other >= at or is_live(next, 64 * block + other)))
     }
 
-    count = remove_group(64 * block + at, jobs, count, edit groups[at], edit finished[at], edit awaited.chunk_up_to(at, 64), plain, next)
+    invariant every other, group in groups {
+      if has_bit(was_live, other) {
+        if other < at {
+          marks(next, group.remaining, :remaining, 64 * block + other)
+        } else {
+          is_paired(plain, 64 * block + other, group)
+        }
+      }
+    }
+
+    invariant every other, word in finished {
+      if other < at and has_bit(was_live, other) {
+        marks(next, word, :finished, 64 * block + other)
+      } else {
+        marks(plain, word, :finished, 64 * block + other)
+      }
+    }
+
+    invariant every place, own in awaited {
+      if place >= 64 * at {
+        knows(plain, first + place, own)
+      } else if has_bit(was_live, place / 64) {
+        knew(plain, first + place, own)
+      }
+    }
+
+    count = remove_group(
+      64 * block + at,
+      jobs,
+      count,
+      edit groups[at],
+      edit finished[at],
+      edit awaited.chunk_up_to(at, 64),
+      plain,
+      next,
+    )
     prove count == start + in_block(plain, :busy, block, at + 1)
     if groups[at].remaining == 0 { live &= ~(1 << at) }
   })
@@ -869,7 +1136,9 @@ inline fn remove_block(
   proof {
     dead_groups_are_empty(plain, block, was_live)
     stays_dead(plain)
-    prove every at, word in finished { marks(next, word, :finished, 64 * block + at) } by { dead_group_finishes_nothing(plain, word, 64 * block + at) }
+    prove every at, word in finished { marks(next, word, :finished, 64 * block + at) } by {
+      dead_group_finishes_nothing(plain, word, 64 * block + at)
+    }
   }
 }
 
@@ -898,7 +1167,11 @@ inline fn remove_group(
   proof places_in_group(plain, :busy, busy, at)
   each_bit(group.outers, bit => {
     invariant every other, own in awaited {
-      if other < bit { knew(plain, 64 * at + other, own) } else { knows(plain, 64 * at + other, own) }
+      if other < bit {
+        knew(plain, 64 * at + other, own)
+      } else {
+        knows(plain, 64 * at + other, own)
+      }
     }
 
     prove job_at(plain, :busy, start + ones_below(busy, bit)) == plain.job(64 * at + bit)
@@ -912,5 +1185,6 @@ inline fn remove_group(
     prove marks(next, group.remaining, :remaining, at)
     word_tells_life(next, group.remaining, at)
   }
+
   start + busy.count_ones()
 }

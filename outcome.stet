@@ -1,8 +1,8 @@
 // What a job makes, and how a round's outcomes are checked and recorded.
 
-import parallel
 import ./algebra { Algebra }
 import ./job { Job, Stage }
+import ./parts { holds_below }
 
 // What's known about a node so far.
 internal type Slot<A: Algebra> =
@@ -44,16 +44,12 @@ internal fn Outcome.is_for(self, jobs: [Job]) -> Bool {
 
 // Whether there's just one outcome for each job, in the same order. It's checked on all cores.
 internal fn are_in_order<A: Algebra>(outcomes: [Outcome<A>], jobs: [Job]) -> Bool {
+  claim result
+    == (outcomes.size == jobs.size
+      and every at, outcome in outcomes { outcome.index == at and outcome.is_for(jobs) })
+
   outcomes.size == jobs.size
-    and parallel.fold(
-      jobs.size,
-      jobs.size / 4096 + 1,
-      true,
-      (edit so_far, at) => {
-        so_far = so_far and outcomes[at].index == at and outcomes[at].is_for(jobs)
-      },
-      (edit so_far, take later) => { so_far = so_far and later },
-    )
+    and holds_below(jobs.size, at => outcomes[at].index == at and outcomes[at].is_for(jobs))
 }
 
 internal fn check_outcomes<A: Algebra>(outcomes: [Outcome<A>], jobs: [Job]) fails BadOutcomes {
@@ -84,21 +80,42 @@ internal spec fn are_recorded<A: Algebra>(
   outcomes: [Outcome<A>],
   after: [Slot<A>],
 ) -> Bool {
-  after.size == before.size and every node, slot in after {
-    if outcomes.any(outcome => outcome.node == node) {
-      any outcome in outcomes { outcome.node == node and identical(slot, outcome.slot) }
-    } else {
-      identical(slot, before[node])
-    }
+  after.size == before.size
+    and every node, slot in after { is_recorded(outcomes, node, before[node], slot) }
+}
+
+internal spec fn is_recorded<A: Algebra>(
+  outcomes: [Outcome<A>],
+  node: Int,
+  before: Slot<A>,
+  after: Slot<A>,
+) -> Bool {
+  if has_node(outcomes, node) {
+    comes_from(outcomes, node, after)
+  } else {
+    identical(after, before)
   }
 }
 
+internal spec fn has_node<A: Algebra>(outcomes: [Outcome<A>], node: Int) -> Bool {
+  any outcome in outcomes { outcome.node == node }
+}
+
+internal spec fn comes_from<A: Algebra>(outcomes: [Outcome<A>], node: Int, slot: Slot<A>) -> Bool {
+  any outcome in outcomes { outcome.node == node and identical(slot, outcome.slot) }
+}
+
+// A job never leaves its node untouched.
+internal spec fn are_news<A: Algebra>(outcomes: [Outcome<A>]) -> Bool {
+  every outcome in outcomes { outcome.slot is not :untouched }
+}
+
 // Whether the slot says only what's true of a node, if the nodes have these values.
-internal spec fn Slot.agrees(self, algebra: A, node: Size, values: [A.Value]) -> Bool {
-  node < values.size and match self {
+internal spec fn Slot.agrees(self, algebra: A, node: Int, values: [A.Value]) -> Bool {
+  0 <= node < values.size and match self {
     :untouched => true
-    :waiting(operation, source) => source < values.size
-      and algebra.gives(operation.unpacked(), values[source], values[node])
+    :waiting(operation, source) =>
+      source < values.size and algebra.gives(operation.unpacked(), values[source], values[node])
     :finished(value) => identical(value, values[node])
   }
 }

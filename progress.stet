@@ -115,3 +115,34 @@ pub proof fn one_more_round(progress: Progress, rounds: [List<Job>], jobs: List<
     one_more_round(progress.after_round(rounds[0]), rounds[1..], jobs)
   }
 }
+
+pub proof fn splits_rounds(progress: Progress, rounds: [List<Job>], at: Int) {
+  require 0 <= at <= rounds.size, progress.allows(rounds)
+  decreases at
+
+  spec midway = progress.after(rounds[..at])
+  claim progress.allows(rounds[..at])
+    and midway.allows(rounds[at..])
+    and midway.after(rounds[at..]) == progress.after(rounds)
+
+  if at > 0 {
+    splits_rounds(progress.after_round(rounds[0]), rounds[1..], at - 1)
+    prove rounds[..at][1..] == rounds[1..][..at - 1] and rounds[1..][at - 1..] == rounds[at..]
+  }
+}
+
+pub spec fn Progress.has_sources(self) -> Bool {
+  every stage in @stages {
+    if stage is :waiting(source) { source < @stages.size }
+  }
+}
+
+pub proof fn waits_for_nodes(progress: Progress, rounds: [List<Job>]) {
+  require progress.has_sources(), progress.allows(rounds)
+  decreases rounds.size
+  claim progress.after(rounds).has_sources()
+
+  if not rounds.is_empty() {
+    waits_for_nodes(progress.after_round(rounds[0]), rounds[1..])
+  }
+}

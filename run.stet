@@ -4,11 +4,12 @@ import ./algebra { Algebra, is_fold, is_lawful }
 import ./block { BlockBits }
 import ./board { Board }
 import ./job { Job }
+import ./known { Known, round_is_over }
 import ./outcome {
   BadOutcomes, Outcome, Slot, are_complete, are_in_order, are_recorded, check_outcomes,
 }
 import ./plan { Plan }
-import ./progress { Progress }
+import ./progress { Progress, one_more_round }
 
 // A run borrows its plan and its labels.
 pub type Run<A: Algebra> {
@@ -17,19 +18,24 @@ pub type Run<A: Algebra> {
   // How many rounds are over.
   pub readonly round: Size = 0,
 }
-  tested claim @board.slots().size == @board.labels.size == @plan.shape.size()
+  claim @board.slots().size == @board.labels.size == @plan.shape.size()
     and @round <= @plan.rounds.size
-  tested claim every slot in @board.slots() {
+  claim every slot in @board.slots() {
     if slot is :waiting(_, source) { source < @board.labels.size }
   }
   // The rounds that are left are sound from here, and finish every node.
-  tested claim @progress().allows(@plan.rounds[@round..])
-  tested claim @progress().after(@plan.rounds[@round..]).is_complete()
+  claim @progress().allows(@plan.rounds[@round..])
+  claim @progress().after(@plan.rounds[@round..]).is_complete()
+  // Each node has got just as far as the rounds that are over have taken it.
+  claim @progress() == Progress.start(@plan.shape).after(@plan.rounds[..@round])
+  claim @board.shape == @plan.shape
+    and @board.jobs == jobs_of(@plan, @round)
+    and @board.is_at_start()
 
 // `labels` has one label for each of the plan's nodes.
 pub fn Run.new(take algebra: A, plan: Plan, labels: [A.Label]) -> Run<A> {
   require labels.size == plan.shape.size()
-  tested claim every values: List<A.Value> {
+  claim every values: List<A.Value> {
     if is_lawful(old algebra) and is_fold(old algebra, plan.shape, labels, values) {
       result.leads_to(values)
     }
@@ -46,9 +52,19 @@ internal fn Run.with_blocks(
   block_bits: BlockBits,
 ) -> Run<A> {
   require labels.size == plan.shape.size()
+  claim every values: List<A.Value> {
+    if is_lawful(old algebra) and is_fold(old algebra, plan.shape, labels, values) {
+      result.leads_to(values)
+    }
+  }
 
   var board = Board.new(algebra, plan.shape, labels, block_bits)
   board.start_round(jobs_of(plan, 0))
+  proof {
+    prove board.known().progress().stages == Progress.start(plan.shape).stages
+    is_at_round(plan, 0, board.known())
+  }
+
   Run { plan, board }
 }
 
@@ -65,12 +81,18 @@ pub fn Run.jobs(self) -> [Job] {
 // any number of threads.
 pub inline fn Run.work(self, index: Size) -> Outcome<A> {
   require not @is_done(), index < @jobs().size
-  tested claim result.index == index and result.is_for(@jobs())
-  tested claim every values: List<A.Value> {
+  claim result.index == index and result.is_for(@jobs())
+  claim every values: List<A.Value> {
     if @leads_to(values) { @is_right(result, values) }
   }
 
-  @board.work(index)
+  outcome = @board.work(index)
+  proof {
+    unfold @board.known().is_made(@board.jobs, outcome.node, outcome.slot)
+    unfold @board.known().vouches_for(outcome.node, outcome.slot)
+  }
+
+  outcome
 }
 
 // Records the outcomes of all of this round's jobs, and moves on to the next round. They may come
@@ -78,27 +100,31 @@ pub inline fn Run.work(self, index: Size) -> Outcome<A> {
 // another run of the same plan looks just the same, and would bring that run's values with it.
 pub fn Run.end_round(edit self, take outcomes: List<Outcome<A>>) fails BadOutcomes {
   require not @is_done()
-  tested claim succeeds == are_complete(old outcomes, (old self).jobs())
-  tested claim if fails {
+  claim succeeds == are_complete(old outcomes, (old self).jobs())
+  claim if fails {
     identical(self, old self)
   } else {
     @round == old @round + 1 and are_recorded((old @board).slots(), old outcomes, @board.slots())
   }
 
-  tested claim every values: List<A.Value> {
+  claim every values: List<A.Value> {
     if (old self).leads_to(values)
         and (old outcomes).all(outcome => (old self).is_right(outcome, values)) {
       @leads_to(values)
     }
   }
 
+  spec given = outcomes
   if are_in_order(outcomes, @board.jobs) {
+    prove every index in 0..given.size { given[index].index == index }
     @board.record_in_order(outcomes)
   } else {
     check_outcomes(outcomes, @board.jobs)
     @board.record(outcomes)
   }
 
+  proof records_round((old @board).known(), (old @board).jobs, given, @board.slots())
+  proof is_past_round(@plan, @round, Known { ..@board.known(), slots: @board.slots() })
   @round += 1
   @board.start_round(jobs_of(@plan, @round))
 }
@@ -106,12 +132,14 @@ pub fn Run.end_round(edit self, take outcomes: List<Outcome<A>>) fails BadOutcom
 // Does the current round's jobs on all cores, and ends the round.
 pub fn Run.run_round(edit self) {
   require not @is_done()
-  tested claim @round == old @round + 1
-  tested claim every values: List<A.Value> {
+  claim @round == old @round + 1
+  claim every values: List<A.Value> {
     if (old self).leads_to(values) { @leads_to(values) }
   }
 
   @board.run_round()
+  proof round_is_over((old @board).known(), (old @board).jobs, @board.slots())
+  proof is_past_round(@plan, @round, Known { ..@board.known(), slots: @board.slots() })
   @round += 1
   @board.start_round(jobs_of(@plan, @round))
 }
@@ -119,8 +147,10 @@ pub fn Run.run_round(edit self) {
 // Returns none until the node is finished. A root is finished before the reverse sweep starts.
 pub fn Run.value(self, node: Size) -> read A.Value? {
   require node < @plan.shape.size()
-  tested claim if @is_done() { result is not none }
-  tested claim every values: List<A.Value> {
+  claim if @is_done() { result is not none }
+  claim (result is not none)
+    == (Progress.start(@plan.shape).after(@plan.rounds[..@round]).stages[node] is :finished)
+  claim every values: List<A.Value> {
     if @leads_to(values) and result is some(value) { identical(value, values[node]) }
   }
 
@@ -130,8 +160,8 @@ pub fn Run.value(self, node: Size) -> read A.Value? {
 // Returns the values of all nodes, indexed by node.
 pub fn Run.into_values(take self) -> List<A.Value> {
   require @is_done()
-  tested claim never panics
-  tested claim every values: List<A.Value> {
+  claim never panics
+  claim every values: List<A.Value> {
     if (old self).leads_to(values) { identical(result, values) }
   }
 
@@ -157,4 +187,67 @@ pub spec fn Run.leads_to(self, values: [A.Value]) -> Bool {
 
 pub spec fn Run.is_right(self, outcome: Outcome<A>, values: [A.Value]) -> Bool {
   outcome.slot.agrees(@board.algebra, outcome.node, values)
+}
+
+// All that a Run claims of what it knows at the start of this round.
+spec fn is_in_step<A: Algebra>(plan: Plan, round: Size, known: Known<A>) -> Bool {
+  round <= plan.rounds.size
+    and known.progress() == Progress.start(plan.shape).after(plan.rounds[..round])
+    and known.progress().allows(plan.rounds[round..])
+    and known.progress().after(plan.rounds[round..]).is_complete()
+    and known.allows(jobs_of(plan, round))
+    and every slot in known.slots {
+      if slot is :waiting(_, source) { source < known.slots.size }
+    }
+}
+
+proof fn is_at_round<A: Algebra>(plan: Plan, round: Size, known: Known<A>) {
+  require round <= plan.rounds.size,
+    known.progress() == Progress.start(plan.shape).after(plan.rounds[..round])
+  claim is_in_step(plan, round, known)
+
+  progress.splits_rounds(Progress.start(plan.shape), plan.rounds, round)
+  progress.waits_for_nodes(Progress.start(plan.shape), plan.rounds[..round])
+  unfold known.allows(jobs_of(plan, round))
+  prove every node, slot in known.slots { known.progress().stages[node] == slot.stage() }
+}
+
+proof fn is_past_round<A: Algebra>(plan: Plan, round: Size, known: Known<A>) {
+  require round < plan.rounds.size
+  require known.progress()
+    == Progress.start(plan.shape).after(plan.rounds[..round]).after_round(plan.rounds[round])
+  claim is_in_step(plan, round + 1, known)
+
+  prove plan.rounds[..round + 1] == plan.rounds[..round] + [plan.rounds[round]]
+
+  one_more_round(Progress.start(plan.shape), plan.rounds[..round], plan.rounds[round])
+  is_at_round(plan, round + 1, known)
+}
+
+proof fn records_round<A: Algebra>(
+  known: Known<A>,
+  jobs: [Job],
+  outcomes: [Outcome<A>],
+  slots: [Slot<A>],
+) {
+  require known.allows(jobs),
+    are_complete(outcomes, jobs),
+    are_recorded(known.slots, outcomes, slots)
+
+  spec after = Known { ..known, slots }
+  claim after.progress() == known.progress().after_round(jobs)
+  claim every values: List<A.Value> {
+    if known.leads_to(values)
+        and every outcome in outcomes { outcome.slot.agrees(known.algebra, outcome.node, values) } {
+      after.leads_to(values)
+    }
+  }
+
+  next = known.progress().after_round(jobs)
+  prove every index, job in jobs {
+    any outcome in outcomes { outcome.index == index and outcome.node == job.node() }
+  }
+
+  prove every node, slot in slots { slot.stage() == next.stages[node] }
+  prove after.progress().stages == next.stages
 }

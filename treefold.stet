@@ -26,7 +26,7 @@ pub type BadOutcomes = outcomes.BadOutcomes
 // yourself, or to use one plan many times, make a Plan and a Run.
 pub fn fold<A: Algebra>(take algebra: A, tree: Tree<A.Label>) -> List<A.Value> {
   // Whatever values the ordinary fold gives, these are the same.
-  tested claim every values: List<A.Value> {
+  claim every values: List<A.Value> {
     if algebras.is_lawful(old algebra)
         and algebras.is_fold(old algebra, tree.shape, tree.labels, values) {
       identical(result, values)

@@ -24,7 +24,8 @@ spec fn marks_live(plain: Remains, word: u64, block: Int) -> Bool {
 }
 
 spec fn marks_finished(plain: Remains, words: [u64]) -> Bool {
-  words.size == (plain.size() + 63) / 64 and every at, word in words { marks(plain, word, :finished, at) }
+  words.size == (plain.size() + 63) / 64
+    and every at, word in words { marks(plain, word, :finished, at) }
 }
 
 spec fn is_block(plain: Remains, block: Int, live: u64, groups: Int, nodes: Int) -> Bool {
@@ -67,14 +68,20 @@ spec fn knows_all(plain: Remains, awaited: [Size]) -> Bool {
 
 // The same, once the round's joins have been made.
 spec fn knew(was: Remains, node: Int, awaited: Int) -> Bool {
-  if was.is_outer(node) { awaited == was.awaited(was.awaited(node)) } else { knows(was, node, awaited) }
+  if was.is_outer(node) {
+    awaited == was.awaited(was.awaited(node))
+  } else {
+    knows(was, node, awaited)
+  }
 }
 
 // The group's remaining nodes before `end` are singles, and none skips over another of them.
 spec fn is_chain_before(plain: Remains, at: Int, end: Int) -> Bool {
   every node in 64 * at..end {
     if plain.has(node) {
-      plain.is_single(node) and every lower in 64 * at..node { if plain.has(lower) { lower <= plain.awaited(node) } }
+      plain.is_single(node) and every lower in 64 * at..node {
+        if plain.has(lower) { lower <= plain.awaited(node) }
+      }
     }
   }
 }
@@ -91,7 +98,10 @@ spec fn is_sorted_out(plain: Remains, at: Int, group: Group) -> Bool {
 spec fn is_fresh(plain: Remains, at: Int, group: Group, singles: u64) -> Bool {
   opaque
 
-  is_sorted_out(plain, at, group) and marks(plain, singles, :single, at) and group.outers == 0 and group.inners == 0
+  is_sorted_out(plain, at, group)
+    and marks(plain, singles, :single, at)
+    and group.outers == 0
+    and group.inners == 0
 }
 
 // The round has been taken out of the group, but its singles are still the old ones.
@@ -102,21 +112,29 @@ spec fn is_stale(was: Remains, plain: Remains, at: Int, group: Group, singles: u
 }
 
 spec fn Contraction.is_surveyed(self, plain: Remains) -> Bool {
-  knows_all(plain, @awaited) and @singles.words.size == @groups.size and every at, group in @groups {
-    if is_live(plain, at) { is_fresh(plain, at, group, @singles.words[at]) }
-  }
+  knows_all(plain, @awaited)
+    and @singles.words.size == @groups.size
+    and every at, group in @groups {
+      if is_live(plain, at) { is_fresh(plain, at, group, @singles.words[at]) }
+    }
 }
 
 spec fn Contraction.awaits_survey(self, was: Remains, plain: Remains) -> Bool {
   (every node, own in @awaited { knew(was, node, own) })
-    and (every at, group in @groups { if is_live(plain, at) { marks(plain, group.remaining, :remaining, at) } })
-    and every at, word in @singles.words { if is_live(plain, at) { marks(was, word, :single, at) } }
+    and (every at, group in @groups {
+      if is_live(plain, at) { marks(plain, group.remaining, :remaining, at) }
+    })
+    and every at, word in @singles.words {
+      if is_live(plain, at) { marks(was, word, :single, at) }
+    }
 }
 
 spec fn Contraction.has_all_pairs(self, plain: Remains) -> Bool {
-  knows_all(plain, @awaited) and is_pairing(plain, @groups, plain.size()) and every at, word in @singles.words {
-    if is_live(plain, at) { marks(plain, word, :single, at) }
-  }
+  knows_all(plain, @awaited)
+    and is_pairing(plain, @groups, plain.size())
+    and every at, word in @singles.words {
+      if is_live(plain, at) { marks(plain, word, :single, at) }
+    }
 }
 
 proof fn node_is_live(plain: Remains, node: Int) {
@@ -138,14 +156,17 @@ proof fn word_tells_life(plain: Remains, word: u64, at: Int) {
 
 proof fn dead_groups_are_empty(plain: Remains, block: Int, live: u64) {
   require 0 <= block, marks_live(plain, live, block)
-  claim every place in 0..block_size { has_bit(live, place / 64) or not plain.has(block * block_size + place) } by {
+  claim every place in 0..block_size {
+    has_bit(live, place / 64) or not plain.has(block * block_size + place)
+  } by {
     node_is_live(plain, block * block_size + place)
   }
 }
 
 // Some node that remains, if any block is live.
 spec fn live_node(plain: Remains, live: [u64]) -> Int {
-  require live.any(groups => groups != 0), every block, word in live { marks_live(plain, word, block) }
+  require live.any(groups => groups != 0),
+    every block, word in live { marks_live(plain, word, block) }
   claim plain.has(result)
 
   block = live.find_where(groups => groups != 0) else 0
@@ -154,7 +175,10 @@ spec fn live_node(plain: Remains, live: [u64]) -> Int {
   prove is_live(plain, at)
   unfold is_live(plain, at)
   nodes = range_list(0, plain.size())
-  prove every node in 0..plain.size() { if plain.has(node) { nodes[node] == node } }
+  prove every node in 0..plain.size() {
+    if plain.has(node) { nodes[node] == node }
+  }
+
   nodes.find_where(node => plain.has(node)) else 0
 }
 
@@ -169,12 +193,22 @@ proof fn none_is_live(plain: Remains, live: [u64]) {
 
 proof fn starts_out(shape: Shape, live: [u64], finished: [u64], margins: [Margins]) {
   spec plain = Remains.start(shape)
-  require every block, word in live { every at in 0..64 { has_bit(word, at) == (64 * (64 * block + at) < shape.size()) } }
+
+  require every block, word in live {
+    every at in 0..64 { has_bit(word, at) == (64 * (64 * block + at) < shape.size()) }
+  }
+
   require finished.size == (shape.size() + 63) / 64, every word in finished { word == 0 }
   require margins.size == shape.size(), every own in margins { own.front == 0 and own.back == 0 }
+
   claim marks_finished(plain, finished)
-  claim every node, own in margins { has_margins(plain, node, own) } by { unfold has_margins(plain, node, own) }
-  claim every block, word in live { every at in 0..64 { has_bit(word, at) == is_live(plain, 64 * block + at) } } by {
+  claim every node, own in margins { has_margins(plain, node, own) } by {
+    unfold has_margins(plain, node, own)
+  }
+
+  claim every block, word in live {
+    every at in 0..64 { has_bit(word, at) == is_live(plain, 64 * block + at) }
+  } by {
     if 64 * (64 * block + at) < shape.size() { node_is_live(plain, 64 * (64 * block + at)) }
   }
 }
@@ -206,7 +240,8 @@ spec fn counts_open(plain: Remains, children: [Size], count: Int, open: Int) -> 
       and every child in children { child == open or plain.is_finished(child) }
   } else {
     count > 1 and any later in 0..children.size {
-      not plain.is_finished(children[later]) and any earlier in 0..later { not plain.is_finished(children[earlier]) }
+      not plain.is_finished(children[later])
+        and any earlier in 0..later { not plain.is_finished(children[earlier]) }
     }
   }
 }
@@ -217,29 +252,42 @@ proof fn open_children_tally(plain: Remains, node: Int, count: Int, open: Int) {
   claim tallies(plain, node, count, open)
 
   children = plain.progress.shape.children(node)
-  prove every child in children { plain.is_finished(child) or (plain.waiter(child) == node and not plain.is_leaf(node) and knows(plain, node, child)) } by {
+  prove every child in children {
+    plain.is_finished(child)
+      or (plain.waiter(child) == node and not plain.is_leaf(node) and knows(plain, node, child))
+  } by {
     remains.untouched_awaits_children(plain, node, child)
     waiter_awaits(plain, child)
   }
+
   remains.untouched_awaits_children(plain, node, plain.awaited(node))
   if count == 1 {
-    prove every other in 0..plain.size() { plain.waiter(other) != node or other == open } by { remains.untouched_awaits_children(plain, node, other) }
+    prove every other in 0..plain.size() { plain.waiter(other) != node or other == open } by {
+      remains.untouched_awaits_children(plain, node, other)
+    }
+
     unfold plain.is_single(node)
   }
 }
 
 proof fn single_tally(was: Remains, node: Int, awaited: Int) {
   spec plain = was.next()
+
   require plain.has(node), was.is_single(node), knew(was, node, awaited)
-  claim 0 <= awaited < plain.size() and tallies(plain, node, Int(not plain.is_finished(awaited)), awaited)
+
+  claim 0 <= awaited < plain.size()
+    and tallies(plain, node, Int(not plain.is_finished(awaited)), awaited)
 
   remains.round_changes(was)
   remains.awaits_in_next(was, node, awaited)
   remains.awaits_below(was, awaited)
-  prove every other in 0..plain.size() { (plain.waiter(other) == node) == (other == awaited and not was.is_leaf(awaited)) } by {
+  prove every other in 0..plain.size() {
+    (plain.waiter(other) == node) == (other == awaited and not was.is_leaf(awaited))
+  } by {
     remains.awaits_in_next(was, node, other)
     waiter_awaits(was, other)
   }
+
   waiter_awaits(plain, awaited)
   unfold plain.is_single(node)
 }
@@ -247,19 +295,23 @@ proof fn single_tally(was: Remains, node: Int, awaited: Int) {
 proof fn finished_bits(plain: Remains, finished: Bits) {
   require marks_finished(plain, finished.words)
   claim every node in 0..plain.size() { finished.has(node) == plain.is_finished(node) } by {
-    prove has_bit(finished.words[node / 64], node % 64) == plain.plays(:finished, 64 * (node / 64) + node % 64)
+    prove has_bit(finished.words[node / 64], node % 64)
+      == plain.plays(:finished, 64 * (node / 64) + node % 64)
   }
 }
 
 // The survey has had the group's nodes before this bit.
 spec fn Survey.has_seen(self, plain: Remains, at: Int, end: Int) -> Bool {
   marks(plain, @group.remaining, :remaining, at)
-    and @group.outers == 0 and @group.inners == 0
+    and @group.outers == 0
+    and @group.inners == 0
     and (every bit in 0..64 {
       has_bit(@group.leaves, bit) == (bit < end and plain.is_leaf(64 * at + bit))
         and has_bit(@singles, bit) == (bit < end and plain.is_single(64 * at + bit))
     })
-    and (every node in 64 * at..64 * at + end { if plain.has(node) { node <= @previous } })
+    and (every node in 64 * at..64 * at + end {
+      if plain.has(node) { node <= @previous }
+    })
     and if @group.is_chain { is_chain_before(plain, at, 64 * at + end) }
 }
 
@@ -273,32 +325,46 @@ spec fn has_singles(plain: Remains, singles: Bits) -> Bool {
 
 proof fn single_bits(plain: Remains, singles: Bits) {
   require plain.size() <= 64 * singles.words.size
-  require every at, word in singles.words { if is_live(plain, at) { marks(plain, word, :single, at) } }
-  claim every node in 0..plain.size() { if plain.has(node) { singles.has(node) == plain.is_single(node) } } by {
+  require every at, word in singles.words {
+    if is_live(plain, at) { marks(plain, word, :single, at) }
+  }
+
+  claim every node in 0..plain.size() {
+    if plain.has(node) { singles.has(node) == plain.is_single(node) }
+  } by {
     node_is_live(plain, node)
-    prove has_bit(singles.words[node / 64], node % 64) == plain.plays(:single, 64 * (node / 64) + node % 64)
+    prove has_bit(singles.words[node / 64], node % 64)
+      == plain.plays(:single, 64 * (node / 64) + node % 64)
   }
 }
 
 // In a chain, only the first node is looked at.
 spec fn is_stacked(plain: Remains, at: Int, group: Group) -> Bool {
   (every bit in 0..64 {
-    has_bit(group.stacked, bit) == (plain.is_stacked(64 * at + bit)
-      and (not group.is_chain or every lower in 0..bit { not has_bit(group.remaining, lower) }))
+    has_bit(group.stacked, bit)
+      == (plain.is_stacked(64 * at + bit)
+        and (not group.is_chain or every lower in 0..bit { not has_bit(group.remaining, lower) }))
   })
-    and (group.stacked == 0 or group.first_awaited == plain.awaited(64 * at + group.stacked.trailing_zeros()))
+    and (group.stacked == 0
+      or group.first_awaited == plain.awaited(64 * at + group.stacked.trailing_zeros()))
 }
 
 spec fn are_stacked(plain: Remains, groups: [Group]) -> Bool {
-  every at, group in groups { if is_live(plain, at) { is_stacked(plain, at, group) } }
+  every at, group in groups {
+    if is_live(plain, at) { is_stacked(plain, at, group) }
+  }
 }
 
 spec fn marks_outers(plain: Remains, word: u64, at: Int, end: Int) -> Bool {
-  every bit in 0..64 { has_bit(word, bit) == (64 * at + bit < end and plain.is_outer(64 * at + bit)) }
+  every bit in 0..64 {
+    has_bit(word, bit) == (64 * at + bit < end and plain.is_outer(64 * at + bit))
+  }
 }
 
 spec fn marks_inners(plain: Remains, word: u64, at: Int, end: Int) -> Bool {
-  every bit in 0..64 { has_bit(word, bit) == (plain.waiter(64 * at + bit) < end and plain.is_inner(64 * at + bit)) }
+  every bit in 0..64 {
+    has_bit(word, bit) == (plain.waiter(64 * at + bit) < end and plain.is_inner(64 * at + bit))
+  }
 }
 
 // The group has the joins whose outer nodes are before `end`.
@@ -326,10 +392,14 @@ spec fn is_paired(plain: Remains, at: Int, group: Group) -> Bool {
 
 proof fn opens_group(plain: Remains, groups: [Group], at: Int, end: Int) {
   require is_pairing(plain, groups, end), is_live(plain, at)
-  claim 0 <= at < groups.size and has_pairs(plain, at, groups[at], end) and groups[at].remaining != 0
+  claim 0 <= at < groups.size
+    and has_pairs(plain, at, groups[at], end)
+    and groups[at].remaining != 0
   claim if end >= plain.size() { is_paired(plain, at, groups[at]) }
   claim has_bit(groups[at].remaining, groups[at].remaining.trailing_zeros())
-  claim every bit in 0..64 { if has_bit(groups[at].remaining, bit) { groups[at].remaining.trailing_zeros() <= bit } }
+  claim every bit in 0..64 {
+    if has_bit(groups[at].remaining, bit) { groups[at].remaining.trailing_zeros() <= bit }
+  }
 
   word_tells_life(plain, groups[at].remaining, at)
   has_lowest_bit(groups[at].remaining)
@@ -337,7 +407,11 @@ proof fn opens_group(plain: Remains, groups: [Group], at: Int, end: Int) {
 
 proof fn groups_are_paired(plain: Remains, groups: [Group]) {
   require is_pairing(plain, groups, plain.size())
-  claim every at, group in groups { if is_live(plain, at) { is_paired(plain, at, group) } } by { opens_group(plain, groups, at, plain.size()) }
+  claim every at, group in groups {
+    if is_live(plain, at) { is_paired(plain, at, group) }
+  } by {
+    opens_group(plain, groups, at, plain.size())
+  }
 }
 
 proof fn pairs_nothing(plain: Remains, groups: [Group], start: Int, end: Int) {
@@ -349,13 +423,22 @@ proof fn pairs_nothing(plain: Remains, groups: [Group], start: Int, end: Int) {
 proof fn dead_range(plain: Remains, block: Int, live: u64, start: Int, end: Int) {
   require 0 <= block, marks_live(plain, live, block), 0 <= start <= end <= 64
   require every at in start..end { not has_bit(live, at) }
-  claim every node in block * block_size + 64 * start..block * block_size + 64 * end { not plain.has(node) } by {
+  claim every node in block * block_size + 64 * start..block * block_size + 64 * end {
+    not plain.has(node)
+  } by {
     node_is_live(plain, node)
     prove not has_bit(live, node / 64 - 64 * block)
   }
 }
 
-proof fn pairs_dead_groups(plain: Remains, groups: [Group], block: Int, live: u64, start: Int, end: Int) {
+proof fn pairs_dead_groups(
+  plain: Remains,
+  groups: [Group],
+  block: Int,
+  live: u64,
+  start: Int,
+  end: Int,
+) {
   require 0 <= block, marks_live(plain, live, block), 0 <= start <= end <= 64
   require every at in start..end { not has_bit(live, at) }
   require is_pairing(plain, groups, block * block_size + 64 * start)
@@ -368,30 +451,48 @@ proof fn pairs_dead_groups(plain: Remains, groups: [Group], block: Int, live: u6
 proof fn pairs_a_node(plain: Remains, before: [Group], after: [Group], at: Int, bit: Int) {
   spec node = 64 * at + bit
   spec inner = plain.awaited(node)
-  require 0 <= bit < 64, plain.is_stacked(node), is_pairing(plain, before, node), after.size == before.size
+
+  require 0 <= bit < 64,
+    plain.is_stacked(node),
+    is_pairing(plain, before, node),
+    after.size == before.size
   require every other, group in after {
-    group == Group { ..before[other], outers: group.outers, inners: group.inners } and every place in 0..64 {
-      has_bit(group.outers, place) == (has_bit(before[other].outers, place) or (plain.is_outer(node) and 64 * other + place == node))
-        and has_bit(group.inners, place) == (has_bit(before[other].inners, place) or (plain.is_outer(node) and 64 * other + place == inner))
-    }
+    group == Group { ..before[other], outers: group.outers, inners: group.inners }
+      and every place in 0..64 {
+        has_bit(group.outers, place)
+            == (has_bit(before[other].outers, place)
+              or (plain.is_outer(node) and 64 * other + place == node))
+          and has_bit(group.inners, place)
+            == (has_bit(before[other].inners, place)
+              or (plain.is_outer(node) and 64 * other + place == inner))
+      }
   }
+
   claim is_pairing(plain, after, node + 1)
 
-  prove every other in 0..plain.size() { (plain.waiter(other) == node) == (other == inner) } by { waiter_awaits(plain, other) }
+  prove every other in 0..plain.size() { (plain.waiter(other) == node) == (other == inner) } by {
+    waiter_awaits(plain, other)
+  }
 }
 
 // The outer nodes of a chain are every other one.
 proof fn chain_alternates(plain: Remains, at: Int, word: u64) {
   require 0 <= at, marks(plain, word, :remaining, at), is_a_chain(plain, at)
   claim every bit in 0..64 {
-    if has_bit(word, bit) { plain.is_outer(64 * at + bit) == ((ones_before(word, bit) % 2 == 0) == plain.is_outer(64 * at + word.trailing_zeros())) }
-  } by { alternates_at(plain, at, word, bit) }
+    if has_bit(word, bit) {
+      plain.is_outer(64 * at + bit)
+        == ((ones_before(word, bit) % 2 == 0) == plain.is_outer(64 * at + word.trailing_zeros()))
+    }
+  } by {
+    alternates_at(plain, at, word, bit)
+  }
 }
 
 proof fn alternates_at(plain: Remains, at: Int, word: u64, bit: Int) {
   require 0 <= at, marks(plain, word, :remaining, at), is_a_chain(plain, at), has_bit(word, bit)
   decreases bit
-  claim plain.is_outer(64 * at + bit) == ((ones_before(word, bit) % 2 == 0) == plain.is_outer(64 * at + word.trailing_zeros()))
+  claim plain.is_outer(64 * at + bit)
+    == ((ones_before(word, bit) % 2 == 0) == plain.is_outer(64 * at + word.trailing_zeros()))
 
   has_lowest_bit(word)
   if bit == word.trailing_zeros() {
@@ -402,7 +503,10 @@ proof fn alternates_at(plain: Remains, at: Int, word: u64, bit: Int) {
   prove plain.has(64 * at + bit) and plain.has(64 * at + word.trailing_zeros())
   lower = plain.awaited(64 * at + bit) - 64 * at
   prove 0 <= lower < bit and has_bit(word, lower)
-  prove every other in lower + 1..bit { not has_bit(word, other) } by { prove plain.has(64 * at + other) }
+  prove every other in lower + 1..bit { not has_bit(word, other) } by {
+    prove plain.has(64 * at + other)
+  }
+
   bits.counts_no_ones(word, lower + 1, bit)
   prove plain.is_outer(64 * at + bit) == not plain.is_outer(64 * at + lower)
   alternates_at(plain, at, word, lower)
@@ -421,12 +525,17 @@ proof fn chain_has_inners(plain: Remains, at: Int, word: u64) {
     waiter_awaits(plain, node)
     prove plain.has(last)
     if has_bit(word, bit) and node < last { is_awaited_in_chain(plain, at, node, last) }
-    if 64 * at <= plain.waiter(node) < 64 * at + 64 { prove has_bit(word, plain.waiter(node) - 64 * at) }
+    if 64 * at <= plain.waiter(node) < 64 * at + 64 {
+      prove has_bit(word, plain.waiter(node) - 64 * at)
+    }
   }
 }
 
 proof fn is_awaited_in_chain(plain: Remains, at: Int, node: Int, higher: Int) {
-  require is_a_chain(plain, at), 64 * at <= node < higher < 64 * at + 64, plain.has(node), plain.has(higher)
+  require is_a_chain(plain, at),
+    64 * at <= node < higher < 64 * at + 64,
+    plain.has(node),
+    plain.has(higher)
   decreases higher
   claim node < plain.waiter(node) <= higher
 
@@ -435,23 +544,29 @@ proof fn is_awaited_in_chain(plain: Remains, at: Int, node: Int, higher: Int) {
 
 proof fn pairs_a_chain(plain: Remains, before: [Group], after: [Group], at: Int, start: Int) {
   require 0 <= at < before.size == after.size, is_a_chain(plain, at), is_live(plain, at)
-  require 0 < start <= 64, plain.has(64 * at + start - 1), is_pairing(plain, before, 64 * at + start)
+  require 0 < start <= 64,
+    plain.has(64 * at + start - 1),
+    is_pairing(plain, before, 64 * at + start)
   require every other, group in after { other == at or group == before[other] }
   require after[at] == Group { ..before[at], outers: after[at].outers, inners: after[at].inners }
-  require marks_outers(plain, after[at].outers, at, 64 * at + 64), marks_inners(plain, after[at].inners, at, 64 * at + 64)
+  require marks_outers(plain, after[at].outers, at, 64 * at + 64),
+    marks_inners(plain, after[at].inners, at, 64 * at + 64)
   claim is_pairing(plain, after, 64 * at + 64)
 
   // The rest of the chain awaits nothing outside its group.
   prove every node in 0..plain.size() {
     if 64 * at + start <= plain.waiter(node) < 64 * at + 64 { 64 * at <= node }
-  } by { waiter_awaits(plain, node) }
+  } by {
+    waiter_awaits(plain, node)
+  }
 }
 
 // Where the jobs go
 
 // Each block's nodes in this role start at its bound.
 spec fn are_bounds(plain: Remains, role: Role, bounds: [Int], blocks: Int) -> Bool {
-  bounds.size == blocks + 1 and every block, bound in bounds { bound == plain.count(role, block * block_size) }
+  bounds.size == blocks + 1
+    and every block, bound in bounds { bound == plain.count(role, block * block_size) }
 }
 
 // How many nodes play this role in the block's groups before `at`.
@@ -464,7 +579,9 @@ proof fn skips_dead_groups(plain: Remains, role: Role, block: Int, live: u64) {
   claim in_block(plain, role, block, 0) == 0
   claim every end in 0..=64 {
     every start in 0..=end {
-      if every at in start..end { not has_bit(live, at) } { in_block(plain, role, block, end) == in_block(plain, role, block, start) }
+      if every at in start..end { not has_bit(live, at) } {
+        in_block(plain, role, block, end) == in_block(plain, role, block, start)
+      }
     }
   } by {
     dead_range(plain, block, live, start, end)
@@ -476,7 +593,9 @@ proof fn skips_dead_groups(plain: Remains, role: Role, block: Int, live: u64) {
 spec fn nth(plain: Remains, role: Role, place: Int) -> Int {
   opaque
 
-  claim if 0 <= place < plain.count(role, plain.size()) { plain.plays(role, result) and plain.count(role, result) == place }
+  claim if 0 <= place < plain.count(role, plain.size()) {
+    plain.plays(role, result) and plain.count(role, result) == place
+  }
 
   plain.nodes(role, plain.size()).get(place) else -1
 }
@@ -493,9 +612,12 @@ spec fn lists_jobs(plain: Remains, jobs: [Job]) -> Bool {
 
 proof fn lists_by_place(plain: Remains, role: Role, end: Int) {
   require role is :busy | :outer, end >= plain.size()
+
   spec jobs = if role is :busy { plain.jobs() } else { plain.recovery() }
   claim jobs.size == plain.count(role, end)
-  claim every place, job in jobs { job == job_at(plain, role, place) } by { unfold nth(plain, role, place) }
+  claim every place, job in jobs { job == job_at(plain, role, place) } by {
+    unfold nth(plain, role, place)
+  }
 
   has_no_nodes(plain, role, plain.size(), end)
 }
@@ -511,17 +633,25 @@ proof fn counts_bits(plain: Remains, role: Role, word: u64, at: Int, end: Int) {
 // A node's place is its group's, plus the number of bits below its own.
 proof fn places_in_group(plain: Remains, role: Role, word: u64, at: Int) {
   require 0 <= at, marks(plain, word, role, at), role is not :finished
+
   spec base = plain.count(role, 64 * at)
   claim plain.count(role, 64 * at + 64) == base + word.count_ones()
   claim every bit in 0..64 {
-    if has_bit(word, bit) { nth(plain, role, base + ones_below(word, bit)) == 64 * at + bit }
+    if has_bit(word, bit) {
+      nth(plain, role, base + ones_below(word, bit)) == 64 * at + bit
+    }
   } by {
     counts_bits(plain, role, word, at, bit)
     bits.counts_ones(word, bit)
     remains.has_its_place(plain, role, 64 * at + bit, plain.size())
     unfold nth(plain, role, base + ones_below(word, bit))
   }
-  claim every place in base..base + word.count_ones() { is_placed(plain, role, word, at, place) } by { has_a_bit(plain, role, word, at, place) }
+
+  claim every place in base..base + word.count_ones() {
+    is_placed(plain, role, word, at, place)
+  } by {
+    has_a_bit(plain, role, word, at, place)
+  }
 
   counts_bits(plain, role, word, at, 64)
   bits.counts_ones(word, 64)
@@ -570,7 +700,9 @@ proof fn stays_dead(plain: Remains) {
 }
 
 proof fn dead_group_finishes_nothing(plain: Remains, word: u64, at: Int) {
-  claim if not is_live(plain, at) and marks(plain, word, :finished, at) { marks(plain.next(), word, :finished, at) }
+  claim if not is_live(plain, at) and marks(plain, word, :finished, at) {
+    marks(plain.next(), word, :finished, at)
+  }
 
   remains.round_changes(plain)
   unfold is_live(plain, at)

@@ -169,7 +169,9 @@ pub proof fn has_no_nodes(remains: Remains, role: Role, start: Int, end: Int) {
 // At first, a node awaits just its children.
 pub proof fn starts_with_children(shape: Shape, node: Int) {
   require 0 <= node < shape.size()
-  claim every other in 0..1 << 56 { (Remains.start(shape).waiter(other) == node) == shape.children(node).has(other) } by {
+  claim every other in 0..1 << 56 {
+    (Remains.start(shape).waiter(other) == node) == shape.children(node).has(other)
+  } by {
     unfold Remains.start(shape).waiter(other)
     if other < shape.size() { parent_has_child(shape, other) }
   }
@@ -415,9 +417,17 @@ proof fn rounds_are_logarithmic(size: Int, bits: Int) {
 // After a round, an outer node awaits its join's source, and any other what it did, if that's left.
 pub proof fn awaits_in_next(remains: Remains, node: Int, other: Int) {
   require remains.next().has(node)
-  spec was_awaited = if remains.is_outer(node) { other == remains.awaited(remains.awaited(node)) } else { remains.waiter(other) == node }
+
+  spec was_awaited = if remains.is_outer(node) {
+    other == remains.awaited(remains.awaited(node))
+  } else {
+    remains.waiter(other) == node
+  }
+
   claim (remains.next().waiter(other) == node) == (was_awaited and remains.next().has(other))
-  claim if was_awaited { remains.has(other) and remains.next().has(other) != remains.is_leaf(other) }
+  claim if was_awaited {
+    remains.has(other) and remains.next().has(other) != remains.is_leaf(other)
+  }
 
   unfold remains.next().waiter(other)
   unfold remains.waiter(other)
@@ -429,9 +439,13 @@ pub proof fn round_changes(remains: Remains) {
   spec next = remains.next()
   claim next.size() == remains.size() and next.progress.shape == remains.progress.shape
   claim every node in 0..remains.size() {
-    next.has(node) == (remains.has(node) and not remains.is_leaf(node) and not remains.is_inner(node))
+    next.has(node)
+      == (remains.has(node) and not remains.is_leaf(node) and not remains.is_inner(node))
   }
-  claim every node in 0..remains.size() { next.is_finished(node) == (remains.is_finished(node) or remains.is_leaf(node)) } by {
+
+  claim every node in 0..remains.size() {
+    next.is_finished(node) == (remains.is_finished(node) or remains.is_leaf(node))
+  } by {
     round_is_allowed(remains)
     if remains.has(node) { awaits_below(remains, node) }
   }
@@ -451,7 +465,9 @@ pub proof fn fork_is_untouched(remains: Remains, node: Int) {
 pub proof fn untouched_awaits_children(remains: Remains, node: Int, other: Int) {
   require remains.has(node), remains.progress.stages[node] is :untouched
   claim (remains.waiter(other) == node)
-    == (0 <= other < node and remains.progress.shape.children(node).has(other) and not remains.is_finished(other))
+    == (0 <= other < node
+      and remains.progress.shape.children(node).has(other)
+      and not remains.is_finished(other))
 
   awaits_below(remains, node)
   if 0 <= other < remains.size() { parent_has_child(remains.progress.shape, other) }
