@@ -428,7 +428,7 @@ fn Board.work_in_place(edit self, shares: [Int]) -> List<List<Size>> {
   }
 
   claim every index in 0..@jobs.size {
-    @has_done(index) or any indexes in result { indexes.has(index) }
+    @has_done(index) or any indexes in result { is_left(indexes, index) }
   }
 
   spec known = @known()

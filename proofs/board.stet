@@ -878,7 +878,7 @@ proof fn worked_in_place<A: Algebra>(
   }
 
   claim every index in 0..jobs.size {
-    known.has_done(jobs, index, slots) or any indexes in left { indexes.has(index) }
+    known.has_done(jobs, index, slots) or any indexes in left { is_left(indexes, index) }
   } by {
     at = share_of(shares, index)
     prove has_worked(known, jobs, shares[at], shares[at + 1], left[at], blocks[at], cells, 0)

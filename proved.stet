@@ -1,0 +1,77 @@
+// The package's promises about whole runs, stated of the calls that a user makes.
+
+import big { Integer }
+import parallel
+import ./algebra { is_fold, is_lawful }
+import ./arithmetic { Arithmetic }
+import ./max_plus { MaxPlus, Score }
+import ./treefold { Algebra, Run, Tree, fold }
+
+// The supplied operations need no condition about laws.
+pub fn fold_arithmetic(tree: Tree<arithmetic.Operation>) -> List<Integer> {
+  claim every values: List<Integer> {
+    if is_fold(Arithmetic {}, tree.shape, tree.labels, values) { result == values }
+  }
+
+  proof arithmetic.obeys_the_laws()
+  fold(Arithmetic {}, tree)
+}
+
+pub fn fold_max_plus(tree: Tree<max_plus.Operation>) -> List<Score> {
+  claim every values: List<Score> {
+    if is_fold(MaxPlus {}, tree.shape, tree.labels, values) { result == values }
+  }
+
+  proof max_plus.obeys_the_laws()
+  fold(MaxPlus {}, tree)
+}
+
+// Any algebra's four functions, with the trait's defaults for the rest, as a user would write it.
+pub data FourFunctions<A: Algebra> { algebra: A }
+
+pub FourFunctions<A: Algebra> is Algebra {
+  Label = A.Label
+  Value = A.Value
+  Waiting = A.Waiting
+
+  fn evaluate(self, label: A.Label, children: [A.Value]) -> A.Value {
+    @algebra.evaluate(label, children)
+  }
+
+  fn partial(self, label: A.Label, before: [A.Value], after: [A.Value]) -> A.Waiting {
+    @algebra.partial(label, before, after)
+  }
+
+  fn compose(self, outer: A.Waiting, inner: A.Waiting) -> A.Waiting {
+    @algebra.compose(outer, inner)
+  }
+
+  fn apply(self, waiting: A.Waiting, value: A.Value) -> A.Value { @algebra.apply(waiting, value) }
+}
+
+pub fn fold_four_functions<A: Algebra>(
+  take algebra: FourFunctions<A>,
+  tree: Tree<A.Label>,
+) -> List<A.Value> {
+  claim every values: List<A.Value> {
+    if is_lawful(old algebra) and is_fold(old algebra, tree.shape, tree.labels, values) {
+      identical(result, values)
+    }
+  }
+
+  fold(algebra, tree)
+}
+
+// A caller runs each round's jobs in an order of their own, which may repeat some. If that leaves
+// no job out, the round is accepted, and the run keeps to the ordinary fold's values.
+pub fn run_in_any_order<A: Algebra>(edit run: Run<A>, order: [Size]) fails treefold.BadOutcomes {
+  require not run.is_done(), order.all(index => index < run.jobs().size)
+  claim succeeds == every index in 0..(old run).jobs().size { order.has(index) }
+  claim every values: List<A.Value> {
+    if (old run).leads_to(values) { run.leads_to(values) }
+  }
+
+  outcomes = parallel.map(order, index => run.work(index))
+  prove every at, outcome in outcomes { outcome.index == order[at] and outcome.is_for(run.jobs()) }
+  run.end_round(outcomes)
+}
