@@ -260,7 +260,7 @@ fn Board.run_in_place(edit self, shares: [Int]) {
   claim @is_over()
 
   left = @work_in_place(shares)
-  outcomes = parallel.map(left, indexes => @work_each(indexes))
+  outcomes = parallel.filled_by(left.size, at => @work_each(left[at]))
   spec made = outcomes
   prove every at, indexes in left { are_outcomes(@known(), @jobs, indexes, made[at]) }
   @record_wave(0, outcomes)

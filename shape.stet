@@ -118,14 +118,14 @@ pub inline fn Shape.add(edit self, children: [Size]) -> Size fails BadChild {
 inline fn adopt(edit parents: Column, children: [Size], parent: Size) fails BadChild {
   proved require parent == parents.size()
   claim succeeds == are_free(old parents, children)
-  claim if fails { parents == old parents } else { has_adopted(old parents, children, parents) }
+  claim if fails { parents == old parents } else { has_set(old parents, children, parent, parents) }
 
   for at, child in children {
     invariant are_free(old parents, children[..at])
-    invariant has_adopted(old parents, children[..at], parents)
+    invariant has_set(old parents, children[..at], parent, parents)
 
     if child >= parents.size() or parents.get(child) != no_parent {
-      fail refuse(edit parents, children, at, proof_only(old parents))
+      fail refuse(edit parents, children, at)
     }
 
     parents.set(child, parent)
@@ -134,18 +134,11 @@ inline fn adopt(edit parents: Column, children: [Size], parent: Size) fails BadC
 
 // Lets go of the children before the one that couldn't be adopted, and says what's wrong. A child
 // that's listed twice is only reported if none is unknown or taken.
-fn refuse(
-  edit parents: Column,
-  children: [Size],
-  stuck_at: Size,
-  before: ProofOnly<Column>,
-) -> BadChild {
-  proved require stuck_at < children.size and are_free(before, children[..stuck_at])
-  proved require has_adopted(before, children[..stuck_at], parents)
-  claim parents == before
+fn refuse(edit parents: Column, children: [Size], stuck_at: Size) -> BadChild {
+  claim has_set(old parents, children[..stuck_at], no_parent, parents)
 
   for at, child in children[..stuck_at] {
-    invariant has_adopted(before, children[at..stuck_at], parents)
+    invariant has_set(old parents, children[..at], no_parent, parents)
 
     parents.set(child, no_parent)
   }
@@ -169,12 +162,12 @@ spec fn are_free(parents: Column, nodes: [Size]) -> Bool {
     and every node in nodes { node < parents.size() and parents.get(node) == no_parent }
 }
 
-// `after` has the next node as the parent of these children, and is otherwise the same as `before`.
-spec fn has_adopted(before: Column, children: [Size], after: Column) -> Bool {
+// `after` has this parent for these children, and is otherwise the same as `before`.
+spec fn has_set(before: Column, children: [Size], parent: Size, after: Column) -> Bool {
   after.size() == before.size()
     and (after is :narrow(_)) == (before is :narrow(_))
     and every node in 0..after.size() {
-      after.get(node) == if children.has(node) { before.size() } else { before.get(node) }
+      after.get(node) == if children.has(node) { parent } else { before.get(node) }
     }
 }
 
