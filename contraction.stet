@@ -473,16 +473,12 @@ inline fn survey_group(
 
     invariant every other, own in margins { has_margins(plain, 64 * at + other, own) }
 
-    (count, child) = tally(
-      shape,
-      finished,
-      64 * at + bit,
-      (singles >> bit) & 1 == 1,
-      awaited[bit],
-      edit margins[bit],
-      was,
-      plain,
-    )
+    (count, child) = if (singles >> bit) & 1 == 1 {
+      tally_single(finished, 64 * at + bit, awaited[bit], was, plain)
+    } else {
+      tally_fork(shape, finished, 64 * at + bit, edit margins[bit], was, plain)
+    }
+
     survey.add(at, bit, count, child, plain)
     awaited[bit] = child
   })
@@ -490,34 +486,47 @@ inline fn survey_group(
   survey
 }
 
-// Returns whether a node awaits 0, 1 or more others, and if it's one, which it is.
-inline fn tally(
+// Returns whether a node that was a single still awaits a node, and which that is.
+inline fn tally_single(
+  finished: Bits,
+  node: Size,
+  awaited: Size,
+  was: ProofOnly<Remains>,
+  plain: ProofOnly<Remains>,
+) -> (Int, Size) {
+  proved require follows(plain, was) and marks_finished(plain, finished.words)
+  proved require plain.has(node) and was.is_single(node) and knew(was, node, awaited)
+  claim tallies(plain, node, result.0, result.1)
+
+  proof {
+    unfold follows(plain, was)
+    finished_bits(plain, finished)
+    single_tally(was, node, awaited)
+  }
+
+  (Int(not finished.has(awaited)), awaited)
+}
+
+// Returns whether any other node awaits 0, 1 or more, and if it's one, which it is.
+inline fn tally_fork(
   shape: Shape,
   finished: Bits,
   node: Size,
-  was_single: Bool,
-  awaited: Size,
   edit margins: Margins,
   was: ProofOnly<Remains>,
   plain: ProofOnly<Remains>,
 ) -> (Int, Size) {
   proved require follows(plain, was)
   proved require shape == plain.progress.shape and marks_finished(plain, finished.words)
-  proved require plain.has(node) and was_single == was.is_single(node)
-  proved require knew(was, node, awaited) and has_margins(plain, node, margins)
+  proved require plain.has(node) and not was.is_single(node) and has_margins(plain, node, margins)
   claim tallies(plain, node, result.0, result.1) and has_margins(plain, node, margins)
 
   proof {
     unfold follows(plain, was)
     finished_bits(plain, finished)
+    unfold has_margins(plain, node, margins)
   }
 
-  if was_single {
-    proof single_tally(was, node, awaited)
-    return (Int(not finished.has(awaited)), awaited)
-  }
-
-  proof unfold has_margins(plain, node, margins)
   (count, child) = unfinished(shape.children(node), finished, edit margins, plain)
   proof {
     remains.fork_is_untouched(was, node)
