@@ -68,24 +68,15 @@ internal fn number_rows<Label: Owned + Copy>(
     prove has_starts(starts, parents, rows)
   }
 
-  child_list = list_children(
-    above,
-    siblings,
-    nodes,
-    starts,
-    parent_nodes,
-    proof_only(parents),
-    proof_only(rows),
+  table: ProofOnly<List<Size?>> = proof_only(parents)
+  order: ProofOnly<List<u32>> = proof_only(rows)
+  (child_list, node_parents) = parallel.both_complete(
+    () => list_children(above, siblings, nodes, starts, parent_nodes, table, order),
+    () => gather(parent_nodes, rows),
   )
+
   Numbered {
-    shape: assemble(
-      child_list,
-      starts,
-      gather(parent_nodes, rows),
-      proof_only(parents),
-      proof_only(rows),
-      proof_only(nodes),
-    ),
+    shape: assemble(child_list, starts, node_parents, table, order, proof_only(nodes)),
     labels: gather(labels, rows),
     nodes: widened(nodes),
   }
