@@ -108,15 +108,20 @@ test "so is a generated table, good or bad" (picks: List<u8?>, is_sorted: Bool) 
   check_numbering(parents, 1)
 }
 
-test "so is a large table, shuffled or not, and with a cycle" {
-  shape = samples.large(each(Family.all), 1500)
+// Returns each node's row, and each row's parent.
+fn table_of(shape: Shape, is_shuffled: Bool) -> (List<Size>, List<Size?>) {
   var rows = List.filled_by(shape.size(), row => Size(row)), rng = random.new(7)
-  if each(false, true) { rng.shuffle(edit rows) }
+  if is_shuffled { rng.shuffle(edit rows) }
   var parents = List<Size?>.filled(rows.size, none)
   for node, row in rows {
     parents[row] = shape.parent(node).map(parent => rows[parent])
   }
 
+  (rows, parents)
+}
+
+test "so is a large table, shuffled or not, and with a cycle" {
+  var (rows, parents) = table_of(samples.large(each(Family.all), 1500), each(false, true))
   for least_share in [1, 1 << 14] { check_numbering(parents, Size(least_share)) }
   expect Tree<Size>.from_parents(rows, parents) == plain_from_parents(rows, parents)
 
@@ -124,6 +129,12 @@ test "so is a large table, shuffled or not, and with a cycle" {
   parents[root] = root
   check_numbering(parents, 1)
   expect Tree<Size>.from_parents(rows, parents) fails :cycle(row) and row == root
+}
+
+// If the fast numbering wrongly gave up, from_parents would fall back, and only be slow.
+test "so is one that has several shares of the usual size" {
+  (_, parents) = table_of(samples.large(each(Family.all), 40_000), true)
+  check_numbering(parents, 1 << 14)
 }
 
 // A table this large is checked in several parts, and any one of them may have the fault.

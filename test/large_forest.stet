@@ -1,5 +1,6 @@
 // Builds a large forest from shuffled rows, and folds it on real threads in both ways. It has bushy
-// parts, whose rounds are scattered, and long chains, whose jobs are done in place.
+// parts, whose rounds are scattered, and long chains, whose jobs are done in place. Bad tables and
+// rounds of that size have to be refused.
 
 import parallel
 import random
@@ -32,6 +33,26 @@ fn has_the_rows(tree: Tree<Int>, nodes: [Size], parents: [Size?]) -> Bool {
   true
 }
 
+// Does one job twice, in place of the one in the middle of the round.
+fn refuses_a_gap<A: Algebra>(edit run: Run<A>) -> Bool {
+  count = run.jobs().size
+  if count == 1 { return true }
+
+  outcomes =
+    parallel.filled_by(count, index => run.work(if index == count / 2 { 0 } else { index }))
+  run.end_round(outcomes) catch why { return why == :missing(count / 2) }
+  false
+}
+
+// Hangs a row's root below that row.
+fn refuses_a_cycle(take parents: List<Size?>, row: Size) -> Bool {
+  var root = row
+  while parents[root] is some(parent) { root = parent }
+  parents[root] = row
+  _ = Tree<Int>.from_parents(List.filled(size, 0), parents) catch why { return why is :cycle(_) }
+  false
+}
+
 fn folds_plainly<A: Algebra + Copy>(
   algebra: A,
   plan: Plan,
@@ -46,7 +67,11 @@ fn folds_plainly<A: Algebra + Copy>(
   var own = Run.new(algebra, plan, labels), callers = Run.new(algebra, plan, labels)
   while not own.is_done() {
     own.run_round()
-    callers.end_round(parallel.filled_by(callers.jobs().size, index => callers.work(index)))
+    if not refuses_a_gap(edit callers) { return false }
+
+    var outcomes = parallel.filled_by(callers.jobs().size, index => callers.work(index))
+    if callers.round % 3 == 1 { outcomes.reverse() }
+    callers.end_round(outcomes)
   }
 
   are_same(own.into_values(), expected) and are_same(callers.into_values(), expected)
@@ -69,6 +94,7 @@ fn main() -> u8 {
     })
 
     if not has_the_rows(tree, nodes, parents)
+        or not refuses_a_cycle(parents, size / 2)
         or not folds_plainly(MaxPlus {}, plan, scores, (a, b) => a == b)
         or not folds_plainly(Arithmetic {}, plan, sums, (a, b) => a == b) {
       Log.line("something differs, with {chain_percent}% of the nodes in chains")

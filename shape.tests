@@ -1,0 +1,27 @@
+import ./plan { Plan }
+import ./reference { Spelling, numbers, plain_fold }
+import ./run { Run }
+import ./samples { Family }
+
+// A real one would need over four billion nodes.
+test "a shape that outgrows its narrow numbers is still added to, planned and folded" {
+  narrow = samples.large(each(Family.all), 300)
+  var wide = Shape.new()
+  for node in 0..narrow.size() {
+    if node == 100 { wide.starts.widen() }
+    if node == 101 { wide.parents.widen() }
+    expect wide.add(narrow.children(node)) == node
+  }
+
+  before = copy wide
+  expect wide.add([wide.size() - 1, wide.size() - 1]) fails :already_a_child(_) and wide == before
+  for node in 0..narrow.size() { expect wide.parent(node) == narrow.parent(node) }
+
+  plan = Plan.new(wide)
+  expect plan.rounds == Plan.new(narrow).rounds
+
+  labels = numbers(wide)
+  var run = Run.with_blocks(Spelling {}, plan, labels, 2)
+  while not run.is_done() { run.run_round() }
+  expect run.into_values() == plain_fold(Spelling {}, narrow, labels)
+}
