@@ -25,6 +25,8 @@ pub inline fn each_bit(word: u64, visit: fn(Int)) {
   }
 }
 
+// The bits that are still to be visited. Its second claim, and the last of `new`, are true of any
+// word. They are here so that the proofs of the loops over bits have those facts at hand.
 type BitsLeft { word: u64, rest: u64 }
   claim is_rest_of(@word, @rest)
   claim if @rest == 0 {

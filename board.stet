@@ -607,6 +607,8 @@ internal fn Board.record_in_order(edit self, take outcomes: List<Outcome<A>>) {
 }
 
 // Moves the outcomes into their blocks on all cores, and returns the strays.
+//
+// `is_sound` isn't a `proved require`, since stet can't follow one through this parallel recursion.
 fn record_blocks<A: Algebra>(
   edit outcomes: [Outcome<A>],
   shares: [Int],
