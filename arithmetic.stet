@@ -71,7 +71,6 @@ pub Arithmetic is Algebra {
     prove every values: List<Integer> {
       if holds(children, values) and @evaluate(label, values) returns value { found == value }
     } by {
-      prove values == integers_of(children)
       found.equals_by_value(@evaluate(label, values))
     }
 
@@ -147,12 +146,7 @@ inline fn fast_evaluate(label: Operation, children: Inputs<Integer>) -> Integer 
   while gap < count - 1 and small_value(children.get(gap)) is not none { gap += 1 }
   (before, after) = (children.part(0, gap), children.part(gap + 1, count))
   if small_partial(label, before, after) is some(small) {
-    proof {
-      values = integers_of(children)
-      prove values[..gap] == integers_of(before) and values[gap + 1..] == integers_of(after)
-      fills_the_gap(label, values, gap, small.scale, small.offset)
-    }
-
+    proof fills_the_gap(label, integers_of(children), gap, small.scale, small.offset)
     return small.at(children.get(gap))
   }
 
@@ -211,7 +205,6 @@ inline fn small_partial(
       SmallAffine.of(1, try i128(0).checked_sub(try small_sum(0, after)))
     :subtract => {
       rest = before.part(1, before.nodes.size)
-      prove integers_of(rest) == integers_of(before)[1..]
       others = try small_sum(try small_sum(0, rest), after)
       SmallAffine.of(-1, try (try small_value(before.get(0))).checked_sub(others))
     }
@@ -223,8 +216,6 @@ inline fn small_sum(start: i128, numbers: Inputs<Integer>) -> i128? {
 
   var total = start
   for at in 0..numbers.nodes.size {
-    invariant total == start + exact_sum(integers_of(numbers)[..at])
-
     total = try total.checked_add(try small_value(numbers.get(at)))
   }
 
@@ -236,8 +227,6 @@ inline fn small_product(start: i128, numbers: Inputs<Integer>) -> i128? {
 
   var total = start
   for at in 0..numbers.nodes.size {
-    invariant total == start * exact_product(integers_of(numbers)[..at])
-
     total = try total.checked_mul(try small_value(numbers.get(at)))
   }
 

@@ -39,7 +39,6 @@ inline fn BitsLeft.new(word: u64) -> BitsLeft {
   claim result.word == word and result.rest == word
   claim every bit in 0..word.trailing_zeros() { not has_bit(word, bit) }
 
-  proof has_lowest_bit(word)
   BitsLeft { word, rest: word }
 }
 

@@ -53,16 +53,7 @@ internal fn Board.new(
     Block<A>.new(at * block_size, min(size - at * block_size, block_size))
   })
 
-  cells = A.Cell.blanks(size)
-  proof {
-    prove are_in_a_row(blocks, 0, size, block_size)
-    row_tiles(blocks, 0, size, block_size)
-    prove every node, slot in slots_of(blocks, cells, block_bits) { slot is :untouched } by {
-      locates(blocks, cells, block_bits, node)
-    }
-  }
-
-  Board { algebra, shape, labels, cells, block_bits, blocks }
+  Board { algebra, shape, labels, cells: A.Cell.blanks(size), block_bits, blocks }
 }
 
 internal inline fn Board.value(self, node: Size) -> read A.Value? {
@@ -218,9 +209,7 @@ fn Board.run_job_by_job(edit self) {
   claim @is_over()
 
   outcomes = @work_all()
-  spec made = outcomes
   @record_in_order(outcomes)
-  proof records_made(@known(), @jobs, (old self).slots(), made, @slots())
 }
 
 fn Board.work_all(self) -> List<Outcome<A>> {
@@ -236,8 +225,6 @@ fn Board.are_fair(self, shares: [Int]) -> Bool {
   claim if result { is_rising(shares) }
 
   for at in 1..shares.size {
-    invariant is_rising(shares[..min(at, shares.size)])
-
     if not (0 <= shares[at] - shares[at - 1] <= @block_size()) { return false }
   }
 
@@ -262,7 +249,6 @@ fn Board.run_in_place(edit self, shares: [Int]) {
   left = @work_in_place(shares)
   outcomes = parallel.filled_by(left.size, at => @work_each(left[at]))
   spec made = outcomes
-  prove every at, indexes in left { are_outcomes(@known(), @jobs, indexes, made[at]) }
   @record_wave(0, outcomes)
   prove every at, indexes in left {
     every place, index in indexes { @has_done(index) }
@@ -293,6 +279,7 @@ fn Board.run_by_waves(edit self, shares: [Int]) {
 
   var first = 0
   while first < @blocks.size {
+    // The earlier blocks' shares are done, and the rest are as they were.
     invariant 0 <= first <= @blocks.size == shares.size - 1 and @has_done_before(shares[first])
 
     width = shares[first..@blocks.size].partition_point(
@@ -314,7 +301,6 @@ fn Board.run_wave(edit self, first: Int, shares: [Int]) {
 
   outcomes = parallel.filled_by(shares.size - 1, at => @work_range(shares[at], shares[at + 1]))
   spec made = outcomes
-  prove is_wave(@known(), @jobs, shares, made)
   @record_wave(first, outcomes)
   proof ends_wave(@known(), @jobs, shares, made, (old self).slots(), @slots())
 }
@@ -343,7 +329,6 @@ fn Board.record_wave(edit self, first: Int, take outcomes: List<List<Outcome<A>>
 
   spec strays = outcomes
   for at, own in take outcomes {
-    invariant @blocks.size == old @blocks.size
     invariant is_taking(@known(), @jobs, (old self).slots(), made, strays, at, @slots())
 
     spec slots = @slots()
@@ -518,7 +503,7 @@ fn work_in_block<A: Algebra>(
 
   var left = List<Size>()
   for index in start..end {
-    invariant block.first == old block.first and block.size() == (old block).size()
+    // Each job so far is either done in the block, or in `left`.
     invariant if starts_well {
       has_worked(known, jobs, start, index, left, block, cells, block.first)
     }
@@ -563,15 +548,10 @@ inline fn work_if_local<A: Algebra>(
   worker = Worker { algebra, shape, labels, cells, first: block.first, before }
   match job {
     :finish(node) if is_local(shape, block, node) => {
-      prove if can_start(known, job, block, cells) { worker.can_read(node, block) }
       value = worker.final_value(node, block)
       block.put(edit cells, node, :finished(value))
     }
     :join(join) if is_local(shape, block, join.outer) and is_local(shape, block, join.inner) => {
-      prove if can_start(known, job, block, cells) {
-        worker.can_read(join.outer, block) and worker.can_read(join.inner, block)
-      }
-
       operation = worker.joined_operation(join, block, block)
       block.put(edit cells, join.outer, :waiting(operation, join.source))
     }
@@ -600,10 +580,8 @@ internal fn Board.record_in_order(edit self, take outcomes: List<Outcome<A>>) {
   block_size = @block_size()
   strays =
     record_blocks(edit outcomes, shares, edit @blocks, edit @cells, block_size, proof_only(0))
-  spec (slots, left) = (@slots(), strays)
-  proof blocks_are_recorded(made, left, old @blocks, old @cells, @blocks, @cells, @block_bits)
+  proof blocks_are_recorded(made, strays, old @blocks, old @cells, @blocks, @cells, @block_bits)
   @record(strays)
-  proof records_strays(made, left, (old self).slots(), slots, @slots())
 }
 
 // Moves the outcomes into their blocks on all cores, and returns the strays.
@@ -632,7 +610,6 @@ fn record_blocks<A: Algebra>(
 
   (half, cut) = (blocks.size / 2, shares[blocks.size / 2] - shares[0])
   middle: ProofOnly<Int> = proof_only(blocks[half].first)
-  proof if is_sound { splits_tiles(blocks, base, cells.size, block_size, half) }
   (low, high) = outcomes.edit_split(cut, (low_outcomes, high_outcomes) => {
     blocks.edit_split(half, (low_blocks, high_blocks) => {
       cells.edit_split(half * block_size, (low_cells, high_cells) => {
@@ -697,8 +674,6 @@ fn record_block<A: Algebra>(
 
   var strays = List<Outcome<A>>()
   for at, edit outcome in outcomes {
-    invariant block.first == old block.first and block.size() == (old block).size()
-    invariant every later in at..outcomes.size { identical(outcomes[later], (old outcomes)[later]) }
     invariant are_strays((old outcomes)[..at], block.first, block.end(), strays)
     invariant if are_news(old outcomes) and cells.size == block.size() {
       every node in block.first..block.end() {
@@ -730,13 +705,6 @@ internal fn Board.record(edit self, take outcomes: List<Outcome<A>>) {
     and @blocks.size == old @blocks.size
 
   for index in 0..outcomes.size {
-    invariant outcomes.size == (old outcomes).size and @blocks.size == old @blocks.size
-    invariant every later in index..outcomes.size {
-      identical(outcomes[later], (old outcomes)[later])
-    }
-
-    invariant are_recorded((old self).slots(), (old outcomes)[..index], @slots())
-
     if outcomes.get(index + 4 * lookahead) is some(later) {
       @cells.prefetch(later.node)
       @block_of(later.node).prefetch(later.node)

@@ -51,11 +51,7 @@ pub Optional<Value: Owned + Copy> is Cell<Value> {
   fn into_values(take cells: List<Optional<Value>>) -> List<Value> {
     var values = List<Value>()
     values.reserve_exact(cells.size)
-    for at, cell in take cells {
-      invariant values.size == at and every earlier in 0..at {
-        identical((old cells)[earlier].filling, some(values[earlier]))
-      }
-
+    for cell in take cells {
       values.push(take cell.filling else panic("a plan finishes every node"))
     }
 

@@ -80,8 +80,10 @@ pub fn schedule_by_blocks(shape: Shape) -> List<List<Job>> {
   var left = Contraction.new(shape), rounds = List<List<Job>>(), sweep = List<List<Job>>()
   spec var plain = Remains.start(shape)
   while left.live.any(groups => groups != 0) {
-    invariant left.fits(plain) and left.is_surveyed(plain)
-    invariant has_come_to(plain, shape, rounds, sweep)
+    // The lists stand for what the model has left, and the rounds so far are the model's.
+    invariant left.fits(plain)
+      and left.is_surveyed(plain)
+      and has_come_to(plain, shape, rounds, sweep)
     decreases plain.left()
 
     proof takes_a_round(plain, shape, rounds, sweep, live_node(plain, left.live))

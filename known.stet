@@ -97,16 +97,11 @@ internal proof fn is_left_alone<A: Algebra>(
   claim every job in jobs {
     if job is :join(join) { join.inner != node }
   }
-
-  unfold known.allows(jobs)
-  unfold known.is_made(jobs, node, slot)
 }
 
 internal proof fn job_is_ready<A: Algebra>(known: Known<A>, jobs: [Job], index: Int) {
   require known.allows(jobs), 0 <= index < jobs.size
   claim known.progress().is_ready(jobs[index])
-
-  unfold known.allows(jobs)
 }
 
 internal proof fn makes<A: Algebra>(known: Known<A>, jobs: [Job], index: Int, slot: Slot<A>) {
@@ -114,8 +109,6 @@ internal proof fn makes<A: Algebra>(known: Known<A>, jobs: [Job], index: Int, sl
     slot.stage() == jobs[index].stage(),
     known.vouches_for(jobs[index].node(), slot)
   claim known.is_made(jobs, jobs[index].node(), slot)
-
-  unfold known.is_made(jobs, jobs[index].node(), slot)
 }
 
 // What a whole round leaves.
@@ -134,12 +127,5 @@ internal proof fn round_is_over<A: Algebra>(known: Known<A>, jobs: [Job], slots:
   }
 
   next = known.progress().after_round(jobs)
-  prove every node, slot in slots { slot.stage() == next.stages[node] } by {
-    unfold known.is_made(jobs, node, slot)
-    if jobs.find_where(job => job.node() == node) is some(index) {
-      prove known.has_done(jobs, index, slots)
-    }
-  }
-
-  prove after.progress().stages == next.stages
+  prove every node, slot in slots { slot.stage() == next.stages[node] }
 }

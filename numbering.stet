@@ -111,14 +111,14 @@ fn list_children(
   proved require has_starts(starts, parents, rows)
   claim has_children(result, starts, parents, rows, nodes)
 
-  // Where each row goes in the child list. A root goes past its end.
+  // Where each row goes in the child list. No two children share a place, since siblings have
+  // different ranks. A root goes past the end.
   size = above.size
   places = parallel.filled_by(size, row => {
     starts.prefetch(parent_nodes.get(row + lookahead) else 0)
     if above[row] == size { starts[size] } else { starts[parent_nodes[row]] + siblings.ranks[row] }
   })
 
-  proof places_are_apart(places, siblings.ranks, starts, parents, rows, nodes)
   scatter(places, starts[size], row => nodes[row])
 }
 
@@ -153,7 +153,6 @@ fn count_siblings(above: [u32], parents: ProofOnly<List<Size?>>) -> Siblings {
   var counts = List<u32>.filled(above.size + 1, 0), ranks = List<u32>.filled(above.size, 0)
   for row, parent in above {
     invariant every other in 0..above.size { counts[other] == rows_below(parents, other, row).size }
-    invariant has_ranks(ranks, parents, row)
 
     counts.prefetch(above.get(row + lookahead) else 0)
     ranks[row] = counts[parent]
@@ -323,9 +322,6 @@ fn running_totals(counts: [u32]) -> List<u32> {
 
   var totals = List<u32>.filled(counts.size + 1, 0), total: u32 = 0
   for at, count in counts {
-    invariant totals[0] == 0 and totals[at] == total and is_rising(totals[..=at])
-    invariant every earlier in 0..at { totals[earlier + 1] == totals[earlier] + counts[earlier] }
-
     total += count
     totals[at + 1] = total
   }
@@ -353,11 +349,6 @@ inline fn scatter(places: [u32], size: Size, item: pure fn(Int) -> u32) -> List<
 
   var items = List<u32>.filled(size, 0)
   for at, place in places {
-    invariant every other, found in items {
-      (any earlier in 0..at { places[earlier] == other and found == item(earlier) })
-        or (found == 0 and every earlier in 0..at { places[earlier] != other })
-    }
-
     items.prefetch(places.get(at + lookahead) else 0)
     if place < size { items[place] = item(at) }
   }

@@ -127,7 +127,6 @@ pub proof fn splits_rounds(progress: Progress, rounds: [List<Job>], at: Int) {
 
   if at > 0 {
     splits_rounds(progress.after_round(rounds[0]), rounds[1..], at - 1)
-    prove rounds[..at][1..] == rounds[1..][..at - 1] and rounds[1..][at - 1..] == rounds[at..]
   }
 }
 

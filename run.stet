@@ -60,10 +60,7 @@ internal fn Run.with_blocks(
 
   var board = Board.new(algebra, plan.shape, labels, block_bits)
   board.start_round(jobs_of(plan, 0))
-  proof {
-    prove board.known().progress().stages == Progress.start(plan.shape).stages
-    is_at_round(plan, 0, board.known())
-  }
+  prove board.known().progress().stages == Progress.start(plan.shape).stages
 
   Run { plan, board }
 }
@@ -87,10 +84,7 @@ pub inline fn Run.work(self, index: Size) -> Outcome<A> {
   }
 
   outcome = @board.work(index)
-  proof {
-    unfold @board.known().is_made(@board.jobs, outcome.node, outcome.slot)
-    unfold @board.known().vouches_for(outcome.node, outcome.slot)
-  }
+  proof unfold @board.known().vouches_for(outcome.node, outcome.slot)
 
   outcome
 }
@@ -116,7 +110,6 @@ pub fn Run.end_round(edit self, take outcomes: List<Outcome<A>>) fails BadOutcom
 
   spec given = outcomes
   if are_in_order(outcomes, @board.jobs) {
-    prove every index in 0..given.size { given[index].index == index }
     @board.record_in_order(outcomes)
   } else {
     check_outcomes(outcomes, @board.jobs)
@@ -208,7 +201,6 @@ proof fn is_at_round<A: Algebra>(plan: Plan, round: Size, known: Known<A>) {
 
   progress.splits_rounds(Progress.start(plan.shape), plan.rounds, round)
   progress.waits_for_nodes(Progress.start(plan.shape), plan.rounds[..round])
-  unfold known.allows(jobs_of(plan, round))
   prove every node, slot in known.slots { known.progress().stages[node] == slot.stage() }
 }
 
@@ -217,8 +209,6 @@ proof fn is_past_round<A: Algebra>(plan: Plan, round: Size, known: Known<A>) {
   require known.progress()
     == Progress.start(plan.shape).after(plan.rounds[..round]).after_round(plan.rounds[round])
   claim is_in_step(plan, round + 1, known)
-
-  prove plan.rounds[..round + 1] == plan.rounds[..round] + [plan.rounds[round]]
 
   one_more_round(Progress.start(plan.shape), plan.rounds[..round], plan.rounds[round])
   is_at_round(plan, round + 1, known)
@@ -243,11 +233,7 @@ proof fn records_round<A: Algebra>(
     }
   }
 
-  next = known.progress().after_round(jobs)
   prove every index, job in jobs {
     any outcome in outcomes { outcome.index == index and outcome.node == job.node() }
   }
-
-  prove every node, slot in slots { slot.stage() == next.stages[node] }
-  prove after.progress().stages == next.stages
 }

@@ -137,11 +137,7 @@ inline fn adopt(edit parents: Column, children: [Size], parent: Size) fails BadC
 fn refuse(edit parents: Column, children: [Size], stuck_at: Size) -> BadChild {
   claim has_set(old parents, children[..stuck_at], no_parent, parents)
 
-  for at, child in children[..stuck_at] {
-    invariant has_set(old parents, children[..at], no_parent, parents)
-
-    parents.set(child, no_parent)
-  }
+  for child in children[..stuck_at] { parents.set(child, no_parent) }
 
   for child in children[stuck_at..] {
     if child >= parents.size() { return :unknown(child) }

@@ -36,7 +36,6 @@ pub inline fn SmallAffine.at(self, x: Integer) -> Integer {
   claim result.value() == @scale * x.value() + @offset
 
   limbs = x.magnitude.limbs
-  proof short_value(limbs)
   if limbs.size > 1 and @scale != 0 { return @at_long(x) }
   to_integer(with_sign(limbs.get(0) else 0, x.negative) * @scale + @offset)
 }
@@ -50,37 +49,26 @@ fn SmallAffine.at_long(self, x: Integer) -> Integer {
   spec digits = x.magnitude.limbs
   limbs.reserve(x.magnitude.limbs.size + 1)
   for at, limb in x.magnitude.limbs {
-    invariant limbs.size == at
     invariant limbs_value(limbs) + carry * place_value(2 * at)
       == limbs_value(digits[..at]) * @scale.abs() + start
 
     spec (before, was) = (limbs, carry)
     carry += i128(limb) * @scale.abs()
-    spec total = carry
     limbs.push(u64.wrap(carry))
     carry >>= 64
-    proof {
-      prove total == limbs[at] + carry * (1 << 64)
-      prove digits[..at + 1] == digits[..at] + [limb]
-      carries(before, digits[..at], @scale.abs(), start, was, limb, limbs[at], carry)
-    }
+    proof carries(before, digits[..at], @scale.abs(), start, was, limb, limbs[at], carry)
   }
 
   // The offset has outweighed the product.
   if carry < 0 { return x.mul_int(@scale).add(Integer.from_i128(@offset)) }
 
   top = u64(carry)
-  proof one_more_limb(limbs, top)
   limbs.push(top)
   spec magnitude = limbs_value(digits) * @scale.abs() + start
   while limbs.last() == 0 {
     invariant limbs_value(limbs) == magnitude
 
-    proof {
-      prove limbs == limbs[..limbs.size - 1] + [0]
-      one_more_limb(limbs[..limbs.size - 1], 0)
-    }
-
+    proof one_more_limb(limbs[..limbs.size - 1], 0)
     limbs.pop()
   }
 
@@ -92,7 +80,6 @@ pub inline fn small_value(number: Integer) -> i128? {
   claim if result is some(value) { value == number.value() }
 
   limbs = number.magnitude.limbs
-  proof short_value(limbs)
   if limbs.is_empty() { return 0 }
 
   // The mask is all ones for two digits, and spares a branch that's hard to predict.
@@ -110,7 +97,6 @@ pub inline fn to_integer(number: i128) -> Integer {
   high = u64(magnitude >> 64)
   var limbs: List<u64> = [u64.wrap(magnitude), high]
   limbs.truncate(1 + Int(high != 0))
-  proof short_value(limbs)
   integer(number < 0, limbs)
 }
 
@@ -140,14 +126,10 @@ proof fn short_value(limbs: [u64]) {
   claim if limbs.size <= 2 {
     limbs_value(limbs) == (limbs.get(0) else 0) + (limbs.get(1) else 0) * (1 << 64)
   }
-
-  unfold limbs_value(limbs) 3
 }
 
 proof fn one_more_limb(limbs: [u64], limb: u64) {
   claim limbs_value(limbs + [limb]) == limbs_value(limbs) + limb * place_value(2 * limbs.size)
-
-  big.value_after_push(limbs, limb)
 }
 
 // One step of multiplying `digits` by a scale, and adding `start`.
@@ -168,11 +150,4 @@ proof fn carries(
     == limbs_value(digits + [digit]) * scale + start
 
   one_more_limb(limbs, limb)
-  one_more_limb(digits, digit)
-  weight = place_value(2 * limbs.size)
-  prove place_value(2 * (limbs.size + 1)) == weight * (1 << 64) by {
-    unfold place_value(2 * (limbs.size + 1)) 2
-  }
-
-  big.multiply_both_sides(weight, carry + digit * scale, limb + next * (1 << 64))
 }

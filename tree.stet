@@ -54,7 +54,6 @@ pub fn Tree.from_parents<Label: Owned + Copy>(
   tested claim same as plain_from_parents
 
   if parents.size >= least_to_share and number_rows(labels, parents) is some(table) {
-    prove is_table(table.shape, parents, table.nodes)
     return (Tree { shape: table.shape, labels: table.labels }, table.nodes)
   }
 
@@ -74,7 +73,6 @@ fn plain_from_parents<Label: Owned + Copy>(
 
   var below = List.filled(parents.size, List<Size>())
   for row, parent in parents {
-    invariant every other, rows in below { rows == rows_below(parents, other, row) }
     invariant every earlier in 0..row { (parents[earlier] else 0) < parents.size }
 
     parent_row = parent else continue

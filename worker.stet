@@ -58,17 +58,7 @@ inline fn Worker.evaluate(self, node: Size) -> A.Value {
     }
   }
 
-  children = @shape.children(node)
-  value = @algebra.evaluate_inputs(@labels[node], @inputs(children))
-  prove every values: List<A.Value> {
-    if @known().leads_to(values) and @has(children, values) { identical(value, values[node]) }
-  } by {
-    all = children.map(child => values[child])
-    prove holds(@inputs(children), all)
-    prove evaluates_to(@algebra, @labels[node], all, values[node])
-  }
-
-  value
+  @algebra.evaluate_inputs(@labels[node], @inputs(@shape.children(node)))
 }
 
 internal inline fn Worker.joined_operation(
@@ -137,10 +127,7 @@ inline fn Worker.partial(self, node: Size, awaited: Size) -> A.Packed {
     all = children.map(child => values[child])
     has_inputs(self, node, awaited, children[..gap], values)
     has_inputs(self, node, awaited, children[gap + 1..], values)
-    prove holds(earlier, all[..gap])
-    prove holds(later, all[gap + 1..])
     prove surround(earlier, later, all, earlier.size()) and identical(all[gap], values[awaited])
-    prove evaluates_to(@algebra, @labels[node], all, values[node])
   }
 
   operation
@@ -209,6 +196,5 @@ proof fn has_inputs<A: Algebra>(
     child < node and worker.before[child] is :finished(value) and identical(value, values[child])
   } by {
     prove child < node and not worker.known().progress().awaits(node, child)
-    prove worker.before[child].agrees(worker.algebra, child, values)
   }
 }

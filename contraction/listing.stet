@@ -11,10 +11,6 @@ fn Contraction.jobs(self, bounds: [Int], plain: ProofOnly<Remains>) -> List<Job>
   proof lists_by_place(plain, :busy, @live.size * block_size)
   var jobs = List.filled(bounds[bounds.size - 1], Job.finish(0))
   parallel.parts(edit jobs, bounds, (block, edit own) => {
-    invariant every place in 0..min(bounds[block], jobs.size) {
-      jobs[place] == job_at(plain, :busy, place)
-    }
-
     @list_block(block, edit own, true, plain)
   })
 
@@ -31,10 +27,6 @@ fn Contraction.recovery_jobs(self, bounds: [Int], plain: ProofOnly<Remains>) -> 
   proof lists_by_place(plain, :outer, @live.size * block_size)
   var jobs = List.filled(bounds[bounds.size - 1], Job.finish(0))
   parallel.parts(edit jobs, bounds, (block, edit own) => {
-    invariant every place in 0..min(bounds[block], jobs.size) {
-      jobs[place] == job_at(plain, :outer, place)
-    }
-
     @list_block(block, edit own, false, plain)
   })
 
@@ -70,8 +62,6 @@ inline fn Contraction.list_block(
     } else {
       list_recovery(64 * block + at, group, @awaited, edit jobs[count..], plain)
     }
-
-    prove count == in_block(plain, role, block, at + 1)
   })
 }
 
@@ -94,8 +84,6 @@ inline fn list_jobs(
   (first, busy) = (64 * at, group.leaves | group.outers)
   spec end = min(busy.count_ones(), jobs.size)
   proof {
-    unfold marks(plain, group.leaves, :leaf, at)
-    unfold marks(plain, group.outers, :outer, at)
     places_in_group(plain, :busy, busy, at)
     prove every place in 0..end {
       node = nth(plain, :busy, base + place)

@@ -12,14 +12,10 @@ fn schedule_one_group(shape: Shape) -> List<List<Job>> {
   spec var plain = Remains.start(shape)
   while remaining != 0 {
     invariant plain.size() == shape.size() and has_words(plain, remaining, awaits)
-    invariant has_come_to(plain, shape, rounds, sweep)
+    invariant has_come_to(plain, shape, rounds, sweep)  // The rounds so far are the model's.
     decreases plain.left()
 
-    proof {
-      has_lowest_bit(remaining)
-      prove plain.has(remaining.trailing_zeros())
-      takes_a_round(plain, shape, rounds, sweep, remaining.trailing_zeros())
-    }
+    proof takes_a_round(plain, shape, rounds, sweep, remaining.trailing_zeros())
 
     (jobs, recovery) = contract_group(edit awaits, edit remaining, proof_only(plain))
     rounds.push(jobs)
@@ -27,10 +23,7 @@ fn schedule_one_group(shape: Shape) -> List<List<Job>> {
     spec plain = plain.next()
   }
 
-  proof {
-    prove every node in 0..plain.size() { plain.has(node) == has_bit(remaining, node) }
-    has_no_more_rounds(plain, shape, rounds, sweep)
-  }
+  proof has_no_more_rounds(plain, shape, rounds, sweep)
 
   with_sweep(rounds, sweep)
 }
@@ -45,12 +38,6 @@ inline fn children_as_words(shape: Shape) -> [u64; 64] {
 
   var words = [u64(0); 64]
   for node in 0..shape.size() {
-    invariant every earlier in 0..node {
-      every other in 0..64 {
-        has_bit(words[earlier], other) == (Remains.start(shape).waiter(other) == earlier)
-      }
-    }
-
     var word: u64 = 0
     children = shape.children(node)
     for at, child in children {

@@ -9,13 +9,6 @@ fn Contraction.find_stacked(edit self, plain: ProofOnly<Remains>) {
   proof single_bits(plain, @singles)
   edit groups = @groups[..]
   parallel.each_index(@live.size, block => {
-    invariant every at, group in groups {
-      if is_live(plain, at) {
-        is_fresh(plain, at, group, @singles.words[at])
-          and (at >= 64 * block or is_stacked(plain, at, group))
-      }
-    }
-
     stack_block(block, @live[block], edit groups.chunk_up_to(block, 64), @singles, @awaited, plain)
   })
 }
@@ -101,8 +94,6 @@ fn Contraction.pair_up(edit self, plain: ProofOnly<Remains>) -> Bounds {
     invariant is_pairing(plain, @groups, block * block_size)
     invariant leaves == plain.count(:leaf, block * block_size)
       and joins == plain.count(:outer, block * block_size)
-    invariant are_bounds(plain, :busy, bounds.jobs, block)
-      and are_bounds(plain, :outer, bounds.joins, block)
 
     (more_leaves, more_joins) = pair_up_block(edit @groups, block, live, @awaited, plain)
     leaves += more_leaves
@@ -138,8 +129,6 @@ inline fn pair_up_block(
   }
 
   each_bit(live, at => {
-    invariant 0 <= done <= at and every other in done..at { not has_bit(live, other) }
-    invariant is_pairing(plain, groups, first + 64 * done)
     invariant leaves == in_block(plain, :leaf, block, done)
       and joins == in_block(plain, :outer, block, done)
 
@@ -191,7 +180,6 @@ inline fn pair_up_group(edit groups: [Group], at: Int, awaited: [Size], plain: P
   // Along a chain, the first node decides for the rest.
   if is_chain {
     spec before = groups
-    proof opens_group(plain, groups, at, 64 * at + end)
     pair_up_chain(edit groups[at], at, plain)
     proof pairs_a_chain(plain, before, groups, at, end)
   }
@@ -211,13 +199,7 @@ inline fn pair_up_node(
   proved require plain.is_stacked(node) and inner == plain.awaited(node)
   claim is_pairing(plain, groups, node + 1)
 
-  proof {
-    node_is_live(plain, inner)
-    opens_group(plain, groups, inner / 64, node)
-  }
-
   joins = (~groups[inner / 64].outers >> (inner % 64)) & 1
-  prove joins == u64(Int(not has_bit(groups[inner / 64].outers, inner % 64)))
   prove joins == u64(Int(plain.is_outer(node)))
   groups[inner / 64].inners |= joins << (inner % 64)
   groups[at].outers |= joins << bit
@@ -238,8 +220,6 @@ inline fn pair_up_chain(edit group: Group, at: Int, plain: ProofOnly<Remains>) {
   remaining = group.remaining
   odd = every_other_bit(remaining)
   proof {
-    has_lowest_bit(remaining)
-    has_lowest_bit(group.outers)
     prove (group.outers == 0) == not plain.is_outer(64 * at + remaining.trailing_zeros())
     chain_alternates(plain, at, remaining)
   }

@@ -150,7 +150,6 @@ inline fn remove_block(
       plain,
       next,
     )
-    prove count == start + in_block(plain, :busy, block, at + 1)
     if groups[at].remaining == 0 { live &= ~(1 << at) }
   })
 
@@ -195,7 +194,6 @@ inline fn remove_group(
       }
     }
 
-    prove job_at(plain, :busy, start + ones_below(busy, bit)) == plain.job(64 * at + bit)
     if jobs[start + ones_below(busy, bit)] is :join(join) { awaited[bit] = join.source }
   })
 

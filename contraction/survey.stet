@@ -35,7 +35,6 @@ inline fn first_survey(shape: Shape, at: Int, edit awaited: [Size]) -> Survey {
   prove marks(plain, survey.group.remaining, :remaining, at)
   for bit in 0..awaited.size {
     invariant survey.has_seen(plain, at, bit)
-    invariant every earlier in 0..bit { knows(plain, 64 * at + earlier, awaited[earlier]) }
 
     (count, child) = shape.count_and_first_child(64 * at + bit)
     proof open_children_tally(plain, 64 * at + bit, count, child)
@@ -261,11 +260,7 @@ inline fn tally_single(
   proved require plain.has(node) and was.is_single(node) and knew(was, node, awaited)
   claim tallies(plain, node, result.0, result.1)
 
-  proof {
-    unfold follows(plain, was)
-    finished_bits(plain, finished)
-    single_tally(was, node, awaited)
-  }
+  proof single_tally(was, node, awaited)
 
   (Int(not finished.has(awaited)), awaited)
 }
@@ -284,17 +279,10 @@ inline fn tally_fork(
   proved require plain.has(node) and not was.is_single(node) and has_margins(plain, node, margins)
   claim tallies(plain, node, result.0, result.1) and has_margins(plain, node, margins)
 
-  proof {
-    unfold follows(plain, was)
-    finished_bits(plain, finished)
-    unfold has_margins(plain, node, margins)
-  }
-
   (count, child) = unfinished(shape.children(node), finished, edit margins, plain)
   proof {
     remains.fork_is_untouched(was, node)
     open_children_tally(plain, node, count, child)
-    unfold has_margins(plain, node, margins)
   }
 
   (count, child)
@@ -336,12 +324,7 @@ inline fn unfinished(
     front += 1
   }
 
-  while front < end and finished.has(children[end - 1]) {
-    invariant front <= end <= children.size
-      and every at in end..children.size { plain.is_finished(children[at]) }
-
-    end -= 1
-  }
+  while front < end and finished.has(children[end - 1]) { end -= 1 }
 
   margins = Margins { front, back: children.size - end }
   (end - front, children.get(front) else 0)

@@ -55,8 +55,6 @@ pub proof fn drops_lowest_bit(word: u64, rest: u64) {
   claim is_rest_of(word, rest & (rest - 1))
   claim every bit in lowest + 1..next { not has_bit(word, bit) }
 
-  has_lowest_bit(rest)
-  has_lowest_bit(rest & (rest - 1))
   prove every bit in 0..64 {
     has_bit(rest & (rest - 1), bit) == (has_bit(rest, bit) and bit != lowest)
   }
@@ -68,13 +66,6 @@ pub proof fn has_one_bit(word: u64) {
   spec lowest = word.trailing_zeros()
   claim word.is_power_of_two() == (word == 1 << lowest)
   claim word.is_power_of_two() == every bit in 0..64 { has_bit(word, bit) == (bit == lowest) }
-
-  has_lowest_bit(word)
-  has_lowest_bit(word & (word - 1))
-  prove word.is_power_of_two() == (word & (word - 1) == 0)
-  prove every bit in 0..64 {
-    has_bit(word & (word - 1), bit) == (has_bit(word, bit) and bit != lowest)
-  }
 }
 
 pub proof fn keeps_lowest_bit(word: u64) {
@@ -86,8 +77,6 @@ pub proof fn keeps_lowest_bit(word: u64) {
     (bit == word.trailing_zeros())
       == (has_bit(word, bit) and every lower in 0..bit { not has_bit(word, lower) })
   }
-
-  has_lowest_bit(word)
 }
 
 pub proof fn has_highest_bit(word: u64) {

@@ -140,26 +140,17 @@ spec fn Contraction.has_all_pairs(self, plain: Remains) -> Bool {
 proof fn node_is_live(plain: Remains, node: Int) {
   require plain.has(node)
   claim is_live(plain, node / 64)
-
-  unfold is_live(plain, node / 64)
 }
 
 proof fn word_tells_life(plain: Remains, word: u64, at: Int) {
   require marks(plain, word, :remaining, at)
   claim (word != 0) == is_live(plain, at)
-
-  has_lowest_bit(word)
-  unfold is_live(plain, at)
-  prove every node in 64 * at..64 * at + 64 { plain.has(node) == has_bit(word, node - 64 * at) }
-  prove word == 0 or plain.has(64 * at + word.trailing_zeros())
 }
 
 proof fn dead_groups_are_empty(plain: Remains, block: Int, live: u64) {
   require 0 <= block, marks_live(plain, live, block)
   claim every place in 0..block_size {
     has_bit(live, place / 64) or not plain.has(block * block_size + place)
-  } by {
-    node_is_live(plain, block * block_size + place)
   }
 }
 
@@ -186,7 +177,6 @@ proof fn none_is_live(plain: Remains, live: [u64]) {
   require plain.size() <= live.size * block_size
   require every block, word in live { word == 0 and marks_live(plain, word, block) }
   claim every node in 0..plain.size() { not plain.has(node) } by {
-    node_is_live(plain, node)
     prove not has_bit(live[node / block_size], node / 64 % 64)
   }
 }
@@ -202,9 +192,7 @@ proof fn starts_out(shape: Shape, live: [u64], finished: [u64], margins: [Margin
   require margins.size == shape.size(), every own in margins { own.front == 0 and own.back == 0 }
 
   claim marks_finished(plain, finished)
-  claim every node, own in margins { has_margins(plain, node, own) } by {
-    unfold has_margins(plain, node, own)
-  }
+  claim every node, own in margins { has_margins(plain, node, own) }
 
   claim every block, word in live {
     every at in 0..64 { has_bit(word, at) == is_live(plain, 64 * block + at) }
@@ -256,17 +244,12 @@ proof fn open_children_tally(plain: Remains, node: Int, count: Int, open: Int) {
     plain.is_finished(child)
       or (plain.waiter(child) == node and not plain.is_leaf(node) and knows(plain, node, child))
   } by {
-    remains.untouched_awaits_children(plain, node, child)
     waiter_awaits(plain, child)
   }
 
   remains.untouched_awaits_children(plain, node, plain.awaited(node))
   if count == 1 {
-    prove every other in 0..plain.size() { plain.waiter(other) != node or other == open } by {
-      remains.untouched_awaits_children(plain, node, other)
-    }
-
-    unfold plain.is_single(node)
+    prove every other in 0..plain.size() { plain.waiter(other) != node or other == open }
   }
 }
 
@@ -285,18 +268,6 @@ proof fn single_tally(was: Remains, node: Int, awaited: Int) {
     (plain.waiter(other) == node) == (other == awaited and not was.is_leaf(awaited))
   } by {
     remains.awaits_in_next(was, node, other)
-    waiter_awaits(was, other)
-  }
-
-  waiter_awaits(plain, awaited)
-  unfold plain.is_single(node)
-}
-
-proof fn finished_bits(plain: Remains, finished: Bits) {
-  require marks_finished(plain, finished.words)
-  claim every node in 0..plain.size() { finished.has(node) == plain.is_finished(node) } by {
-    prove has_bit(finished.words[node / 64], node % 64)
-      == plain.plays(:finished, 64 * (node / 64) + node % 64)
   }
 }
 
@@ -331,10 +302,6 @@ proof fn single_bits(plain: Remains, singles: Bits) {
 
   claim every node in 0..plain.size() {
     if plain.has(node) { singles.has(node) == plain.is_single(node) }
-  } by {
-    node_is_live(plain, node)
-    prove has_bit(singles.words[node / 64], node % 64)
-      == plain.plays(:single, 64 * (node / 64) + node % 64)
   }
 }
 
@@ -402,7 +369,6 @@ proof fn opens_group(plain: Remains, groups: [Group], at: Int, end: Int) {
   }
 
   word_tells_life(plain, groups[at].remaining, at)
-  has_lowest_bit(groups[at].remaining)
 }
 
 proof fn groups_are_paired(plain: Remains, groups: [Group]) {
@@ -427,7 +393,6 @@ proof fn dead_range(plain: Remains, block: Int, live: u64, start: Int, end: Int)
     not plain.has(node)
   } by {
     node_is_live(plain, node)
-    prove not has_bit(live, node / 64 - 64 * block)
   }
 }
 
@@ -445,7 +410,6 @@ proof fn pairs_dead_groups(
   claim is_pairing(plain, groups, block * block_size + 64 * end)
 
   dead_range(plain, block, live, start, end)
-  pairs_nothing(plain, groups, block * block_size + 64 * start, block * block_size + 64 * end)
 }
 
 proof fn pairs_a_node(plain: Remains, before: [Group], after: [Group], at: Int, bit: Int) {
@@ -469,10 +433,6 @@ proof fn pairs_a_node(plain: Remains, before: [Group], after: [Group], at: Int, 
   }
 
   claim is_pairing(plain, after, node + 1)
-
-  prove every other in 0..plain.size() { (plain.waiter(other) == node) == (other == inner) } by {
-    waiter_awaits(plain, other)
-  }
 }
 
 // The outer nodes of a chain are every other one.
@@ -495,20 +455,11 @@ proof fn alternates_at(plain: Remains, at: Int, word: u64, bit: Int) {
     == ((ones_before(word, bit) % 2 == 0) == plain.is_outer(64 * at + word.trailing_zeros()))
 
   has_lowest_bit(word)
-  if bit == word.trailing_zeros() {
-    bits.counts_no_ones(word, 0, bit)
-    return
-  }
+  if bit == word.trailing_zeros() { return }
 
-  prove plain.has(64 * at + bit) and plain.has(64 * at + word.trailing_zeros())
   lower = plain.awaited(64 * at + bit) - 64 * at
-  prove 0 <= lower < bit and has_bit(word, lower)
-  prove every other in lower + 1..bit { not has_bit(word, other) } by {
-    prove plain.has(64 * at + other)
-  }
 
   bits.counts_no_ones(word, lower + 1, bit)
-  prove plain.is_outer(64 * at + bit) == not plain.is_outer(64 * at + lower)
   alternates_at(plain, at, word, lower)
 }
 
@@ -521,13 +472,7 @@ proof fn chain_has_inners(plain: Remains, at: Int, word: u64) {
       == (has_bit(word, bit) and not plain.is_outer(64 * at + bit) and bit != word.bit_width() - 1)
   } by {
     (node, last) = (64 * at + bit, 64 * at + word.bit_width() - 1)
-    bits.has_highest_bit(word)
-    waiter_awaits(plain, node)
-    prove plain.has(last)
     if has_bit(word, bit) and node < last { is_awaited_in_chain(plain, at, node, last) }
-    if 64 * at <= plain.waiter(node) < 64 * at + 64 {
-      prove has_bit(word, plain.waiter(node) - 64 * at)
-    }
   }
 }
 
@@ -556,8 +501,6 @@ proof fn pairs_a_chain(plain: Remains, before: [Group], after: [Group], at: Int,
   // The rest of the chain awaits nothing outside its group.
   prove every node in 0..plain.size() {
     if 64 * at + start <= plain.waiter(node) < 64 * at + 64 { 64 * at <= node }
-  } by {
-    waiter_awaits(plain, node)
   }
 }
 
@@ -615,11 +558,7 @@ proof fn lists_by_place(plain: Remains, role: Role, end: Int) {
 
   spec jobs = if role is :busy { plain.jobs() } else { plain.recovery() }
   claim jobs.size == plain.count(role, end)
-  claim every place, job in jobs { job == job_at(plain, role, place) } by {
-    unfold nth(plain, role, place)
-  }
-
-  has_no_nodes(plain, role, plain.size(), end)
+  claim every place, job in jobs { job == job_at(plain, role, place) }
 }
 
 proof fn counts_bits(plain: Remains, role: Role, word: u64, at: Int, end: Int) {
@@ -644,7 +583,6 @@ proof fn places_in_group(plain: Remains, role: Role, word: u64, at: Int) {
     counts_bits(plain, role, word, at, bit)
     bits.counts_ones(word, bit)
     remains.has_its_place(plain, role, 64 * at + bit, plain.size())
-    unfold nth(plain, role, base + ones_below(word, bit))
   }
 
   claim every place in base..base + word.count_ones() {
@@ -654,7 +592,6 @@ proof fn places_in_group(plain: Remains, role: Role, word: u64, at: Int) {
   }
 
   counts_bits(plain, role, word, at, 64)
-  bits.counts_ones(word, 64)
 }
 
 spec fn is_placed(plain: Remains, role: Role, word: u64, at: Int, place: Int) -> Bool {
@@ -674,8 +611,6 @@ proof fn has_a_bit(plain: Remains, role: Role, word: u64, at: Int, place: Int) {
   }
 
   node = nth(plain, role, place)
-  if node < 64 * at { remains.has_its_place(plain, role, node, 64 * at) }
-  if node >= 64 * at + 64 { remains.count_rises(plain, role, 64 * at + 64, node) }
   counts_bits(plain, role, word, at, node - 64 * at)
   bits.counts_ones(word, node - 64 * at)
 }
@@ -687,8 +622,6 @@ proof fn round_keeps_margins(plain: Remains, margins: [Margins]) {
   claim plain.next().size() == plain.size() and plain.next().progress.shape == plain.progress.shape
   claim every node, own in margins { has_margins(plain.next(), node, own) } by {
     remains.round_changes(plain)
-    unfold has_margins(plain, node, own)
-    unfold has_margins(plain.next(), node, own)
   }
 }
 
@@ -705,5 +638,4 @@ proof fn dead_group_finishes_nothing(plain: Remains, word: u64, at: Int) {
   }
 
   remains.round_changes(plain)
-  unfold is_live(plain, at)
 }

@@ -26,27 +26,6 @@ spec fn tiles<A: Algebra>(blocks: [Block<A>], base: Int, size: Int, block_size: 
   }
 }
 
-proof fn row_tiles<A: Algebra>(blocks: [Block<A>], base: Int, size: Int, block_size: Int) {
-  require are_in_a_row(blocks, base, size, block_size)
-  claim tiles(blocks, base, size, block_size)
-}
-
-proof fn splits_tiles<A: Algebra>(
-  blocks: [Block<A>],
-  base: Int,
-  size: Int,
-  block_size: Int,
-  half: Int,
-) {
-  require tiles(blocks, base, size, block_size), 0 <= half < blocks.size
-  claim blocks[half].first == base + half * block_size and 0 <= half * block_size <= size
-  claim tiles(blocks[..half], base, half * block_size, block_size)
-  claim tiles(blocks[half..], blocks[half].first, size - half * block_size, block_size)
-
-  row_tiles(blocks[..half], base, half * block_size, block_size)
-  row_tiles(blocks[half..], blocks[half].first, size - half * block_size, block_size)
-}
-
 // Each block has the nodes that it had.
 spec fn stays<A: Algebra>(before: [Block<A>], after: [Block<A>]) -> Bool {
   after.size == before.size and every at, block in after {
@@ -76,9 +55,6 @@ proof fn locates<A: Algebra>(blocks: [Block<A>], cells: [A.Cell], bits: BlockBit
   spec at = node >> bits
   claim 0 <= at < blocks.size and blocks[at].covers(node)
   claim identical(slots_of(blocks, cells, bits)[node], blocks[at].slot(node, cells, 0))
-
-  prove at * (1 << bits) <= node < at * (1 << bits) + (1 << bits)
-  unfold slots_of(blocks, cells, bits)
 }
 
 proof fn block_has_slots<A: Algebra>(
@@ -91,8 +67,6 @@ proof fn block_has_slots<A: Algebra>(
   require tiles(blocks, 0, cells.size, 1 << bits), 0 <= at < blocks.size, blocks[at].covers(node)
   claim 0 <= node < cells.size
     and identical(slots_of(blocks, cells, bits)[node], blocks[at].slot(node, cells, 0))
-
-  locates(blocks, cells, bits, node)
 }
 
 // Recording
@@ -215,103 +189,6 @@ proof fn joins_halves<A: Algebra>(
   )
 
   claim has_recorded(outcomes, low + high, was, were, blocks, cells, base)
-
-  prove outcomes == outcomes[..cut] + outcomes[cut..]
-  prove every at, block in blocks {
-    block.first == was[at].first and block.size() == was[at].size()
-  } by {
-    if at >= half {
-      prove identical(blocks[half..][at - half], block)
-    } else {
-      prove identical(blocks[..half][at], block)
-    }
-  }
-
-  joins_strays(outcomes[..cut], outcomes[cut..], low, high, base, base + size, base + cells.size)
-  prove every at, block in blocks {
-    every node in block.first..block.end() {
-      is_moved(
-        outcomes,
-        low + high,
-        node,
-        was[at].slot(node, were, base),
-        block.slot(node, cells, base),
-      )
-    }
-  } by {
-    (before, after) = (was[at].slot(node, were, base), block.slot(node, cells, base))
-    if at < half {
-      prove base <= node < base + size
-      prove is_moved(
-        outcomes[..cut],
-        low,
-        node,
-        was[..half][at].slot(node, were[..size], base),
-        blocks[..half][at].slot(node, cells[..size], base),
-      )
-      prove is_moved(outcomes[..cut], low, node, before, after)
-    } else {
-      prove base + size <= node < base + cells.size
-      prove is_moved(
-        outcomes[cut..],
-        high,
-        node,
-        was[half..][at - half].slot(node, were[size..], base + size),
-        blocks[half..][at - half].slot(node, cells[size..], base + size),
-      )
-      prove is_moved(outcomes[cut..], high, node, before, after)
-    }
-
-    joins_moves(
-      outcomes[..cut],
-      outcomes[cut..],
-      low,
-      high,
-      base,
-      base + size,
-      base + cells.size,
-      node,
-      before,
-      after,
-    )
-  }
-}
-
-proof fn joins_strays<A: Algebra>(
-  first: [Outcome<A>],
-  second: [Outcome<A>],
-  low: [Outcome<A>],
-  high: [Outcome<A>],
-  start: Int,
-  middle: Int,
-  end: Int,
-) {
-  require start <= middle <= end,
-    are_strays(first, start, middle, low),
-    are_strays(second, middle, end, high)
-  claim are_strays(first + second, start, end, low + high)
-}
-
-proof fn joins_moves<A: Algebra>(
-  first: [Outcome<A>],
-  second: [Outcome<A>],
-  low: [Outcome<A>],
-  high: [Outcome<A>],
-  start: Int,
-  middle: Int,
-  end: Int,
-  node: Int,
-  before: Slot<A>,
-  after: Slot<A>,
-) {
-  require are_strays(first, start, middle, low), are_strays(second, middle, end, high)
-  require if node < middle {
-    is_moved(first, low, node, before, after)
-  } else {
-    is_moved(second, high, node, before, after)
-  }
-
-  claim is_moved(first + second, low + high, node, before, after)
 }
 
 proof fn blocks_are_recorded<A: Algebra>(
@@ -330,38 +207,6 @@ proof fn blocks_are_recorded<A: Algebra>(
     is_moved(outcomes, strays, node, slots_of(was, were, bits)[node], slot)
   } by {
     locates(was, were, bits, node)
-    locates(blocks, cells, bits, node)
-  }
-}
-
-proof fn records_strays<A: Algebra>(
-  outcomes: [Outcome<A>],
-  strays: [Outcome<A>],
-  before: [Slot<A>],
-  midway: [Slot<A>],
-  after: [Slot<A>],
-) {
-  require before.size == midway.size, are_recorded(midway, strays, after)
-  require every stray in strays { comes_from(outcomes, stray.node, stray.slot) }
-  require every node, slot in midway { is_moved(outcomes, strays, node, before[node], slot) }
-  claim are_recorded(before, outcomes, after)
-}
-
-proof fn records_made<A: Algebra>(
-  known: Known<A>,
-  jobs: [Job],
-  before: [Slot<A>],
-  outcomes: [Outcome<A>],
-  after: [Slot<A>],
-) {
-  require known.is_midway(jobs, before),
-    are_recorded(before, outcomes, after),
-    outcomes.size == jobs.size
-  require every index, outcome in outcomes { known.is_outcome(jobs, index, outcome) }
-  claim known.is_over(jobs, after)
-
-  prove every index in 0..jobs.size { known.has_done(jobs, index, after) } by {
-    prove has_node(outcomes, outcomes[index].node)
   }
 }
 
@@ -527,12 +372,6 @@ proof fn sorts_out_wave<A: Algebra>(
       and are_strays(wave[at], blocks[first + at].first, blocks[first + at].end(), own)
   }
 
-  prove every at, own in strays {
-    every stray in own {
-      known.is_made(jobs, stray.node, stray.slot) and has_node(wave[at], stray.node)
-    }
-  }
-
   prove every node, slot in slots_of(blocks, cells, bits) {
     if wave_has(wave, 0, node) {
       known.is_made(jobs, node, slot) or wave_has(strays, 0, node)
@@ -540,20 +379,7 @@ proof fn sorts_out_wave<A: Algebra>(
       identical(slot, slots_of(was, were, bits)[node])
     }
   } by {
-    locates(was, were, bits, node)
     locates(blocks, cells, bits, node)
-    own = (node >> bits) - first
-    prove if 0 <= own < wave.size {
-      is_recorded(wave[own], node, slots_of(was, were, bits)[node], slot)
-    } else {
-      identical(slot, slots_of(was, were, bits)[node])
-    }
-
-    prove every at, outcomes in wave {
-      if at != own and has_node(outcomes, node) { has_node(strays[at], node) }
-    } by {
-      prove not blocks[first + at].covers(node)
-    }
   }
 }
 
@@ -598,19 +424,6 @@ proof fn ends_wave<A: Algebra>(
     } else {
       known.has_left(jobs, index, after)
     }
-  } by {
-    node = jobs[index].node()
-    if shares[0] <= index < shares[shares.size - 1] {
-      at = share_of(shares, index)
-      prove wave[at][index - shares[at]].node == node
-      prove has_node(wave[at], node)
-    } else if index >= shares[0] {
-      prove every at, outcomes in wave {
-        every place, outcome in outcomes { outcome.node != node }
-      } by {
-        prove known.is_outcome(jobs, shares[at] + place, outcome) and shares[at] + place < index
-      }
-    }
   }
 }
 
@@ -641,7 +454,6 @@ proof fn can_do_job<A: Algebra>(
   prove every node, cell in worker.cells {
     if known.slots[node] is :finished(value) { identical(cell.held(), some(value)) }
   } by {
-    locates(blocks, worker.cells, bits, node)
     if known.is_made(jobs, node, slots[node]) { is_left_alone(known, jobs, node, slots[node]) }
   }
 
@@ -719,12 +531,6 @@ proof fn starts_work<A: Algebra>(
 
   spec block = blocks[at]
   claim has_worked(known, jobs, start, start, [], block, own, block.first)
-
-  prove every node in block.first..block.end() {
-    identical(block.slot(node, own, block.first), known.slots[node])
-  } by {
-    block_has_slots(blocks, cells, bits, at, node)
-  }
 }
 
 spec fn is_left(left: [Size], index: Int) -> Bool {
@@ -782,21 +588,7 @@ proof fn is_next_job<A: Algebra>(
     if is_read {
       identical(block.slot(node, cells, block.first), known.slots[node])
     }
-  } by {
-    slot = block.slot(node, cells, block.first)
-    if known.is_made(jobs, node, slot) { is_left_alone(known, jobs, node, slot) }
   }
-
-  prove every place, cell in cells {
-    if known.slots[block.first + place] is :finished(value) { identical(cell.held(), some(value)) }
-  } by {
-    prove identical(
-      block.slot(block.first + place, cells, block.first),
-      known.slots[block.first + place],
-    )
-  }
-
-  prove not has_job(jobs, start, index, left, jobs[index].node())
 }
 
 proof fn works_one_more<A: Algebra>(
@@ -830,13 +622,7 @@ proof fn works_one_more<A: Algebra>(
   spec more = if is_done { left } else { left + [index] }
   claim has_worked(known, jobs, start, index + 1, more, block, cells, first)
 
-  if is_done { makes(known, jobs, index, block.slot(node, cells, first)) }
   prove every other in start..index { is_left(more, other) == is_left(left, other) }
-  prove is_left(more, index) != is_done
-  prove every other in first..block.end() {
-    has_job(jobs, start, index + 1, more, other)
-      == (has_job(jobs, start, index, left, other) or (is_done and other == node))
-  }
 }
 
 proof fn worked_in_place<A: Algebra>(
@@ -873,7 +659,6 @@ proof fn worked_in_place<A: Algebra>(
     node = jobs[index].node()
     own = node >> bits
     locates(blocks, cells, bits, node)
-    prove is_left(indexes, index) and (own == at or not (shares[own] <= index < shares[own + 1]))
     prove not has_job(jobs, shares[own], shares[own + 1], left[own], node)
   }
 
@@ -882,9 +667,6 @@ proof fn worked_in_place<A: Algebra>(
   } by {
     at = share_of(shares, index)
     prove has_worked(known, jobs, shares[at], shares[at + 1], left[at], blocks[at], cells, 0)
-    if not is_left(left[at], index) {
-      block_has_slots(blocks, cells, bits, at, jobs[index].node())
-      prove has_job(jobs, shares[at], shares[at + 1], left[at], jobs[index].node())
-    }
+    if not is_left(left[at], index) { block_has_slots(blocks, cells, bits, at, jobs[index].node()) }
   }
 }

@@ -36,7 +36,6 @@ proof fn has_no_more_rounds(plain: Remains, shape: Shape, rounds: [List<Job>], s
   claim rounds + sweep.reversed() == Remains.start(shape).rounds()
 
   has_no_nodes(plain, :remaining, 0, plain.size())
-  unfold has_come_to(plain, shape, rounds, sweep)
 }
 
 // No node in this range remains.
@@ -78,13 +77,10 @@ proof fn word_tells_role(plain: Remains, node: Int, word: u64) {
   }
 
   lowest = word.trailing_zeros()
-  has_lowest_bit(word)
   waiter_awaits(plain, lowest)
-  if word == 0 {
-    prove not has_bit(word, plain.awaited(node))
-  } else {
+  if word != 0 {
     bits.has_one_bit(word)
-    prove plain.is_single(node) == is_only_bit(word, lowest) by { unfold plain.is_single(node) }
+    prove plain.is_single(node) == is_only_bit(word, lowest)
   }
 }
 
@@ -113,7 +109,6 @@ proof fn lists_one_more_job(plain: Remains, done: Int, node: Int, jobs: [Job], r
 
   has_no_nodes(plain, :busy, done, node)
   has_no_nodes(plain, :outer, done, node)
-  unfold has_jobs_before(plain, done, jobs, recovery)
   unfold has_jobs_before(plain, node + 1, more_jobs, more_recovery)
 }
 
@@ -125,7 +120,6 @@ proof fn has_all_jobs(plain: Remains, done: Int, jobs: [Job], recovery: [Job]) {
 
   has_no_nodes(plain, :busy, done, plain.size())
   has_no_nodes(plain, :outer, done, plain.size())
-  unfold has_jobs_before(plain, done, jobs, recovery)
 }
 
 proof fn keeps_words(

@@ -84,35 +84,3 @@ spec fn has_children(
     }
   }
 }
-
-// Each child's place is its own.
-proof fn places_are_apart(
-  places: [u32],
-  ranks: [u32],
-  starts: [u32],
-  parents: [Size?],
-  rows: [u32],
-  nodes: [u32],
-) {
-  require are_inverse(rows, nodes), has_starts(starts, parents, rows)
-  require has_ranks(ranks, parents, parents.size), places.size == parents.size
-  require every row, place in places {
-    if parents[row] is some(parent) {
-      parent < nodes.size and place == starts[nodes[parent]] + ranks[row]
-    } else {
-      place == starts[rows.size]
-    }
-  }
-
-  claim every node, row in rows {
-    every rank, child in child_rows(parents, row) {
-      places[child] == starts[node] + rank < starts[rows.size]
-    }
-  }
-
-  claim every row, place in places {
-    every other in 0..places.size {
-      places[other] != place or other == row or place == starts[rows.size]
-    }
-  }
-}

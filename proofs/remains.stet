@@ -27,8 +27,6 @@ pub proof fn waiter_awaits(remains: Remains, node: Int) {
   claim if waiter >= 0 { remains.awaited(waiter) >= 0 }
   claim if remains.is_single(waiter) { remains.awaited(waiter) == node }
 
-  unfold remains.awaited(waiter)
-  unfold remains.is_single(waiter)
   if waiter >= 0 { prove range_list(0, remains.size())[node] == node }
 }
 
@@ -38,33 +36,19 @@ pub proof fn awaits_below(remains: Remains, node: Int) {
   claim remains.progress.is_unfinished(node)
   claim every other in 0..remains.size() {
     remains.progress.awaits(node, other) == (remains.waiter(other) == node)
-  } by {
-    unfold mirrors(remains.links, remains.progress)
-    unfold remains.waiter(other)
   }
 }
 
 proof fn single_awaits_only(remains: Remains, node: Int) {
   require remains.is_single(node)
   claim remains.progress.awaits_only(node, remains.awaited(node))
-
-  awaits_below(remains, node)
-  unfold remains.is_single(node)
 }
 
 proof fn job_is_ready(remains: Remains, node: Int) {
   require remains.plays(:busy, node)
   claim remains.job(node).node() == node and remains.progress.is_ready(remains.job(node))
 
-  if remains.is_outer(node) {
-    single_awaits_only(remains, node)
-    single_awaits_only(remains, remains.awaited(node))
-  } else {
-    awaits_below(remains, node)
-    prove every other in 0..remains.size() { remains.waiter(other) != node } by {
-      waiter_awaits(remains, other)
-    }
-  }
+  if remains.is_outer(node) { single_awaits_only(remains, node) }
 }
 
 spec fn Remains.next_stage(self, node: Int) -> Stage {
@@ -85,13 +69,6 @@ proof fn round_is_allowed(remains: Remains) {
   }
 
   lists_all(remains, :busy)
-  prove every job in jobs {
-    remains.plays(:busy, job.node()) and job == remains.job(job.node())
-  }
-
-  prove every node in 0..remains.size() {
-    if remains.plays(:busy, node) { jobs.any(job => job.node() == node) }
-  }
 }
 
 proof fn round_keeps_mirror(remains: Remains, links: [Link]) {
@@ -105,12 +82,7 @@ proof fn round_keeps_mirror(remains: Remains, links: [Link]) {
   prove every node, link in links {
     if link is :below(parent) { node < parent < links.size and links[parent] is not :removed }
   } by {
-    unfold remains.waiter(node)
     next_link_leads_up(remains, node)
-  }
-
-  prove every node, link in links { link is :removed or next.is_unfinished(node) } by {
-    awaits_below(remains, node)
   }
 
   prove every node, link in links {
@@ -120,9 +92,6 @@ proof fn round_keeps_mirror(remains: Remains, links: [Link]) {
   } by {
     awaits_next(remains, next, node, other)
   }
-
-  unfold is_forest(links)
-  unfold mirrors(links, next)
 }
 
 proof fn next_link_leads_up(remains: Remains, node: Int) {
@@ -131,11 +100,7 @@ proof fn next_link_leads_up(remains: Remains, node: Int) {
     node < parent < remains.size() and remains.next_link(parent) is not :removed
   }
 
-  waiter = remains.waiter(node)
-  unfold remains.waiter(node)
   waiter_awaits(remains, node)
-  waiter_awaits(remains, waiter)
-  waiter_awaits(remains, remains.waiter(waiter))
 }
 
 proof fn awaits_next(remains: Remains, next: Progress, node: Int, other: Int) {
@@ -147,12 +112,9 @@ proof fn awaits_next(remains: Remains, next: Progress, node: Int, other: Int) {
     next.stages[other] == remains.next_stage(other)
   claim next.awaits(node, other) == (remains.next_link(other) == :below(node))
 
-  unfold remains.waiter(other)
   waiter_awaits(remains, other)
   waiter_awaits(remains, remains.waiter(other))
-  awaits_below(remains, node)
   prove remains.progress.awaits(node, other) == (remains.waiter(other) == node)
-  if remains.has(other) { awaits_below(remains, other) }
 }
 
 // Where no node remains, none has a job.
@@ -172,7 +134,6 @@ pub proof fn starts_with_children(shape: Shape, node: Int) {
   claim every other in 0..1 << 56 {
     (Remains.start(shape).waiter(other) == node) == shape.children(node).has(other)
   } by {
-    unfold Remains.start(shape).waiter(other)
     if other < shape.size() { parent_has_child(shape, other) }
   }
 }
@@ -281,7 +242,6 @@ proof fn recovery_completes(remains: Remains, later: Progress) {
     if remains.is_inner(node) {
       waiter_awaits(remains, node)
       has_its_place(remains, :outer, remains.waiter(node), remains.size())
-      prove jobs[remains.count(:outer, remains.waiter(node))].node() == node
     }
   }
 }
@@ -350,10 +310,7 @@ proof fn climb_finishes_roots(remains: Remains) {
     every job in round { job is :finish(_) }
   }
 
-  if remains.left() == 0 {
-    lists_all(remains, :remaining)
-    return
-  }
+  if remains.left() == 0 { return }
 
   round_shrinks(remains)
   round_is_allowed(remains)
@@ -362,8 +319,6 @@ proof fn climb_finishes_roots(remains: Remains) {
   prove top == remains.next().progress.after(remains.next().climb())
   prove every node, link in remains.links {
     if link is not :below(_) { remains.waiter(node) == -1 }
-  } by {
-    unfold remains.waiter(node)
   }
 
   prove every at, job in remains.jobs() {
@@ -428,11 +383,6 @@ pub proof fn awaits_in_next(remains: Remains, node: Int, other: Int) {
   claim if was_awaited {
     remains.has(other) and remains.next().has(other) != remains.is_leaf(other)
   }
-
-  unfold remains.next().waiter(other)
-  unfold remains.waiter(other)
-  waiter_awaits(remains, other)
-  waiter_awaits(remains, remains.waiter(other))
 }
 
 pub proof fn round_changes(remains: Remains) {
@@ -468,9 +418,6 @@ pub proof fn untouched_awaits_children(remains: Remains, node: Int, other: Int) 
     == (0 <= other < node
       and remains.progress.shape.children(node).has(other)
       and not remains.is_finished(other))
-
-  awaits_below(remains, node)
-  if 0 <= other < remains.size() { parent_has_child(remains.progress.shape, other) }
 }
 
 pub proof fn count_rises(remains: Remains, role: Role, start: Int, end: Int) {

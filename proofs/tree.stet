@@ -68,23 +68,8 @@ proof fn one_more_row(parents: [Size?], order: [Size], row: Size) {
     unlisted_below(parents, order + [row], other)
       == unlisted_below(parents, order, other) - Int(is_below(parents, row, other))
   } by {
-    children = child_rows(parents, other)
     unfold unlisted_below(parents, order + [row], other)
     unfold unlisted_below(parents, order, other)
-    if children.find_where(child => child == row) is some(at) {
-      count_differs_at(
-        children,
-        at,
-        child => not is_listed(order, child),
-        child => not is_listed(order + [row], child),
-      )
-    } else {
-      count_same(
-        children,
-        child => not is_listed(order, child),
-        child => not is_listed(order + [row], child),
-      )
-    }
   }
 }
 
@@ -114,7 +99,6 @@ proof fn has_a_bottom(shape: Shape, parents: [Size?], nodes: [Size], order: [Siz
 
   children = child_rows(parents, row)
   if children.find_where(child => not is_listed(order, child)) is some(at) {
-    prove shape.children(nodes[row])[at] == nodes[children[at]]
     has_a_bottom(shape, parents, nodes, order, children[at])
   }
 }
