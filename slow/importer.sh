@@ -1,0 +1,30 @@
+#!/bin/sh
+# Proves the demo as a project of its own that imports the package. Such a project proves the
+# package's claims again at its own types, and a proof that passes here can still fail there.
+set -eu
+
+package=$(cd "$(dirname "$0")/.." && pwd)
+project=$(mktemp -d)
+trap 'rm -rf "$project"' EXIT
+cd "$project"
+
+stet new . tool empty >/dev/null
+stet add "$package" you/treefold >/dev/null
+rm -f src/main.tests
+sed 's|^import treefold|import you/treefold|' "$package/demo/main.stet" >src/main.stet
+stet prove
+
+# The same lawful operations, with a faster member that ignores its operation, have to be refused.
+awk '
+  /^import parallel/ { print "import you/treefold/cell { AsIs }" }
+  /^  fn apply\(/ { print "  fn apply_packed(self, _: AsIs<Gap>, value: Text) -> Text { value }" }
+  { print }
+' src/main.stet >wrong && mv wrong src/main.stet
+stet check --fix
+if stet prove >said 2>&1 || ! grep -q 'algebra.stet:[0-9]*: not proved' said; then
+  cat said
+  echo "a wrong apply_packed wasn't refused" >&2
+  exit 1
+fi
+
+echo "importer: passed"
