@@ -84,30 +84,50 @@ in 45 rounds and 1.1 GB, where the plain loop took 0.08 s. test/large_tree.stet 
 bench/ times other shapes and sizes.
 
 ## What's proved
-- **The supplied operations' four functions** obey both laws whenever their calls return.
-  Arithmetic's sums, differences and products are exact, and so are the sum and the maximum of a
-  `max_plus` node's children. A run calls faster versions of them, and that those give the same
-  values is only tested.
-- **The check on a round's outcomes** refuses just those that don't match the round's jobs. The
-  shortcut for outcomes that come in order is only tested.
-
-## What's only tested
-The first four were proved before the package was tuned. They're still written as claims, marked
-`tested`, and have yet to be proved of the new code.
-- **The values.** If your operations obey the laws, every node gets the value of the ordinary
-  bottom-up fold, with children in order. The tests compare runs with a plain fold on every forest
-  of up to eight nodes, and on generated and large ones. The scripts in test/ do so on real threads.
+These are proved of the code that you call, with its fast paths, for trees of any size.
+- **The values.** If your operations obey the laws, `fold` and `Run` give every node the value of
+  the ordinary bottom-up fold, with children in order. That holds whether you call `run_round`, or
+  hand `end_round` the run's own outcomes in any order, and for each value that you read early.
 - **Independence.** Each job needs only what earlier rounds have made, and no job reads or changes a
   node that another job in its round changes.
-- **The rounds.** There are at most 5 for each binary digit of the node count, counting the sweep,
-  and after the last one every node has a value. The tests compare them, job for job, with those of
-  a plain planner.
+- **The rounds.** There are at most 5 for each binary digit of the node count, counting the sweep.
+  None is empty, and they have at most 2n jobs. Every root is finished before any node that a join
+  skipped. A run has a node's value just when a round has finished it, and in the end has them all.
+- **The supplied operations** obey the laws, and the faster versions that a run calls give the same
+  values. Their sums, differences, products and maxima are exact. proved.stet states the values of
+  their folds with no condition about laws.
 - **Refusals.** A Shape is always a forest. `add` refuses just the children that are unknown, taken
-  or repeated. Neither it nor `end_round` changes anything when it refuses.
-- `from_parents`, which is compared with a plain version, the limit of 2n jobs, the root being
-  finished before the sweep, and which case a refusal reports.
+  or repeated. `end_round` refuses just when a job has no outcome, or an outcome isn't for one of
+  the round's jobs. Neither changes anything when it refuses.
+- **`from_parents`** refuses just the tables that aren't a forest. Otherwise each row gets a node of
+  its own, with its label, and with its children in the order of their rows.
 
-A shape of over four billion nodes switches to wider numbers. Those are tested by themselves, but no
-tree that large is. That a `max_plus` sum fits an i128 is checked at run time, though no tree that
-fits in memory has enough nodes to overflow it. Node numbers, job indexes and the number of labels
-are checked at run time too, and a wrong one panics, except as `add` and `from_parents` refuse it.
+### Where the proofs stop
+- They cover the calls that return. That `fold`, a run, `Plan.new` and `from_parents` never panic or
+  hang is only tested. The values' proof also supposes that the ordinary fold would return, and that
+  where a law's right side returns, so does the `apply` on its left.
+- They assume Stet's own `std` and `big`, and that a parallel loop has a plain loop's result.
+- They don't cover outcomes from another run of the same plan, or whether your operations are
+  lawful. To prove that yourself, see `is_lawful` in algebra.stet.
+- Your `stet prove` goes over those that keep a Shape, a Plan and a Run sound again, at your own
+  types. That takes a few minutes the first time. If you replace one of the trait's faster members,
+  it also has to prove that yours agrees with your four functions.
+
+## What's checked at run time
+- For a large table, `from_parents` finds an order for the rows on all cores. Each call checks that
+  the order has children first, and otherwise starts again in the plain way.
+- A `max_plus` sum has to fit an i128, though no tree that fits in memory can overflow it.
+- A wrong node number, job index or number of labels panics, except as `add` and `from_parents`
+  refuse it.
+
+## What's only tested
+- Which case a refusal reports, and which child, row or job it names.
+- That a late outcome from an earlier round is never taken for one of this round's.
+- Which number each row gets from `from_parents`, and that the fast order never needs the plain way
+  for a good table. Both are compared with the plain version.
+- That the calls return. The tests run every forest of up to eight nodes, and generated and large
+  ones, against a plain fold and a plain planner. The scripts in test/ fold large trees on real
+  threads, and have large rounds and tables refused.
+- A shape of over four billion nodes switches to wider numbers. The proofs cover that, but the tests
+  only force the switch on a small shape.
+- That a program which imports the package can prove it. Run slow/importer.sh when a proof changes.
