@@ -109,8 +109,10 @@ These are proved of the code that you call, with its fast paths, for trees of an
 - They assume Stet's own `std` and `big`, and that a parallel loop has a plain loop's result.
 - They don't cover outcomes from another run of the same plan, or whether your operations are
   lawful. To prove that yourself, see `is_lawful` in algebra.stet.
-- Your `stet prove` goes over those that keep a Shape, a Plan and a Run sound again, at your own
-  types. That takes a few minutes the first time. If you replace one of the trait's faster members,
+- `from_parents` is proved for the label types that demo/, test/ and bench/ use. For another
+  type, your `stet prove` does it if a claim of yours relies on it.
+- Your `stet prove` always proves again, at your own types, that a Shape, a Plan and a Run stay
+  sound. That takes a few minutes the first time. If you replace one of the trait's faster members,
   it also has to prove that yours agrees with your four functions.
 
 ## What's checked at run time
