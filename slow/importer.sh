@@ -1,6 +1,7 @@
 #!/bin/sh
-# Proves the demo as a project of its own that imports the package. Such a project proves the
-# package's claims again at its own types, and a proof that passes here can still fail there.
+# Proves test/own_laws.stet, and then the demo, as a project of its own that imports the package.
+# Such a project proves the package's claims again at its own types, and a proof that passes here
+# can still fail there.
 set -eu
 
 package=$(cd "$(dirname "$0")/.." && pwd)
@@ -11,8 +12,10 @@ cd "$project"
 stet new . tool empty >/dev/null
 stet add "$package" you/treefold >/dev/null
 rm -f src/main.tests
-sed 's|^import treefold|import you/treefold|' "$package/demo/main.stet" >src/main.stet
-stet prove
+for program in test/own_laws.stet demo/main.stet; do
+  sed 's|^import treefold|import you/treefold|' "$package/$program" >src/main.stet
+  stet prove
+done
 
 # The same lawful operations, with a faster member that ignores its operation, have to be refused.
 awk '

@@ -1,7 +1,8 @@
-// Proves a caller's own operations lawful, with only the names that an importer can use.
+// Proves a caller's own operations lawful, and then takes the package's claims about values as far
+// as the caller's own functions. It has only the names that an importer can use.
 
-import treefold { Algebra, Tree }
-import treefold/algebra { is_lawful }
+import treefold { Algebra, Plan, Run, Tree }
+import treefold/algebra { is_fold, is_lawful }
 
 // A part has to be rebuilt if it has changed, or if any part below it has to be.
 data Rebuild {}
@@ -24,8 +25,48 @@ Rebuild is Algebra {
 
 proof fn obeys_the_laws() { claim is_lawful(Rebuild {}) }
 
+fn in_one_call(tree: Tree<Bool>) -> List<Bool> {
+  claim every values: List<Bool> {
+    if is_fold(Rebuild {}, tree.shape, tree.labels, values) { result == values }
+  }
+
+  proof obeys_the_laws()
+  treefold.fold(Rebuild {}, tree)
+}
+
+fn job_by_job(tree: Tree<Bool>) -> List<Bool> {
+  claim every values: List<Bool> {
+    if succeeds and is_fold(Rebuild {}, tree.shape, tree.labels, values) { result == values }
+  }
+
+  proof obeys_the_laws()
+  plan = Plan.new(tree.shape)
+  var run = Run.new(Rebuild {}, plan, tree.labels)
+  while not run.is_done() {
+    invariant every values: List<Bool> {
+      if is_fold(Rebuild {}, tree.shape, tree.labels, values) { run.leads_to(values) }
+    }
+
+    outcomes = List.filled_by(run.jobs().size, index => run.work(index))
+    run.end_round(outcomes)
+  }
+
+  run.into_values()
+}
+
+fn from_table(changes: [Bool], parents: [Size?]) -> (Tree<Bool>, List<Size>) {
+  claim if succeeds {
+    every row, node in result.1 { result.0.labels[node] == changes[row] }
+  }
+
+  Tree<Bool>.from_parents(changes, parents)
+}
+
 fn main() -> u8 {
-  (tree, nodes) = Tree<Bool>.from_parents([false, false, false, true], [none, 0, 0, 2])
-  values = treefold.fold(Rebuild {}, tree)
-  if nodes.map(node => values[node]) == [true, false, true, true] { 0 } else { 1 }
+  (tree, nodes) = from_table([false, false, false, true], [none, 0, 0, 2])
+  for values in [in_one_call(tree), job_by_job(tree)] {
+    if nodes.map(node => values[node]) != [true, false, true, true] { return 1 }
+  }
+
+  0
 }
