@@ -108,7 +108,9 @@ These are proved of the code that you call, with its fast paths, for trees of an
   where a law's right side returns, so does the `apply` on its left.
 - They assume Stet's own `std` and `big`, and that a parallel loop has a plain loop's result.
 - They don't cover outcomes from another run of the same plan, or whether your operations are
-  lawful. To prove that yourself, see `is_lawful` in algebra.stet.
+  lawful. To prove that yourself, import `is_lawful` from `you/treefold/algebra`, as
+  test/own_laws.stet does. It compares values by `identical`, which is stricter than `==` for a Map,
+  a Set or a float.
 - `from_parents` is proved for the label types that demo/, test/ and bench/ use. For another
   type, your `stet prove` does it if a claim of yours relies on it.
 - Your `stet prove` always proves again, at your own types, that a Shape, a Plan and a Run stay

@@ -1,7 +1,13 @@
-// What a user has to say about their operations.
+// What a user has to say about their operations. They need this module only to prove them lawful.
+
+pub module
 
 import ./cell { AsIs, Cell, Inputs, Optional, Packs, holds, surround, values_of }
-import ./shape { Shape }
+import ./shape as shapes
+
+// A public module has to name the types that its signatures lead to.
+pub type Shape = shapes.Shape
+pub type BadChild = shapes.BadChild
 
 // How a node's value comes from its children's, and how nodes that await one value compose.
 //
