@@ -16,7 +16,13 @@ pub inline fn Tree.add(edit self, take label: Label, children: [Size] = []) -> S
   claim succeeds == (old @shape).can_adopt(children)
   claim if fails { identical(self, old self) }
   claim if succeeds {
-    @shape.children(result) == children and identical(@labels, old @labels + [old label])
+    result == (old @shape).size()
+      and @shape.children(result) == children
+      and identical(@labels, old @labels + [old label])
+  }
+
+  claim every other in 0..(old @shape).size() {
+    @shape.children(other) == (old @shape).children(other)
   }
 
   node = @shape.add(children)
