@@ -1,7 +1,7 @@
 // What it means for rounds of jobs to be sound. Only claims use this module.
 
 import ./job { Job, Stage, are_separate }
-import ./shape { Shape }
+import ./shape { Shape, parent_has_child }
 
 // How far each node of a tree has got.
 pub spec data Progress { shape: Shape, stages: List<Stage> }
@@ -143,5 +143,86 @@ pub proof fn waits_for_nodes(progress: Progress, rounds: [List<Job>]) {
 
   if not rounds.is_empty() {
     waits_for_nodes(progress.after_round(rounds[0]), rounds[1..])
+  }
+}
+
+// A number that each of a node's jobs lowers, since a join always reaches further down the tree.
+pub spec fn rank(node: Int, stage: Stage) -> Int {
+  match stage {
+    :untouched => node
+    :waiting(source) => source
+    :finished => -1
+  }
+}
+
+pub spec fn Progress.waits_downward(self) -> Bool {
+  every node, stage in @stages {
+    if stage is :waiting(source) { source < node }
+  }
+}
+
+proof fn job_lowers_rank(progress: Progress, job: Job) {
+  require progress.waits_downward(), progress.is_ready(job)
+  claim job.node() < progress.stages.size
+    and rank(job.node(), job.stage()) < rank(job.node(), progress.stages[job.node()]) <= job.node()
+
+  if job is :join(join) {
+    if join.inner < progress.shape.size() { parent_has_child(progress.shape, join.inner) }
+    if join.source < progress.shape.size() { parent_has_child(progress.shape, join.source) }
+  }
+}
+
+proof fn round_lowers_ranks(progress: Progress, jobs: [Job]) {
+  require progress.waits_downward(), progress.allows_round(jobs)
+
+  spec next = progress.after_round(jobs)
+  claim next.waits_downward()
+  claim every node, stage in next.stages { rank(node, stage) <= rank(node, progress.stages[node]) }
+
+  prove every job in jobs {
+    job.node() < progress.stages.size
+      and rank(job.node(), job.stage())
+        < rank(job.node(), progress.stages[job.node()])
+        <= job.node()
+  } by {
+    job_lowers_rank(progress, job)
+  }
+}
+
+proof fn later_job_lowers_rank(progress: Progress, rounds: [List<Job>], round: Int, job: Job) {
+  require progress.waits_downward(), progress.allows(rounds)
+  require 0 <= round < rounds.size, rounds[round].has(job)
+  decreases round
+  claim job.node() < progress.stages.size
+    and rank(job.node(), job.stage()) < rank(job.node(), progress.stages[job.node()])
+
+  if round == 0 {
+    job_lowers_rank(progress, job)
+  } else {
+    round_lowers_ranks(progress, rounds[0])
+    later_job_lowers_rank(progress.after_round(rounds[0]), rounds[1..], round - 1, job)
+  }
+}
+
+// No two rounds take a node to the same stage.
+pub proof fn never_repeats(
+  progress: Progress,
+  rounds: [List<Job>],
+  early: Int,
+  late: Int,
+  first: Job,
+  second: Job,
+) {
+  require progress.waits_downward(), progress.allows(rounds)
+  require 0 <= early < late < rounds.size, rounds[early].has(first), rounds[late].has(second)
+  decreases early
+  claim first.node() != second.node() or first.stage() != second.stage()
+
+  round_lowers_ranks(progress, rounds[0])
+  next = progress.after_round(rounds[0])
+  if early == 0 {
+    later_job_lowers_rank(next, rounds[1..], late - 1, second)
+  } else {
+    never_repeats(next, rounds[1..], early - 1, late - 1, first, second)
   }
 }

@@ -5,7 +5,8 @@ import parallel
 import ./algebra { is_fold, is_lawful }
 import ./arithmetic { Arithmetic }
 import ./max_plus { MaxPlus, Score }
-import ./treefold { Algebra, Run, Tree, fold }
+import ./run { has_one_round }
+import ./treefold { Algebra, Outcome, Run, Tree, fold }
 
 // The supplied operations need no condition about laws.
 pub fn fold_arithmetic(tree: Tree<arithmetic.Operation>) -> List<Integer> {
@@ -74,4 +75,25 @@ pub fn run_in_any_order<A: Algebra>(edit run: Run<A>, order: [Size]) fails treef
   outcomes = parallel.map(order, index => run.work(index))
   prove every at, outcome in outcomes { outcome.index == order[at] and outcome.is_for(run.jobs()) }
   run.end_round(outcomes)
+}
+
+// A worker is late. It does a job now, but its outcome only comes back some rounds later, at any
+// place among others. That round is always refused.
+pub fn hand_back_late<A: Algebra>(
+  edit run: Run<A>,
+  index: Size,
+  delay: Size,
+  take others: List<Outcome<A>>,
+  place: Size,
+) fails treefold.BadOutcomes {
+  require not run.is_done(), index < run.jobs().size, delay > 0, place <= others.size
+  claim fails
+
+  late = run.work(index)
+  spec early = run
+  for _ in 0..delay { run.run_round() }
+
+  proof if not run.is_done() { has_one_round(early, run, late) }
+  others.insert(place, late)
+  run.end_round(others)
 }

@@ -237,3 +237,20 @@ proof fn records_round<A: Algebra>(
     any outcome in outcomes { outcome.index == index and outcome.node == job.node() }
   }
 }
+
+// An outcome that's for a job of one round is for no other round's.
+internal proof fn has_one_round<A: Algebra>(early: Run<A>, late: Run<A>, outcome: Outcome<A>) {
+  require early.plan == late.plan, early.round < late.round, not late.is_done()
+  claim not (outcome.is_for(early.jobs()) and outcome.is_for(late.jobs()))
+
+  if outcome.is_for(early.jobs()) and outcome.is_for(late.jobs()) {
+    progress.never_repeats(
+      Progress.start(late.plan.shape),
+      late.plan.rounds,
+      early.round,
+      late.round,
+      early.jobs()[outcome.index],
+      late.jobs()[outcome.index],
+    )
+  }
+}
