@@ -98,8 +98,8 @@ These are proved of the code that you call, with its fast paths, for trees of an
   their folds with no condition about laws.
 - **Refusals.** A Shape is always a forest. `add` refuses just the children that are unknown, taken
   or repeated. `end_round` refuses just when a job has no outcome, or an outcome isn't for one of
-  the round's jobs, as a late one from an earlier round never is. Neither changes anything when it
-  refuses.
+  the round's jobs, as a late one from an earlier round never is. The reason that either gives is
+  true, and neither changes anything when it refuses.
 - **`from_parents`** refuses just the tables that aren't a forest. Otherwise each row gets a node of
   its own, with its label, and with its children in the order of their rows.
 
@@ -126,7 +126,7 @@ These are proved of the code that you call, with its fast paths, for trees of an
   refuse it.
 
 ## What's only tested
-- Which case a refusal reports, and which child, row or job it names.
+- Which fault `add` or `end_round` names if there are several, and which one `from_parents` names.
 - Which number each row gets from `from_parents`, and that the fast order never needs the plain way
   for a good table. Both are compared with the plain version.
 - That the calls return. The tests run every forest of up to eight nodes, and generated and large

@@ -54,6 +54,7 @@ internal fn are_in_order<A: Algebra>(outcomes: [Outcome<A>], jobs: [Job]) -> Boo
 
 internal fn check_outcomes<A: Algebra>(outcomes: [Outcome<A>], jobs: [Job]) fails BadOutcomes {
   claim succeeds == are_complete(outcomes, jobs)
+  claim if fails BadOutcomes(why) { is_fault(why, outcomes, jobs) }
 
   var is_present = List.filled(jobs.size, false)
   for done, outcome in outcomes {
@@ -72,6 +73,18 @@ internal fn check_outcomes<A: Algebra>(outcomes: [Outcome<A>], jobs: [Job]) fail
 internal spec fn are_complete<A: Algebra>(outcomes: [Outcome<A>], jobs: [Job]) -> Bool {
   outcomes.all(outcome => outcome.is_for(jobs))
     and every index in 0..jobs.size { outcomes.any(outcome => outcome.index == index) }
+}
+
+// Whether this is really wrong with the outcomes.
+internal spec fn is_fault<A: Algebra>(
+  why: BadOutcomes,
+  outcomes: [Outcome<A>],
+  jobs: [Job],
+) -> Bool {
+  match why {
+    :missing(index) => index < jobs.size and outcomes.all(outcome => outcome.index != index)
+    :from_another_round => outcomes.any(outcome => not outcome.is_for(jobs))
+  }
 }
 
 // A node that has an outcome takes its slot from one, and the others are left alone.

@@ -6,7 +6,7 @@ import ./board { Board }
 import ./job { Job }
 import ./known { Known, round_is_over }
 import ./outcome {
-  BadOutcomes, Outcome, Slot, are_complete, are_in_order, are_recorded, check_outcomes,
+  BadOutcomes, Outcome, Slot, are_complete, are_in_order, are_recorded, check_outcomes, is_fault,
 }
 import ./plan { Plan }
 import ./progress { Progress, one_more_round }
@@ -95,6 +95,7 @@ pub inline fn Run.work(self, index: Size) -> Outcome<A> {
 pub fn Run.end_round(edit self, take outcomes: List<Outcome<A>>) fails BadOutcomes {
   require not @is_done()
   claim succeeds == are_complete(old outcomes, (old self).jobs())
+  claim if fails BadOutcomes(why) { is_fault(why, old outcomes, (old self).jobs()) }
   claim if fails {
     identical(self, old self)
   } else {

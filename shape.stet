@@ -99,6 +99,7 @@ pub fn Shape.parent(self, node: Size) -> Size? {
 pub inline fn Shape.add(edit self, children: [Size]) -> Size fails BadChild {
   claim succeeds == (old self).can_adopt(children)
   claim if fails { identical(self, old self) }
+  claim if fails BadChild(why) { (old self).is_fault(why, children) }
   claim if succeeds {
     result == (old self).size() and @size() == result + 1 and @children(result) == children
   }
@@ -151,6 +152,16 @@ fn refuse(edit parents: Column, children: [Size], stuck_at: Size) -> BadChild {
 pub spec fn Shape.can_adopt(self, children: [Size]) -> Bool {
   children.all_distinct(node => node)
     and every node in children { node < @size() and @parent(node) is none }
+}
+
+// Whether this is really wrong with one of the children.
+pub spec fn Shape.is_fault(self, why: BadChild, children: [Size]) -> Bool {
+  match why {
+    :unknown(node) => node >= @size() and any child in children { child == node }
+    :already_a_child(node) => node < @size() and any at, child in children {
+      child == node and (@parent(child) is not none or children[..at].has(child))
+    }
+  }
 }
 
 spec fn are_free(parents: Column, nodes: [Size]) -> Bool {

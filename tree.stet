@@ -15,6 +15,7 @@ pub fn Tree.new() -> Tree<Label> { Tree { shape: Shape.new(), labels: [] } }
 pub inline fn Tree.add(edit self, take label: Label, children: [Size] = []) -> Size fails BadChild {
   claim succeeds == (old @shape).can_adopt(children)
   claim if fails { identical(self, old self) }
+  claim if fails BadChild(why) { (old @shape).is_fault(why, children) }
   claim if succeeds {
     result == (old @shape).size()
       and @shape.children(result) == children
