@@ -1,6 +1,10 @@
 # Notes
 
 ## Open questions about the spec
+- **Should `end_round` refuse an outcome from another run?** Today it takes one whose job looks like
+  its own, even from another tree, and the values come out wrong with no error. Telling runs apart
+  needs an id for each. Either `Run.new` takes one from the caller, or it draws one from `Random`,
+  which every importer would have to grant.
 - **Which numbers does "arithmetic" mean?** Composing two operations can overflow a fixed width
   where the ordinary fold wouldn't, as in `(0 * big) * big`. So it uses integers of any size.
 - **Should a very wide node be split among workers?** That would ask more of the user's operations
@@ -18,7 +22,7 @@
 4. When the last round is over, no node is left without a value.
 5. The supplied arithmetic and maximum-plus operations compose lawfully, and never round or wrap.
 6. A call that's refused changes nothing. I can't build something that isn't a tree, or end a round
-   while one of its jobs is missing.
+   while one of its jobs is missing, unless I hand it another run's outcome for that job.
 
 ## Other rules
 - An empty tree has no rounds and no values. No round is ever empty.

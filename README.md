@@ -42,7 +42,9 @@ values = run.into_values()
 ```
 
 - `end_round` takes the outcomes in any order. It fails, and changes nothing, if one is missing or
-  is from another round. It can't tell two runs of the same plan apart, so don't mix their outcomes.
+  is from another round.
+- Never mix two runs' outcomes, even if they're for different trees. `end_round` takes any outcome
+  whose job looks like one of its own, and the values are then wrong with no error.
 - `run.run_round()` does one round on all cores.
 - `run.value(node)` is none until that node is finished. If you only want the root, stop when it has
   a value, and skip the sweep.
@@ -108,10 +110,10 @@ These are proved of the code that you call, with its fast paths, for trees of an
   hang is only tested. The values' proof also supposes that the ordinary fold would return, and that
   where a law's right side returns, so does the `apply` on its left.
 - They assume Stet's own `std` and `big`, and that a parallel loop has a plain loop's result.
-- They don't cover outcomes from another run of the same plan, or whether your operations are
-  lawful. To prove that yourself, import `is_lawful` from `you/treefold/algebra`, as
-  test/own_laws.stet does. It compares values by `identical`, which is stricter than `==` for a Map,
-  a Set or a float.
+- They don't cover outcomes from another run.
+- They don't cover whether your operations are lawful. To prove that yourself, import `is_lawful`
+  from `you/treefold/algebra`, as test/own_laws.stet does. It compares values by `identical`, which
+  is stricter than `==` for a Map, a Set or a float.
 - `from_parents` is proved for the label types that demo/, test/ and bench/ use. For another
   type, your `stet prove` does it if a claim of yours relies on it.
 - Your `stet prove` always proves again, at your own types, that a Shape, a Plan and a Run stay

@@ -90,8 +90,8 @@ pub inline fn Run.work(self, index: Size) -> Outcome<A> {
 }
 
 // Records the outcomes of all of this round's jobs, and moves on to the next round. They may come
-// in any order, and a job may have been done twice. They have to come from this run: one from
-// another run of the same plan looks just the same, and would bring that run's values with it.
+// in any order, and a job may have been done twice. They have to come from this run. One from
+// another run, even of another tree, may look just the same, and would bring its values with it.
 pub fn Run.end_round(edit self, take outcomes: List<Outcome<A>>) fails BadOutcomes {
   require not @is_done()
   claim succeeds == are_complete(old outcomes, (old self).jobs())

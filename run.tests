@@ -142,7 +142,7 @@ test "a late outcome from an earlier round is refused" {
   expect run.round == 1 and run.value(2) is none
 }
 
-test "an outcome of another plan's job is refused" {
+test "an outcome of another plan is refused if this round has no such job" {
   (spine, star) = (Plan.new(samples.large(:spine, 3)), Plan.new(samples.large(:star, 3)))
   labels = numbers(spine.shape)
   other = Run.new(Spelling {}, star, labels)
