@@ -5,6 +5,10 @@
   its own, even from another tree, and the values come out wrong with no error. Telling runs apart
   needs an id for each. Either `Run.new` takes one from the caller, or it draws one from `Random`,
   which every importer would have to grant.
+- **Should `fold` favor cheap operations or costly ones?** It shares out a large round by blocks of
+  nodes, so costly nodes that are close together get one core. On four cores, such a tree took
+  nearly four times as long as it does when shared out by jobs. But always sharing by jobs makes
+  cheap operations take up to twice as long.
 - **Which numbers does "arithmetic" mean?** Composing two operations can overflow a fixed width
   where the ordinary fold wouldn't, as in `(0 * big) * big`. So it uses integers of any size.
 - **Should a very wide node be split among workers?** That would ask more of the user's operations

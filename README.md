@@ -78,6 +78,10 @@ A tree of n nodes takes at most 2n jobs, and planning is linear. `from_parents`,
 `end_round` use all cores too, and `end_round` is fastest if the outcomes are in the jobs' order.
 One job folds all of a node's children, so split a very wide node if you want it shared out.
 
+`fold` and `run_round` share out a round of 65,536 jobs or more in blocks of 16,384 nodes, and may
+run as few as four blocks at once. If your costly nodes are close together, or you have many cores,
+run the jobs yourself with `parallel.filled_by`, as the demo does.
+
 A shape takes 16 bytes a node. A plan has a copy of it, and 25 bytes for each job.
 
 Rounds pay when the operations are costly. With ones as cheap as `max_plus`, they about keep up with
