@@ -165,11 +165,6 @@ proof fn job_lowers_rank(progress: Progress, job: Job) {
   require progress.waits_downward(), progress.is_ready(job)
   claim job.node() < progress.stages.size
     and rank(job.node(), job.stage()) < rank(job.node(), progress.stages[job.node()]) <= job.node()
-
-  if job is :join(join) {
-    if join.inner < progress.shape.size() { parent_has_child(progress.shape, join.inner) }
-    if join.source < progress.shape.size() { parent_has_child(progress.shape, join.source) }
-  }
 }
 
 proof fn round_lowers_ranks(progress: Progress, jobs: [Job]) {
@@ -184,8 +179,6 @@ proof fn round_lowers_ranks(progress: Progress, jobs: [Job]) {
       and rank(job.node(), job.stage())
         < rank(job.node(), progress.stages[job.node()])
         <= job.node()
-  } by {
-    job_lowers_rank(progress, job)
   }
 }
 

@@ -30,7 +30,7 @@ fn in_one_call(tree: Tree<Bool>) -> List<Bool> {
     if is_fold(Rebuild {}, tree.shape, tree.labels, values) { result == values }
   }
 
-  proof obeys_the_laws()
+  proof obeys_the_laws()  // The claim of `fold` holds only for lawful operations.
   treefold.fold(Rebuild {}, tree)
 }
 
