@@ -1,10 +1,11 @@
 import random
+import ./arithmetic { Arithmetic }
 import ./max_plus { MaxPlus, Score }
 import ./reference { Spelling, numbers, plain_fold }
 import ./samples { Family, Growth }
 import ./shape { Shape }
 
-fn all_outcomes(run: Run<Spelling>) -> List<Outcome<Spelling>> {
+fn all_outcomes<A: Algebra>(run: Run<A>) -> List<Outcome<A>> {
   List.filled_by(run.jobs().size, index => run.work(index))
 }
 
@@ -160,6 +161,25 @@ test "two runs with different labels can share a plan" {
   }
 
   expect first.value(2) == "3(2(1()))" and second.value(2) == "9(8(7()))"
+}
+
+// Both are for a star of three nodes, which is two leaves under a sum.
+const one_plus_two: List<arithmetic.Operation> = [:add(1), :add(2), :add(0)]
+const hundreds: List<arithmetic.Operation> = [:add(100), :add(200), :add(0)]
+
+// Does the rounds that are left, and returns the values.
+fn finish(take run: Run<Arithmetic>) -> List<Text> {
+  while not run.is_done() { run.end_round(all_outcomes(run)) }
+  run.into_values().map(value => "{value}")
+}
+
+test "another run's outcome is refused, and the run can go on with its own" {
+  plan = Plan.new(samples.large(:star, 3))
+  var run = Run.new(Arithmetic {}, plan, one_plus_two)
+  other = Run.new(Arithmetic {}, plan, hundreds)
+  expect run.end_round([other.work(0), run.work(1)]) fails _
+  expect run.round == 0 and [0, 1, 2].all(node => run.value(node) is none)
+  expect finish(run) == ["1", "2", "3"]
 }
 
 test "a refusal says what's wrong" {
