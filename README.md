@@ -32,7 +32,7 @@ demo/main.stet is a whole program that uses all that's below.
 
 ```stet
 plan = treefold.Plan.new(tree.shape)
-var run = treefold.Run.new(Arithmetic {}, plan, tree.labels)
+var run = treefold.Run.new(Arithmetic {}, plan, tree.labels, id: 1)  // Give the next run 2.
 while not run.is_done() {
   // `work` only reads the run, so these calls can be made in any order, on any threads.
   outcomes = List.filled_by(run.jobs().size, index => run.work(index))

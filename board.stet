@@ -26,6 +26,7 @@ internal type Board<A: Algebra> {
   internal readonly algebra: A,
   internal readonly shape: read Shape,
   internal readonly labels: [A.Label],
+  internal readonly run_id: Int,
   cells: List<A.Cell>,
   block_bits: BlockBits,
   blocks: List<Block<A>>,
@@ -41,11 +42,13 @@ internal fn Board.new(
   take algebra: A,
   shape: Shape,
   labels: [A.Label],
+  run_id: Int,
   block_bits: BlockBits,
 ) -> Board<A> {
   claim identical(result.algebra, algebra)
     and result.shape == shape
     and identical(result.labels, labels)
+    and result.run_id == run_id
   claim result.slots().size == labels.size and every slot in result.slots() { slot is :untouched }
 
   (size, block_size) = (labels.size, 1 << block_bits)
@@ -53,7 +56,7 @@ internal fn Board.new(
     Block<A>.new(at * block_size, min(size - at * block_size, block_size))
   })
 
-  Board { algebra, shape, labels, cells: A.Cell.blanks(size), block_bits, blocks }
+  Board { algebra, shape, labels, run_id, cells: A.Cell.blanks(size), block_bits, blocks }
 }
 
 internal inline fn Board.value(self, node: Size) -> read A.Value? {

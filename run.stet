@@ -32,16 +32,18 @@ pub type Run<A: Algebra> {
     and @board.jobs == jobs_of(@plan, @round)
     and @board.is_at_start()
 
-// `labels` has one label for each of the plan's nodes.
-pub fn Run.new(take algebra: A, plan: Plan, labels: [A.Label]) -> Run<A> {
+// `labels` has one label for each of the plan's nodes. `id` is any number that names this run. Give
+// a different one to each run whose outcomes could be mixed up with this one's.
+pub fn Run.new(take algebra: A, plan: Plan, labels: [A.Label], id: Int) -> Run<A> {
   require labels.size == plan.shape.size()
+  claim result.id() == id
   claim every values: List<A.Value> {
     if is_lawful(old algebra) and is_fold(old algebra, plan.shape, labels, values) {
       result.leads_to(values)
     }
   }
 
-  Run.with_blocks(algebra, plan, labels, 14)
+  Run.with_blocks(algebra, plan, labels, id, 14)
 }
 
 // With small blocks, tests can take every path on a small tree.
@@ -49,16 +51,18 @@ internal fn Run.with_blocks(
   take algebra: A,
   plan: Plan,
   labels: [A.Label],
+  id: Int,
   block_bits: BlockBits,
 ) -> Run<A> {
   require labels.size == plan.shape.size()
+  claim result.id() == id
   claim every values: List<A.Value> {
     if is_lawful(old algebra) and is_fold(old algebra, plan.shape, labels, values) {
       result.leads_to(values)
     }
   }
 
-  var board = Board.new(algebra, plan.shape, labels, block_bits)
+  var board = Board.new(algebra, plan.shape, labels, id, block_bits)
   board.start_round(jobs_of(plan, 0))
   prove board.known().progress().stages == Progress.start(plan.shape).stages
 
@@ -94,6 +98,7 @@ pub inline fn Run.work(self, index: Size) -> Outcome<A> {
 // another run, even of another tree, may look just the same, and would bring its values with it.
 pub fn Run.end_round(edit self, take outcomes: List<Outcome<A>>) fails BadOutcomes {
   require not @is_done()
+  claim @id() == (old self).id()
   claim succeeds == are_complete(old outcomes, (old self).jobs())
   claim if fails BadOutcomes(why) { is_fault(why, old outcomes, (old self).jobs()) }
   claim if fails {
@@ -126,7 +131,7 @@ pub fn Run.end_round(edit self, take outcomes: List<Outcome<A>>) fails BadOutcom
 // Does the current round's jobs on all cores, and ends the round.
 pub fn Run.run_round(edit self) {
   require not @is_done()
-  claim @round == old @round + 1
+  claim @round == old @round + 1 and @id() == (old self).id()
   claim every values: List<A.Value> {
     if (old self).leads_to(values) { @leads_to(values) }
   }
@@ -166,6 +171,8 @@ pub fn Run.into_values(take self) -> List<A.Value> {
 fn jobs_of(plan: Plan, round: Size) -> [Job] {
   if round < plan.rounds.size { plan.rounds[round][..] } else { [] }
 }
+
+pub spec fn Run.id(self) -> Int { @board.run_id }
 
 spec fn Run.progress(self) -> Progress {
   Progress { shape: @plan.shape, stages: @board.slots().map(slot => slot.stage()) }

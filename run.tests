@@ -14,7 +14,7 @@ fn check_run(shape: Shape, seed: u64 = 0) {
   plan = Plan.new(shape)
   labels = numbers(shape)
   expected = plain_fold(Spelling {}, shape, labels)
-  var run = Run.new(Spelling {}, plan, labels), rng = random.new(seed)
+  var run = Run.new(Spelling {}, plan, labels, id: 1), rng = random.new(seed)
   while not run.is_done() {
     var outcomes = all_outcomes(run)
     rng.shuffle(edit outcomes)
@@ -30,8 +30,8 @@ fn check_run(shape: Shape, seed: u64 = 0) {
 fn check_blocks(shape: Shape, block_bits: BlockBits) {
   plan = Plan.new(shape)
   labels = numbers(shape)
-  var own = Run.with_blocks(Spelling {}, plan, labels, block_bits)
-  var callers = Run.with_blocks(Spelling {}, plan, labels, block_bits)
+  var own = Run.with_blocks(Spelling {}, plan, labels, 1, block_bits)
+  var callers = Run.with_blocks(Spelling {}, plan, labels, 2, block_bits)
   var is_finished = List.filled(shape.size(), false)
   expected = plain_fold(Spelling {}, shape, labels)
   for jobs in plan.rounds {
@@ -55,7 +55,7 @@ test "a node's children stay in order, whichever of them it waits for" {
   root = shape.add([shape.add([first, deep, last])])
   plan = Plan.new(shape)
   labels = numbers(shape)
-  var run = Run.new(Spelling {}, plan, labels)
+  var run = Run.new(Spelling {}, plan, labels, id: 1)
   while not run.is_done() { run.end_round(all_outcomes(run)) }
   expect run.value(root) == "7(6(4()3(2(1(0())))5()))"
 }
@@ -90,7 +90,7 @@ test "so does one whose sweep goes from the last node to the first" {
 test "the root is finished before the reverse sweep" {
   plan = Plan.new(samples.large(:spine, 5))
   labels = numbers(plan.shape)
-  var run = Run.new(Spelling {}, plan, labels)
+  var run = Run.new(Spelling {}, plan, labels, id: 1)
   while run.value(4) is none { run.end_round(all_outcomes(run)) }
   expect run.round == 3 and run.value(3) is none and not run.is_done()
 }
@@ -98,7 +98,7 @@ test "the root is finished before the reverse sweep" {
 test "a round can't end without one of its jobs, and can be tried again" {
   plan = Plan.new(samples.large(:spine, 5))
   labels = numbers(plan.shape)
-  var run = Run.new(Spelling {}, plan, labels)
+  var run = Run.new(Spelling {}, plan, labels, id: 1)
   expect run.end_round([]) fails :missing(0)
   expect run.end_round([run.work(0), run.work(2), run.work(2)]) fails :missing(1)
   expect run.round == 0 and run.value(0) is none
@@ -111,7 +111,7 @@ test "a round can't end without one of its jobs, and can be tried again" {
 test "a round of thousands of jobs is refused for one bad outcome, wherever that is" {
   plan = Plan.new(samples.large(:spine, 20_003))
   labels = List.filled(plan.shape.size(), max_plus.Operation.plus(1))
-  var run = Run.new(MaxPlus {}, plan, labels)
+  var run = Run.new(MaxPlus {}, plan, labels, id: 1)
   late = run.work(1)
   run.run_round()
   outcomes = List.filled_by(run.jobs().size, index => run.work(index))
@@ -136,7 +136,7 @@ test "a round of thousands of jobs is refused for one bad outcome, wherever that
 test "a late outcome from an earlier round is refused" {
   plan = Plan.new(samples.large(:spine, 5))
   labels = numbers(plan.shape)
-  var run = Run.new(Spelling {}, plan, labels)
+  var run = Run.new(Spelling {}, plan, labels, id: 1)
   late = run.work(each(0..3))
   run.end_round(all_outcomes(run))
   expect run.end_round([run.work(0), late]) fails :from_another_round
@@ -146,15 +146,16 @@ test "a late outcome from an earlier round is refused" {
 test "an outcome of another plan is refused if this round has no such job" {
   (spine, star) = (Plan.new(samples.large(:spine, 3)), Plan.new(samples.large(:star, 3)))
   labels = numbers(spine.shape)
-  other = Run.new(Spelling {}, star, labels)
-  var run = Run.new(Spelling {}, spine, labels)
+  other = Run.new(Spelling {}, star, labels, id: 1)
+  var run = Run.new(Spelling {}, spine, labels, id: 1)
   expect run.end_round([run.work(0), other.work(1)]) fails :from_another_round
 }
 
 test "two runs with different labels can share a plan" {
   plan = Plan.new(samples.large(:spine, 3))
   (low, high) = ([1, 2, 3], [7, 8, 9])
-  var first = Run.new(Spelling {}, plan, low), second = Run.new(Spelling {}, plan, high)
+  var first = Run.new(Spelling {}, plan, low, id: 1)
+  var second = Run.new(Spelling {}, plan, high, id: 2)
   while not first.is_done() {
     first.run_round()
     second.run_round()
@@ -175,8 +176,8 @@ fn finish(take run: Run<Arithmetic>) -> List<Text> {
 
 test "another run's outcome is refused, and the run can go on with its own" {
   plan = Plan.new(samples.large(:star, 3))
-  var run = Run.new(Arithmetic {}, plan, one_plus_two)
-  other = Run.new(Arithmetic {}, plan, hundreds)
+  var run = Run.new(Arithmetic {}, plan, one_plus_two, id: 1)
+  other = Run.new(Arithmetic {}, plan, hundreds, id: 2)
   expect run.end_round([other.work(0), run.work(1)]) fails _
   expect run.round == 0 and [0, 1, 2].all(node => run.value(node) is none)
   expect finish(run) == ["1", "2", "3"]

@@ -21,7 +21,7 @@ test "a shape that outgrows its narrow numbers is still added to, planned and fo
   expect plan.rounds == Plan.new(narrow).rounds
 
   labels = numbers(wide)
-  var run = Run.with_blocks(Spelling {}, plan, labels, 2)
+  var run = Run.with_blocks(Spelling {}, plan, labels, id: 1, block_bits: 2)
   while not run.is_done() { run.run_round() }
   expect run.into_values() == plain_fold(Spelling {}, narrow, labels)
 }

@@ -34,7 +34,7 @@ pub fn fold<A: Algebra>(take algebra: A, tree: Tree<A.Label>) -> List<A.Value> {
   }
 
   plan = Plan.new(tree.shape)
-  var run = Run.new(algebra, plan, tree.labels)
+  var run = Run.new(algebra, plan, tree.labels, id: 0)  // No outcome ever leaves this run.
   while not run.is_done() {
     decreases plan.rounds.size - run.round
 

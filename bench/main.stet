@@ -54,13 +54,13 @@ fn shuffled_parents(size: Size) -> List<Size?> {
 }
 
 fn by_rounds<A: Algebra>(take algebra: A, plan: Plan, labels: [A.Label]) -> List<A.Value> {
-  var run = Run.new(algebra, plan, labels)
+  var run = Run.new(algebra, plan, labels, id: 1)
   while not run.is_done() { run.run_round() }
   run.into_values()
 }
 
 fn by_jobs<A: Algebra>(take algebra: A, plan: Plan, labels: [A.Label]) -> List<A.Value> {
-  var run = Run.new(algebra, plan, labels)
+  var run = Run.new(algebra, plan, labels, id: 2)
   while not run.is_done() {
     outcomes = parallel.filled_by(run.jobs().size, index => run.work(index))
     run.end_round(outcomes)

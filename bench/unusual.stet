@@ -82,7 +82,7 @@ fn shuffled_spine(size: Size) -> List<Size?> {
 
 fn backwards(tree: Tree<Operation>) -> Text {
   plan = Plan.new(tree.shape)
-  var run = Run.new(MaxPlus {}, plan, tree.labels)
+  var run = Run.new(MaxPlus {}, plan, tree.labels, id: 1)
   while not run.is_done() {
     count = run.jobs().size
     run.end_round(parallel.filled_by(count, index => run.work(count - 1 - index)))

@@ -27,7 +27,9 @@ fn show_assembly_line() {
   }
 
   plan = Plan.new(tree.shape)
-  var run = Run.new(MaxPlus {}, plan, tree.labels)
+
+  // Each run needs an id of its own, so another run of this plan would get 2.
+  var run = Run.new(MaxPlus {}, plan, tree.labels, id: 1)
   while not run.is_done() {
     // Any way of running the jobs will do, so long as all of their outcomes come back.
     outcomes = parallel.filled_by(run.jobs().size, index => run.work(index))

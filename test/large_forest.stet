@@ -64,7 +64,7 @@ fn folds_plainly<A: Algebra + Copy>(
     expected.push(algebra.evaluate(label, plan.shape.children(node).map(child => expected[child])))
   }
 
-  var own = Run.new(algebra, plan, labels), callers = Run.new(algebra, plan, labels)
+  var own = Run.new(algebra, plan, labels, id: 1), callers = Run.new(algebra, plan, labels, id: 2)
   while not own.is_done() {
     own.run_round()
     if not refuses_a_gap(edit callers) { return false }

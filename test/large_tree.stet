@@ -34,7 +34,7 @@ fn main() -> u8 {
   started = Clock.monotonic()
   plan = Plan.new(tree.shape)
   planned = Clock.monotonic()
-  var run = Run.new(MaxPlus {}, plan, tree.labels)
+  var run = Run.new(MaxPlus {}, plan, tree.labels, id: 1)
   while not run.is_done() { run.run_round() }
   values = run.into_values()
   ran = Clock.monotonic()

@@ -41,7 +41,7 @@ fn job_by_job(tree: Tree<Bool>) -> List<Bool> {
 
   proof obeys_the_laws()
   plan = Plan.new(tree.shape)
-  var run = Run.new(Rebuild {}, plan, tree.labels)
+  var run = Run.new(Rebuild {}, plan, tree.labels, id: 1)
   while not run.is_done() {
     invariant every values: List<Bool> {
       if is_fold(Rebuild {}, tree.shape, tree.labels, values) { run.leads_to(values) }
