@@ -97,3 +97,19 @@ pub fn hand_back_late<A: Algebra>(
   others.insert(place, late)
   run.end_round(others)
 }
+
+// An outcome goes astray, and reaches a run with another id at any place among others. The two runs
+// may have any plans and labels, and be in any rounds. Nothing gets into the run that it reaches.
+pub fn hand_to_another_run<A: Algebra>(
+  maker: Run<A>,
+  index: Size,
+  edit run: Run<A>,
+  take others: List<Outcome<A>>,
+  place: Size,
+) fails treefold.BadOutcomes {
+  require not maker.is_done(), index < maker.jobs().size, not run.is_done(), place <= others.size
+  claim if maker.id() != (old run).id() { fails and identical(run, old run) }
+
+  others.insert(place, maker.work(index))
+  run.end_round(others)
+}
