@@ -1,10 +1,6 @@
 # Notes
 
 ## Open questions about the spec
-- **Should `end_round` refuse an outcome from another run?** Today it takes one whose job looks like
-  its own, even from another tree, and the values come out wrong with no error. Telling runs apart
-  needs an id for each. Either `Run.new` takes one from the caller, or it draws one from `Random`,
-  which every importer would have to grant.
 - **Should `fold` favor cheap operations or costly ones?** It shares out a large round by blocks of
   nodes, so costly nodes that are close together get one core. On four cores, such a tree took
   nearly four times as long as it does when shared out by jobs. But always sharing by jobs makes
@@ -26,7 +22,9 @@
 4. When the last round is over, no node is left without a value.
 5. The supplied arithmetic and maximum-plus operations compose lawfully, and never round or wrap.
 6. A call that's refused changes nothing. I can't build something that isn't a tree, or end a round
-   while one of its jobs is missing, unless I hand it another run's outcome for that job.
+   while one of its jobs is missing. The one limit is that runs with the same id aren't told apart.
+7. If my runs have different ids, nothing from one can get into another's values.
+8. The package needs no grant, and I can use it inside a parallel loop.
 
 ## Other rules
 - An empty tree has no rounds and no values. No round is ever empty.

@@ -41,15 +41,17 @@ while not run.is_done() {
 values = run.into_values()
 ```
 
-- `end_round` takes the outcomes in any order. It fails, and changes nothing, if one is missing or
-  is from another round.
-- Never mix two runs' outcomes, even if they're for different trees. `end_round` takes any outcome
-  whose job looks like one of its own, and the values are then wrong with no error.
+- `end_round` takes the outcomes in any order. It fails, and changes nothing, if one is
+  `:from_another_run` or `:from_another_round`, or if a job's is `:missing`. The first bad outcome
+  in the list gives the reason, and a missing job is named only if none is bad.
+- The id is any `Int`. Give each run its own, as from a counter, even if they're for different
+  trees. Runs with the same id aren't told apart: `end_round` takes the other's outcome if its job
+  looks like one of its own, and the values can then be wrong with no error.
 - `run.run_round()` does one round on all cores.
 - `run.value(node)` is none until that node is finished. If you only want the root, stop when it has
   a value, and skip the sweep.
-- A plan depends only on the shape, so you can run it again with other labels. `plan.rounds` is
-  plain data (job.stet), for workers that keep the values themselves.
+- A plan depends only on the shape, so you can run it again with other labels and another id.
+  `plan.rounds` is plain data (job.stet), for workers that keep the values themselves.
 
 ## Operations
 | Module | Labels | Values |
@@ -103,9 +105,12 @@ These are proved of the code that you call, with its fast paths, for trees of an
   values. Their sums, differences, products and maxima are exact. proved.stet states the values of
   their folds with no condition about laws.
 - **Refusals.** A Shape is always a forest. `add` refuses just the children that are unknown, taken
-  or repeated. `end_round` refuses just when a job has no outcome, or an outcome isn't for one of
-  the round's jobs, as a late one from an earlier round never is. The reason that either gives is
-  true, and neither changes anything when it refuses.
+  or repeated. `end_round` refuses just when a job has no outcome, an outcome is from a run with
+  another id, or an outcome isn't for one of the round's jobs, as a late one from an earlier round
+  never is. The reason that either gives is true, and neither changes anything when it refuses.
+  `end_round` gives the first bad outcome's reason, and names a missing job only if none is bad.
+- **Runs stay apart.** A run keeps the id that you gave it, and refuses any list that has an outcome
+  made by a run with another id, whatever that run's plan, round or job.
 - **`from_parents`** refuses just the tables that aren't a forest. Otherwise each row gets a node of
   its own, with its label, and with its children in the order of their rows.
 
@@ -114,7 +119,7 @@ These are proved of the code that you call, with its fast paths, for trees of an
   hang is only tested. The values' proof also supposes that the ordinary fold would return, and that
   where a law's right side returns, so does the `apply` on its left.
 - They assume Stet's own `std` and `big`, and that a parallel loop has a plain loop's result.
-- They don't cover outcomes from another run.
+- They don't cover the values if you mix the outcomes of two runs that have the same id.
 - They don't cover whether your operations are lawful. To prove that yourself, import `is_lawful`
   from `you/treefold/algebra`, as test/own_laws.stet does. It compares values by `identical`, which
   is stricter than `==` for a Map, a Set or a float.
@@ -132,7 +137,8 @@ These are proved of the code that you call, with its fast paths, for trees of an
   refuse it.
 
 ## What's only tested
-- Which fault `add` or `end_round` names if there are several, and which one `from_parents` names.
+- Which fault `add` names if there are several, which job `end_round` names if several are missing,
+  and which fault `from_parents` names.
 - Which number each row gets from `from_parents`, and that the fast order never needs the plain way
   for a good table. Both are compared with the plain version.
 - That the calls return. The tests run every forest of up to eight nodes, and generated and large

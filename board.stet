@@ -131,7 +131,9 @@ fn Board.count_far_samples(self) -> Int {
 
 internal inline fn Board.work(self, index: Size) -> Outcome<A> {
   proved require @is_midway() and @has_left(index)
-  claim result.index == index and result.is_for(@jobs) and @known().is_outcome(@jobs, index, result)
+  claim result.index == index
+    and result.is_good(@run_id, @jobs)
+    and @known().is_outcome(@jobs, index, result)
 
   if @is_scattered { @prefetch_after(index) }
   worker = Worker {
@@ -147,13 +149,14 @@ internal inline fn Board.work(self, index: Size) -> Outcome<A> {
 
   outcome: Outcome<A> = match @jobs[index] {
     :finish(node) => Outcome {
+      run_id: @run_id,
       index,
       node,
       slot: :finished(worker.final_value(node, @block_of(node))),
     }
     :join(join) => {
       operation = worker.joined_operation(join, @block_of(join.outer), @block_of(join.inner))
-      Outcome { index, node: join.outer, slot: :waiting(operation, join.source) }
+      Outcome { run_id: @run_id, index, node: join.outer, slot: :waiting(operation, join.source) }
     }
   }
 
@@ -696,7 +699,12 @@ fn record_block<A: Algebra>(
     if block.has(outcome.node) {
       block.put(edit cells, outcome.node, slot)
     } else {
-      strays.push(Outcome { index: outcome.index, node: outcome.node, slot })
+      strays.push(Outcome {
+        run_id: outcome.run_id,
+        index: outcome.index,
+        node: outcome.node,
+        slot,
+      })
     }
   }
 

@@ -73,7 +73,10 @@ pub fn run_in_any_order<A: Algebra>(edit run: Run<A>, order: [Size]) fails treef
   }
 
   outcomes = parallel.map(order, index => run.work(index))
-  prove every at, outcome in outcomes { outcome.index == order[at] and outcome.is_for(run.jobs()) }
+  prove every at, outcome in outcomes {
+    outcome.index == order[at] and outcome.is_good(run.id(), run.jobs())
+  }
+
   run.end_round(outcomes)
 }
 

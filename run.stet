@@ -82,7 +82,7 @@ pub fn Run.jobs(self) -> [Job] {
 // any number of threads.
 pub inline fn Run.work(self, index: Size) -> Outcome<A> {
   require not @is_done(), index < @jobs().size
-  claim result.index == index and result.is_for(@jobs())
+  claim result.index == index and result.is_good(@id(), @jobs())
   claim every values: List<A.Value> {
     if @leads_to(values) { @is_right(result, values) }
   }
@@ -94,13 +94,14 @@ pub inline fn Run.work(self, index: Size) -> Outcome<A> {
 }
 
 // Records the outcomes of all of this round's jobs, and moves on to the next round. They may come
-// in any order, and a job may have been done twice. They have to come from this run. One from
-// another run, even of another tree, may look just the same, and would bring its values with it.
+// in any order, and a job may have been done twice. If any is from a run with another id or from
+// another round, the first of those gives the reason for refusing. Runs with the same id aren't
+// told apart, so one would bring its values into the other.
 pub fn Run.end_round(edit self, take outcomes: List<Outcome<A>>) fails BadOutcomes {
   require not @is_done()
   claim @id() == (old self).id()
-  claim succeeds == are_complete(old outcomes, (old self).jobs())
-  claim if fails BadOutcomes(why) { is_fault(why, old outcomes, (old self).jobs()) }
+  claim succeeds == are_complete(old outcomes, @id(), (old self).jobs())
+  claim if fails BadOutcomes(why) { is_fault(why, old outcomes, @id(), (old self).jobs()) }
   claim if fails {
     identical(self, old self)
   } else {
@@ -115,14 +116,14 @@ pub fn Run.end_round(edit self, take outcomes: List<Outcome<A>>) fails BadOutcom
   }
 
   spec given = outcomes
-  if are_in_order(outcomes, @board.jobs) {
+  if are_in_order(outcomes, @board.run_id, @board.jobs) {
     @board.record_in_order(outcomes)
   } else {
-    check_outcomes(outcomes, @board.jobs)
+    check_outcomes(outcomes, @board.run_id, @board.jobs)
     @board.record(outcomes)
   }
 
-  proof records_round((old @board).known(), (old @board).jobs, given, @board.slots())
+  proof records_round((old @board).known(), @id(), (old @board).jobs, given, @board.slots())
   proof is_past_round(@plan, @round, Known { ..@board.known(), slots: @board.slots() })
   @round += 1
   @board.start_round(jobs_of(@plan, @round))
@@ -224,12 +225,13 @@ proof fn is_past_round<A: Algebra>(plan: Plan, round: Size, known: Known<A>) {
 
 proof fn records_round<A: Algebra>(
   known: Known<A>,
+  run_id: Int,
   jobs: [Job],
   outcomes: [Outcome<A>],
   slots: [Slot<A>],
 ) {
   require known.allows(jobs),
-    are_complete(outcomes, jobs),
+    are_complete(outcomes, run_id, jobs),
     are_recorded(known.slots, outcomes, slots)
 
   spec after = Known { ..known, slots }

@@ -1,3 +1,4 @@
+import parallel
 import random
 import ./arithmetic { Arithmetic }
 import ./max_plus { MaxPlus, Score }
@@ -143,7 +144,7 @@ test "a late outcome from an earlier round is refused" {
   expect run.round == 1 and run.value(2) is none
 }
 
-test "an outcome of another plan is refused if this round has no such job" {
+test "an outcome of another plan with the same id is refused if this round has no such job" {
   (spine, star) = (Plan.new(samples.large(:spine, 3)), Plan.new(samples.large(:star, 3)))
   labels = numbers(spine.shape)
   other = Run.new(Spelling {}, star, labels, id: 1)
@@ -178,12 +179,69 @@ test "another run's outcome is refused, and the run can go on with its own" {
   plan = Plan.new(samples.large(:star, 3))
   var run = Run.new(Arithmetic {}, plan, one_plus_two, id: 1)
   other = Run.new(Arithmetic {}, plan, hundreds, id: 2)
-  expect run.end_round([other.work(0), run.work(1)]) fails _
+  expect run.end_round([other.work(0), run.work(1)]) fails :from_another_run
   expect run.round == 0 and [0, 1, 2].all(node => run.value(node) is none)
   expect finish(run) == ["1", "2", "3"]
+}
+
+test "so is one from another tree, whose job looks the same" {
+  (plan, lone) = (Plan.new(samples.large(:star, 3)), Plan.new(samples.large(:spine, 1)))
+  var run = Run.new(Arithmetic {}, plan, one_plus_two, id: 1)
+  other = Run.new(Arithmetic {}, lone, hundreds[..1], id: -1)
+  expect run.end_round([other.work(0), run.work(1)]) fails :from_another_run
+}
+
+test "another run's outcome is refused whether or not each job has a good one" {
+  plan = Plan.new(samples.large(:star, 3))
+  var run = Run.new(Arithmetic {}, plan, one_plus_two, id: 1)
+  foreign = Run.new(Arithmetic {}, plan, hundreds, id: 2).work(1)
+  expect run.end_round([foreign, run.work(0), run.work(1)]) fails :from_another_run
+  expect run.end_round([run.work(0), run.work(1), foreign]) fails :from_another_run
+  expect run.end_round([foreign]) fails :from_another_run
+  expect run.end_round([run.work(0)]) fails :missing(1)
+}
+
+test "the first bad outcome gives the reason" {
+  plan = Plan.new(samples.large(:star, 3))
+  var run = Run.new(Arithmetic {}, plan, one_plus_two, id: 1)
+  (late, foreign) = (run.work(0), Run.new(Arithmetic {}, plan, hundreds, id: 2).work(0))
+  run.end_round(all_outcomes(run))
+  expect run.end_round([run.work(0), late, foreign]) fails :from_another_round
+  expect run.end_round([run.work(0), foreign, late]) fails :from_another_run
+}
+
+test "runs with the same id aren't told apart" {
+  plan = Plan.new(samples.large(:star, 3))
+  var run = Run.new(Arithmetic {}, plan, one_plus_two, id: 1)
+  run.end_round(all_outcomes(Run.new(Arithmetic {}, plan, one_plus_two, id: 1)))
+  expect finish(run) == ["1", "2", "3"]
+}
+
+// The ids differ only above their low 32 bits.
+test "a large round that's in order is refused for another run's outcome, wherever that is" {
+  plan = Plan.new(samples.large(:star, 100_001))
+  ones = List.filled(100_000, arithmetic.Operation.add(1)) + [arithmetic.Operation.add(0)]
+  twos = List.filled(100_000, arithmetic.Operation.add(2)) + [arithmetic.Operation.add(0)]
+  var run = Run.new(Arithmetic {}, plan, ones, id: 0)
+  other = Run.new(Arithmetic {}, plan, twos, id: 4_294_967_296)
+  for index in [0, 50_000, 99_999] {
+    var outcomes = all_outcomes(run)
+    outcomes[index] = other.work(index)
+    expect run.end_round(outcomes) fails :from_another_run
+  }
+
+  expect finish(run)[100_000] == "100000"
+}
+
+test "each pass of a parallel loop can make a run of its own" {
+  plan = Plan.new(samples.large(:star, 3))
+  ids = [Int.min_value(), 0, Int.max_value()]
+  values = parallel.map(ids, id => finish(Run.new(Arithmetic {}, plan, one_plus_two, id)))
+  expect values.all(own => own == ["1", "2", "3"])
 }
 
 test "a refusal says what's wrong" {
   expect "{BadOutcomes.missing(3)}" == "job 3 of this round has no outcome"
   expect "{BadOutcomes.from_another_round}" == "an outcome isn't from this round"
+  expect "{BadOutcomes.from_another_run}" == "an outcome is from another run"
 }

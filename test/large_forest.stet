@@ -44,6 +44,15 @@ fn refuses_a_gap<A: Algebra>(edit run: Run<A>) -> Bool {
   false
 }
 
+// Has the other run, which is in the same round, do the job in the middle.
+fn refuses_another_run<A: Algebra>(edit run: Run<A>, other: Run<A>) -> Bool {
+  count = run.jobs().size
+  var outcomes = parallel.filled_by(count, index => run.work(index))
+  outcomes[count / 2] = other.work(count / 2)
+  run.end_round(outcomes) catch why { return why == :from_another_run }
+  false
+}
+
 // Hangs a row's root below that row.
 fn refuses_a_cycle(take parents: List<Size?>, row: Size) -> Bool {
   var root = row
@@ -66,8 +75,11 @@ fn folds_plainly<A: Algebra + Copy>(
 
   var own = Run.new(algebra, plan, labels, id: 1), callers = Run.new(algebra, plan, labels, id: 2)
   while not own.is_done() {
+    if not refuses_a_gap(edit callers) or not refuses_another_run(edit callers, own) {
+      return false
+    }
+
     own.run_round()
-    if not refuses_a_gap(edit callers) { return false }
 
     var outcomes = parallel.filled_by(callers.jobs().size, index => callers.work(index))
     if callers.round % 3 == 1 { outcomes.reverse() }
