@@ -1,0 +1,112 @@
+// Times `fold` against running the jobs by hand, with operations of the caller's own that are
+// costly at just a few nodes in a row. It exits with 1 if `fold` is much slower, or its values
+// differ. Run it on an idle machine.
+//
+//     stet build bench/costly.stet -o tmp/costly && tmp/costly
+
+import parallel
+import treefold { Algebra, Plan, Run, Tree }
+
+const costly_nodes = 1000
+
+// This many steps take about 1.5 ms.
+const costly_steps = 1_000_000
+
+// A node's value is its weight plus its children's values. Its label is how many steps it takes to
+// work out the weight.
+data Weights {}
+
+// A node's own weight is put off, so that `compose` and `apply` can be costly too.
+data Unweighed { steps: Size, rest: u64 }
+
+Weights is Algebra {
+  Label = Size
+  Value = u64
+  Waiting = Unweighed
+
+  fn evaluate(self, steps: Size, children: [u64]) -> u64 { weight(steps) +% total(children) }
+
+  fn partial(self, steps: Size, before: [u64], after: [u64]) -> Unweighed {
+    Unweighed { steps, rest: total(before) +% total(after) }
+  }
+
+  fn compose(self, outer: Unweighed, inner: Unweighed) -> Unweighed {
+    Unweighed { ..outer, rest: outer.rest +% weight(inner.steps) +% inner.rest }
+  }
+
+  fn apply(self, waiting: Unweighed, value: u64) -> u64 {
+    weight(waiting.steps) +% waiting.rest +% value
+  }
+}
+
+fn weight(steps: Size) -> u64 {
+  var bits: u64 = 7
+  for _ in 0..steps { bits = (bits ^ (bits >> 29)) *% 0x9e37_79b9_7f4a_7c15 }
+  bits
+}
+
+fn total(numbers: [u64]) -> u64 {
+  var sum: u64 = 0
+  for number in numbers { sum = sum +% number }
+  sum
+}
+
+fn steps_at(node: Int, first_costly: Int) -> Size {
+  if first_costly <= node < first_costly + costly_nodes { costly_steps } else { 1 }
+}
+
+fn star(size: Size, first_costly: Int) -> Tree<Size> {
+  var tree = Tree<Size>.new()
+  leaves = List.filled_by(size, leaf => tree.add(steps_at(leaf, first_costly)))
+  _ = tree.add(1, leaves)
+  tree
+}
+
+fn by_hand(tree: Tree<Size>) -> List<u64> {
+  plan = Plan.new(tree.shape)
+  var run = Run.new(Weights {}, plan, tree.labels, id: 1)
+  while not run.is_done() {
+    outcomes = parallel.filled_by(run.jobs().size, index => run.work(index))
+    run.end_round(outcomes)
+  }
+
+  run.into_values()
+}
+
+// Takes the best of three times for each way, and allows `fold` a third more for noise.
+fn keeps_up(name: Str, tree: Tree<Size>) -> Bool {
+  var fold_ms = Int.max_value(), hand_ms = Int.max_value(), are_same = true
+  for _ in 0..3 {
+    started = Clock.monotonic()
+    values = treefold.fold(Weights {}, tree)
+    folded = Clock.monotonic()
+    expected = by_hand(tree)
+    fold_ms = min(fold_ms, (folded - started).ms())
+    hand_ms = min(hand_ms, (Clock.monotonic() - folded).ms())
+    are_same = are_same and values == expected
+  }
+
+  is_quick = 3 * fold_ms <= 4 * hand_ms
+  verdict = if not are_same {
+    ", and the values differ"
+  } else if is_quick {
+    ""
+  } else {
+    ", too slow"
+  }
+
+  Console.print("{name}: fold {fold_ms} ms, by hand {hand_ms} ms{verdict}")
+  are_same and is_quick
+}
+
+fn main() -> u8 {
+  var faults = 0
+  for size in [65_000, 66_000, 1_000_000] {
+    for first in [0, (size - costly_nodes) / 2, size - costly_nodes] {
+      name = "a star of {size} leaves, costly from {first}"
+      faults += Int(not keeps_up(name, star(size, first)))
+    }
+  }
+
+  if faults == 0 { 0 } else { 1 }
+}
