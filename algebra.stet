@@ -52,6 +52,9 @@ pub trait Algebra {
   type Cell: Cell<Self.Value> = Optional<Self.Value>
   type Packed: Packs<Self.Waiting> = AsIs<Self.Waiting>
 
+  // Whether jobs take so little time that thousands in a row can go to one core.
+  const is_cheap: Bool = false
+
   evaluate_inputs(self, label: Self.Label, children: Inputs<Self.Cell>) -> Self.Value uses nothing {
     claim every values: List<Self.Value> {
       if holds(children, values) and @evaluate(label, values) returns value {

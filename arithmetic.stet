@@ -65,6 +65,7 @@ pub Arithmetic is Algebra {
 
   Cell = Integer
   Packed = PackedAffine
+  is_cheap = true
 
   inline fn evaluate_inputs(self, label: Operation, children: Inputs<Integer>) -> Integer {
     found = fast_evaluate(label, children)

@@ -3,6 +3,8 @@
 // A thread can change only its own block, and can't read the others while they're changing. A
 // round's jobs come in the order of their nodes, or in the sweep nearly so, and so each block has a
 // *share* of them. A *stray* is an outcome that turns out to be for another block.
+//
+// One core does all of a share, so whatever does jobs by shares requires that they're cheap.
 
 part proofs/board
 
@@ -252,6 +254,7 @@ fn Board.shares(self) -> List<Int> {
 
 // Jobs that need nothing from another block are done in place. The rest make outcomes first.
 fn Board.run_in_place(edit self, shares: [Int]) {
+  proved require A.is_cheap
   proved require @is_at_start() and are_shares(shares, @blocks.size, @jobs.size)
   claim @is_over()
 
@@ -283,6 +286,7 @@ inline fn Board.work_range(self, start: Int, end: Int) -> List<Outcome<A>> {
 
 // A few blocks at a time, so that their outcomes stay in the cache and reuse the same memory.
 fn Board.run_by_waves(edit self, shares: [Int]) {
+  proved require A.is_cheap
   proved require @is_at_start() and are_shares(shares, @blocks.size, @jobs.size)
   claim @is_over()
 

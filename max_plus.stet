@@ -73,6 +73,7 @@ pub MaxPlus is Algebra {
   }
 
   Cell = Score
+  is_cheap = true
 
   inline fn evaluate_inputs(self, label: Operation, children: Inputs<Score>) -> Score {
     value = match label {

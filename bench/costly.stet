@@ -1,10 +1,11 @@
 // Times `fold` against running the jobs by hand, with operations of the caller's own that are
 // costly at just a few nodes in a row. It exits with 1 if `fold` is much slower, or its values
-// differ. Run it on an idle machine.
+// differ. It takes a few minutes, and needs an idle machine.
 //
 //     stet build bench/costly.stet -o tmp/costly && tmp/costly
 
 import parallel
+import random
 import treefold { Algebra, Plan, Run, Tree }
 
 const costly_nodes = 1000
@@ -62,6 +63,28 @@ fn star(size: Size, first_costly: Int) -> Tree<Size> {
   tree
 }
 
+// Each node adopts up to two roots. They're the latest ones, except that some percent are any root
+// at all. So chains, bushes and far-flung children all come up, in rounds of many sizes.
+fn drawn_forest(
+  size: Size,
+  first_costly: Int,
+  far_percent: Int,
+  edit rng: random.Rng,
+) -> Tree<Size> {
+  var tree = Tree<Size>.new(), roots = List<Size>()
+  for node in 0..size {
+    var children = List<Size>()
+    for _ in 0..min([0, 0, 1, 1, 1, 2][rng.below(6)], roots.size) {
+      is_far = rng.below(100) < far_percent
+      children.push(roots.swap_remove(if is_far { rng.below(roots.size) } else { roots.size - 1 }))
+    }
+
+    roots.push(tree.add(steps_at(node, first_costly), children))
+  }
+
+  tree
+}
+
 fn by_hand(tree: Tree<Size>) -> List<u64> {
   plan = Plan.new(tree.shape)
   var run = Run.new(Weights {}, plan, tree.labels, id: 1)
@@ -73,10 +96,10 @@ fn by_hand(tree: Tree<Size>) -> List<u64> {
   run.into_values()
 }
 
-// Takes the best of three times for each way, and allows `fold` a third more for noise.
+// Takes the best of five times for each way, and allows `fold` a third more for noise.
 fn keeps_up(name: Str, tree: Tree<Size>) -> Bool {
   var fold_ms = Int.max_value(), hand_ms = Int.max_value(), are_same = true
-  for _ in 0..3 {
+  for _ in 0..5 {
     started = Clock.monotonic()
     values = treefold.fold(Weights {}, tree)
     folded = Clock.monotonic()
@@ -105,6 +128,16 @@ fn main() -> u8 {
     for first in [0, (size - costly_nodes) / 2, size - costly_nodes] {
       name = "a star of {size} leaves, costly from {first}"
       faults += Int(not keeps_up(name, star(size, first)))
+    }
+  }
+
+  var rng = random.new(1)
+  for far_percent in [0, 10, 100] {
+    for limit in [100_000, 400_000, 1_600_000] {
+      size = limit / 4 + rng.below(3 * limit / 4)
+      first = rng.below(size - costly_nodes)
+      name = "a forest of {size} nodes, {far_percent}% far, costly from {first}"
+      faults += Int(not keeps_up(name, drawn_forest(size, first, far_percent, edit rng)))
     }
   }
 
