@@ -1,10 +1,6 @@
 # Notes
 
 ## Open questions about the spec
-- **Should `fold` favor cheap operations or costly ones?** It shares out a large round by blocks of
-  nodes, so costly nodes that are close together get one core. On four cores, such a tree took
-  nearly four times as long as it does when shared out by jobs. But always sharing by jobs makes
-  cheap operations take up to twice as long.
 - **Which numbers does "arithmetic" mean?** Composing two operations can overflow a fixed width
   where the ordinary fold wouldn't, as in `(0 * big) * big`. So it uses integers of any size.
 - **Should a very wide node be split among workers?** That would ask more of the user's operations
@@ -24,7 +20,8 @@
 6. A call that's refused changes nothing. I can't build something that isn't a tree, or end a round
    while one of its jobs is missing. The one limit is that runs with the same id aren't told apart.
 7. If my runs have different ids, nothing from one can get into another's values.
-8. The package needs no grant, and I can use it inside a parallel loop.
+8. However the jobs are shared out, every node gets the same value, in the same round.
+9. The package needs no grant, and I can use it inside a parallel loop.
 
 ## Other rules
 - An empty tree has no rounds and no values. No round is ever empty.

@@ -80,9 +80,15 @@ A tree of n nodes takes at most 2n jobs, and planning is linear. `from_parents`,
 `end_round` use all cores too, and `end_round` is fastest if the outcomes are in the jobs' order.
 One job folds all of a node's children, so split a very wide node if you want it shared out.
 
-`fold` and `run_round` share out a round of 65,536 jobs or more in blocks of 16,384 nodes, and may
-run as few as four blocks at once. If your costly nodes are close together, or you have many cores,
-run the jobs yourself with `parallel.filled_by`, as the demo does.
+How `fold` and `run_round` share a round among the cores depends on the operations.
+- **Your own** are taken to be costly, so a round of any size is shared out by jobs, with
+  `parallel.filled_by`. That takes the same time as running them yourself as the demo does, wherever
+  the costly nodes lie, and it too holds all of a round's outcomes at once. A star of 66,000 leaves,
+  with 1,000 in a row that take 1.4 ms each, took 0.38 s on four cores either way. bench/costly.stet
+  times that, and other sizes and shapes.
+- **`arithmetic` and `max_plus`** are taken to be cheap, so a round of 65,536 jobs or more is shared
+  out in blocks of 16,384 nodes, which is faster for them. As few as four blocks may run at once. If
+  you have many cores, or huge numbers at nodes that are close together, run the jobs yourself.
 
 A shape takes 16 bytes a node. A plan has a copy of it, and 25 bytes for each job.
 
@@ -144,6 +150,9 @@ These are proved of the code that you call, with its fast paths, for trees of an
 - That the calls return. The tests run every forest of up to eight nodes, and generated and large
   ones, against a plain fold and a plain planner. The scripts in test/ fold large trees on real
   threads, and have large rounds and tables refused.
+- That `fold` keeps up with running the jobs yourself. Only bench/costly.stet times it, and the gate
+  doesn't run that. It's proved that your own jobs are never done by blocks, if you give just the
+  four functions.
 - A shape of over four billion nodes switches to wider numbers. The proofs cover that, but the tests
   only force the switch on a small shape.
 - That a program which imports the package can prove it. Run slow/importer.sh when a proof changes.

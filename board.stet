@@ -200,8 +200,8 @@ internal fn Board.run_round(edit self) {
   proved require @is_at_start()
   claim @is_over()
 
-  // Blocks only keep the cores busy if there are enough shares, and none has too much.
-  if @jobs.size >= 4 * @block_size() {
+  // Blocks only keep the cores busy if there are enough shares, and none has too much work.
+  if A.is_cheap and @jobs.size >= 4 * @block_size() {
     shares = @shares()
     if @are_fair(shares) {
       if @is_scattered { @run_by_waves(shares) } else { @run_in_place(shares) }

@@ -34,5 +34,27 @@ pub Spelling is Algebra {
   fn apply(self, waiting: (Text, Text), value: Text) -> Text { "{waiting.0}{value}{waiting.1}" }
 }
 
+// The same, but a run may do its jobs by blocks, as it does the supplied algebras'.
+pub data CheapSpelling {}
+
+pub CheapSpelling is Algebra {
+  Label = Int
+  Value = Text
+  Waiting = (Text, Text)
+  is_cheap = true
+
+  fn evaluate(self, label: Int, children: [Text]) -> Text { Spelling {}.evaluate(label, children) }
+
+  fn partial(self, label: Int, before: [Text], after: [Text]) -> (Text, Text) {
+    Spelling {}.partial(label, before, after)
+  }
+
+  fn compose(self, outer: (Text, Text), inner: (Text, Text)) -> (Text, Text) {
+    Spelling {}.compose(outer, inner)
+  }
+
+  fn apply(self, waiting: (Text, Text), value: Text) -> Text { Spelling {}.apply(waiting, value) }
+}
+
 // Labels each node with its own number.
 pub fn numbers(shape: Shape) -> List<Int> { List.filled_by(shape.size(), node => node) }

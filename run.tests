@@ -2,7 +2,7 @@ import parallel
 import random
 import ./arithmetic { Arithmetic }
 import ./max_plus { MaxPlus, Score }
-import ./reference { Spelling, numbers, plain_fold }
+import ./reference { CheapSpelling, Spelling, numbers, plain_fold }
 import ./samples { Family, Growth }
 import ./shape { Shape }
 
@@ -32,21 +32,27 @@ fn check_blocks(shape: Shape, block_bits: BlockBits) {
   plan = Plan.new(shape)
   labels = numbers(shape)
   var own = Run.with_blocks(Spelling {}, plan, labels, 1, block_bits)
-  var callers = Run.with_blocks(Spelling {}, plan, labels, 2, block_bits)
+  var cheap = Run.with_blocks(CheapSpelling {}, plan, labels, 2, block_bits)
+  var callers = Run.with_blocks(Spelling {}, plan, labels, 3, block_bits)
   var is_finished = List.filled(shape.size(), false)
   expected = plain_fold(Spelling {}, shape, labels)
   for jobs in plan.rounds {
-    expect own.jobs() == jobs
+    expect own.jobs() == jobs and cheap.jobs() == jobs
     own.run_round()
+    cheap.run_round()
     callers.end_round(all_outcomes(callers))
     for job in jobs { is_finished[job.node()] = job is :finish(_) }
     for node, value in expected {
       known = if is_finished[node] { some(value) } else { none }
-      expect own.value(node) == known and callers.value(node) == known
+      expect own.value(node) == known
+        and cheap.value(node) == known
+        and callers.value(node) == known
     }
   }
 
-  expect own.into_values() == expected and callers.into_values() == expected
+  expect own.into_values() == expected
+    and cheap.into_values() == expected
+    and callers.into_values() == expected
 }
 
 test "a node's children stay in order, whichever of them it waits for" {
@@ -86,6 +92,12 @@ test "so does one whose sweep goes from the last node to the first" {
   inners = List.filled_by(40, _ => shape.add([shape.add([])]))
   for inner in reverse inners { _ = shape.add([inner]) }
   check_blocks(shape, 2)
+}
+
+fn is_cheap<A: Algebra>(_: A) -> Bool { A.is_cheap }
+
+test "the supplied operations count as cheap, and a caller's four functions don't" {
+  expect is_cheap(Arithmetic {}) and is_cheap(MaxPlus {}) and not is_cheap(Spelling {})
 }
 
 test "the root is finished before the reverse sweep" {

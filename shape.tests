@@ -1,5 +1,5 @@
 import ./plan { Plan }
-import ./reference { Spelling, numbers, plain_fold }
+import ./reference { CheapSpelling, Spelling, numbers, plain_fold }
 import ./run { Run }
 import ./samples { Family }
 
@@ -21,7 +21,7 @@ test "a shape that outgrows its narrow numbers is still added to, planned and fo
   expect plan.rounds == Plan.new(narrow).rounds
 
   labels = numbers(wide)
-  var run = Run.with_blocks(Spelling {}, plan, labels, id: 1, block_bits: 2)
+  var run = Run.with_blocks(CheapSpelling {}, plan, labels, id: 1, block_bits: 2)
   while not run.is_done() { run.run_round() }
   expect run.into_values() == plain_fold(Spelling {}, narrow, labels)
 }

@@ -10,6 +10,13 @@ test "each tree of a forest is folded" {
   expect fold(Spelling {}, tree) == ["8()", "9()", "7(8()9())", "6()"]
 }
 
+// bench/costly.stet has the same stars with costly leaves, and times them.
+test "a caller's own operations fold a star on either side of 65,536 leaves" {
+  shape = samples.large(:star, each(65_000, 66_000) + 1)
+  tree = samples.labeled(shape, numbers(shape))
+  expect fold(Spelling {}, tree) == plain_fold(Spelling {}, shape, tree.labels)
+}
+
 test "fold gives the plain fold's values" (steps: List<Growth>) {
   shape = samples.grown(steps)
   tree = samples.labeled(shape, numbers(shape))
