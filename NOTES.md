@@ -1,13 +1,7 @@
 # Notes
 
 ## Open questions about the spec
-- **Which numbers does "arithmetic" mean?** Composing two operations can overflow a fixed width
-  where the ordinary fold wouldn't, as in `(0 * big) * big`. So it uses integers of any size.
-- **Should a very wide node be split among workers?** That would ask more of the user's operations
-  than lawful composition. So one job folds all of a node's children.
-- **May `from_parents` number the nodes in another order?** Keeping each subtree together should
-  speed up a bushy tree's runs, which mostly wait for memory. But callers can see the numbers, so
-  they stay as they were.
+None.
 
 ## Rules that must always hold
 1. If my operations compose lawfully, every node gets the value that an ordinary bottom-up fold
@@ -25,9 +19,12 @@
 
 ## Other rules
 - An empty tree has no rounds and no values. No round is ever empty.
+- Arithmetic is on integers of any size.
 - `:subtract` with no children is 0, and with one child is that child. `:max` with no children is
   minus infinity.
 - `from_parents` orders siblings by their rows. It refuses a parent that isn't a row, and a cycle,
   where it names the first row that's on one.
+- `from_parents` may number the nodes in any order that has children first, and returns each row's
+  node.
 - `end_round` accepts the same job's outcome twice, so that a job can be retried.
 - An algebra's functions can't fail or use ports. One that can go wrong says so in its Value.
