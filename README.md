@@ -150,9 +150,8 @@ These are proved of the code that you call, with its fast paths, for trees of an
 - That the calls return. The tests run every forest of up to eight nodes, and generated and large
   ones, against a plain fold and a plain planner. The scripts in test/ fold large trees on real
   threads, and have large rounds and tables refused.
-- That `fold` keeps up with running the jobs yourself. Only bench/costly.stet times it, and the gate
-  doesn't run that. It's proved that your own jobs are never done by blocks, if you give just the
-  four functions.
+- That `fold` keeps up with running the jobs yourself. Run bench/costly.stet by hand when the
+  sharing changes.
 - A shape of over four billion nodes switches to wider numbers. The proofs cover that, but the tests
   only force the switch on a small shape.
 - That a program which imports the package can prove it. Run slow/importer.sh when a proof changes.
