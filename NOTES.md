@@ -13,9 +13,15 @@ None.
 5. The supplied arithmetic and maximum-plus operations compose lawfully, and never round or wrap.
 6. A call that's refused changes nothing. I can't build something that isn't a tree, or end a round
    while one of its jobs is missing. The one limit is that runs with the same id aren't told apart.
-7. If my runs have different ids, nothing from one can get into another's values.
+7. If my runs have different ids, nothing from one can get into another's values. This rule, and
+   the limit in rule 6, are the same for live trees.
 8. However the jobs are shared out, every node gets the same value, in the same round.
 9. The package needs no grant, and I can use it inside a parallel loop.
+10. If my operations are lawful, then after any series of a live tree's updates, finished, refused
+    or under way, each value that I read is what an ordinary fold gives for the labels that I read.
+11. I can do the jobs of an update's round in any order, or all at once.
+12. However deep my tree is, the jobs for changing one label grow only with the logarithm of its
+    size.
 
 ## Other rules
 - An empty tree has no rounds and no values. No round is ever empty.
@@ -28,3 +34,11 @@ None.
   node.
 - `end_round` accepts the same job's outcome twice, so that a job can be retried.
 - An algebra's functions can't fail or use ports. One that can go wrong says so in its Value.
+- If an update lists a node twice, the later label wins. An empty update has no rounds.
+- Until an update's last round ends, a live tree gives the labels and values from before it.
+- An update is refused while another is under way, or else for the first node that doesn't exist.
+- An outcome of a live tree's earlier update is from another round, even if its job is the same.
+- With no update under way, `end_round` refuses any outcome. Given none, it panics, as a finished
+  run's does.
+- A node that's given the label that it already has counts as changed, since labels needn't have
+  `==`.
