@@ -4,6 +4,7 @@ pub module
 
 import ./algebra as algebras
 import ./job as jobs
+import ./live as lives
 import ./outcome as outcomes
 import ./plan as plans
 import ./run as runs
@@ -21,6 +22,7 @@ pub trait Algebra = algebras.Algebra
 pub type Run<A: Algebra> = runs.Run<A>
 pub type Outcome<A: Algebra> = outcomes.Outcome<A>
 pub type BadOutcomes = outcomes.BadOutcomes
+pub type LiveTree<A: Algebra> = lives.LiveTree<A>
 
 // Returns the value of every node, indexed by node. Each round's jobs run on all cores. To run them
 // yourself, or to use one plan many times, make a Plan and a Run.
