@@ -8,6 +8,19 @@ import ./wiring { Wiring }
 // A live tree borrows its plan, and owns its labels.
 pub type LiveTree<A: Algebra> { id: Int, memo: Memo<A> }
 
+// Why an update couldn't start.
+pub type BadUpdate =
+  // This is the first node in the list that doesn't exist.
+  | unknown(Size)
+
+BadUpdate is Shown {
+  fn text(self) -> LogLine {
+    match self {
+      :unknown(node) => "there is no node {node}"
+    }
+  }
+}
+
 // Evaluates the tree on all cores. `labels` has one label for each of the plan's nodes. `id` is any
 // number that names this live tree. Give a different one to each whose outcomes could be mixed up
 // with this one's.
@@ -54,6 +67,16 @@ pub fn LiveTree.values(self) -> List<A.Value> {
   }
 
   values
+}
+
+// Gives these nodes these labels, and does each round's jobs on all cores. If a node is listed
+// twice, the later label wins.
+pub fn LiveTree.update(edit self, take changes: List<(Size, A.Label)>) fails BadUpdate {
+  nodes = changes.map(change => change.0)
+  if nodes.first_where(node => node >= @size()) is some(node) { fail :unknown(node) }
+
+  for (node, label) in take changes { _ = @memo.relabel(node, label) }
+  for jobs in @memo.wiring.rounds_for(nodes) { @memo.run_round(jobs) }
 }
 
 // The value of a node that a join skipped. It isn't kept, since one label can change all of those.

@@ -31,6 +31,11 @@ internal inline fn Memo.operation(self, step: Size) -> read A.Packed {
   @operations[step] else panic("a join is done before the step that reads it")
 }
 
+// Returns the label that the node had. The steps that depend on it have to be done again.
+internal fn Memo.relabel(edit self, node: Size, take label: A.Label) -> A.Label {
+  replace(edit @labels[node], label)
+}
+
 // Works out what a step makes, with three of the algebra's calls at most.
 internal fn Memo.work(self, job: Job) -> Slot<A> {
   match job {

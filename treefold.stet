@@ -23,6 +23,7 @@ pub type Run<A: Algebra> = runs.Run<A>
 pub type Outcome<A: Algebra> = outcomes.Outcome<A>
 pub type BadOutcomes = outcomes.BadOutcomes
 pub type LiveTree<A: Algebra> = lives.LiveTree<A>
+pub type BadUpdate = lives.BadUpdate
 
 // Returns the value of every node, indexed by node. Each round's jobs run on all cores. To run them
 // yourself, or to use one plan many times, make a Plan and a Run.
