@@ -1,21 +1,37 @@
 // A tree that keeps its values up to date as its labels change.
+//
+// An update changes the memo in place, so that its jobs read their inputs just as a run's do. It
+// first sets aside all that it will replace, and until it's over, the caller's reads look there.
 
 import ./algebra { Algebra }
+import ./job { Job }
 import ./memo { Memo }
+import ./outcome { Slot }
 import ./plan { Plan }
-import ./wiring { Wiring }
+import ./wiring { Wiring, step_of }
 
 // A live tree borrows its plan, and owns its labels.
-pub type LiveTree<A: Algebra> { id: Int, memo: Memo<A> }
+pub type LiveTree<A: Algebra> {
+  id: Int,
+  memo: Memo<A>,
+  // The rounds that are left of the update that's under way, starting with the current one.
+  rounds: List<List<Job>> = [],
+  // What that update replaces, by node and by step.
+  old_labels: Map<Size, A.Label> = Map(),
+  old_slots: Map<Size, Slot<A>> = Map(),
+}
 
 // Why an update couldn't start.
 pub type BadUpdate =
+  // The one before it still has rounds left.
+  | under_way
   // This is the first node in the list that doesn't exist.
   | unknown(Size)
 
 BadUpdate is Shown {
   fn text(self) -> LogLine {
     match self {
+      :under_way => "another update is under way"
       :unknown(node) => "there is no node {node}"
     }
   }
@@ -41,7 +57,7 @@ pub fn LiveTree.size(self) -> Size { @memo.labels.size }
 pub fn LiveTree.label(self, node: Size) -> read A.Label {
   require node < @size()
 
-  @memo.labels[node]
+  @old_labels.get(node) else @memo.labels[node]
 }
 
 // A root's value is just copied. Any other takes at most five of the algebra's calls for each
@@ -50,7 +66,7 @@ pub fn LiveTree.value(self, node: Size) -> A.Value {
   require node < @size()
 
   match @memo.wiring.steps[node].job {
-    :finish(_) => @memo.value(node)
+    :finish(_) => @kept_value(node)
     :join(join) => @recover(node, join.source, @value(join.source))
   }
 }
@@ -61,7 +77,7 @@ pub fn LiveTree.values(self) -> List<A.Value> {
   values.reserve_exact(@size())
   for node, step in @memo.wiring.steps {
     values.push(match step.job {
-      :finish(_) => @memo.value(node)
+      :finish(_) => @kept_value(node)
       :join(join) => @recover(node, join.source, values[join.source])
     })
   }
@@ -69,23 +85,75 @@ pub fn LiveTree.values(self) -> List<A.Value> {
   values
 }
 
-// Gives these nodes these labels, and does each round's jobs on all cores. If a node is listed
-// twice, the later label wins.
+// Gives these nodes these labels, and does each round's jobs on all cores.
 pub fn LiveTree.update(edit self, take changes: List<(Size, A.Label)>) fails BadUpdate {
-  nodes = changes.map(change => change.0)
-  if nodes.first_where(node => node >= @size()) is some(node) { fail :unknown(node) }
+  @start_update(changes)
+  while @is_updating() { @run_round() }
+}
 
-  for (node, label) in take changes { _ = @memo.relabel(node, label) }
-  for jobs in @memo.wiring.rounds_for(nodes) { @memo.run_round(jobs) }
+// Starts to give these nodes these labels. If a node is listed twice, the later label wins. Reads
+// give the old labels and values until the last round ends.
+pub fn LiveTree.start_update(edit self, take changes: List<(Size, A.Label)>) fails BadUpdate {
+  if @is_updating() { fail :under_way }
+  if changes.first_where(change => change.0 >= @size()) is some(bad) { fail :unknown(bad.0) }
+
+  for (node, label) in take changes {
+    old_label = @memo.relabel(node, label)
+    if not @old_labels.has(node) { _ = @old_labels.put(node, old_label) }
+  }
+
+  @rounds = @memo.wiring.rounds_for(@old_labels.keys())
+  for jobs in @rounds {
+    for job in jobs { @old_slots.put(step_of(job), @memo.slot(step_of(job))) }
+  }
+}
+
+pub fn LiveTree.is_updating(self) -> Bool { not @rounds.is_empty() }
+
+// The jobs of the update's current round.
+pub fn LiveTree.jobs(self) -> [Job] {
+  require @is_updating()
+
+  @rounds[0]
+}
+
+// Does the current round's jobs on all cores, and ends the round.
+pub fn LiveTree.run_round(edit self) {
+  require @is_updating()
+
+  @memo.run_round(@rounds[0])
+  @next_round()
+}
+
+fn LiveTree.next_round(edit self) {
+  _ = @rounds.remove(0)
+  if @rounds.is_empty() {
+    // New maps give back a large update's memory, which cleared ones would keep.
+    @old_labels = Map()
+    @old_slots = Map()
+  }
 }
 
 // The value of a node that a join skipped. It isn't kept, since one label can change all of those.
 fn LiveTree.recover(self, node: Size, source: Size, source_value: A.Value) -> A.Value {
   if @memo.wiring.steps[node].last_join is some(last) {
-    return @memo.algebra.apply_packed(@memo.operation(last), source_value)
+    return @memo.algebra.apply_packed(@kept_operation(last), source_value)
   }
 
   children = @memo.wiring.shape.children(node)
-    .map(child => if child == source { copy source_value } else { copy @memo.value(child) })
+    .map(child => if child == source { copy source_value } else { copy @kept_value(child) })
   @memo.algebra.evaluate(@label(node), children)
+}
+
+// These two are what a step had made before any update that's under way.
+inline fn LiveTree.kept_value(self, step: Size) -> read A.Value {
+  if @old_slots.get(step) is some(:finished(value)) { value } else { @memo.value(step) }
+}
+
+inline fn LiveTree.kept_operation(self, step: Size) -> read A.Packed {
+  if @old_slots.get(step) is some(:waiting(operation, _)) {
+    operation
+  } else {
+    @memo.operation(step)
+  }
 }

@@ -28,14 +28,36 @@ test "so does a generated forest" (steps: List<Growth>) { check_new(samples.grow
 
 test "so does a large tree" { check_new(samples.large(each(Family.all), 600)) }
 
+// Reads the tree before each round, and holds the update to its limits.
+fn check_update(
+  edit live: LiveTree<Spelling>,
+  shape: Shape,
+  edit labels: [Int],
+  changes: [(Size, Int)],
+) {
+  var rounds = 0, jobs = 0
+  live.start_update(changes)
+  while live.is_updating() {
+    check_reads(live, shape, labels)
+    expect not live.jobs().is_empty()
+    rounds += 1
+    jobs += live.jobs().size
+    live.run_round()
+  }
+
+  for (node, label) in changes { labels[node] = label }
+  check_reads(live, shape, labels)
+
+  (limit, nodes) = (5 * shape.size().bit_width(), Set.of(changes.map(change => change.0)))
+  expect rounds <= limit and jobs <= limit * nodes.size and jobs <= shape.size()
+}
+
 test "each label of every forest of up to seven nodes can be changed" {
   samples.each_forest(7, shape => {
     plan = Plan.new(shape)
     var labels = numbers(shape), live = LiveTree.new(Spelling {}, plan, labels, id: 1)
     for node in 0..shape.size() {
-      labels[node] += 100
-      live.update([(node, labels[node])])
-      check_reads(live, shape, labels)
+      check_update(edit live, shape, edit labels, [(node, 100 + node)])
     }
   })
 }
@@ -47,9 +69,7 @@ test "a large tree keeps up with updates of many sizes" {
   var rng = random.new(1)
   for count in [1, 1, 1, 2, 5, 30, 1000] {
     changes = List.filled_by(count, _ => (Size(rng.below(shape.size())), rng.below(1000)))
-    for (node, label) in changes { labels[node] = label }
-    live.update(changes)
-    check_reads(live, shape, labels)
+    check_update(edit live, shape, edit labels, changes)
   }
 }
 
@@ -124,8 +144,54 @@ test "an update with an unknown node is refused whole, and an empty one changes 
   var live = LiveTree.new(Arithmetic {}, plan, one_plus_two, id: 1)
   expect live.update([(0, :add(50)), (7, :add(0)), (3, :add(0))]) fails :unknown(7)
   expect live.update([(3, :add(0))]) fails :unknown(3)
-  expect integers(live) == "1 2 3" and live.label(0) == :add(1)
+  expect integers(live) == "1 2 3" and live.label(0) == :add(1) and not live.is_updating()
 
-  live.update([])
-  expect integers(live) == "1 2 3"
+  live.start_update([])
+  expect integers(live) == "1 2 3" and not live.is_updating()
+}
+
+test "a node that's listed twice keeps its old label until the end, and then has the later one" {
+  plan = Plan.new(samples.large(:star, 3))
+  var live = LiveTree.new(Arithmetic {}, plan, one_plus_two, id: 1)
+  live.start_update([(0, :add(10)), (1, :add(20)), (0, :add(30))])
+  while live.is_updating() {
+    expect live.label(0) == :add(1) and integers(live) == "1 2 3"
+    expect live.update([(1, :add(5))]) fails :under_way
+    live.run_round()
+  }
+
+  expect live.label(0) == :add(30) and integers(live) == "30 20 50"
+  expect live.old_labels.is_empty() and live.old_slots.is_empty()
+}
+
+// Labels needn't be values that can be copied or compared.
+unique type Token { number: Int }
+data Tokens {}
+
+Tokens is Algebra {
+  Label = Token
+  Value = Int
+  Waiting = Int
+
+  fn evaluate(self, label: Token, children: [Int]) -> Int { label.number + children.sum() }
+
+  fn partial(self, label: Token, before: [Int], after: [Int]) -> Int {
+    label.number + before.sum() + after.sum()
+  }
+
+  fn compose(self, outer: Int, inner: Int) -> Int { outer + inner }
+
+  fn apply(self, waiting: Int, value: Int) -> Int { waiting + value }
+}
+
+test "a live tree can own labels that can't be copied" {
+  plan = Plan.new(samples.large(:spine, 5))
+  var live = LiveTree.new(Tokens {}, plan, List.filled_by(5, _ => Token { number: 1 }), id: 1)
+  live.update([(1, Token { number: 10 })])
+  expect live.label(1).number == 10 and live.values() == [1, 11, 12, 13, 14]
+}
+
+test "a refused update says what's wrong" {
+  expect "{BadUpdate.under_way}" == "another update is under way"
+  expect "{BadUpdate.unknown(7)}" == "there is no node 7"
 }

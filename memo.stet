@@ -31,6 +31,14 @@ internal inline fn Memo.operation(self, step: Size) -> read A.Packed {
   @operations[step] else panic("a join is done before the step that reads it")
 }
 
+// A copy of what the step last made.
+internal fn Memo.slot(self, step: Size) -> Slot<A> {
+  match @wiring.steps[step].job {
+    :finish(_) => :finished(@value(step))
+    :join(join) => :waiting(@operation(step), join.source)
+  }
+}
+
 // Returns the label that the node had. The steps that depend on it have to be done again.
 internal fn Memo.relabel(edit self, node: Size, take label: A.Label) -> A.Label {
   replace(edit @labels[node], label)
