@@ -5,8 +5,9 @@
 
 import ./algebra { Algebra }
 import ./job { Job }
+import ./live_outcome { LiveOutcome, for_round }
 import ./memo { Memo }
-import ./outcome { Slot }
+import ./outcome { BadOutcomes, Outcome, Slot, check_outcomes }
 import ./plan { Plan }
 import ./wiring { Wiring, step_of }
 
@@ -14,6 +15,8 @@ import ./wiring { Wiring, step_of }
 pub type LiveTree<A: Algebra> {
   id: Int,
   memo: Memo<A>,
+  // How many rounds are over, in all updates so far.
+  round: Int = 0,
   // The rounds that are left of the update that's under way, starting with the current one.
   rounds: List<List<Job>> = [],
   // What that update replaces, by node and by step.
@@ -110,11 +113,30 @@ pub fn LiveTree.start_update(edit self, take changes: List<(Size, A.Label)>) fai
 
 pub fn LiveTree.is_updating(self) -> Bool { not @rounds.is_empty() }
 
-// The jobs of the update's current round.
+// The jobs of the current round. There are none unless an update is under way.
 pub fn LiveTree.jobs(self) -> [Job] {
-  require @is_updating()
+  if @is_updating() { @rounds[0][..] } else { [] }
+}
 
-  @rounds[0]
+// Does the job at this index in `jobs()`, with three of the algebra's calls at most. It only reads
+// the live tree, so call it in any order, and from any number of threads.
+pub fn LiveTree.work(self, index: Size) -> LiveOutcome<A> {
+  require index < @jobs().size
+
+  job = @jobs()[index]
+  outcome = Outcome { run_id: @id, index, node: job.node(), slot: @memo.work(job) }
+  LiveOutcome { round: @round, outcome }
+}
+
+// Records the outcomes of all of this round's jobs, and moves on, by the rules of `Run.end_round`.
+// An outcome of an earlier update is from another round, even if no update is under way now.
+pub fn LiveTree.end_round(edit self, take outcomes: List<LiveOutcome<A>>) fails BadOutcomes {
+  require @is_updating() or not outcomes.is_empty()
+
+  plain = for_round(outcomes, @round)
+  check_outcomes(plain, @id, @jobs())
+  @memo.record(@rounds[0], plain)
+  @next_round()
 }
 
 // Does the current round's jobs on all cores, and ends the round.
@@ -126,6 +148,7 @@ pub fn LiveTree.run_round(edit self) {
 }
 
 fn LiveTree.next_round(edit self) {
+  @round += 1
   _ = @rounds.remove(0)
   if @rounds.is_empty() {
     // New maps give back a large update's memory, which cleared ones would keep.

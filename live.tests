@@ -195,3 +195,125 @@ test "a refused update says what's wrong" {
   expect "{BadUpdate.under_way}" == "another update is under way"
   expect "{BadUpdate.unknown(7)}" == "there is no node 7"
 }
+
+fn all_outcomes<A: Algebra>(live: LiveTree<A>) -> List<LiveOutcome<A>> {
+  parallel.filled_by(live.jobs().size, index => live.work(index))
+}
+
+fn finish<A: Algebra>(edit live: LiveTree<A>) {
+  while live.is_updating() { live.end_round(all_outcomes(live)) }
+}
+
+test "each round of an update by hand gives the old values, and refuses a second update" {
+  plan = Plan.new(samples.large(:star, 3))
+  var live = LiveTree.new(Arithmetic {}, plan, one_plus_two, id: 1)
+  live.start_update([(0, :add(10))])
+  while live.is_updating() {
+    expect live.start_update([(1, :add(5))]) fails :under_way
+    expect live.start_update([]) fails :under_way
+    expect live.start_update([(7, :add(5))]) fails :under_way
+    expect live.end_round([]) fails :missing(0)
+    expect integers(live) == "1 2 3" and live.label(0) == :add(1)
+    live.end_round(all_outcomes(live))
+  }
+
+  expect integers(live) == "10 2 12" and live.label(0) == :add(10)
+}
+
+test "an earlier update's outcomes are refused, and so are another live tree's" {
+  plan = Plan.new(samples.large(:star, 3))
+  var live = LiveTree.new(Arithmetic {}, plan, one_plus_two, id: 1)
+  var other = LiveTree.new(Arithmetic {}, plan, one_plus_two, id: 2)
+  live.start_update([(0, :add(10))])
+  kept = all_outcomes(live)
+  finish(edit live)
+  other.update([(0, :add(10))])
+  expect live.end_round(kept) fails :from_another_round
+
+  live.start_update([(0, :add(20))])
+  other.start_update([(0, :add(20))])
+  (own, foreign) = (all_outcomes(live), all_outcomes(other))
+  expect live.end_round(kept) fails :from_another_round
+  expect live.end_round(foreign) fails :from_another_run
+  expect live.end_round(own + kept + foreign) fails :from_another_round
+  expect live.end_round(own + foreign + kept) fails :from_another_run
+  finish(edit live)
+  expect integers(live) == "20 2 22"
+}
+
+test "live trees with the same id aren't told apart, unless their jobs differ" {
+  plan = Plan.new(samples.large(:star, 3))
+  var live = LiveTree.new(Arithmetic {}, plan, one_plus_two, id: 1)
+  var twin = copy live, other = copy live
+  live.start_update([(0, :add(10))])
+  twin.start_update([(0, :add(10))])
+  other.start_update([(1, :add(10))])
+  expect live.end_round(all_outcomes(other)) fails :from_another_round
+  live.end_round(all_outcomes(twin))
+  finish(edit live)
+  expect integers(live) == "10 2 12"
+}
+
+test "each pass of a parallel loop can update a live tree of its own" {
+  plan = Plan.new(samples.large(:star, 3))
+  values = parallel.filled_by(3, id => {
+    var live = LiveTree.new(Arithmetic {}, plan, one_plus_two, id)
+    live.update([(0, :add(id))])
+    integers(live)
+  })
+
+  expect values == ["0 2 2", "1 2 3", "2 2 4"]
+}
+
+// What a caller may do next. A node's number is taken modulo one more than the tree's size.
+type Action = start(List<(u8, Int)>) | run_round | by_hand(u64) | leave_out(u8) | add_late(u8)
+
+test "any series of calls agrees with a plain list of labels" (
+  steps: List<Growth>,
+  actions: List<Action>,
+) {
+  shape = samples.grown(steps)
+  plan = Plan.new(shape)
+  var labels = numbers(shape), next_labels = numbers(shape), late = List<LiveOutcome<Spelling>>()
+  var live = LiveTree.new(Spelling {}, plan, labels, id: 1)
+  for action in actions {
+    var outcomes = all_outcomes(live)
+    match action {
+      :start(picks) => {
+        changes = picks.map(((pick, label)) => (Size(pick % (shape.size() + 1)), label))
+        if live.is_updating() {
+          expect live.start_update(changes) fails :under_way
+        } else if changes.any(change => change.0 == shape.size()) {
+          expect live.start_update(changes) fails :unknown(node) and node == shape.size()
+        } else {
+          live.start_update(changes)
+          expect live.is_updating() == not changes.is_empty()
+          for (node, label) in changes { next_labels[node] = label }
+        }
+      }
+      :run_round => if live.is_updating() {
+        late.extend(outcomes)
+        live.run_round()
+      }
+      :by_hand(seed) => if live.is_updating() {
+        var rng = random.new(seed)
+        late.extend(outcomes)
+        outcomes.push(live.work(rng.below(outcomes.size)))
+        rng.shuffle(edit outcomes)
+        live.end_round(outcomes)
+      }
+      :leave_out(pick) => if live.is_updating() {
+        lost = pick % outcomes.size
+        _ = outcomes.remove(lost)
+        expect live.end_round(outcomes) fails :missing(index) and index == lost
+      }
+      :add_late(pick) => if not late.is_empty() {
+        outcomes.push(late[pick % late.size])
+        expect live.end_round(outcomes) fails :from_another_round
+      }
+    }
+
+    if not live.is_updating() { labels = next_labels }
+    check_reads(live, shape, labels)
+  }
+}

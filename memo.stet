@@ -4,7 +4,7 @@ import parallel
 import ./algebra { Algebra }
 import ./cell { Cell, Inputs }
 import ./job { Job }
-import ./outcome { Slot }
+import ./outcome { Outcome, Slot }
 import ./wiring { Wiring, step_of }
 
 internal type Memo<A: Algebra> {
@@ -83,6 +83,11 @@ inline fn Memo.inputs(self, nodes: [Size]) -> Inputs<A.Cell> {
 internal fn Memo.run_round(edit self, jobs: [Job]) {
   slots = parallel.filled_by(jobs.size, index => @work(jobs[index]))
   for index, slot in take slots { @put(step_of(jobs[index]), slot) }
+}
+
+// Each outcome is for one of these jobs.
+internal fn Memo.record(edit self, jobs: [Job], take outcomes: List<Outcome<A>>) {
+  for outcome in take outcomes { @put(step_of(jobs[outcome.index]), take outcome.slot) }
 }
 
 fn Memo.put(edit self, step: Size, take slot: Slot<A>) {

@@ -5,6 +5,7 @@ pub module
 import ./algebra as algebras
 import ./job as jobs
 import ./live as lives
+import ./live_outcome as live_outcomes
 import ./outcome as outcomes
 import ./plan as plans
 import ./run as runs
@@ -23,6 +24,7 @@ pub type Run<A: Algebra> = runs.Run<A>
 pub type Outcome<A: Algebra> = outcomes.Outcome<A>
 pub type BadOutcomes = outcomes.BadOutcomes
 pub type LiveTree<A: Algebra> = lives.LiveTree<A>
+pub type LiveOutcome<A: Algebra> = live_outcomes.LiveOutcome<A>
 pub type BadUpdate = lives.BadUpdate
 
 // Returns the value of every node, indexed by node. Each round's jobs run on all cores. To run them
