@@ -317,3 +317,43 @@ test "any series of calls agrees with a plain list of labels" (
     check_reads(live, shape, labels)
   }
 }
+
+// Once it's switched on, each value and operation says how many calls have gone into it since then.
+data Counting { is_on: Bool }
+
+Counting is Algebra {
+  Label = Int
+  Value = Int
+  Waiting = Int
+
+  fn evaluate(self, _: Int, children: [Int]) -> Int { Int(@is_on) + children.sum() }
+
+  fn partial(self, _: Int, before: [Int], after: [Int]) -> Int {
+    Int(@is_on) + before.sum() + after.sum()
+  }
+
+  fn compose(self, outer: Int, inner: Int) -> Int { Int(@is_on) + outer + inner }
+
+  fn apply(self, waiting: Int, value: Int) -> Int { Int(@is_on) + waiting + value }
+}
+
+fn check_calls(shape: Shape) {
+  plan = Plan.new(shape)
+  var live = LiveTree.new(Counting { is_on: false }, plan, numbers(shape), id: 1)
+  live.memo.algebra.is_on = true
+  for node, step in live.memo.wiring.steps {
+    limit = if shape.parent(node) is none { 0 } else { 5 * shape.size().bit_width() }
+    expect live.value(node) <= limit
+    expect match live.memo.work(step.job) {
+      :finished(calls) => calls == 1
+      :waiting(operation, _) => 1 <= operation.waiting <= 3
+      :untouched => false
+    }
+  }
+}
+
+test "reads and jobs keep to their limits on calls, in every forest of up to eight nodes" {
+  samples.each_forest(8, check_calls)
+}
+
+test "so they do in a large tree" { check_calls(samples.large(each(Family.all), 5000)) }

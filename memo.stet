@@ -8,7 +8,7 @@ import ./outcome { Outcome, Slot }
 import ./wiring { Wiring, step_of }
 
 internal type Memo<A: Algebra> {
-  internal readonly algebra: A,
+  internal algebra: A,
   internal readonly wiring: Wiring,
   internal readonly labels: List<A.Label>,
   // A step that finishes its node has a value in the first of these. A join has an operation in the
