@@ -1,12 +1,13 @@
 // Times `fold` against running the jobs by hand, with operations of the caller's own that are
-// costly at just a few nodes in a row. It exits with 1 if `fold` is much slower, or its values
-// differ. It takes a few minutes, and needs an idle machine.
+// costly at just a few nodes in a row. It does the same for making a live tree, and for an update.
+// It exits with 1 if one is much slower, or its values differ. It takes a few minutes, and needs an
+// idle machine.
 //
 //     stet build bench/costly.stet -o tmp/costly && tmp/costly
 
 import parallel
 import random
-import treefold { Algebra, Plan, Run, Tree }
+import treefold { Algebra, LiveTree, Plan, Run, Tree }
 
 const costly_nodes = 1000
 
@@ -122,6 +123,31 @@ fn keeps_up(name: Str, tree: Tree<Size>) -> Bool {
   are_same and is_quick
 }
 
+// Makes a live tree with the costly labels, and then gives the same nodes those labels again.
+fn live_keeps_up(name: Str, tree: Tree<Size>, first_costly: Int) -> Bool {
+  plan = Plan.new(tree.shape)
+  changes = List.filled_by(costly_nodes, at => (Size(first_costly + at), Size(costly_steps)))
+  var new_ms = Int.max_value(), update_ms = Int.max_value(), hand_ms = Int.max_value()
+  var are_same = true
+  for id in 0..5 {
+    started = Clock.monotonic()
+    var live = LiveTree.new(Weights {}, plan, copy tree.labels, id)
+    made = Clock.monotonic()
+    live.update(copy changes)
+    updated = Clock.monotonic()
+    expected = by_hand(tree)
+    new_ms = min(new_ms, (made - started).ms())
+    update_ms = min(update_ms, (updated - made).ms())
+    hand_ms = min(hand_ms, (Clock.monotonic() - updated).ms())
+    are_same = are_same and live.values() == expected
+  }
+
+  is_good = are_same and 3 * max(new_ms, update_ms) <= 4 * hand_ms
+  verdict = if is_good { "" } else { ", too slow or wrong" }
+  Console.print("{name}: new {new_ms} ms, update {update_ms} ms, run by hand {hand_ms} ms{verdict}")
+  is_good
+}
+
 fn main() -> u8 {
   var faults = 0
   for size in [65_000, 66_000, 1_000_000] {
@@ -139,6 +165,11 @@ fn main() -> u8 {
       name = "a forest of {size} nodes, {far_percent}% far, costly from {first}"
       faults += Int(not keeps_up(name, drawn_forest(size, first, far_percent, edit rng)))
     }
+  }
+
+  for size in [65_000, 66_000, 1_000_000] {
+    first = (size - costly_nodes) / 2
+    faults += Int(not live_keeps_up("a live star of {size} leaves", star(size, first), first))
   }
 
   if faults == 0 { 0 } else { 1 }
