@@ -53,6 +53,38 @@ values = run.into_values()
 - A plan depends only on the shape, so you can run it again with other labels and another id.
   `plan.rounds` is plain data (job.stet), for workers that keep the values themselves.
 
+## Changing labels
+A *live tree* keeps its values up to date as its labels change, and redoes only the jobs that a
+change touches. Its shape never changes. To try one, replace `fold`'s line above with these:
+
+```stet
+plan = treefold.Plan.new(tree.shape)
+var live = treefold.LiveTree.new(Arithmetic {}, plan, tree.labels, id: 1)  // Give the next one 2.
+live.update([(sum, :add(2))])  // The sum is now 2 + 3 + 4.
+Console.print("{live.value(root)}")  // -8
+values = live.values()
+```
+
+`update` does each round's jobs on all cores. To run them yourself, write this in its place:
+
+```stet
+live.start_update([(sum, :add(2))])
+while live.is_updating() {
+  outcomes = List.filled_by(live.jobs().size, index => live.work(index))
+  live.end_round(outcomes)  // Or leave both lines to `live.run_round()`.
+}
+```
+
+- It works with any operations, owns its labels, and borrows its plan, which others may share.
+- `label(node)`, `value(node)` and `values()` only read it, so any number of threads can call them.
+  Until an update's last round ends, they give what they did before it.
+- If a node is listed twice, the later label wins. An empty update has no rounds.
+- An update fails, and changes nothing, with `:under_way` if another isn't over, or else with
+  `:unknown(node)` for the first node in the list that doesn't exist.
+- `end_round` and the id work as a run's do, but the outcomes have a type of their own,
+  `LiveOutcome`. One from an earlier update is `:from_another_round`, even if no update is under way.
+  A copy of a live tree has the same id, so don't mix its outcomes with the original's.
+
 ## Operations
 | Module | Labels | Values |
 |-|-|-|
