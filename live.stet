@@ -70,6 +70,7 @@ pub fn LiveTree.value(self, node: Size) -> A.Value {
 
   match @memo.wiring.steps[node].job {
     :finish(_) => @kept_value(node)
+    // allow(may-not-terminate): a source stays for a later round, so this is under 140 calls deep.
     :join(join) => @recover(node, join.source, @value(join.source))
   }
 }

@@ -4,9 +4,12 @@
 // That job is the node's *step*, and goes by the node's number. Each label, and whatever a step
 // makes, is read by one later step at most. So a new label affects only one step in each round.
 
-import ./job { Job }
+part proofs/wiring
+
+import ./job { Job, Stage }
 import ./plan { Plan }
-import ./shape { Shape }
+import ./progress { Progress, one_more_round, splits_rounds }
+import ./shape { Shape, parent_has_child }
 
 internal data Step {
   job: Job,
@@ -28,6 +31,12 @@ internal type Wiring {
   // How many rounds the plan has.
   round_count: Size,
 }
+  claim @steps.size == @shape.size() and @round_count <= 5 * @shape.size().bit_width()
+  claim every step in 0..@steps.size {
+    @steps[step].round < @round_count
+      and is_read_later(@steps, step, @round_count)
+      and is_wired(@shape, @steps, step)
+  }
 
 // The node that a job takes out of the tree.
 internal fn step_of(job: Job) -> Size {
@@ -38,6 +47,8 @@ internal fn step_of(job: Job) -> Size {
 }
 
 internal fn Wiring.new(plan: Plan) -> Wiring {
+  claim result.shape == plan.shape
+
   // Until its step is found, a node is in the round after the last.
   round_count = plan.rounds.size
   var steps = List.filled_by(plan.shape.size(), node => Step {
@@ -46,17 +57,39 @@ internal fn Wiring.new(plan: Plan) -> Wiring {
     label_reader: node,
   })
 
+  spec start = Progress.start(plan.shape)
+  proof starts_whole(plan.shape, steps, round_count)
   for round, jobs in plan.rounds {
-    for job in jobs {
+    invariant is_partway(plan.shape, steps, round_count)
+    invariant keeps_pace(steps, round_count, round, start.after(plan.rounds[..round]), [])
+
+    spec progress = start.after(plan.rounds[..round])
+    proof splits_rounds(start, plan.rounds, round)
+    for index, job in jobs {
+      invariant is_partway(plan.shape, steps, round_count)
+      invariant keeps_pace(steps, round_count, round, progress, jobs[..index])
+
+      spec before = steps
+
       // The sweep's jobs are for nodes that are out of the tree already.
       if steps[job.node()].round == round_count { add_step(plan.shape, edit steps, job, round) }
+      proof takes_a_job(before, steps, round_count, round, progress, jobs, index)
+    }
+
+    proof {
+      ends_a_round(steps, round_count, round, progress, jobs)
+      one_more_round(start, plan.rounds[..round], jobs)
     }
   }
+
+  proof leaves_no_node(plan.shape, steps, round_count, start.after(plan.rounds))
 
   Wiring { shape: plan.shape, steps, round_count }
 }
 
 fn add_step(shape: Shape, edit steps: [Step], job: Job, round: Size) {
+  claim if can_add(shape, old steps, job) { is_added(shape, old steps, job, round, steps) }
+
   step = step_of(job)
   steps[step].job = job
   steps[step].round = round
@@ -78,6 +111,19 @@ fn add_step(shape: Shape, edit steps: [Step], job: Job, round: Size) {
 // The reader needs what the node's last join made. If there's none, it needs the node's label, and
 // the values of the children that aren't awaited.
 fn add_reader(shape: Shape, edit steps: [Step], node: Size, awaited: Size?, reader: Size) {
+  claim every other, step in steps {
+    was = (old steps)[other]
+    step == Step {
+      ..was,
+      reader: if needs(shape, old steps, node, awaited else -1, other) {
+        reader
+      } else {
+        was.reader
+      },
+      label_reader: if other == node and was.last_join is none { reader } else { was.label_reader },
+    }
+  }
+
   if steps[node].last_join is some(last) {
     steps[last].reader = reader
     return
@@ -110,4 +156,73 @@ fn Wiring.in_rounds(self, steps: [Size]) -> List<List<Job>> {
   for step in steps { rounds[@steps[step].round].push(@steps[step].job) }
   rounds.retain(jobs => not jobs.is_empty())
   rounds
+}
+
+// The step that reads this one is in a later round, and there's a step to read this node's label.
+internal spec fn is_read_later(steps: [Step], step: Int, round_count: Int) -> Bool {
+  require 0 <= step < steps.size
+
+  steps[step].label_reader < steps.size
+    and if steps[step].reader is some(reader) {
+      reader < steps.size and steps[step].round < steps[reader].round < round_count
+    }
+}
+
+// All that the step's job needs is made by other steps, and has this one as its reader.
+internal spec fn is_wired(shape: Shape, steps: [Step], step: Int) -> Bool {
+  require 0 <= step < steps.size == shape.size()
+
+  last_join = steps[step].last_join
+  step_of(steps[step].job) == step and match steps[step].job {
+    :finish(node) => {
+      source = source_of(steps, last_join)
+      is_fed(shape, steps, node, source, last_join, step)
+        and (last_join is none or has_value_for(steps, source, step))
+    }
+    :join(join) => join.source < join.inner < join.outer < steps.size
+      and shape.parent(join.inner) is not none
+      and is_fed(shape, steps, join.outer, join.inner, steps[step].outer_join, step)
+      and is_fed(shape, steps, join.inner, join.source, last_join, step)
+  }
+}
+
+// The reader has all that it takes to tell what this node does with the value that it awaits.
+internal spec fn is_fed(
+  shape: Shape,
+  steps: [Step],
+  node: Size,
+  awaited: Int,
+  last_join: Size?,
+  reader: Int,
+) -> Bool {
+  require node < steps.size == shape.size()
+
+  if last_join is some(last) {
+    last < steps.size
+      and is_reader(steps[last], reader)
+      and steps[last].job is :join(join)
+      and join.outer == node
+      and join.source == awaited
+  } else {
+    steps[node].label_reader == reader and every child in shape.children(node) {
+      child == awaited or has_value_for(steps, child, reader)
+    }
+  }
+}
+
+internal spec fn has_value_for(steps: [Step], node: Int, reader: Int) -> Bool {
+  0 <= node < steps.size and steps[node].job is :finish(_) and is_reader(steps[node], reader)
+}
+
+internal spec fn is_reader(step: Step, reader: Int) -> Bool {
+  step.reader is some(found) and found == reader
+}
+
+// The node that this join left its outer node awaiting, or -1 if there's no such join.
+internal spec fn source_of(steps: [Step], last_join: Size?) -> Int {
+  if last_join is some(last) and last < steps.size and steps[last].job is :join(join) {
+    join.source
+  } else {
+    -1
+  }
 }
