@@ -8,7 +8,7 @@ part proofs/wiring
 
 import ./job { Job, Stage }
 import ./plan { Plan }
-import ./progress { Progress, one_more_round, splits_rounds }
+import ./progress { Progress, job_count, one_more_round, splits_rounds }
 import ./shape { Shape, parent_has_child }
 
 internal data Step {
@@ -137,25 +137,89 @@ fn add_reader(shape: Shape, edit steps: [Step], node: Size, awaited: Size?, read
 
 // The rounds that redo each step that depends on the label of one of these nodes.
 internal fn Wiring.rounds_for(self, nodes: [Size]) -> List<List<Job>> {
-  var stale = Set<Size>()
-  for node in nodes {
-    var next: Size? = @steps[node].label_reader
-    while next is some(step) and stale.add(step) { next = @steps[step].reader }
+  claim @are_rounds(result) and result.is_empty() == nodes.is_empty()
+  claim every node in nodes {
+    node < @steps.size and @is_due(result, @steps[node].label_reader)
   }
 
-  @in_rounds(stale.into_list())
+  claim job_count(result) <= @steps.size
+    and job_count(result) <= 5 * @shape.size().bit_width() * nodes.size
+
+  var stale = Set<Size>()
+  for done, node in nodes {
+    invariant @has_readers(stale, none) and stale.size <= @round_count * done
+    invariant every earlier in nodes[..done] {
+      earlier < @steps.size and stale.has(@steps[earlier].label_reader)
+    }
+
+    spec before = stale
+    var next: Size? = @steps[node].label_reader
+    while next is some(step) and stale.add(step) {
+      invariant @has_readers(stale, next) and every step in before { stale.has(step) }
+      invariant next == @steps[node].label_reader or stale.has(@steps[node].label_reader)
+      invariant stale.size
+        <= before.size + if next is some(step) { @steps[step].round } else { @round_count }
+
+      next = @steps[step].reader
+    }
+  }
+
+  steps = stale.into_list()
+  proof pigeonhole_in_range(steps, step => step, 0, @steps.size)
+  @in_rounds(steps)
 }
 
 // The rounds that do every step.
 internal fn Wiring.all_rounds(self) -> List<List<Job>> {
-  @in_rounds(List.filled_by(@steps.size, step => Size(step)))
+  claim @are_rounds(result) and every step in 0..@steps.size { @is_due(result, step) }
+
+  steps = List.filled_by(@steps.size, step => Size(step))
+  prove every step in 0..@steps.size { steps[step] == step and steps.has(step) }
+  @in_rounds(steps)
 }
 
 fn Wiring.in_rounds(self, steps: [Size]) -> List<List<Job>> {
+  proved require every step in steps {
+    step < @steps.size and if @steps[step].reader is some(reader) { steps.has(reader) }
+  }
+
+  claim @are_rounds(result) and job_count(result) == steps.size
+  claim every step in steps { @is_due(result, step) }
+
   var rounds = List.filled(@round_count, List<Job>())
-  for step in steps { rounds[@steps[step].round].push(@steps[step].job) }
+  for done, step in steps {
+    invariant @are_sorted_out(steps[..done], rounds) and job_count(rounds) == done
+
+    rounds[@steps[step].round].push(@steps[step].job)
+  }
+
+  proof drops_empty_rounds(self, steps, rounds)
   rounds.retain(jobs => not jobs.is_empty())
   rounds
+}
+
+internal spec fn Wiring.has(self, job: Job) -> Bool {
+  step_of(job) < @steps.size and @steps[step_of(job)].job == job
+}
+
+internal spec fn Wiring.is_in(self, jobs: [Job], step: Int) -> Bool {
+  0 <= step < @steps.size and jobs.has(@steps[step].job)
+}
+
+internal spec fn Wiring.is_due(self, rounds: [List<Job>], step: Int) -> Bool {
+  any jobs in rounds { @is_in(jobs, step) }
+}
+
+// No round is empty, and whichever step reads what a job makes is done in a later one.
+internal spec fn Wiring.are_rounds(self, rounds: [List<Job>]) -> Bool {
+  rounds.size <= 5 * @shape.size().bit_width() and every at, jobs in rounds {
+    not jobs.is_empty() and every job in jobs {
+      @has(job)
+        and if @steps[step_of(job)].reader is some(reader) {
+          any later in at + 1..rounds.size { @is_in(rounds[later], reader) }
+        }
+    }
+  }
 }
 
 // The step that reads this one is in a later round, and there's a step to read this node's label.

@@ -263,3 +263,35 @@ proof fn leaves_no_node(shape: Shape, steps: [Step], end: Int, progress: Progres
     steps[step].round < end and is_read_later(steps, step, end) and is_wired(shape, steps, step)
   }
 }
+
+// Each of these steps has its reader among them, unless that's the next one to be added.
+spec fn Wiring.has_readers(self, stale: Set<Size>, next: Size?) -> Bool {
+  (if next is some(step) { step < @steps.size }) and every step in stale {
+    step < @steps.size
+      and if @steps[step].reader is some(reader) { stale.has(reader) or next == reader }
+  }
+}
+
+// Each of the plan's rounds has the jobs of just those of these steps that belong in it.
+spec fn Wiring.are_sorted_out(self, steps: [Size], rounds: [List<Job>]) -> Bool {
+  rounds.size == @round_count
+    and (every step in steps {
+      step < @steps.size and @is_in(rounds[@steps[step].round], step)
+    })
+    and every round, jobs in rounds {
+      every job in jobs {
+        @has(job) and @steps[step_of(job)].round == round and steps.has(step_of(job))
+      }
+    }
+}
+
+proof fn drops_empty_rounds(wiring: Wiring, steps: [Size], rounds: [List<Job>]) {
+  require wiring.are_sorted_out(steps, rounds)
+  require every step in steps {
+    if wiring.steps[step].reader is some(reader) { steps.has(reader) }
+  }
+
+  spec kept = rounds.filter(jobs => not jobs.is_empty())
+  claim wiring.are_rounds(kept) and job_count(kept) == job_count(rounds)
+  claim every step in steps { wiring.is_due(kept, step) }
+}
