@@ -2,10 +2,11 @@
 
 import parallel
 import ./algebra { Algebra }
-import ./cell { Cell, Inputs }
+import ./cell { Cell, Inputs, holds, surround }
 import ./job { Job }
 import ./outcome { Outcome, Slot }
-import ./wiring { Wiring, step_of }
+import ./snapshot { Snapshot, ends_round }
+import ./wiring { Wiring, has_value_for, is_fed, is_wired, step_of }
 
 internal type Memo<A: Algebra> {
   internal algebra: A,
@@ -16,12 +17,29 @@ internal type Memo<A: Algebra> {
   cells: List<A.Cell>,
   operations: List<A.Packed?>,
 }
+  claim @labels.size == @cells.size == @operations.size == @wiring.steps.size
 
 internal fn Memo.new(take algebra: A, take wiring: Wiring, take labels: List<A.Label>) -> Memo<A> {
+  proved require labels.size == wiring.steps.size
+  claim identical(result.algebra, algebra)
+    and result.wiring == wiring
+    and identical(result.labels, labels)
+  claim result.snapshot().is_settled([])
+
   (size, rounds) = (labels.size, wiring.all_rounds())
   operations = List<A.Packed?>.filled(size, none)
   var memo = Memo { algebra, wiring, labels, cells: A.Cell.blanks(size), operations }
-  for jobs in rounds { memo.run_round(jobs) }
+  spec start = memo.snapshot()
+  proof unfold start.is_settled(rounds)
+  for done, jobs in rounds {
+    invariant identical(memo.snapshot(), Snapshot { ..start, slots: memo.snapshot().slots })
+    invariant memo.wiring.are_rounds(rounds[done..]) and memo.snapshot().is_settled(rounds[done..])
+
+    spec before = memo.snapshot()
+    memo.run_round(jobs)
+    proof ends_round(before, memo.snapshot(), rounds[done..])
+  }
+
   memo
 }
 
@@ -33,6 +51,8 @@ internal inline fn Memo.operation(self, step: Size) -> read A.Packed {
 
 // A copy of what the step last made.
 internal fn Memo.slot(self, step: Size) -> Slot<A> {
+  claim step < @labels.size and identical(result, @made_by(step))
+
   match @wiring.steps[step].job {
     :finish(_) => :finished(@value(step))
     :join(join) => :waiting(@operation(step), join.source)
@@ -41,38 +61,91 @@ internal fn Memo.slot(self, step: Size) -> Slot<A> {
 
 // Returns the label that the node had. The steps that depend on it have to be done again.
 internal fn Memo.relabel(edit self, node: Size, take label: A.Label) -> A.Label {
+  claim node < @labels.size and identical(result, (old @labels)[node])
+  claim identical(self, Memo { ..old self, labels: (old @labels).with_item_at(node, label) })
+
   replace(edit @labels[node], label)
 }
 
 // Works out what a step makes, with three of the algebra's calls at most.
 internal fn Memo.work(self, job: Job) -> Slot<A> {
-  match job {
+  proved require @wiring.has(job)
+  claim result.stage() == job.stage() and @snapshot().leads_to(step_of(job), result)
+
+  prove is_wired(@wiring.shape, @wiring.steps, step_of(job))
+  slot: Slot<A> = match job {
     :finish(node) => :finished(@final_value(node))
     :join(join) => {
       step = @wiring.steps[join.inner]
-      outer = @awaiting(join.outer, join.inner, step.outer_join)
-      inner = @awaiting(join.inner, join.source, step.last_join)
+      outer = @awaiting(join.outer, join.inner, step.outer_join, proof_only(join.inner))
+      inner = @awaiting(join.inner, join.source, step.last_join, proof_only(join.inner))
       :waiting(@algebra.compose_packed(outer, inner), join.source)
     }
   }
+
+  proof unfold @snapshot().leads_to(step_of(job), slot)
+  slot
 }
 
 fn Memo.final_value(self, node: Size) -> A.Value {
+  proved require @wiring.has(:finish(node))
+  claim every values: List<A.Value> {
+    if @snapshot().fits_inputs(node, values) { identical(result, values[node]) }
+  }
+
+  prove is_wired(@wiring.shape, @wiring.steps, node)
   if @wiring.steps[node].last_join is some(last) and @wiring.steps[last].job is :join(join) {
     @algebra.apply_packed(@operation(last), @value(join.source))
   } else {
-    @algebra.evaluate_inputs(@labels[node], @inputs(@wiring.shape.children(node)))
+    children = @wiring.shape.children(node)
+    prove every values: List<A.Value> {
+      if @snapshot().fits_inputs(node, values) {
+        holds(@inputs(children), children.map(child => values[child]))
+      }
+    } by {
+      has_inputs(self, node, children, values)
+    }
+
+    @algebra.evaluate_inputs(@labels[node], @inputs(children))
   }
 }
 
 // What a node does with the value that it awaits. That's what its last join made, if it has had
 // one.
-fn Memo.awaiting(self, node: Size, awaited: Size, last_join: Size?) -> A.Packed {
+fn Memo.awaiting(
+  self,
+  node: Size,
+  awaited: Size,
+  last_join: Size?,
+  step: ProofOnly<Size>,
+) -> A.Packed {
+  proved require node < @labels.size and awaited < @labels.size
+  proved require is_fed(@wiring.shape, @wiring.steps, node, awaited, last_join, step)
+  claim every values: List<A.Value> {
+    if @snapshot().fits_inputs(step, values) {
+      @algebra.gives(result.unpacked(), values[awaited], values[node])
+    }
+  }
+
   if last_join is some(last) { return @operation(last) }
 
   children = @wiring.shape.children(node)
   gap = children.find(awaited) else panic("a node that has had no join awaits a child")
-  @algebra.partial_inputs(@labels[node], @inputs(children[..gap]), @inputs(children[gap + 1..]))
+  (earlier, later) = (@inputs(children[..gap]), @inputs(children[gap + 1..]))
+  operation = @algebra.partial_inputs(@labels[node], earlier, later)
+  prove every values: List<A.Value> {
+    if @snapshot().fits_inputs(step, values) {
+      @algebra.gives(operation.unpacked(), values[awaited], values[node])
+    }
+  } by {
+    all = children.map(child => values[child])
+    has_inputs(self, step, children[..gap], values)
+    has_inputs(self, step, children[gap + 1..], values)
+    prove @snapshot().is_folded_at(node, values)
+    prove surround(earlier, later, all, earlier.size()) and identical(all[gap], values[awaited])
+  }
+
+  operation
 }
 
 inline fn Memo.inputs(self, nodes: [Size]) -> Inputs<A.Cell> {
@@ -81,19 +154,74 @@ inline fn Memo.inputs(self, nodes: [Size]) -> Inputs<A.Cell> {
 
 // Does the jobs on all cores, and records what they make.
 internal fn Memo.run_round(edit self, jobs: [Job]) {
+  proved require every job in jobs { @wiring.has(job) }
+  claim (old self).snapshot().changes_only(jobs, @snapshot())
+  claim (old self).snapshot().has_done(jobs, @snapshot().slots)
+
   slots = parallel.filled_by(jobs.size, index => @work(jobs[index]))
-  for index, slot in take slots { @put(step_of(jobs[index]), slot) }
+  for index, slot in take slots {
+    invariant (old self).snapshot().changes_only(jobs, @snapshot())
+    invariant (old self).snapshot().has_done(jobs[..index], @snapshot().slots)
+
+    @put(step_of(jobs[index]), slot)
+  }
 }
 
 // Each outcome is for one of these jobs.
 internal fn Memo.record(edit self, jobs: [Job], take outcomes: List<Outcome<A>>) {
-  for outcome in take outcomes { @put(step_of(jobs[outcome.index]), take outcome.slot) }
+  spec before = (old self).snapshot()
+  spec given = old outcomes
+  proved require (every job in jobs { @wiring.has(job) })
+    and every outcome in outcomes { outcome.is_for(jobs) }
+  claim before.changes_only(jobs, @snapshot())
+  claim if before.has_made(jobs, given) { before.has_recorded(jobs, given, @snapshot().slots) }
+
+  for done, outcome in take outcomes {
+    invariant before.changes_only(jobs, @snapshot())
+    invariant if before.has_made(jobs, given) {
+      before.has_recorded(jobs, given[..done], @snapshot().slots)
+    }
+
+    @put(step_of(jobs[outcome.index]), take outcome.slot)
+  }
 }
 
 fn Memo.put(edit self, step: Size, take slot: Slot<A>) {
+  spec before = (old self).snapshot()
+  proved require step < @labels.size and slot.stage() == @wiring.steps[step].job.stage()
+  claim identical(@snapshot(), Snapshot { ..before, slots: before.slots.with_item_at(step, slot) })
+
   match take slot {
     :finished(value) => @cells[step].fill(value)
     :waiting(operation, _) => @operations[step] = operation
     :untouched => {}
+  }
+}
+
+internal spec fn Memo.made_by(self, step: Int) -> Slot<A> {
+  require 0 <= step < @labels.size
+
+  match @wiring.steps[step].job {
+    :finish(_) => if @cells[step].held() is some(value) { :finished(value) } else { :untouched }
+    :join(join) => if @operations[step] is some(operation) {
+      :waiting(operation, join.source)
+    } else {
+      :untouched
+    }
+  }
+}
+
+internal spec fn Memo.snapshot(self) -> Snapshot<A> {
+  slots = range_list(0, @labels.size).map(step => @made_by(step))
+  Snapshot { algebra: @algebra, wiring: @wiring, labels: @labels, slots }
+}
+
+// The cells have the values of the nodes that a step reads.
+proof fn has_inputs<A: Algebra>(memo: Memo<A>, step: Int, nodes: [Size], values: [A.Value]) {
+  require memo.snapshot().fits_inputs(step, values)
+  require every node in nodes { has_value_for(memo.wiring.steps, node, step) }
+  claim every node in nodes { identical(memo.cells[node].held(), some(values[node])) } by {
+    prove is_wired(memo.wiring.shape, memo.wiring.steps, node)
+    prove memo.snapshot().is_right(node, memo.snapshot().slots[node], values)
   }
 }
