@@ -3,13 +3,18 @@
 // An update changes the memo in place, so that its jobs read their inputs just as a run's do. It
 // first sets aside all that it will replace, and until it's over, the caller's reads look there.
 
-import ./algebra { Algebra }
+part proofs/live
+
+import ./algebra { Algebra, is_fold, is_lawful }
 import ./job { Job }
-import ./live_outcome { LiveOutcome, for_round }
+import ./live_outcome { LiveOutcome, as_of, for_round }
 import ./memo { Memo }
-import ./outcome { BadOutcomes, Outcome, Slot, check_outcomes }
+import ./outcome { BadOutcomes, Outcome, Slot, are_complete, check_outcomes, is_fault }
 import ./plan { Plan }
-import ./wiring { Wiring, step_of }
+import ./progress { job_count }
+import ./shape { Shape }
+import ./snapshot { Snapshot, ends_round, is_all_right, starts_rounds }
+import ./wiring { Wiring, is_wired, step_of }
 
 // A live tree borrows its plan, and owns its labels.
 pub type LiveTree<A: Algebra> {
@@ -23,6 +28,17 @@ pub type LiveTree<A: Algebra> {
   old_labels: Map<Size, A.Label> = Map(),
   old_slots: Map<Size, Slot<A>> = Map(),
 }
+  claim @memo.wiring.are_rounds(@rounds)
+  claim if @rounds.is_empty() { @old_labels.is_empty() and @old_slots.is_empty() }
+  claim every jobs in @rounds {
+    every job in jobs { @old_slots.has(step_of(job)) }
+  }
+  claim every pub method {
+    @id == old @id
+      and @round >= old @round
+      and identical(@algebra(), (old self).algebra())
+      and @shape() == (old self).shape()
+  }
 
 // Why an update couldn't start.
 pub type BadUpdate =
@@ -50,8 +66,12 @@ pub fn LiveTree.new(
   id: Int,
 ) -> LiveTree<A> {
   require labels.size == plan.shape.size()
+  claim result.id() == id and identical(result.algebra(), algebra) and result.shape() == plan.shape
+  claim identical(result.labels(), labels) and not result.is_updating() and result.is_sound()
 
-  LiveTree { id, memo: Memo.new(algebra, Wiring.new(plan), labels) }
+  live = LiveTree { id, memo: Memo.new(algebra, Wiring.new(plan), labels) }
+  proof shows_the_memo(live)
+  live
 }
 
 // The number of nodes.
@@ -59,6 +79,7 @@ pub fn LiveTree.size(self) -> Size { @memo.labels.size }
 
 pub fn LiveTree.label(self, node: Size) -> read A.Label {
   require node < @size()
+  claim identical(result, @labels()[node])
 
   @old_labels.get(node) else @memo.labels[node]
 }
@@ -67,7 +88,12 @@ pub fn LiveTree.label(self, node: Size) -> read A.Label {
 // binary digit of the number of nodes.
 pub fn LiveTree.value(self, node: Size) -> A.Value {
   require node < @size()
+  claim every values: List<A.Value> {
+    if @is_sound() and @folds_to(values) { identical(result, values[node]) }
+  }
 
+  proof has_the_values(self)
+  prove is_wired(@memo.wiring.shape, @memo.wiring.steps, node)
   match @memo.wiring.steps[node].job {
     :finish(_) => @kept_value(node)
     // allow(may-not-terminate): a source stays for a later round, so this is under 140 calls deep.
@@ -77,9 +103,19 @@ pub fn LiveTree.value(self, node: Size) -> A.Value {
 
 // Returns the values of all nodes, indexed by node. Each takes one of the algebra's calls at most.
 pub fn LiveTree.values(self) -> List<A.Value> {
+  claim every expected: List<A.Value> {
+    if @is_sound() and @folds_to(expected) { identical(result, expected) }
+  }
+
+  proof has_the_values(self)
   var values = List<A.Value>()
   values.reserve_exact(@size())
   for node, step in @memo.wiring.steps {
+    invariant values.size == node and every expected: List<A.Value> {
+      if @is_sound() and @folds_to(expected) { identical(values, expected[..node]) }
+    }
+
+    prove is_wired(@memo.wiring.shape, @memo.wiring.steps, node)
     values.push(match step.job {
       :finish(_) => @kept_value(node)
       :join(join) => @recover(node, join.source, values[join.source])
@@ -91,25 +127,119 @@ pub fn LiveTree.values(self) -> List<A.Value> {
 
 // Gives these nodes these labels, and does each round's jobs on all cores.
 pub fn LiveTree.update(edit self, take changes: List<(Size, A.Label)>) fails BadUpdate {
+  claim succeeds == (old self).can_start(old changes)
+  claim if fails BadUpdate(why) { (old self).is_fault(why, old changes) }
+  claim if fails {
+    identical(self, old self)
+  } else {
+    not @is_updating() and identical(@labels(), relabeled((old self).labels(), old changes))
+  }
+
+  claim if (old self).is_sound() { @is_sound() }
+
   @start_update(changes)
-  while @is_updating() { @run_round() }
+  spec started = self
+  while @is_updating() {
+    invariant @id == old @id
+      and @round >= old @round
+      and identical(@algebra(), (old self).algebra())
+      and @shape() == (old self).shape()
+    invariant identical(@next_labels(), started.next_labels())
+      and if started.is_sound() { @is_sound() }
+    decreases @rounds.size
+
+    @run_round()
+  }
+
+  proof shows_the_memo(self)
 }
 
 // Starts to give these nodes these labels. If a node is listed twice, the later label wins. Reads
 // give the old labels and values until the last round ends.
 pub fn LiveTree.start_update(edit self, take changes: List<(Size, A.Label)>) fails BadUpdate {
+  spec limit = 5 * (old self).size().bit_width()
+  claim succeeds == (old self).can_start(old changes)
+  claim if fails BadUpdate(why) { (old self).is_fault(why, old changes) }
+  claim if fails { identical(self, old self) }
+  claim identical(@labels(), (old self).labels()) and @round == old @round
+  claim if (old self).is_sound() { @is_sound() }
+  claim if succeeds {
+    identical(@next_labels(), relabeled(@labels(), old changes))
+      and @is_updating() == not (old changes).is_empty()
+  }
+
+  // The limit is for each node that's changed, however often it's listed.
+  claim every nodes: List<Size> {
+    if succeeds and (old changes).all(change => nodes.has(change.0)) {
+      job_count(@rounds_left()) <= min(limit * nodes.size, @size())
+    }
+  }
+
   if @is_updating() { fail :under_way }
   if changes.first_where(change => change.0 >= @size()) is some(bad) { fail :unknown(bad.0) }
 
-  for (node, label) in take changes {
-    old_label = @memo.relabel(node, label)
-    if not @old_labels.has(node) { _ = @old_labels.put(node, old_label) }
+  proof shows_the_memo(self)
+  spec given = changes
+  @old_labels = relabel(edit @memo, changes)
+  changed = @old_labels.keys()
+  @rounds = @memo.wiring.rounds_for(changed)
+  @old_slots = slots_of(@memo, @rounds)
+
+  proof starts_rounds((old @memo).snapshot(), @memo.snapshot(), @rounds)
+  prove identical(@shown(), (old @memo).snapshot())
+  prove every nodes: List<Size> {
+    if given.all(change => nodes.has(change.0)) { changed.size <= nodes.size }
+  } by {
+    pigeonhole(changed, node => node, nodes)
+  }
+}
+
+// Returns the labels that these nodes had.
+fn relabel<A: Algebra>(
+  edit memo: Memo<A>,
+  take changes: List<(Size, A.Label)>,
+) -> Map<Size, A.Label> {
+  spec before = (old memo).snapshot()
+  claim identical(memo.snapshot(), Snapshot {
+    ..before,
+    labels: relabeled(before.labels, old changes),
+  })
+
+  claim has_old_labels(result, before.labels, memo.labels, old changes)
+
+  var old_labels = Map<Size, A.Label>()
+  for done, (node, label) in take changes {
+    invariant identical(memo.snapshot(), Snapshot {
+      ..before,
+      labels: relabeled(before.labels, (old changes)[..done]),
+    })
+
+    invariant has_old_labels(old_labels, before.labels, memo.labels, (old changes)[..done])
+
+    old_label = memo.relabel(node, label)
+    if not old_labels.has(node) { _ = old_labels.put(node, old_label) }
   }
 
-  @rounds = @memo.wiring.rounds_for(@old_labels.keys())
-  for jobs in @rounds {
-    for job in jobs { @old_slots.put(step_of(job), @memo.slot(step_of(job))) }
+  old_labels
+}
+
+// Copies what these rounds' steps last made.
+fn slots_of<A: Algebra>(memo: Memo<A>, rounds: [List<Job>]) -> Map<Size, Slot<A>> {
+  claim has_old_slots(result, memo, rounds) and if rounds.is_empty() { result.is_empty() }
+
+  var slots = Map<Size, Slot<A>>()
+  for round, jobs in rounds {
+    invariant has_old_slots(slots, memo, rounds[..round])
+
+    for done, job in jobs {
+      invariant has_old_slots(slots, memo, rounds[..round])
+        and every earlier in jobs[..done] { slots.has(step_of(earlier)) }
+
+      slots.put(step_of(job), memo.slot(step_of(job)))
+    }
   }
+
+  slots
 }
 
 pub fn LiveTree.is_updating(self) -> Bool { not @rounds.is_empty() }
@@ -123,6 +253,7 @@ pub fn LiveTree.jobs(self) -> [Job] {
 // the live tree, so call it in any order, and from any number of threads.
 pub fn LiveTree.work(self, index: Size) -> LiveOutcome<A> {
   require index < @jobs().size
+  claim @has_made(result) and result.outcome.index == index
 
   job = @jobs()[index]
   outcome = Outcome { run_id: @id, index, node: job.node(), slot: @memo.work(job) }
@@ -133,22 +264,53 @@ pub fn LiveTree.work(self, index: Size) -> LiveOutcome<A> {
 // An outcome of an earlier update is from another round, even if no update is under way now.
 pub fn LiveTree.end_round(edit self, take outcomes: List<LiveOutcome<A>>) fails BadOutcomes {
   require @is_updating() or not outcomes.is_empty()
+  spec judged = as_of(old outcomes, old @round)
+  claim succeeds == are_complete(judged, @id, (old self).jobs())
+  claim if fails BadOutcomes(why) { is_fault(why, judged, @id, (old self).jobs()) }
+  claim if fails { identical(self, old self) } else { @is_a_round_past(old self) }
+  claim if (old self).is_sound() and (old outcomes).all(outcome => (old self).has_made(outcome)) {
+    @is_sound()
+  }
 
   plain = for_round(outcomes, @round)
   check_outcomes(plain, @id, @jobs())
+  prove @is_updating() by {
+    if not @is_updating() { prove not judged[0].is_for(@jobs()) }
+  }
+
   @memo.record(@rounds[0], plain)
-  @next_round()
+  prove if (old outcomes).all(outcome => (old self).has_made(outcome)) {
+    (old @memo).snapshot().has_done(@rounds[0], @memo.snapshot().slots)
+  } by {
+    prove (old @memo).snapshot().has_made(@rounds[0], judged)
+    prove every index in 0..@rounds[0].size { judged.any(outcome => outcome.index == index) }
+  }
+
+  @next_round(proof_only(old self))
 }
 
 // Does the current round's jobs on all cores, and ends the round.
 pub fn LiveTree.run_round(edit self) {
   require @is_updating()
+  claim @is_a_round_past(old self)
+  claim if (old self).is_sound() { @is_sound() }
 
   @memo.run_round(@rounds[0])
-  @next_round()
+  @next_round(proof_only(old self))
 }
 
-fn LiveTree.next_round(edit self) {
+// `before` is the live tree before the round's outcomes were recorded.
+fn LiveTree.next_round(edit self, before: ProofOnly<LiveTree<A>>) {
+  spec was = before.memo.snapshot()
+  proved require @is_updating() and identical(self, LiveTree { ..before, memo: @memo })
+  proved require was.changes_only(@rounds[0], @memo.snapshot())
+  claim @is_a_round_past(before) and @id == old @id and identical(@memo, old @memo)
+  claim if before.is_sound() and was.has_done(before.rounds[0], @memo.snapshot().slots) {
+    @is_sound()
+  }
+
+  proof ends_round(was, @memo.snapshot(), @rounds)
+  prove identical(@shown(), before.shown())
   @round += 1
   _ = @rounds.remove(0)
   if @rounds.is_empty() {
@@ -156,21 +318,45 @@ fn LiveTree.next_round(edit self) {
     @old_labels = Map()
     @old_slots = Map()
   }
+
+  proof shows_the_memo(self)
 }
 
 // The value of a node that a join skipped. It isn't kept, since one label can change all of those.
 fn LiveTree.recover(self, node: Size, source: Size, source_value: A.Value) -> A.Value {
+  proved require node < @size()
+    and @memo.wiring.steps[node].job is :join(join)
+    and join.source == source
+  claim every values: List<A.Value> {
+    if @has_kept(values) and identical(source_value, values[source]) {
+      identical(result, values[node])
+    }
+  }
+
+  prove is_wired(@memo.wiring.shape, @memo.wiring.steps, node)
   if @memo.wiring.steps[node].last_join is some(last) {
     return @memo.algebra.apply_packed(@kept_operation(last), source_value)
   }
 
   children = @memo.wiring.shape.children(node)
     .map(child => if child == source { copy source_value } else { copy @kept_value(child) })
+  prove every values: List<A.Value> {
+    if @has_kept(values) and identical(source_value, values[source]) {
+      identical(children, @shape().children(node).map(child => values[child]))
+    }
+  }
+
   @memo.algebra.evaluate(@label(node), children)
 }
 
 // These two are what a step had made before any update that's under way.
 inline fn LiveTree.kept_value(self, step: Size) -> read A.Value {
+  claim every values: List<A.Value> {
+    if @has_kept(values) and step < @size() and @memo.wiring.steps[step].job is :finish(_) {
+      identical(result, values[step])
+    }
+  }
+
   if @old_slots.get(step) is some(:finished(value)) { value } else { @memo.value(step) }
 }
 
@@ -180,4 +366,74 @@ inline fn LiveTree.kept_operation(self, step: Size) -> read A.Packed {
   } else {
     @memo.operation(step)
   }
+}
+
+pub spec fn LiveTree.id(self) -> Int { @id }
+
+pub spec fn LiveTree.algebra(self) -> A { @memo.algebra }
+
+pub spec fn LiveTree.shape(self) -> Shape { @memo.wiring.shape }
+
+// The labels that `label` gives now.
+pub spec fn LiveTree.labels(self) -> List<A.Label> {
+  range_list(0, @size()).map(node => @old_labels.get(node) else @memo.labels[node])
+}
+
+// The labels that it will give once any update is over.
+pub spec fn LiveTree.next_labels(self) -> List<A.Label> { @memo.labels }
+
+pub spec fn LiveTree.rounds_left(self) -> List<List<Job>> {
+  claim result.size <= 5 * @size().bit_width() and every jobs in result { not jobs.is_empty() }
+
+  @rounds
+}
+
+// The algebra is lawful, and these are the ordinary fold's values for the labels that `label`
+// gives.
+pub spec fn LiveTree.folds_to(self, values: [A.Value]) -> Bool {
+  is_lawful(@algebra()) and is_fold(@algebra(), @shape(), @labels(), values)
+}
+
+// All that reads look at is up to date, and so is all that an update won't redo. A live tree only
+// stops being sound if it takes an outcome that another one with the same id has made.
+pub spec fn LiveTree.is_sound(self) -> Bool {
+  @shown().is_settled([]) and @memo.snapshot().is_settled(@rounds)
+}
+
+// Whether `work` could have returned this outcome in the current round.
+pub spec fn LiveTree.has_made(self, given: LiveOutcome<A>) -> Bool {
+  given.round == @round
+    and given.outcome.is_good(@id, @jobs())
+    and @memo.snapshot().leads_to(step_of(@jobs()[given.outcome.index]), given.outcome.slot)
+}
+
+// The labels all change when the last round ends, and not before.
+pub spec fn LiveTree.is_a_round_past(self, before: LiveTree<A>) -> Bool {
+  before.is_updating()
+    and @round == before.round + 1
+    and @rounds_left() == before.rounds_left()[1..]
+    and identical(@next_labels(), before.next_labels())
+    and identical(@labels(), if @is_updating() { before.labels() } else { before.next_labels() })
+}
+
+pub spec fn LiveTree.can_start(self, changes: [(Size, A.Label)]) -> Bool {
+  not @is_updating() and every change in changes { change.0 < @size() }
+}
+
+pub spec fn LiveTree.is_fault(self, why: BadUpdate, changes: [(Size, A.Label)]) -> Bool {
+  match why {
+    :under_way => @is_updating()
+    :unknown(node) => not @is_updating()
+      and changes.find_where(change => change.0 >= @size()) is some(at)
+      and changes[at].0 == node
+  }
+}
+
+// The labels after each of these changes in turn.
+pub spec fn relabeled<Label: Owned>(labels: [Label], changes: [(Size, Label)]) -> List<Label> {
+  claim result.size == labels.size
+
+  (node, label) = changes.last() else return labels
+  earlier = relabeled(labels, changes[..changes.size - 1])
+  if node < labels.size { earlier.with_item_at(node, label) } else { earlier }
 }

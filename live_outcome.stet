@@ -15,13 +15,25 @@ internal fn for_round<A: Algebra>(
   take outcomes: List<LiveOutcome<A>>,
   round: Int,
 ) -> List<Outcome<A>> {
+  claim identical(result, as_of(old outcomes, round))
+
   var plain = List<Outcome<A>>()
   plain.reserve_exact(outcomes.size)
-  for given in take outcomes {
+  for done, given in take outcomes {
+    invariant identical(plain, as_of((old outcomes)[..done], round))
+
     var outcome = take given.outcome
     if given.round != round { outcome.slot = :untouched }
     plain.push(outcome)
   }
 
   plain
+}
+
+internal spec fn as_of<A: Algebra>(outcomes: [LiveOutcome<A>], round: Int) -> List<Outcome<A>> {
+  outcomes.map(given => if given.round == round {
+    given.outcome
+  } else {
+    Outcome { ..given.outcome, slot: :untouched }
+  })
 }

@@ -1,0 +1,52 @@
+// Why a live tree's reads aren't affected by an update that's under way.
+
+part of live
+
+// The memo as it was before any update that's under way.
+spec fn LiveTree.shown(self) -> Snapshot<A> {
+  slots = range_list(0, @size()).map(step => @old_slots.get(step) else @memo.made_by(step))
+  Snapshot { ..@memo.snapshot(), labels: @labels(), slots }
+}
+
+// These are the fold's values, and all that reads look at agrees with them.
+spec fn LiveTree.has_kept(self, values: [A.Value]) -> Bool {
+  @folds_to(values) and every step, slot in @shown().slots { @shown().is_right(step, slot, values) }
+}
+
+// The map has just the nodes in `changes`, and takes `after` back to `before`.
+spec fn has_old_labels<Label: Owned>(
+  old_labels: Map<Size, Label>,
+  before: [Label],
+  after: [Label],
+  changes: [(Size, Label)],
+) -> Bool {
+  after.size == before.size
+    and (every change in changes { old_labels.has(change.0) })
+    and (every node, _ in old_labels { changes.any(change => change.0 == node) })
+    and every node, label in before { identical(old_labels.get(node) else after[node], label) }
+}
+
+spec fn has_old_slots<A: Algebra>(
+  slots: Map<Size, Slot<A>>,
+  memo: Memo<A>,
+  rounds: [List<Job>],
+) -> Bool {
+  (every step, slot in slots {
+    step < memo.labels.size and identical(slot, memo.made_by(step))
+  })
+    and every jobs in rounds {
+      every job in jobs { slots.has(step_of(job)) }
+    }
+}
+
+proof fn shows_the_memo<A: Algebra>(live: LiveTree<A>) {
+  claim if not live.is_updating() { identical(live.shown(), live.memo.snapshot()) }
+}
+
+proof fn has_the_values<A: Algebra>(live: LiveTree<A>) {
+  claim every values: List<A.Value> {
+    if live.is_sound() and live.folds_to(values) { live.has_kept(values) }
+  } by {
+    is_all_right(live.shown(), values, 5 * live.size().bit_width())
+  }
+}
