@@ -33,12 +33,7 @@ pub type LiveTree<A: Algebra> {
   claim every jobs in @rounds {
     every job in jobs { @old_slots.has(step_of(job)) }
   }
-  claim every pub method {
-    @id == old @id
-      and @round >= old @round
-      and identical(@algebra(), (old self).algebra())
-      and @shape() == (old self).shape()
-  }
+  claim every pub method { @comes_from(old self) }
 
 // Why an update couldn't start.
 pub type BadUpdate =
@@ -140,10 +135,7 @@ pub fn LiveTree.update(edit self, take changes: List<(Size, A.Label)>) fails Bad
   @start_update(changes)
   spec started = self
   while @is_updating() {
-    invariant @id == old @id
-      and @round >= old @round
-      and identical(@algebra(), (old self).algebra())
-      and @shape() == (old self).shape()
+    invariant @comes_from(old self)
     invariant identical(@next_labels(), started.next_labels())
       and if started.is_sound() { @is_sound() }
     decreases @rounds.size
@@ -405,6 +397,14 @@ pub spec fn LiveTree.has_made(self, given: LiveOutcome<A>) -> Bool {
   given.round == @round
     and given.outcome.is_good(@id, @jobs())
     and @memo.snapshot().leads_to(step_of(@jobs()[given.outcome.index]), given.outcome.slot)
+}
+
+// It has the same id, algebra and shape, and hasn't gone back to an earlier round.
+pub spec fn LiveTree.comes_from(self, before: LiveTree<A>) -> Bool {
+  @id == before.id
+    and identical(@algebra(), before.algebra())
+    and @shape() == before.shape()
+    and @round >= before.round
 }
 
 // The labels all change when the last round ends, and not before.

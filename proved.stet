@@ -1,12 +1,13 @@
-// The package's promises about whole runs, stated of the calls that a user makes.
+// The package's promises about whole runs and updates, stated of the calls that a user makes.
 
 import big { Integer }
 import parallel
 import ./algebra { is_fold, is_lawful }
 import ./arithmetic { Arithmetic }
 import ./max_plus { MaxPlus, Score }
+import ./progress { job_count }
 import ./run { has_one_round }
-import ./treefold { Algebra, Outcome, Run, Tree, fold }
+import ./treefold { Algebra, LiveOutcome, LiveTree, Outcome, Plan, Run, Tree, fold }
 
 // The supplied operations need no condition about laws.
 pub fn fold_arithmetic(tree: Tree<arithmetic.Operation>) -> List<Integer> {
@@ -115,4 +116,108 @@ pub fn hand_to_another_run<A: Algebra>(
 
   others.insert(place, maker.work(index))
   run.end_round(others)
+}
+
+// What a caller may ask of a live tree next. Any of these may be refused.
+pub type Request<Label: Owned> =
+  | update(List<(Size, Label)>)
+  | start(List<(Size, Label)>)
+  | run_round
+  // Does the jobs at these indexes, and hands back their outcomes.
+  | by_hand(List<Size>)
+
+fn make_requests<A: Algebra>(edit live: LiveTree<A>, take requests: List<Request<A.Label>>) {
+  claim live.comes_from(old live) and if (old live).is_sound() { live.is_sound() }
+
+  for request in take requests {
+    invariant live.comes_from(old live) and if (old live).is_sound() { live.is_sound() }
+
+    match take request {
+      :update(changes) => live.update(changes) catch _ {}
+      :start(changes) => live.start_update(changes) catch _ {}
+      :run_round => live.run_round()
+      // allow(slow-guard): this function is only here to be proved.
+      :by_hand(order) => update_in_any_order(edit live, order) catch _ {}
+    }
+  }
+}
+
+// Makes a live tree with a caller's four functions, and reads it after any requests at all. The
+// result has the live tree, each of its values, and then all of the values at once.
+pub fn read_after_requests<A: Algebra>(
+  take algebra: FourFunctions<A>,
+  plan: Plan,
+  take labels: List<A.Label>,
+  take requests: List<Request<A.Label>>,
+) -> (LiveTree<FourFunctions<A>>, List<A.Value>, List<A.Value>) {
+  claim every values: List<A.Value> {
+    if is_lawful(old algebra) and is_fold(old algebra, plan.shape, result.0.labels(), values) {
+      identical(result.1, values) and identical(result.2, values)
+    }
+  }
+
+  var live = LiveTree.new(algebra, plan, labels, id: 1)
+  make_requests(edit live, requests)
+  (one_by_one, all) = (parallel.filled_by(live.size(), node => live.value(node)), live.values())
+  (live, one_by_one, all)
+}
+
+// A caller does the jobs of an update's round in an order of their own, which may repeat some. If
+// that leaves no job out, the round is accepted.
+pub fn update_in_any_order<A: Algebra>(edit live: LiveTree<A>, order: [Size])
+    fails treefold.BadOutcomes {
+  require live.is_updating(), order.all(index => index < live.jobs().size)
+  claim succeeds == every index in 0..(old live).jobs().size { order.has(index) }
+  claim live.comes_from(old live) and if (old live).is_sound() { live.is_sound() }
+
+  outcomes = parallel.map(order, index => live.work(index))
+  prove every at, given in outcomes { given.outcome.index == order[at] and live.has_made(given) }
+  live.end_round(outcomes)
+}
+
+// However deep the tree is, one new label is never refused, and takes few jobs.
+pub fn start_one_change<A: Algebra>(edit live: LiveTree<A>, node: Size, take label: A.Label)
+    fails treefold.BadUpdate {
+  require not live.is_updating(), node < live.size()
+  claim succeeds and job_count(live.rounds_left()) <= 5 * live.size().bit_width()
+
+  nodes: List<Size> = [node]
+  changes: List<(Size, A.Label)> = [(node, label)]
+  prove changes.all(change => nodes.has(change.0))
+  live.start_update(changes)
+  prove live.size() == (old live).size()
+}
+
+// A worker is late. Its job's round ends without it, and after any further requests, its outcome
+// comes back at any place among others. Nothing gets into the live tree.
+pub fn hand_back_after_requests<A: Algebra>(
+  edit live: LiveTree<A>,
+  index: Size,
+  take requests: List<Request<A.Label>>,
+  take others: List<LiveOutcome<A>>,
+  place: Size,
+) fails treefold.BadOutcomes {
+  require index < live.jobs().size, place <= others.size
+  claim fails
+
+  late = live.work(index)
+  live.run_round()
+  make_requests(edit live, requests)
+  others.insert(place, late)
+  live.end_round(others)
+}
+
+// The same as `hand_to_another_run`, for two live trees.
+pub fn hand_to_another_live_tree<A: Algebra>(
+  maker: LiveTree<A>,
+  index: Size,
+  edit live: LiveTree<A>,
+  take others: List<LiveOutcome<A>>,
+  place: Size,
+) fails treefold.BadOutcomes {
+  require index < maker.jobs().size, place <= others.size
+  claim if maker.id() != (old live).id() { fails and identical(live, old live) }
+
+  others.insert(place, maker.work(index))
+  live.end_round(others)
 }

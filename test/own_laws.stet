@@ -1,7 +1,7 @@
 // Proves a caller's own operations lawful, and then takes the package's claims about values as far
 // as the caller's own functions. It has only the names that an importer can use.
 
-import treefold { Algebra, Plan, Run, Tree }
+import treefold { Algebra, LiveTree, Plan, Run, Tree }
 import treefold/algebra { is_fold, is_lawful }
 
 // A part has to be rebuilt if it has changed, or if any part below it has to be.
@@ -54,6 +54,28 @@ fn job_by_job(tree: Tree<Bool>) -> List<Bool> {
   run.into_values()
 }
 
+// Starts with no change anywhere, and then gives each node its label.
+fn kept_live(tree: Tree<Bool>) -> (List<Bool>, List<Bool>) {
+  claim every values: List<Bool> {
+    if succeeds and is_fold(Rebuild {}, tree.shape, result.0, values) { result.1 == values }
+  }
+
+  proof obeys_the_laws()
+  plan = Plan.new(tree.shape)
+  var live = LiveTree.new(Rebuild {}, plan, List.filled(tree.labels.size, false), id: 1)
+  live.start_update(List.filled_by(live.size(), node => (Size(node), tree.labels[node])))
+  while live.is_updating() {
+    invariant live.is_sound() and live.shape() == tree.shape
+
+    outcomes = List.filled_by(live.jobs().size, index => live.work(index))
+    live.end_round(outcomes)
+  }
+
+  labels = List.filled_by(live.size(), node => copy live.label(node))
+  prove labels == live.labels()
+  (labels, live.values())
+}
+
 fn from_table(changes: [Bool], parents: [Size?]) -> (Tree<Bool>, List<Size>) {
   claim if succeeds {
     every row, node in result.1 { result.0.labels[node] == changes[row] }
@@ -64,7 +86,7 @@ fn from_table(changes: [Bool], parents: [Size?]) -> (Tree<Bool>, List<Size>) {
 
 fn main() -> u8 {
   (tree, nodes) = from_table([false, false, false, true], [none, 0, 0, 2])
-  for values in [in_one_call(tree), job_by_job(tree)] {
+  for values in [in_one_call(tree), job_by_job(tree), kept_live(tree).1] {
     if nodes.map(node => values[node]) != [true, false, true, true] { return 1 }
   }
 
