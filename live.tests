@@ -318,29 +318,38 @@ test "any series of calls agrees with a plain list of labels" (
   }
 }
 
-// Once it's switched on, each value and operation says how many calls have gone into it since then.
-data Counting { is_on: Bool }
+// Each value and operation says how many calls have gone into it while calls were counted.
+data Counting { calls: Calls }
+type Calls = free | counted | forbidden
+
+fn Counting.call(self) -> Int {
+  match @calls {
+    :free => 0
+    :counted => 1
+    :forbidden => panic("an operation was called")
+  }
+}
 
 Counting is Algebra {
   Label = Int
   Value = Int
   Waiting = Int
 
-  fn evaluate(self, _: Int, children: [Int]) -> Int { Int(@is_on) + children.sum() }
+  fn evaluate(self, _: Int, children: [Int]) -> Int { @call() + children.sum() }
 
   fn partial(self, _: Int, before: [Int], after: [Int]) -> Int {
-    Int(@is_on) + before.sum() + after.sum()
+    @call() + before.sum() + after.sum()
   }
 
-  fn compose(self, outer: Int, inner: Int) -> Int { Int(@is_on) + outer + inner }
+  fn compose(self, outer: Int, inner: Int) -> Int { @call() + outer + inner }
 
-  fn apply(self, waiting: Int, value: Int) -> Int { Int(@is_on) + waiting + value }
+  fn apply(self, waiting: Int, value: Int) -> Int { @call() + waiting + value }
 }
 
 fn check_calls(shape: Shape) {
   plan = Plan.new(shape)
-  var live = LiveTree.new(Counting { is_on: false }, plan, numbers(shape), id: 1)
-  live.memo.algebra.is_on = true
+  var live = LiveTree.new(Counting { calls: :free }, plan, numbers(shape), id: 1)
+  live.memo.algebra.calls = :counted
   for node, step in live.memo.wiring.steps {
     limit = if shape.parent(node) is none { 0 } else { 5 * shape.size().bit_width() }
     expect live.value(node) <= limit
@@ -357,3 +366,11 @@ test "reads and jobs keep to their limits on calls, in every forest of up to eig
 }
 
 test "so they do in a large tree" { check_calls(samples.large(each(Family.all), 5000)) }
+
+test "starting an update calls no operation, and nor does reading a root" {
+  plan = Plan.new(samples.large(each(Family.all), 300))
+  var live = LiveTree.new(Counting { calls: :free }, plan, numbers(plan.shape), id: 1)
+  live.memo.algebra.calls = :forbidden
+  live.start_update(List.filled_by(live.size() / 3, at => (Size(3 * at), 7)))
+  expect live.is_updating() and live.value(live.size() - 1) == 0
+}

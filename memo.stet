@@ -9,6 +9,7 @@ import ./snapshot { Snapshot, ends_round }
 import ./wiring { Wiring, has_value_for, is_fed, is_wired, step_of }
 
 internal type Memo<A: Algebra> {
+  // Only tests change this, to count its calls.
   internal algebra: A,
   internal readonly wiring: Wiring,
   internal readonly labels: List<A.Label>,
