@@ -110,7 +110,6 @@ pub fn LiveTree.values(self) -> List<A.Value> {
       if @is_sound() and @folds_to(expected) { identical(values, expected[..node]) }
     }
 
-    prove is_wired(@memo.wiring.shape, @memo.wiring.steps, node)
     values.push(match step.job {
       :finish(_) => @kept_value(node)
       :join(join) => @recover(node, join.source, values[join.source])
@@ -133,11 +132,7 @@ pub fn LiveTree.update(edit self, take changes: List<(Size, A.Label)>) fails Bad
   claim if (old self).is_sound() { @is_sound() }
 
   @start_update(changes)
-  spec started = self
   while @is_updating() {
-    invariant @comes_from(old self)
-    invariant identical(@next_labels(), started.next_labels())
-      and if started.is_sound() { @is_sound() }
     decreases @rounds.size
 
     @run_round()
@@ -201,11 +196,6 @@ fn relabel<A: Algebra>(
 
   var old_labels = Map<Size, A.Label>()
   for done, (node, label) in take changes {
-    invariant identical(memo.snapshot(), Snapshot {
-      ..before,
-      labels: relabeled(before.labels, (old changes)[..done]),
-    })
-
     invariant has_old_labels(old_labels, before.labels, memo.labels, (old changes)[..done])
 
     old_label = memo.relabel(node, label)
@@ -221,8 +211,6 @@ fn slots_of<A: Algebra>(memo: Memo<A>, rounds: [List<Job>]) -> Map<Size, Slot<A>
 
   var slots = Map<Size, Slot<A>>()
   for round, jobs in rounds {
-    invariant has_old_slots(slots, memo, rounds[..round])
-
     for done, job in jobs {
       invariant has_old_slots(slots, memo, rounds[..round])
         and every earlier in jobs[..done] { slots.has(step_of(earlier)) }

@@ -30,10 +30,7 @@ internal fn Memo.new(take algebra: A, take wiring: Wiring, take labels: List<A.L
   (size, rounds) = (labels.size, wiring.all_rounds())
   operations = List<A.Packed?>.filled(size, none)
   var memo = Memo { algebra, wiring, labels, cells: A.Cell.blanks(size), operations }
-  spec start = memo.snapshot()
-  proof unfold start.is_settled(rounds)
   for done, jobs in rounds {
-    invariant identical(memo.snapshot(), Snapshot { ..start, slots: memo.snapshot().slots })
     invariant memo.wiring.are_rounds(rounds[done..]) and memo.snapshot().is_settled(rounds[done..])
 
     spec before = memo.snapshot()
@@ -73,6 +70,7 @@ internal fn Memo.work(self, job: Job) -> Slot<A> {
   proved require @wiring.has(job)
   claim result.stage() == job.stage() and @snapshot().leads_to(step_of(job), result)
 
+  // The job reads only what has this step as its reader.
   prove is_wired(@wiring.shape, @wiring.steps, step_of(job))
   slot: Slot<A> = match job {
     :finish(node) => :finished(@final_value(node))
@@ -84,6 +82,7 @@ internal fn Memo.work(self, job: Job) -> Slot<A> {
     }
   }
 
+  // Importers prove this again, and without the hint that takes a long search.
   proof unfold @snapshot().leads_to(step_of(job), slot)
   slot
 }
@@ -161,7 +160,6 @@ internal fn Memo.run_round(edit self, jobs: [Job]) {
 
   slots = parallel.filled_by(jobs.size, index => @work(jobs[index]))
   for index, slot in take slots {
-    invariant (old self).snapshot().changes_only(jobs, @snapshot())
     invariant (old self).snapshot().has_done(jobs[..index], @snapshot().slots)
 
     @put(step_of(jobs[index]), slot)
@@ -223,6 +221,5 @@ proof fn has_inputs<A: Algebra>(memo: Memo<A>, step: Int, nodes: [Size], values:
   require every node in nodes { has_value_for(memo.wiring.steps, node, step) }
   claim every node in nodes { identical(memo.cells[node].held(), some(values[node])) } by {
     prove is_wired(memo.wiring.shape, memo.wiring.steps, node)
-    prove memo.snapshot().is_right(node, memo.snapshot().slots[node], values)
   }
 }

@@ -130,8 +130,6 @@ fn make_requests<A: Algebra>(edit live: LiveTree<A>, take requests: List<Request
   claim live.comes_from(old live) and if (old live).is_sound() { live.is_sound() }
 
   for request in take requests {
-    invariant live.comes_from(old live) and if (old live).is_sound() { live.is_sound() }
-
     match take request {
       :update(changes) => live.update(changes) catch _ {}
       :start(changes) => live.start_update(changes) catch _ {}
@@ -185,7 +183,6 @@ pub fn start_one_change<A: Algebra>(edit live: LiveTree<A>, node: Size, take lab
   changes: List<(Size, A.Label)> = [(node, label)]
   prove changes.all(change => nodes.has(change.0))
   live.start_update(changes)
-  prove live.size() == (old live).size()
 }
 
 // A worker is late. Its job's round ends without it, and after any further requests, its outcome

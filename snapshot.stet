@@ -133,6 +133,8 @@ proof fn stays_up_to_date<A: Algebra>(
 
   unfold before.leads_to(step, slot)
   unfold after.leads_to(step, slot)
+
+  // Any values that fit the step's inputs now did so before.
   prove every values: List<A.Value> {
     if after.fits_inputs(step, values) { before.fits_inputs(step, values) }
   }
@@ -154,8 +156,6 @@ internal proof fn starts_rounds<A: Algebra>(
 
   claim if before.is_settled([]) { after.is_settled(rounds) }
 
-  unfold before.is_settled([])
-  unfold after.is_settled(rounds)
   prove every step in 0..after.size() {
     if before.is_settled([]) and not after.wiring.is_due(rounds, step) {
       after.leads_to(step, after.slots[step])
@@ -180,7 +180,6 @@ internal proof fn ends_round<A: Algebra>(
   }
 
   unfold before.is_settled(rounds)
-  unfold after.is_settled(rounds[1..])
   prove every step in 0..after.size() {
     if before.is_settled(rounds)
         and before.has_done(rounds[0], after.slots)
@@ -200,7 +199,6 @@ internal proof fn is_all_right<A: Algebra>(snapshot: Snapshot<A>, values: [A.Val
     if own.round < rounds { snapshot.is_right(step, snapshot.slots[step], values) }
   }
 
-  unfold snapshot.is_settled([])
   if rounds == 0 { return }
 
   is_all_right(snapshot, values, rounds - 1)
@@ -208,6 +206,5 @@ internal proof fn is_all_right<A: Algebra>(snapshot: Snapshot<A>, values: [A.Val
     if own.round < rounds { snapshot.is_right(step, snapshot.slots[step], values) }
   } by {
     unfold snapshot.leads_to(step, snapshot.slots[step])
-    prove snapshot.fits_inputs(step, values)
   }
 }

@@ -9,7 +9,7 @@ part proofs/wiring
 import ./job { Job, Stage }
 import ./plan { Plan }
 import ./progress { Progress, job_count, one_more_round, splits_rounds }
-import ./shape { Shape, parent_has_child }
+import ./shape { Shape }
 
 internal data Step {
   job: Job,

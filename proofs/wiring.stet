@@ -185,10 +185,6 @@ proof fn starts_whole(shape: Shape, steps: [Step], end: Size) {
   }
 
   claim is_partway(shape, steps, end) and keeps_pace(steps, end, 0, Progress.start(shape), [])
-
-  prove every node in 0..steps.size { (shape.parent(node) else steps.size) > node } by {
-    parent_has_child(shape, node)
-  }
 }
 
 proof fn job_is_ready(
@@ -245,9 +241,6 @@ proof fn takes_a_job(
     job_is_ready(before, end, round, progress, jobs, index)
     adds_a_step(progress.shape, before, after, end, round, jobs[index])
   }
-
-  unfold keeps_pace(before, end, round, progress, jobs[..index])
-  unfold keeps_pace(after, end, round, progress, jobs[..index + 1])
 }
 
 proof fn ends_a_round(steps: [Step], end: Int, round: Int, progress: Progress, jobs: [Job]) {
