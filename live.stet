@@ -70,7 +70,11 @@ pub fn LiveTree.new(
 }
 
 // The number of nodes.
-pub fn LiveTree.size(self) -> Size { @memo.labels.size }
+pub fn LiveTree.size(self) -> Size {
+  claim result == @shape().size()
+
+  @memo.labels.size
+}
 
 pub fn LiveTree.label(self, node: Size) -> read A.Label {
   require node < @size()
@@ -222,10 +226,16 @@ fn slots_of<A: Algebra>(memo: Memo<A>, rounds: [List<Job>]) -> Map<Size, Slot<A>
   slots
 }
 
-pub fn LiveTree.is_updating(self) -> Bool { not @rounds.is_empty() }
+pub fn LiveTree.is_updating(self) -> Bool {
+  claim result == not @rounds_left().is_empty()
+
+  not @rounds.is_empty()
+}
 
 // The jobs of the current round. There are none unless an update is under way.
 pub fn LiveTree.jobs(self) -> [Job] {
+  claim if @is_updating() { result == @rounds_left()[0] } else { result.is_empty() }
+
   if @is_updating() { @rounds[0][..] } else { [] }
 }
 

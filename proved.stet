@@ -177,7 +177,8 @@ pub fn update_in_any_order<A: Algebra>(edit live: LiveTree<A>, order: [Size])
 pub fn start_one_change<A: Algebra>(edit live: LiveTree<A>, node: Size, take label: A.Label)
     fails treefold.BadUpdate {
   require not live.is_updating(), node < live.size()
-  claim succeeds and job_count(live.rounds_left()) <= 5 * live.size().bit_width()
+  claim succeeds and live.is_updating()
+  claim job_count(live.rounds_left()) <= 5 * live.size().bit_width()
 
   nodes: List<Size> = [node]
   changes: List<(Size, A.Label)> = [(node, label)]
