@@ -82,8 +82,8 @@ while live.is_updating() {
 - An update fails, and changes nothing, with `:under_way` if another isn't over, or else with
   `:unknown(node)` for the first node in the list that doesn't exist.
 - `end_round` and the id work as a run's do, but the outcomes have a type of their own,
-  `LiveOutcome`. One from an earlier update is `:from_another_round`, even if no update is under way.
-  A copy of a live tree has the same id, so don't mix its outcomes with the original's.
+  `LiveOutcome`. One from an earlier update is `:from_another_round`, even if no update is under
+  way. A copy of a live tree has the same id, so don't mix its outcomes with the original's.
 
 ## Operations
 | Module | Labels | Values |
@@ -129,6 +129,25 @@ a plain loop. On four cores, a thin tree of ten million nodes took 0.11 s to pla
 in 45 rounds and 1.1 GB, where the plain loop took 0.08 s. test/large_tree.stet measures that, and
 bench/ times other shapes and sizes.
 
+### A live tree
+- **Making one** takes time in proportion to the tree. Its jobs are shared out as your own are in a
+  run, but one core links them up first. With `max_plus`, a million nodes took 0.1 s, or about as
+  long as a dozen runs.
+- **An update** has at most 5 rounds for each binary digit of the node count. It has at most that
+  many jobs for each node that it changes, and at most n in all. Starting it calls none of your
+  operations, and each job calls three at most. A job may still read all of a wide node's children.
+  On an assembly line of a million nodes, changing a label and reading the root took 7 ms for 1,000
+  times. Changing every label at once took 0.3 s, so for that, make a new live tree.
+- **A root's value** is just copied. Any other takes at most 5 calls for each binary digit, and
+  those too may read a wide node's children. `values` takes at most one call for each node, on one
+  core, and took 20 ms there.
+- **Memory** is the labels, and for each node about 65 bytes and room for one value and one waiting
+  operation. In all, that's about 130 bytes a node with `max_plus`, and 185 with small numbers in
+  `arithmetic`. Values and operations that own memory keep it, so a tree of `Markup` holds its text
+  several times over. An update holds a copy of what it replaces, and frees that when it ends.
+
+test/live_tree.stet measures the times for making, small updates and `values`.
+
 ## What's proved
 These are proved of the code that you call, with its fast paths, for trees of any size.
 - **The values.** If your operations obey the laws, `fold` and `Run` give every node the value of
@@ -149,30 +168,43 @@ These are proved of the code that you call, with its fast paths, for trees of an
   `end_round` gives the first bad outcome's reason, and names a missing job only if none is bad.
 - **Runs stay apart.** A run keeps the id that you gave it, and refuses any list that has an outcome
   made by a run with another id, whatever that run's plan, round or job.
+- **A live tree's values.** If your operations obey the laws, `value` and `values` give the ordinary
+  fold of the labels that `label` gives. That holds after any series of updates, finished, refused
+  or under way, whether you call `run_round` or hand `end_round` its own outcomes in any order. The
+  labels stay as they were until the last round ends, and are then the listed ones, the later
+  winning.
+- **An update's size** is within the limits above on rounds and jobs. No round is empty, and it has
+  none just when its list is empty.
+- **A live tree's refusals.** An update is refused just when another is under way or a node doesn't
+  exist, for the reason given above. `end_round` follows a run's rules, and always refuses an
+  outcome from an earlier round or update, or from a live tree with another id. A refused call
+  changes nothing.
 - **`from_parents`** refuses just the tables that aren't a forest. Otherwise each row gets a node of
   its own, with its label, and with its children in the order of their rows.
 
 ### Where the proofs stop
-- They cover the calls that return. That `fold`, a run, `Plan.new` and `from_parents` never panic or
-  hang is only tested. The values' proof also supposes that the ordinary fold would return, and that
-  where a law's right side returns, so does the `apply` on its left.
+- They cover the calls that return. That `fold`, a run, a live tree, `Plan.new` and `from_parents`
+  never panic or hang is only tested. The values' proof also supposes that the ordinary fold would
+  return, and that where a law's right side returns, so does the `apply` on its left.
 - They assume Stet's own `std` and `big`, and that a parallel loop has a plain loop's result.
-- They don't cover the values if you mix the outcomes of two runs that have the same id.
+- They don't cover the values if you mix the outcomes of two runs, or two live trees, that have the
+  same id.
 - They don't cover whether your operations are lawful. To prove that yourself, import `is_lawful`
   from `you/treefold/algebra`, as test/own_laws.stet does. It compares values by `identical`, which
   is stricter than `==` for a Map, a Set or a float.
 - `from_parents` is proved for the label types that demo/, test/ and bench/ use. For another
   type, your `stet prove` does it if a claim of yours relies on it.
-- Your `stet prove` always proves again, at your own types, that a Shape, a Plan and a Run stay
-  sound. That takes a few minutes the first time. If you replace one of the trait's faster members,
-  it also has to prove that yours agrees with your four functions.
+- Your `stet prove` always proves again, at your own types, that a Shape, a Plan, a Run and a
+  LiveTree stay sound. That takes a few minutes the first time. If you replace one of the trait's
+  faster members, it also has to prove that yours agrees with your four functions.
 
 ## What's checked at run time
 - For a large table, `from_parents` finds an order for the rows on all cores. Each call checks that
   the order has children first, and otherwise starts again in the plain way.
 - A `max_plus` sum has to fit an i128, though no tree that fits in memory can overflow it.
-- A wrong node number, job index or number of labels panics, except as `add` and `from_parents`
-  refuse it.
+- A wrong node number, job index or number of labels panics, except as `add`, `from_parents` and an
+  update refuse it. So does asking for a round when there's none, except that a live tree's `jobs()`
+  is then empty, and its `end_round` refuses any outcome.
 
 ## What's only tested
 - Which fault `add` names if there are several, which job `end_round` names if several are missing,
@@ -182,8 +214,10 @@ These are proved of the code that you call, with its fast paths, for trees of an
 - That the calls return. The tests run every forest of up to eight nodes, and generated and large
   ones, against a plain fold and a plain planner. The scripts in test/ fold large trees on real
   threads, and have large rounds and tables refused.
-- That `fold` keeps up with running the jobs yourself. Run bench/costly.stet by hand when the
-  sharing changes.
+- That `fold` and a live tree keep up with running the jobs yourself. Run bench/costly.stet by hand
+  when the sharing changes.
+- How many calls of your operations a live tree's reads and jobs make, that starting an update makes
+  none, and that small updates are quick.
 - A shape of over four billion nodes switches to wider numbers. The proofs cover that, but the tests
   only force the switch on a small shape.
 - That a program which imports the package can prove it. Run slow/importer.sh when a proof changes.
