@@ -169,19 +169,15 @@ pub fn LiveTree.start_update(edit self, take changes: List<(Size, A.Label)>) fai
   if @is_updating() { fail :under_way }
   if changes.first_where(change => change.0 >= @size()) is some(bad) { fail :unknown(bad.0) }
 
-  proof shows_the_memo(self)
   spec given = changes
   @old_labels = relabel(edit @memo, changes)
   changed = @old_labels.keys()
   @rounds = @memo.wiring.rounds_for(changed)
   @old_slots = slots_of(@memo, @rounds)
 
-  proof starts_rounds((old @memo).snapshot(), @memo.snapshot(), @rounds)
-  prove identical(@shown(), (old @memo).snapshot())
-  prove every nodes: List<Size> {
-    if given.all(change => nodes.has(change.0)) { changed.size <= nodes.size }
-  } by {
-    pigeonhole(changed, node => node, nodes)
+  proof {
+    keeps_what_it_showed(old self, self, given)
+    counts_nodes_once(@old_labels, given, job_count(@rounds), limit)
   }
 }
 

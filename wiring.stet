@@ -193,7 +193,7 @@ fn Wiring.in_rounds(self, steps: [Size]) -> List<List<Job>> {
     rounds[@steps[step].round].push(@steps[step].job)
   }
 
-  proof drops_empty_rounds(self, steps, rounds)
+  proof drops_empty_rounds(self, steps, rounds, 0)
   rounds.retain(jobs => not jobs.is_empty())
   rounds
 }

@@ -43,6 +43,45 @@ proof fn shows_the_memo<A: Algebra>(live: LiveTree<A>) {
   claim if not live.is_updating() { identical(live.shown(), live.memo.snapshot()) }
 }
 
+// Starting an update sets aside all that it changes, and unsettles only steps that it will redo.
+proof fn keeps_what_it_showed<A: Algebra>(
+  before: LiveTree<A>,
+  after: LiveTree<A>,
+  changes: [(Size, A.Label)],
+) {
+  spec was = before.memo.snapshot()
+
+  require not before.is_updating()
+  require identical(after.memo.snapshot(), Snapshot { ..was, labels: after.memo.labels })
+  require has_old_labels(after.old_labels, was.labels, after.memo.labels, changes)
+  require has_old_slots(after.old_slots, after.memo, after.rounds)
+  require every node, _ in after.old_labels {
+    node < was.size() and was.wiring.is_due(after.rounds, was.wiring.steps[node].label_reader)
+  }
+
+  claim identical(after.labels(), was.labels) and identical(before.labels(), was.labels)
+  claim if before.is_sound() { after.is_sound() }
+
+  shows_the_memo(before)
+  starts_rounds(was, after.memo.snapshot(), after.rounds)
+  prove identical(after.shown(), was)
+}
+
+proof fn counts_nodes_once<Label: Owned>(
+  old_labels: Map<Size, Label>,
+  changes: [(Size, Label)],
+  jobs: Int,
+  limit: Int,
+) {
+  require 0 <= limit, jobs <= limit * old_labels.size
+  require every node, _ in old_labels { changes.any(change => change.0 == node) }
+  claim every nodes: List<Size> {
+    if changes.all(change => nodes.has(change.0)) { jobs <= limit * nodes.size }
+  } by {
+    pigeonhole(old_labels.keys(), node => node, nodes)
+  }
+}
+
 proof fn has_the_values<A: Algebra>(live: LiveTree<A>) {
   claim every values: List<A.Value> {
     if live.is_sound() and live.folds_to(values) { live.has_kept(values) }

@@ -212,6 +212,31 @@ proof fn adds_a_step(shape: Shape, before: [Step], after: [Step], end: Int, roun
   claim is_partway(shape, after, end)
 
   unfold is_partway(shape, before, end)
+
+  // Taking the parts one at a time keeps the search short, for importers too.
+  step = step_of(job)
+  prove every node in 0..before.size {
+    if is_read_by(shape, before, job, node) {
+      before[node].reader is none and before[node].round < round
+    }
+  }
+
+  prove before[step].round == end and before[job.node()].round == end
+  prove every node in 0..after.size { is_read_later(after, node, end) }
+  prove every node in 0..after.size { before[node].round == end or is_wired(shape, after, node) }
+  prove is_wired(shape, after, step)
+  prove every node in 0..after.size {
+    after[node].round != end or is_unread(shape, after, node, end)
+  }
+
+  prove every node in 0..after.size {
+    every input in 0..after.size {
+      if after[node].round == end and depends(shape, after, node, input) {
+        depends(shape, before, if node == job.node() { step } else { node }, input)
+      }
+    }
+  }
+
   unfold is_partway(shape, after, end)
 }
 
@@ -278,13 +303,46 @@ spec fn Wiring.are_sorted_out(self, steps: [Size], rounds: [List<Job>]) -> Bool 
     }
 }
 
-proof fn drops_empty_rounds(wiring: Wiring, steps: [Size], rounds: [List<Job>]) {
-  require wiring.are_sorted_out(steps, rounds)
+// It holds from any round on, since no step has its reader in an earlier one.
+proof fn drops_empty_rounds(wiring: Wiring, steps: [Size], rounds: [List<Job>], first: Int) {
+  require wiring.are_sorted_out(steps, rounds), 0 <= first <= rounds.size
   require every step in steps {
     if wiring.steps[step].reader is some(reader) { steps.has(reader) }
   }
 
-  spec kept = rounds.filter(jobs => not jobs.is_empty())
-  claim wiring.are_rounds(kept) and job_count(kept) == job_count(rounds)
-  claim every step in steps { wiring.is_due(kept, step) }
+  decreases rounds.size - first
+
+  spec kept = rounds[first..].filter(jobs => not jobs.is_empty())
+  claim wiring.are_rounds(kept) and job_count(kept) == job_count(rounds[first..])
+  claim every step in steps {
+    wiring.steps[step].round < first or wiring.is_due(kept, step)
+  }
+
+  if first == rounds.size { return }
+
+  drops_empty_rounds(wiring, steps, rounds, first + 1)
+  later = rounds[first + 1..].filter(jobs => not jobs.is_empty())
+  if rounds[first].is_empty() {
+    prove kept == later
+  } else {
+    prove kept == [rounds[first]] + later
+    puts_round_first(wiring, rounds[first], later)
+  }
+}
+
+proof fn puts_round_first(wiring: Wiring, jobs: List<Job>, later: [List<Job>]) {
+  require wiring.are_rounds(later), later.size < wiring.round_count, not jobs.is_empty()
+  require every job in jobs {
+    wiring.has(job)
+      and if wiring.steps[step_of(job)].reader is some(reader) { wiring.is_due(later, reader) }
+  }
+
+  spec all = [jobs] + later
+  claim wiring.are_rounds(all)
+  claim every step in 0..wiring.steps.size {
+    if wiring.is_in(jobs, step) or wiring.is_due(later, step) { wiring.is_due(all, step) }
+  }
+
+  // This says where each of the later rounds has gone.
+  prove all[0] == jobs and every at, own in later { all[at + 1] == own }
 }
