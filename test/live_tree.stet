@@ -102,8 +102,9 @@ fn keeps_up(name: Str, tree: Tree<Operation>, edit rng: random.Rng) -> Bool {
 
 fn main() -> u8 {
   asked = if Env.args().first() is some(argument) { argument.to_int() } else { 1_000_000 }
-  size = Size.of(asked else -1) else {
-    Log.line("the argument is a number of nodes")
+  size = asked else 0
+  if size < 1000 {
+    Log.line("the argument is a number of nodes, 1000 or more")
     return 2
   }
 
