@@ -34,11 +34,5 @@ None.
   node.
 - `end_round` accepts the same job's outcome twice, so that a job can be retried.
 - An algebra's functions can't fail or use ports. One that can go wrong says so in its Value.
-- If an update lists a node twice, the later label wins. An empty update has no rounds.
-- Until an update's last round ends, a live tree gives the labels and values from before it.
-- An update is refused while another is under way, or else for the first node that doesn't exist.
-- An outcome of a live tree's earlier update is from another round, even if its job is the same.
-- With no update under way, `end_round` refuses any outcome. Given none, it panics, as a finished
-  run's does.
 - A node that's given the label that it already has counts as changed, since labels needn't have
   `==`.
