@@ -136,8 +136,8 @@ bench/ times other shapes and sizes.
 - **An update** has at most 5 rounds for each binary digit of the node count. It has at most that
   many jobs for each node that it changes, and at most n in all. Starting it calls none of your
   operations, and each job calls three at most. A job may still read all of a wide node's children.
-  On an assembly line of a million nodes, changing a label and reading the root took 7 ms for 1,000
-  times. Changing every label at once took 0.3 s, so for that, make a new live tree.
+  On an assembly line of a million nodes, 1,000 updates of one label, with the root read after each,
+  took 7 ms in all. Changing every label at once took 0.3 s, so for that, make a new live tree.
 - **A root's value** is just copied. Any other takes at most 5 calls for each binary digit, and
   those too may read a wide node's children. `values` takes at most one call for each node, on one
   core, and took 20 ms there.
@@ -194,9 +194,10 @@ These are proved of the code that you call, with its fast paths, for trees of an
   is stricter than `==` for a Map, a Set or a float.
 - `from_parents` is proved for the label types that demo/, test/ and bench/ use. For another
   type, your `stet prove` does it if a claim of yours relies on it.
-- Your `stet prove` always proves again, at your own types, that a Shape, a Plan, a Run and a
-  LiveTree stay sound. That takes a few minutes the first time. If you replace one of the trait's
-  faster members, it also has to prove that yours agrees with your four functions.
+- Your `stet prove` always proves again, at your own types, that a Shape, a Plan and a Run stay
+  sound, and that a live tree's jobs are linked up properly. That takes a few minutes the first
+  time. If you replace one of the trait's faster members, it also has to prove that yours agrees
+  with your four functions.
 
 ## What's checked at run time
 - For a large table, `from_parents` finds an order for the rows on all cores. Each call checks that
