@@ -17,11 +17,14 @@ None.
    the limit in rule 6, are the same for live trees.
 8. However the jobs are shared out, every node gets the same value, in the same round.
 9. The package needs no grant, and I can use it inside a parallel loop.
-10. If my operations are lawful, then after any series of a live tree's updates, finished, refused
-    or under way, each value that I read is what an ordinary fold gives for the labels that I read.
+10. If my operations are lawful, then after any series of a live tree's updates, finished, refused,
+    called off or under way, each value that I read is what an ordinary fold gives for the labels
+    that I read.
 11. I can do the jobs of an update's round in any order, or all at once.
 12. However deep my tree is, the jobs for changing one label grow only with the logarithm of its
     size.
+13. After I call an update off, every label and value is what it was before I started it.
+14. No label of an update that I called off shows in any later read, unless I give it again.
 
 ## Other rules
 - An empty tree has no rounds and no values. No round is ever empty.
@@ -36,3 +39,6 @@ None.
 - An algebra's functions can't fail or use ports. One that can go wrong says so in its Value.
 - A node that's given the label that it already has counts as changed, since labels needn't have
   `==`.
+- An update can be called off until its last round has ended. With none under way, that's refused.
+- An outcome of an update that was called off is refused as `:from_another_round`, even if the next
+  update has the very same job.
