@@ -2,6 +2,7 @@
 //
 // An update changes the memo in place, so that its jobs read their inputs just as a run's do. It
 // first sets aside all that it will replace, and until it's over, the caller's reads look there.
+// Calling it off puts all of that back.
 
 part proofs/live
 
@@ -20,7 +21,7 @@ import ./wiring { Wiring, is_wired, step_of }
 pub type LiveTree<A: Algebra> {
   id: Int,
   memo: Memo<A>,
-  // How many rounds are over, in all updates so far.
+  // How many rounds have ended or been called off, in all updates so far.
   round: Int = 0,
   // The rounds that are left of the update that's under way, starting with the current one.
   rounds: List<List<Job>> = [],
@@ -49,6 +50,13 @@ BadUpdate is Shown {
       :unknown(node) => "there is no node {node}"
     }
   }
+}
+
+// Why there was no update to call off.
+pub data NotUpdating {}
+
+NotUpdating is Shown {
+  fn text(self) -> LogLine { "no update is under way" }
 }
 
 // Evaluates the tree on all cores. `labels` has one label for each of the plan's nodes. `id` is any
@@ -306,6 +314,26 @@ fn LiveTree.next_round(edit self, before: ProofOnly<LiveTree<A>>) {
   }
 
   proof shows_the_memo(self)
+}
+
+// Drops the update that's under way, however many of its rounds have ended, and calls none of the
+// algebra's functions. The outcomes of its jobs are then from another round.
+pub fn LiveTree.call_off(edit self) fails NotUpdating {
+  if not @is_updating() { fail NotUpdating {} }
+
+  // The next update may have the same jobs, and mustn't take the outcomes of this one's.
+  @round += 1
+  @rounds = []
+  put_back(edit @memo, replace(edit @old_labels, Map()), replace(edit @old_slots, Map()))
+}
+
+fn put_back<A: Algebra>(
+  edit memo: Memo<A>,
+  take labels: Map<Size, A.Label>,
+  take slots: Map<Size, Slot<A>>,
+) {
+  for (node, label) in take labels.into_list() { _ = memo.relabel(node, label) }
+  for (step, slot) in take slots.into_list() { memo.put(step, slot) }
 }
 
 // The value of a node that a join skipped. It isn't kept, since one label can change all of those.

@@ -189,6 +189,10 @@ test "a live tree can own labels that can't be copied" {
   var live = LiveTree.new(Tokens {}, plan, List.filled_by(5, _ => Token { number: 1 }), id: 1)
   live.update([(1, Token { number: 10 })])
   expect live.label(1).number == 10 and live.values() == [1, 11, 12, 13, 14]
+
+  live.start_update([(1, Token { number: 20 })])
+  live.call_off()
+  expect live.label(1).number == 10 and live.values() == [1, 11, 12, 13, 14]
 }
 
 test "a refused update says what's wrong" {
@@ -265,8 +269,89 @@ test "each pass of a parallel loop can update a live tree of its own" {
   expect values == ["0 2 2", "1 2 3", "2 2 4"]
 }
 
+// 10 - 2 * (3 + 4), and the nodes that the tests change.
+data Formula { tree: Tree<Operation>, three: Size, four: Size, ten: Size, product: Size }
+
+fn Formula.new() -> Formula {
+  var tree = Tree<Operation>.new()
+  (three, four, ten) = (tree.add(:add(3)), tree.add(:add(4)), tree.add(:add(10)))
+  product = tree.add(:multiply(2), [tree.add(:add(0), [three, four])])
+  _ = tree.add(:subtract, [ten, product])
+  Formula { tree, three, four, ten, product }
+}
+
+const sum_product_root: List<Size> = [3, 4, 5]
+
+test "an update can be called off before its first round" {
+  Formula { tree, three, four, .. } = Formula.new()
+  plan = Plan.new(tree.shape)
+  var live = LiveTree.new(Arithmetic {}, plan, tree.labels, id: 1)
+  expect integers(live, sum_product_root) == "7 14 -4"
+
+  live.start_update([(three, :add(5))])
+  live.call_off()
+  expect not live.is_updating() and live.jobs().is_empty() and live.label(three) == :add(3)
+  live.update([(four, :add(7))])
+  expect integers(live, sum_product_root) == "10 20 -10"
+}
+
+test "or after any of its rounds but the last" {
+  Formula { tree, three, ten, product, .. } = Formula.new()
+  plan = Plan.new(tree.shape)
+  var started = LiveTree.new(Arithmetic {}, plan, tree.labels, id: 1)
+  started.start_update([(three, :add(5)), (product, :add(1))])
+  expect started.rounds.size > 1
+  while started.is_updating() {
+    var live = copy started
+    live.call_off()
+    expect integers(live, sum_product_root) == "7 14 -4"
+    live.update([(ten, :add(20))])
+    expect integers(live, sum_product_root) == "7 14 6"
+    started.end_round(all_outcomes(started))
+  }
+}
+
+test "with no update under way, calling off is refused, and finished updates stay" {
+  plan = Plan.new(samples.large(:star, 3))
+  var live = LiveTree.new(Arithmetic {}, plan, one_plus_two, id: 1)
+  expect live.call_off() fails NotUpdating {}
+  live.start_update([])
+  expect live.call_off() fails NotUpdating {}
+
+  live.update([(0, :add(10))])
+  expect live.call_off() fails NotUpdating {}
+  expect integers(live) == "10 2 12"
+
+  live.start_update([(1, :add(5))])
+  live.call_off()
+  expect live.call_off() fails NotUpdating {}
+  expect integers(live) == "10 2 12"
+  expect "{NotUpdating {}}" == "no update is under way"
+}
+
+test "the outcomes of an update that was called off are refused, though the next has its jobs" {
+  plan = Plan.new(samples.large(:star, 3))
+  var live = LiveTree.new(Arithmetic {}, plan, one_plus_two, id: 1)
+  live.start_update([(0, :add(10))])
+  (jobs, late) = (copy live.jobs(), all_outcomes(live))
+  live.call_off()
+  expect live.end_round(late) fails :from_another_round
+
+  live.start_update([(0, :add(20))])
+  expect live.jobs() == jobs
+  expect live.end_round(late) fails :from_another_round
+  finish(edit live)
+  expect integers(live) == "20 2 22"
+}
+
 // What a caller may do next. A node's number is taken modulo one more than the tree's size.
-type Action = start(List<(u8, Int)>) | run_round | by_hand(u64) | leave_out(u8) | add_late(u8)
+type Action =
+  | start(List<(u8, Int)>)
+  | run_round
+  | by_hand(u64)
+  | leave_out(u8)
+  | add_late(u8)
+  | call_off
 
 test "any series of calls agrees with a plain list of labels" (
   steps: List<Growth>,
@@ -310,6 +395,14 @@ test "any series of calls agrees with a plain list of labels" (
       :add_late(pick) => if not late.is_empty() {
         outcomes.push(late[pick % late.size])
         expect live.end_round(outcomes) fails :from_another_round
+      }
+      :call_off => if live.is_updating() {
+        late.extend(outcomes)
+        live.call_off()
+        expect not live.is_updating()
+        next_labels = labels
+      } else {
+        expect live.call_off() fails NotUpdating {}
       }
     }
 

@@ -185,7 +185,7 @@ internal fn Memo.record(edit self, jobs: [Job], take outcomes: List<Outcome<A>>)
   }
 }
 
-fn Memo.put(edit self, step: Size, take slot: Slot<A>) {
+internal fn Memo.put(edit self, step: Size, take slot: Slot<A>) {
   spec before = (old self).snapshot()
   proved require step < @labels.size and slot.stage() == @wiring.steps[step].job.stage()
   claim identical(@snapshot(), Snapshot { ..before, slots: before.slots.with_item_at(step, slot) })

@@ -26,6 +26,7 @@ pub type BadOutcomes = outcomes.BadOutcomes
 pub type LiveTree<A: Algebra> = lives.LiveTree<A>
 pub type LiveOutcome<A: Algebra> = live_outcomes.LiveOutcome<A>
 pub type BadUpdate = lives.BadUpdate
+pub type NotUpdating = lives.NotUpdating
 
 // Returns the value of every node, indexed by node. Each round's jobs run on all cores. To run them
 // yourself, or to use one plan many times, make a Plan and a Run.
