@@ -344,6 +344,46 @@ test "the outcomes of an update that was called off are refused, though the next
   expect integers(live) == "20 2 22"
 }
 
+// Calls the unwanted update off before each of its rounds. The next update then has to go just as
+// it does in a live tree that never saw the first.
+fn check_call_off(shape: Shape, unwanted: [(Size, Int)], next: [(Size, Int)]) {
+  plan = Plan.new(shape)
+  untouched = LiveTree.new(Spelling {}, plan, numbers(shape), id: 1)
+  var started = copy untouched
+  started.start_update(unwanted)
+  while started.is_updating() {
+    var live = copy started, other = copy untouched, labels = numbers(shape)
+    live.call_off()
+    expect live.old_labels.is_empty() and live.old_slots.is_empty()
+    check_reads(live, shape, labels)
+
+    live.start_update(next)
+    other.start_update(next)
+    expect live.rounds == other.rounds
+    finish(edit live)
+    for (node, label) in next { labels[node] = label }
+    check_reads(live, shape, labels)
+    started.run_round()
+  }
+}
+
+test "an update that's called off leaves no trace, in every forest of up to five nodes" {
+  samples.each_forest(5, shape => {
+    for first in 0..shape.size() {
+      for second in 0..shape.size() { check_call_off(shape, [(first, 100)], [(second, 200)]) }
+    }
+  })
+}
+
+test "nor does one of any size in a large tree" {
+  shape = samples.large(each(Family.all), 200)
+  var rng = random.new(1)
+  for count in [1, 10, 500] {
+    changes = List.filled_by(count + 3, at => (Size(rng.below(shape.size())), 1000 + at))
+    check_call_off(shape, changes[..count], changes[count..])
+  }
+}
+
 // What a caller may do next. A node's number is taken modulo one more than the tree's size.
 type Action =
   | start(List<(u8, Int)>)
@@ -466,4 +506,14 @@ test "starting an update calls no operation, and nor does reading a root" {
   live.memo.algebra.calls = :forbidden
   live.start_update(List.filled_by(live.size() / 3, at => (Size(3 * at), 7)))
   expect live.is_updating() and live.value(live.size() - 1) == 0
+}
+
+test "nor does calling an update off" {
+  plan = Plan.new(samples.large(each(Family.all), 300))
+  var live = LiveTree.new(Counting { calls: :free }, plan, numbers(plan.shape), id: 1)
+  live.start_update(List.filled_by(live.size() / 3, at => (Size(3 * at), 7)))
+  live.run_round()
+  live.memo.algebra.calls = :forbidden
+  live.call_off()
+  expect not live.is_updating()
 }

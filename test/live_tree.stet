@@ -1,6 +1,6 @@
 // Keeps large trees up to date on real threads, which the other tests don't get. It compares the
-// values with `fold`'s, and fails if small updates take time in proportion to the tree. An argument
-// sets the number of nodes in the trees that are timed.
+// values with `fold`'s, and fails if small updates, or calling them off, take time in proportion to
+// the tree. An argument sets the number of nodes in the trees that are timed.
 
 import parallel
 import random
@@ -20,9 +20,15 @@ fn relabel(edit live: LiveTree<Arithmetic>, node: Size, label: arithmetic.Operat
   jobs
 }
 
-fn follows_a_spine() -> Bool {
+// Returns the tree and its root.
+fn spine() -> (Tree<arithmetic.Operation>, Size) {
   var tree = Tree<arithmetic.Operation>.new(), root = tree.add(:add(1))
   for _ in 1..1_000_000 { root = tree.add(:add(1), [root]) }
+  (tree, root)
+}
+
+fn follows_a_spine() -> Bool {
+  (tree, root) = spine()
   plan = Plan.new(tree.shape)
   var live = LiveTree.new(Arithmetic {}, plan, tree.labels, id: 1)
   var answers: List<Text> = ["{live.value(499_999)} {live.value(root)}"]
@@ -37,6 +43,23 @@ fn follows_a_spine() -> Bool {
   }
 
   answers == ["500000 1000000", "500000 499999", "500100 499999", "500100 1000100"]
+}
+
+fn calls_off_on_a_spine() -> Bool {
+  (tree, root) = spine()
+  plan = Plan.new(tree.shape)
+  var live = LiveTree.new(Arithmetic {}, plan, tree.labels, id: 1)
+  started = Clock.monotonic()
+  for _ in 0..1000 {
+    live.start_update([(500_000, :multiply(0))])
+    live.run_round()
+    live.call_off()
+  }
+
+  took = Clock.monotonic() - started
+  Console.print("a spine: 1,000 updates started and called off {took}")
+  live.update([(0, :add(101))])
+  "{live.value(499_999)} {live.value(root)}" == "500100 1000100" and took < 500ms
 }
 
 // Each stage starts once the one before it has ended and its own part has come.
@@ -69,6 +92,7 @@ fn agrees_with_fold(live: LiveTree<MaxPlus>, plan: Plan, labels: [Operation]) ->
 }
 
 // Asks for the root after each of a thousand small updates, and then changes most of the labels.
+// Before that, it calls off another update that's as large.
 fn keeps_up(name: Str, tree: Tree<Operation>, edit rng: random.Rng) -> Bool {
   (plan, size) = (Plan.new(tree.shape), tree.shape.size())
   started = Clock.monotonic()
@@ -88,6 +112,12 @@ fn keeps_up(name: Str, tree: Tree<Operation>, edit rng: random.Rng) -> Bool {
 
   var labels = copy tree.labels
   for (node, label) in small { labels[node] = label }
+  live.start_update(List.filled_by(2 * size, _ => (Size(rng.below(size)), any_label(edit rng))))
+  for _ in 0..3 { live.run_round() }
+  unwanted = Clock.monotonic()
+  live.call_off()
+  called_off = Clock.monotonic()
+
   large = List.filled_by(2 * size, _ => (Size(rng.below(size)), any_label(edit rng)))
   live.start_update(large)
   for _ in 0..3 { live.run_round() }
@@ -96,7 +126,7 @@ fn keeps_up(name: Str, tree: Tree<Operation>, edit rng: random.Rng) -> Bool {
   for (node, label) in large { labels[node] = label }
 
   Console.print("{name} of {size} nodes: new {made - started}, 1,000 questions {asked - made}")
-  Console.print("  all values {read - asked}")
+  Console.print("  all values {read - asked}, calling off a large update {called_off - unwanted}")
   was_right and agrees_with_fold(live, plan, labels) and asked - made < 1s
 }
 
@@ -110,6 +140,7 @@ fn main() -> u8 {
 
   var rng = random.new(1)
   if not follows_a_spine()
+      or not calls_off_on_a_spine()
       or not keeps_up("an assembly line", assembly_line(size), edit rng)
       or not keeps_up("a bush", bush(size, edit rng), edit rng) {
     Log.line("a value differs, or updates took too long")
