@@ -324,16 +324,16 @@ pub fn LiveTree.call_off(edit self) fails NotUpdating {
   // The next update may have the same jobs, and mustn't take the outcomes of this one's.
   @round += 1
   @rounds = []
-  put_back(edit @memo, replace(edit @old_labels, Map()), replace(edit @old_slots, Map()))
+  restore(edit @memo, replace(edit @old_labels, Map()), replace(edit @old_slots, Map()))
 }
 
-fn put_back<A: Algebra>(
+fn restore<A: Algebra>(
   edit memo: Memo<A>,
   take labels: Map<Size, A.Label>,
   take slots: Map<Size, Slot<A>>,
 ) {
   for (node, label) in take labels.into_list() { _ = memo.relabel(node, label) }
-  for (step, slot) in take slots.into_list() { memo.put(step, slot) }
+  for (step, slot) in take slots.into_list() { memo.put_back(step, slot) }
 }
 
 // The value of a node that a join skipped. It isn't kept, since one label can change all of those.

@@ -185,7 +185,13 @@ internal fn Memo.record(edit self, jobs: [Job], take outcomes: List<Outcome<A>>)
   }
 }
 
-internal fn Memo.put(edit self, step: Size, take slot: Slot<A>) {
+// The same as `put`, but it frees all of the memory of the step's value, which a cell might reuse.
+internal fn Memo.put_back(edit self, step: Size, take slot: Slot<A>) {
+  if slot is :finished(_) { @cells[step] = A.Cell.blanks(1)[0] }
+  @put(step, slot)
+}
+
+fn Memo.put(edit self, step: Size, take slot: Slot<A>) {
   spec before = (old self).snapshot()
   proved require step < @labels.size and slot.stage() == @wiring.steps[step].job.stage()
   claim identical(@snapshot(), Snapshot { ..before, slots: before.slots.with_item_at(step, slot) })
