@@ -85,6 +85,17 @@ while live.is_updating() {
   `LiveOutcome`. One from an earlier update is `:from_another_round`, even if no update is under
   way. A copy of a live tree has the same id, so don't mix its outcomes with the original's.
 
+Until an update's last round has ended, you can call it off:
+
+```stet
+live.start_update([(sum, :add(100))])
+live.run_round()
+live.call_off()  // It's as if that update had never been started, and the next can start at once.
+```
+
+Updates that had finished stay. With none under way, `call_off` fails with `NotUpdating`, and changes
+nothing. If a worker still hands back an outcome of that update, it's `:from_another_round`.
+
 ## Operations
 | Module | Labels | Values |
 |-|-|-|

@@ -68,6 +68,12 @@ fn show_live_line() {
   }
 
   print_ends("and with a slow first stage", line, stages)
+
+  // Until its last round has ended, it can be called off.
+  line.start_update([(stages[60_000].part, :plus(250_000))])
+  line.run_round()
+  line.call_off()
+  print_ends("after calling off a delay", line, stages)
 }
 
 fn print_ends(title: Str, line: LiveTree<MaxPlus>, stages: [Stage]) {
