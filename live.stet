@@ -34,6 +34,7 @@ pub type LiveTree<A: Algebra> {
   claim every jobs in @rounds {
     every job in jobs { @old_slots.has(step_of(job)) }
   }
+  claim every step, slot in @old_slots { @memo.can_hold(step, slot) }
   claim every pub method { @comes_from(old self) }
 
 // Why an update couldn't start.
@@ -319,12 +320,21 @@ fn LiveTree.next_round(edit self, before: ProofOnly<LiveTree<A>>) {
 // Drops the update that's under way, however many of its rounds have ended, and calls none of the
 // algebra's functions. The outcomes of its jobs are then from another round.
 pub fn LiveTree.call_off(edit self) fails NotUpdating {
+  claim succeeds == (old self).is_updating()
+  claim if fails { identical(self, old self) } else { @round > old @round }
+  claim not @is_updating() and identical(@labels(), (old self).labels())
+  claim identical(@next_labels(), @labels())
+  claim if (old self).is_sound() { @is_sound() }
+
   if not @is_updating() { fail NotUpdating {} }
 
   // The next update may have the same jobs, and mustn't take the outcomes of this one's.
   @round += 1
   @rounds = []
   restore(edit @memo, replace(edit @old_labels, Map()), replace(edit @old_slots, Map()))
+
+  proof shows_the_memo(self)
+  prove identical(@shown(), (old self).shown())
 }
 
 fn restore<A: Algebra>(
@@ -332,8 +342,25 @@ fn restore<A: Algebra>(
   take labels: Map<Size, A.Label>,
   take slots: Map<Size, Slot<A>>,
 ) {
-  for (node, label) in take labels.into_list() { _ = memo.relabel(node, label) }
-  for (step, slot) in take slots.into_list() { memo.put_back(step, slot) }
+  spec before = (old memo).snapshot()
+  proved require every step, slot in slots { memo.can_hold(step, slot) }
+  claim identical(memo.snapshot(), Snapshot {
+    ..before,
+    labels: overlaid(before.labels, old labels),
+    slots: overlaid(before.slots, old slots),
+  })
+
+  for done, (node, label) in take labels.into_list() {
+    invariant is_partly_overlaid(before.labels, old labels, done, memo.labels)
+
+    _ = memo.relabel(node, label)
+  }
+
+  for done, (step, slot) in take slots.into_list() {
+    invariant is_partly_overlaid(before.slots, old slots, done, memo.snapshot().slots)
+
+    memo.put_back(step, slot)
+  }
 }
 
 // The value of a node that a join skipped. It isn't kept, since one label can change all of those.

@@ -49,7 +49,7 @@ internal inline fn Memo.operation(self, step: Size) -> read A.Packed {
 
 // A copy of what the step last made.
 internal fn Memo.slot(self, step: Size) -> Slot<A> {
-  claim step < @labels.size and identical(result, @made_by(step))
+  claim @can_hold(step, result) and identical(result, @made_by(step))
 
   match @wiring.steps[step].job {
     :finish(_) => :finished(@value(step))
@@ -187,13 +187,17 @@ internal fn Memo.record(edit self, jobs: [Job], take outcomes: List<Outcome<A>>)
 
 // The same as `put`, but it frees all of the memory of the step's value, which a cell might reuse.
 internal fn Memo.put_back(edit self, step: Size, take slot: Slot<A>) {
+  spec before = (old self).snapshot()
+  proved require @can_hold(step, slot)
+  claim identical(@snapshot(), Snapshot { ..before, slots: before.slots.with_item_at(step, slot) })
+
   if slot is :finished(_) { @cells[step] = A.Cell.blanks(1)[0] }
   @put(step, slot)
 }
 
 fn Memo.put(edit self, step: Size, take slot: Slot<A>) {
   spec before = (old self).snapshot()
-  proved require step < @labels.size and slot.stage() == @wiring.steps[step].job.stage()
+  proved require @can_hold(step, slot)
   claim identical(@snapshot(), Snapshot { ..before, slots: before.slots.with_item_at(step, slot) })
 
   match take slot {
@@ -201,6 +205,11 @@ fn Memo.put(edit self, step: Size, take slot: Slot<A>) {
     :waiting(operation, _) => @operations[step] = operation
     :untouched => {}
   }
+}
+
+// Whether the step exists, and makes this kind of slot.
+internal spec fn Memo.can_hold(self, step: Size, slot: Slot<A>) -> Bool {
+  step < @labels.size and slot.stage() == @wiring.steps[step].job.stage()
 }
 
 internal spec fn Memo.made_by(self, step: Int) -> Slot<A> {

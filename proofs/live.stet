@@ -8,6 +8,27 @@ spec fn LiveTree.shown(self) -> Snapshot<A> {
   Snapshot { ..@memo.snapshot(), labels: @labels(), slots }
 }
 
+// The list, with the map's items in place of its own.
+spec fn overlaid<T: Owned>(items: [T], others: Map<Size, T>) -> List<T> {
+  range_list(0, items.size).map(at => others.get(at) else items[at])
+}
+
+// `after` is the same, but with only the map's first `done` items.
+spec fn is_partly_overlaid<T: Owned>(
+  items: [T],
+  others: Map<Size, T>,
+  done: Int,
+  after: [T],
+) -> Bool {
+  after.size == items.size and every at, item in after {
+    if others.position(at) is some(place) and place < done {
+      identical(item, others[at])
+    } else {
+      identical(item, items[at])
+    }
+  }
+}
+
 // These are the fold's values, and all that reads look at agrees with them.
 spec fn LiveTree.has_kept(self, values: [A.Value]) -> Bool {
   @folds_to(values) and every step, slot in @shown().slots { @shown().is_right(step, slot, values) }
@@ -32,7 +53,7 @@ spec fn has_old_slots<A: Algebra>(
   rounds: [List<Job>],
 ) -> Bool {
   (every step, slot in slots {
-    step < memo.labels.size and identical(slot, memo.made_by(step))
+    memo.can_hold(step, slot) and identical(slot, memo.made_by(step))
   })
     and every jobs in rounds {
       every job in jobs { slots.has(step_of(job)) }
