@@ -481,6 +481,10 @@ pub spec fn LiveTree.is_fault(self, why: BadUpdate, changes: [(Size, A.Label)]) 
 // The labels after each of these changes in turn.
 pub spec fn relabeled<Label: Owned>(labels: [Label], changes: [(Size, Label)]) -> List<Label> {
   claim result.size == labels.size
+  claim every node, label in result {
+    identical(label, labels[node])
+      or any change in changes { change.0 == node and identical(change.1, label) }
+  }
 
   (node, label) = changes.last() else return labels
   earlier = relabeled(labels, changes[..changes.size - 1])

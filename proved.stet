@@ -125,17 +125,50 @@ pub type Request<Label: Owned> =
   | run_round
   // Does the jobs at these indexes, and hands back their outcomes.
   | by_hand(List<Size>)
+  | call_off
+
+// Whether one of the requests lists this label for this node.
+pub spec fn is_given<Label: Owned>(requests: [Request<Label>], node: Int, label: Label) -> Bool {
+  any request in requests {
+    match request {
+      :update(changes) | :start(changes) => any change in changes {
+        change.0 == node and identical(change.1, label)
+      }
+      else => false
+    }
+  }
+}
+
+// Each node has the label that it had, or else one that a request gave it.
+pub spec fn are_kept_or_given<Label: Owned>(
+  labels: [Label],
+  before: [Label],
+  requests: [Request<Label>],
+) -> Bool {
+  labels.size == before.size and every node, label in labels {
+    identical(label, before[node]) or is_given(requests, node, label)
+  }
+}
 
 fn make_requests<A: Algebra>(edit live: LiveTree<A>, take requests: List<Request<A.Label>>) {
   claim live.comes_from(old live) and if (old live).is_sound() { live.is_sound() }
+  claim if not (old live).is_updating() {
+    are_kept_or_given(live.labels(), (old live).labels(), old requests)
+  }
 
-  for request in take requests {
+  for done, request in take requests {
+    invariant if not (old live).is_updating() {
+      are_kept_or_given(live.labels(), (old live).labels(), (old requests)[..done])
+        and are_kept_or_given(live.next_labels(), (old live).labels(), (old requests)[..done])
+    }
+
     match take request {
       :update(changes) => live.update(changes) catch _ {}
       :start(changes) => live.start_update(changes) catch _ {}
       :run_round => live.run_round()
       // allow(slow-guard): this function is only here to be proved.
       :by_hand(order) => update_in_any_order(edit live, order) catch _ {}
+      :call_off => live.call_off() catch _ {}
     }
   }
 }
@@ -167,6 +200,7 @@ pub fn update_in_any_order<A: Algebra>(edit live: LiveTree<A>, order: [Size])
   require live.is_updating(), order.all(index => index < live.jobs().size)
   claim succeeds == every index in 0..(old live).jobs().size { order.has(index) }
   claim live.comes_from(old live) and if (old live).is_sound() { live.is_sound() }
+  claim if fails { identical(live, old live) } else { live.is_a_round_past(old live) }
 
   outcomes = parallel.map(order, index => live.work(index))
   prove every at, given in outcomes { given.outcome.index == order[at] and live.has_made(given) }
@@ -200,6 +234,73 @@ pub fn hand_back_after_requests<A: Algebra>(
 
   late = live.work(index)
   live.run_round()
+  make_requests(edit live, requests)
+  others.insert(place, late)
+  live.end_round(others)
+}
+
+// A caller starts an update, and does some of its rounds, by hand in these orders or else with
+// `run_round`. Unless that finishes it, they call it off, and get back every label and value.
+pub fn start_and_call_off<A: Algebra>(
+  edit live: LiveTree<A>,
+  take changes: List<(Size, A.Label)>,
+  orders: [List<Size>?],
+) fails treefold.BadUpdate | treefold.NotUpdating {
+  claim if succeeds {
+    not live.is_updating() and identical(live.labels(), (old live).labels())
+  }
+
+  claim live.comes_from(old live) and if (old live).is_sound() { live.is_sound() }
+  claim every values: List<A.Value> {
+    if succeeds and (old live).folds_to(values) { live.folds_to(values) }
+  }
+
+  live.start_update(changes)
+  for order in orders {
+    invariant if live.is_updating() { identical(live.labels(), (old live).labels()) }
+
+    if order is some(indexes) {
+      // allow(slow-guard): this function is only here to be proved.
+      update_in_any_order(edit live, indexes) catch _ {}
+    } else {
+      live.run_round()
+    }
+  }
+
+  live.call_off()
+}
+
+// Whatever is asked after an update is called off, each node has the label that it had before that
+// update, or one that's been given since.
+pub fn call_off_and_go_on<A: Algebra>(
+  edit live: LiveTree<A>,
+  take changes: List<(Size, A.Label)>,
+  orders: [List<Size>?],
+  take requests: List<Request<A.Label>>,
+) fails treefold.BadUpdate | treefold.NotUpdating {
+  claim if succeeds {
+    are_kept_or_given(live.labels(), (old live).labels(), old requests)
+  }
+
+  claim if (old live).is_sound() { live.is_sound() }
+
+  start_and_call_off(edit live, changes, orders)
+  make_requests(edit live, requests)
+}
+
+// The same as `hand_back_after_requests`, when the late worker's update was called off.
+pub fn hand_back_after_calling_off<A: Algebra>(
+  edit live: LiveTree<A>,
+  index: Size,
+  take requests: List<Request<A.Label>>,
+  take others: List<LiveOutcome<A>>,
+  place: Size,
+) fails treefold.BadOutcomes | treefold.NotUpdating {
+  require index < live.jobs().size, place <= others.size
+  claim fails treefold.BadOutcomes(_)
+
+  late = live.work(index)
+  live.call_off()
   make_requests(edit live, requests)
   others.insert(place, late)
   live.end_round(others)
