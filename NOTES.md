@@ -39,6 +39,3 @@ None.
 - An algebra's functions can't fail or use ports. One that can go wrong says so in its Value.
 - A node that's given the label that it already has counts as changed, since labels needn't have
   `==`.
-- An update can be called off until its last round has ended. With none under way, that's refused.
-- An outcome of an update that was called off is refused as `:from_another_round`, even if the next
-  update has the very same job.

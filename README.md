@@ -149,6 +149,9 @@ bench/ times other shapes and sizes.
   operations, and each job calls three at most. A job may still read all of a wide node's children.
   On an assembly line of a million nodes, 1,000 updates of one label, with the root read after each,
   took 7 ms in all. Changing every label at once took 0.3 s, so for that, make a new live tree.
+- **Calling off** calls none of your operations, and takes time in proportion to the update.
+  On a million nodes, 1,000 updates of one label, each called off after a round, took 3 ms in all.
+  Calling off a change of most of the labels took 0.12 s.
 - **A root's value** is just copied. Any other takes at most 5 calls for each binary digit, and
   those too may read a wide node's children. `values` takes at most one call for each node, on one
   core, and took 20 ms there.
@@ -156,8 +159,9 @@ bench/ times other shapes and sizes.
   operation. In all, that's about 130 bytes a node with `max_plus`, and 185 with small numbers in
   `arithmetic`. Values and operations that own memory keep it, so a tree of `Markup` holds its text
   several times over. An update holds a copy of what it replaces, and frees that when it ends.
+  Calling it off puts that back, and frees what the update had made.
 
-test/live_tree.stet measures the times for making, small updates and `values`.
+test/live_tree.stet measures the times for making, small updates, calling off and `values`.
 
 ## What's proved
 These are proved of the code that you call, with its fast paths, for trees of any size.
@@ -180,10 +184,14 @@ These are proved of the code that you call, with its fast paths, for trees of an
 - **Runs stay apart.** A run keeps the id that you gave it, and refuses any list that has an outcome
   made by a run with another id, whatever that run's plan, round or job.
 - **A live tree's values.** If your operations obey the laws, `value` and `values` give the ordinary
-  fold of the labels that `label` gives. That holds after any series of updates, finished, refused
-  or under way, whether you call `run_round` or hand `end_round` its own outcomes in any order. The
-  labels stay as they were until the last round ends, and are then the listed ones, the later
-  winning.
+  fold of the labels that `label` gives. That holds after any series of updates, finished, refused,
+  called off or under way, whether you call `run_round` or hand `end_round` its own outcomes in any
+  order. The labels stay as they were until the last round ends, and are then the listed ones, the
+  later winning.
+- **Calling off** is refused just when no update is under way. Otherwise none is under way after it,
+  and every label is what it was before that update started. So is every value, if your operations
+  obey the laws. Whatever you do next, each node has that label or one that you've given it since,
+  and an outcome of the update that you called off is always refused.
 - **An update's size** is within the limits above on rounds and jobs. No round is empty, and it has
   none just when its list is empty.
 - **A live tree's refusals.** An update is refused just when another is under way or a node doesn't
@@ -228,8 +236,10 @@ These are proved of the code that you call, with its fast paths, for trees of an
   threads, and have large rounds and tables refused.
 - That `fold` and a live tree keep up with running the jobs yourself. Run bench/costly.stet by hand
   when the sharing changes.
-- How many calls of your operations a live tree's reads and jobs make, that starting an update makes
-  none, and that small updates are quick.
+- How many calls of your operations a live tree's reads and jobs make, that starting an update or
+  calling it off makes none, and that small updates are quick, even if they're called off.
+- That calling off frees the update's memory, and that the next update has the same rounds and jobs
+  as it would have had.
 - A shape of over four billion nodes switches to wider numbers. The proofs cover that, but the tests
   only force the switch on a small shape.
 - That a program which imports the package can prove it. Run slow/importer.sh when a proof changes.
