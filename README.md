@@ -93,8 +93,8 @@ live.run_round()
 live.call_off()  // It's as if that update had never been started, and the next can start at once.
 ```
 
-Updates that had finished stay. With none under way, `call_off` fails with `NotUpdating`, and changes
-nothing. If a worker still hands back an outcome of that update, it's `:from_another_round`.
+Updates that had finished stay. With none under way, `call_off` fails with `NotUpdating`, and
+changes nothing. If a worker still hands back an outcome of that update, it's `:from_another_round`.
 
 ## Operations
 | Module | Labels | Values |
