@@ -164,7 +164,8 @@ bench/ times other shapes and sizes.
 test/live_tree.stet measures the times for making, small updates, calling off and `values`.
 
 ## What's proved
-These are proved of the code that you call, with its fast paths, for trees of any size.
+These are proved of the code that you call, with its fast paths, for trees of any size. If you write
+your own operations, see also "With your own operations" below.
 - **The values.** If your operations obey the laws, `fold` and `Run` give every node the value of
   the ordinary bottom-up fold, with children in order. That holds whether you call `run_round`, or
   hand `end_round` the run's own outcomes in any order, and for each value that you read early.
@@ -173,14 +174,14 @@ These are proved of the code that you call, with its fast paths, for trees of an
 - **The rounds.** There are at most 5 for each binary digit of the node count, counting the sweep.
   None is empty, and they have at most 2n jobs. Every root is finished before any node that a join
   skipped. A run has a node's value just when a round has finished it, and in the end has them all.
-- **The supplied operations** obey the laws, and the faster versions that a run calls give the same
-  values. Their sums, differences, products and maxima are exact. proved.stet states the values of
-  their folds with no condition about laws.
-- **Refusals.** A Shape is always a forest. `add` refuses just the children that are unknown, taken
-  or repeated. `end_round` refuses just when a job has no outcome, an outcome is from a run with
-  another id, or an outcome isn't for one of the round's jobs, as a late one from an earlier round
-  never is. The reason that either gives is true, and neither changes anything when it refuses.
-  `end_round` gives the first bad outcome's reason, and names a missing job only if none is bad.
+- **The supplied operations** obey the laws, so they always give the ordinary fold's values. Their
+  sums, differences, products and maxima are exact, in the faster versions that a run calls too.
+- **Building a tree.** A Shape is always a forest. `add` refuses just the children that are unknown,
+  taken or repeated. It then gives a true reason, and changes nothing.
+- **Ending a round.** `end_round` refuses just when an outcome is bad or a job has none, and then
+  changes nothing. An outcome is bad if it's from a run with another id, or isn't for one of this
+  round's jobs. One from an earlier round is always bad. The reason is that of the first bad
+  outcome, or if there's none, a job that's missing.
 - **Runs stay apart.** A run keeps the id that you gave it, and refuses any list that has an outcome
   made by a run with another id, whatever that run's plan, round or job.
 - **A live tree's values.** If your operations obey the laws, `value` and `values` give the ordinary
@@ -192,8 +193,9 @@ These are proved of the code that you call, with its fast paths, for trees of an
   and every label is what it was before that update started. So is every value, if your operations
   obey the laws. Whatever you do next, each node has that label or one that you've given it since,
   and an outcome of the update that you called off is always refused.
-- **An update's size** is within the limits above on rounds and jobs. No round is empty, and it has
-  none just when its list is empty.
+- **An update's size.** It has at most 5 rounds for each binary digit of the node count, at most
+  that many jobs for each node that it changes, and at most n jobs in all. No round is empty, and
+  only an empty update has no rounds.
 - **A live tree's refusals.** An update is refused just when another is under way or a node doesn't
   exist, for the reason given above. `end_round` follows a run's rules, and always refuses an
   outcome from an earlier round or update, or from a live tree with another id. A refused call
@@ -203,28 +205,39 @@ These are proved of the code that you call, with its fast paths, for trees of an
 
 ### Where the proofs stop
 - They cover the calls that return. That `fold`, a run, a live tree, `Plan.new` and `from_parents`
-  never panic or hang is only tested. The values' proof also supposes that the ordinary fold would
-  return, and that where a law's right side returns, so does the `apply` on its left.
+  never panic or hang is only tested.
 - They assume Stet's own `std` and `big`, and that a parallel loop has a plain loop's result.
 - They don't cover the values if you mix the outcomes of two runs, or two live trees, that have the
-  same id.
-- They don't cover whether your operations are lawful. To prove that yourself, import `is_lawful`
-  from `you/treefold/algebra`, as test/own_laws.stet does. It compares values by `identical`, which
-  is stricter than `==` for a Map, a Set or a float.
+  same id. That includes going back to a saved copy of a live tree, which may take the outcome of an
+  update that was started after you saved it.
 - `from_parents` is proved for the label types that demo/, test/ and bench/ use. For another
   type, your `stet prove` does it if a claim of yours relies on it.
-- Your `stet prove` always proves again, at your own types, that a Shape, a Plan and a Run stay
-  sound, and that a live tree's jobs are linked up properly. That takes a few minutes the first
-  time. If you replace one of the trait's faster members, it also has to prove that yours agrees
-  with your four functions.
+
+### With your own operations
+- The proofs here are for the supplied operations, a sample type, and those in demo/, test/ and
+  bench/. For your types, your `stet prove` proves that plans, runs and live trees stay sound, and
+  any other rule above that a claim of yours relies on. That takes a few minutes the first time.
+- **That proof fails for some types, and `stet release` then refuses your program.** It has failed
+  where a Value is a `big.Integer`, a Set, a Map or a type that holds itself. See REVIEWS.md.
+- Nothing proves that your operations obey the laws. To do that yourself, import `is_lawful` from
+  `you/treefold/algebra`, as test/own_laws.stet does.
+- The proofs need the two sides of each law to be `identical`, which is stricter than `==`: a Map or
+  a Set has to be in the same order. Adding floats doesn't obey the laws, since it rounds.
+- The values are proved only if the ordinary fold wouldn't panic, and the `apply` in a law doesn't
+  panic unless the law's right side does. A `compose` that overflows can still make a run panic,
+  even if every node's value would fit.
+- If you replace one of the trait's faster members, your `stet prove` also has to prove that it
+  agrees with your four functions.
 
 ## What's checked at run time
 - For a large table, `from_parents` finds an order for the rows on all cores. Each call checks that
   the order has children first, and otherwise starts again in the plain way.
 - A `max_plus` sum has to fit an i128, though no tree that fits in memory can overflow it.
 - A wrong node number, job index or number of labels panics, except as `add`, `from_parents` and an
-  update refuse it. So does asking for a round when there's none, except that a live tree's `jobs()`
-  is then empty, and its `end_round` refuses any outcome.
+  update refuse it.
+- So does asking for a round when there's none, as after calling off or an empty update. A live
+  tree's `jobs()` is then just empty. Its `end_round` refuses any outcome, but panics on an empty
+  list.
 
 ## What's only tested
 - Which fault `add` names if there are several, which job `end_round` names if several are missing,
@@ -242,4 +255,5 @@ These are proved of the code that you call, with its fast paths, for trees of an
   as it would have had.
 - A shape of over four billion nodes switches to wider numbers. The proofs cover that, but the tests
   only force the switch on a small shape.
-- That a program which imports the package can prove it. Run slow/importer.sh when a proof changes.
+- That a program which imports the package can prove it, with the supplied operations or with Bool
+  or Text values of its own. Run slow/importer.sh when a proof changes.
