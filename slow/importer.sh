@@ -1,7 +1,7 @@
 #!/bin/sh
-# Proves test/own_laws.stet, and then the demo, as a project of its own that imports the package.
-# Such a project proves the package's claims again at its own types, and a proof that passes here
-# can still fail there.
+# Releases and runs each program that has operations of its own, as a project that imports the
+# package. Such a project proves the package's claims again at its own types, and a proof that
+# passes here can still fail there.
 set -eu
 
 package=$(cd "$(dirname "$0")/.." && pwd)
@@ -12,9 +12,10 @@ cd "$project"
 stet new . tool empty >/dev/null
 stet add "$package" you/treefold >/dev/null
 rm -f src/main.tests
-for program in test/own_laws.stet demo/main.stet; do
+for program in test/own_operations.stet test/own_laws.stet demo/main.stet; do
   sed 's|^import treefold|import you/treefold|' "$package/$program" >src/main.stet
-  stet prove
+  stet release
+  out/main
 done
 
 # The same lawful operations, with a faster member that ignores its operation, have to be refused.
