@@ -12,7 +12,7 @@ cd "$project"
 stet new . tool empty >/dev/null
 stet add "$package" you/treefold >/dev/null
 rm -f src/main.tests
-for program in test/own_operations.stet test/own_laws.stet demo/main.stet; do
+for program in test/own_operations.stet test/any_operations.stet test/own_laws.stet demo/main.stet; do
   sed 's|^import treefold|import you/treefold|' "$package/$program" >src/main.stet
   stet release
   out/main
