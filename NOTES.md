@@ -25,6 +25,8 @@ None.
     size.
 13. After I call an update off, every label and value is what it was before I started it.
 14. No label of an update that I called off shows in any later read, unless I give it again.
+15. If my operations are lawful, my program can be released with no proof of mine, whatever their
+    types are and whatever they call. A wrong faster member is refused.
 
 ## Other rules
 - An empty tree has no rounds and no values. No round is ever empty.

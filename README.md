@@ -217,8 +217,11 @@ your own operations, see also "With your own operations" below.
 - The proofs here are for the supplied operations, a sample type, and those in demo/, test/ and
   bench/. For your types, your `stet prove` proves that plans, runs and live trees stay sound, and
   any other rule above that a claim of yours relies on. That takes a few minutes the first time.
-- **That proof fails for some types, and `stet release` then refuses your program.** It has failed
-  where a Value is a `big.Integer`, a Set, a Map or a type that holds itself. See REVIEWS.md.
+- You write nothing for that, whatever your types are and whatever your operations call. No kind is
+  known whose release fails, but that's only tested. If yours fails on a claim in the package,
+  report it as a bug.
+- A claim of your own about a live tree may not be proved if a Label holds a function. The program
+  is released without that claim, or with it as a `tested claim`.
 - Nothing proves that your operations obey the laws. To do that yourself, import `is_lawful` from
   `you/treefold/algebra`, as test/own_laws.stet does.
 - The proofs need the two sides of each law to be `identical`, which is stricter than `==`: a Map or
@@ -255,5 +258,6 @@ your own operations, see also "With your own operations" below.
   as it would have had.
 - A shape of over four billion nodes switches to wider numbers. The proofs cover that, but the tests
   only force the switch on a small shape.
-- That a program which imports the package can prove it, with the supplied operations or with Bool
-  or Text values of its own. Run slow/importer.sh when a proof changes.
+- That a program which imports the package can be released, and can rely on its claims, with
+  operations of its own. Those that are tried use big integers, Sets, Maps, sorted lists, floats, a
+  type that holds itself and stored functions. Run slow/importer.sh when a proof changes.

@@ -1,6 +1,12 @@
 // What a user has to say about their operations. They need this module only to prove them lawful.
+//
+// Each importer's release proves the package's claims again, for its own operations. So that those
+// proofs can't get lost in code that we've never seen, claims name the operations only through
+// opaque spec functions: `is_lawful`, `evaluates_to` and `applies_to`.
 
 pub module
+
+part proofs/algebra
 
 import ./cell { AsIs, Cell, Inputs, Optional, Packs, holds, surround, values_of }
 import ./shape as shapes
@@ -44,7 +50,7 @@ pub trait Algebra {
   // Whether this operation takes x to y. It's only for the laws, so leave it out, unless `apply`
   // can overflow and you want to prove them. Then say what it would give if it couldn't.
   spec gives(self, waiting: Self.Waiting, x: Self.Value, y: Self.Value) -> Bool {
-    @apply(waiting, x) returns _ and identical(@apply(waiting, x), y)
+    applies_to(self, waiting, x, y)
   }
 
   // Leave out the rest. It's how a run calls the functions above, and the supplied algebras replace
@@ -57,8 +63,10 @@ pub trait Algebra {
 
   evaluate_inputs(self, label: Self.Label, children: Inputs<Self.Cell>) -> Self.Value uses nothing {
     claim every values: List<Self.Value> {
-      if holds(children, values) and @evaluate(label, values) returns value {
-        identical(result, value)
+      every value: Self.Value {
+        if holds(children, values) and evaluates_to(self, label, values, value) {
+          identical(result, value)
+        }
       }
     }
 
@@ -77,10 +85,12 @@ pub trait Algebra {
     after: Inputs<Self.Cell>,
   ) -> Self.Packed uses nothing {
     claim every values: List<Self.Value> {
-      if is_lawful(self)
-          and surround(before, after, values, before.size())
-          and @evaluate(label, values) returns value {
-        @gives(result.unpacked(), values[before.size()], value)
+      every value: Self.Value {
+        if is_lawful(self)
+            and surround(before, after, values, before.size())
+            and evaluates_to(self, label, values, value) {
+          @gives(result.unpacked(), values[before.size()], value)
+        }
       }
     }
 
@@ -88,10 +98,12 @@ pub trait Algebra {
     later = values_of<Self.Value, Self.Cell>(after)
     waiting = @partial(label, earlier, later)
     prove every values: List<Self.Value> {
-      if is_lawful(self)
-          and surround(before, after, values, before.size())
-          and @evaluate(label, values) returns value {
-        @gives(waiting, values[before.size()], value)
+      every value: Self.Value {
+        if is_lawful(self)
+            and surround(before, after, values, before.size())
+            and evaluates_to(self, label, values, value) {
+          @gives(waiting, values[before.size()], value)
+        }
       }
     } by {
       prove identical(values[..before.size()], earlier)
@@ -123,6 +135,8 @@ pub trait Algebra {
 // unless the algebra has a `gives` of its own. `apply` then has to agree with that where it
 // returns.
 pub spec fn is_lawful<A: Algebra>(algebra: A) -> Bool {
+  opaque
+
   (every label: A.Label {
     every children: List<A.Value> {
       every gap in 0..children.size { keeps_partial_law(algebra, label, children, gap) }
@@ -197,6 +211,14 @@ pub spec fn evaluates_to<A: Algebra>(
   children: [A.Value],
   value: A.Value,
 ) -> Bool {
+  opaque
+
   algebra.evaluate(label, children) returns _
     and identical(algebra.evaluate(label, children), value)
+}
+
+pub spec fn applies_to<A: Algebra>(algebra: A, waiting: A.Waiting, x: A.Value, y: A.Value) -> Bool {
+  opaque
+
+  algebra.apply(waiting, x) returns _ and identical(algebra.apply(waiting, x), y)
 }

@@ -95,7 +95,7 @@ inline fn Board.block_of(self, node: Size) -> read Block<A> { @blocks[node >> @b
 
 internal spec fn Board.slots(self) -> List<Slot<A>> { slots_of(@blocks, @cells, @block_bits) }
 
-internal spec fn Board.known(self) -> Known<A> {
+internal inline spec fn Board.known(self) -> Known<A> {
   Known { algebra: @algebra, shape: @shape, labels: @labels, slots: @before }
 }
 

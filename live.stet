@@ -411,7 +411,7 @@ inline fn LiveTree.kept_operation(self, step: Size) -> read A.Packed {
 
 pub spec fn LiveTree.id(self) -> Int { @id }
 
-pub spec fn LiveTree.algebra(self) -> A { @memo.algebra }
+pub inline spec fn LiveTree.algebra(self) -> A { @memo.algebra }
 
 pub spec fn LiveTree.shape(self) -> Shape { @memo.wiring.shape }
 

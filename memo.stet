@@ -68,7 +68,10 @@ internal fn Memo.relabel(edit self, node: Size, take label: A.Label) -> A.Label 
 // Works out what a step makes, with three of the algebra's calls at most.
 internal fn Memo.work(self, job: Job) -> Slot<A> {
   proved require @wiring.has(job)
-  claim result.stage() == job.stage() and @snapshot().leads_to(step_of(job), result)
+
+  // These are apart, so that an importer only proves the second if a claim of theirs needs it.
+  claim result.stage() == job.stage()
+  claim @snapshot().leads_to(step_of(job), result)
 
   // The job reads only what has this step as its reader.
   prove is_wired(@wiring.shape, @wiring.steps, step_of(job))
@@ -225,7 +228,7 @@ internal spec fn Memo.made_by(self, step: Int) -> Slot<A> {
   }
 }
 
-internal spec fn Memo.snapshot(self) -> Snapshot<A> {
+internal inline spec fn Memo.snapshot(self) -> Snapshot<A> {
   slots = range_list(0, @labels.size).map(step => @made_by(step))
   Snapshot { algebra: @algebra, wiring: @wiring, labels: @labels, slots }
 }

@@ -113,6 +113,12 @@ internal spec fn Snapshot.folds_to(self, values: [A.Value]) -> Bool {
   is_lawful(@algebra) and is_fold(@algebra, @wiring.shape, @labels, values)
 }
 
+// This is only needed for a small algebra that holds a function, as proofs/algebra.stet explains.
+proof fn settles_alike<A: Algebra>(a: Snapshot<A>, b: Snapshot<A>, rounds: [List<Job>]) {
+  about a.is_settled(rounds), b.is_settled(rounds)
+  claim if identical(a, b) and a.is_settled(rounds) { b.is_settled(rounds) }
+}
+
 // A step stays up to date for as long as its inputs stay the same.
 proof fn stays_up_to_date<A: Algebra>(
   before: Snapshot<A>,

@@ -137,7 +137,7 @@ inline fn Worker.inputs(self, nodes: [Size]) -> Inputs<A.Cell> {
   Inputs { cells: @cells, first: @first, nodes }
 }
 
-internal spec fn Worker.known(self) -> Known<A> {
+internal inline spec fn Worker.known(self) -> Known<A> {
   Known { algebra: @algebra, shape: @shape, labels: @labels, slots: @before }
 }
 

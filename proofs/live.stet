@@ -3,7 +3,7 @@
 part of live
 
 // The memo as it was before any update that's under way.
-spec fn LiveTree.shown(self) -> Snapshot<A> {
+inline spec fn LiveTree.shown(self) -> Snapshot<A> {
   slots = range_list(0, @size()).map(step => @old_slots.get(step) else @memo.made_by(step))
   Snapshot { ..@memo.snapshot(), labels: @labels(), slots }
 }

@@ -82,8 +82,8 @@ Open is Algebra {
   }
 }
 
-// It can read none of this one's, which holds its functions.
-data Closed { start: fn(Int) -> u64, add: fn(u64, u64) -> u64 }
+// This one is nothing but a function, and proofs find it hard to tell that two such are the same.
+data Closed { add: fn(u64, u64) -> u64 }
 
 Closed is Algebra {
   Label = Int
@@ -91,7 +91,7 @@ Closed is Algebra {
   Waiting = u64
 
   fn evaluate(self, label: Int, children: [u64]) -> u64 {
-    var total = @start(label)
+    var total = u64.wrap(label)
     for child in children { total = @add(total, child) }
     total
   }
@@ -104,8 +104,6 @@ Closed is Algebra {
 
   fn apply(self, waiting: u64, value: u64) -> u64 { @add(waiting, value) }
 }
-
-fn wrapped(label: Int) -> u64 { u64.wrap(label) }
 
 fn wrapping_sum(a: u64, b: u64) -> u64 { a +% b }
 
@@ -143,7 +141,7 @@ fn main() -> u8 {
     if values[top].vector != [565, 16] or values[top].least != ["0", "1", "10"] { return 1 }
   }
 
-  for values in in_every_way(Closed { start: wrapped, add: wrapping_sum }, tree) {
+  for values in in_every_way(Closed { add: wrapping_sum }, tree) {
     if values[top] != 565 { return 1 }
   }
 
