@@ -85,6 +85,46 @@ fn adds_a_million() -> Bool {
     and compare("the same, subtracted", tree, :subtract, terms)?.to_int() == -1_000_000
 }
 
+// Where some children stand among the others.
+type Place = first | middle | last | scattered
+
+fn placed(nodes: [Size], place: Place, others: [Size]) -> List<Size> {
+  var all = copy others
+  for at, node in nodes {
+    all.insert(
+      match place {
+        :first => 0
+        :middle => all.size / 2
+        :last => all.size
+        :scattered => all.size * (at + 1) / (nodes.size + 1)
+      },
+      node,
+    )
+  }
+
+  all
+}
+
+// Tries each operation with its huge children in each place. It does so again with a late child at
+// either end, for which a job has to work out the node's `partial`.
+fn keeps_up_in_any_order() -> Bool {
+  var tree = Tree<Operation>.new(), keeps_up = true
+  huge = [add_power(edit tree, 40_000), add_power(edit tree, 10_000), add_power(edit tree, 1000)]
+  small = add_leaves(edit tree, 100_000, 3) + add_leaves(edit tree, 100_000, -1)
+  late = add_chain(edit tree, 1 << 17, 5)
+  for label in [Operation.add(0), :subtract, :multiply(1)] {
+    for place in Place.all {
+      others = placed(huge, place, small)
+      for at, children in [copy others, [late] + others, others + [late]] {
+        title = "{label}, huge {place}, late {["none", "first", "last"][at]}"
+        if compare(title, tree, label, children) is none { keeps_up = false }
+      }
+    }
+  }
+
+  keeps_up
+}
+
 fn main() -> u8 {
-  if adds_a_million() and multiplies_a_million() { 0 } else { 1 }
+  if adds_a_million() and multiplies_a_million() and keeps_up_in_any_order() { 0 } else { 1 }
 }
