@@ -122,6 +122,8 @@ have to obey two laws, which nothing checks for you. Nothing has to be commutati
 A tree of n nodes takes at most 2n jobs, and planning is linear. `from_parents`, `Plan.new` and
 `end_round` use all cores too, and `end_round` is fastest if the outcomes are in the jobs' order.
 One job folds all of a node's children, so split a very wide node if you want it shared out.
+`arithmetic` doesn't need that. A wide node takes about as long as the same numbers along a spine,
+in any order: a product of a million leaves took 0.25 s either way. test/wide_nodes.stet times that.
 
 How `fold` and `run_round` share a round among the cores depends on the operations.
 - **Your own** are taken to be costly, so a round of any size is shared out by jobs, with
@@ -252,6 +254,7 @@ your own operations, see also "With your own operations" below.
   threads, and have large rounds and tables refused.
 - That `fold` and a live tree keep up with running the jobs yourself. Run bench/costly.stet by hand
   when the sharing changes.
+- That a wide node of `arithmetic` keeps up with a spine, in a run and in a new live tree.
 - How many calls of your operations a live tree's reads and jobs make, that starting an update or
   calling it off makes none, and that small updates are quick, even if they're called off.
 - That calling off frees the update's memory, and that the next update has the same rounds and jobs

@@ -5,6 +5,7 @@
 pub module
 
 import big { Integer }
+import parallel
 import ./algebra { Algebra, is_lawful, keeps_partial_law }
 import ./cell { Inputs, Packs, holds, surround, values_of }
 import ./small { SmallAffine, integer_of, small_value, to_integer }
@@ -266,8 +267,22 @@ inline fn copies_of(numbers: Inputs<Integer>) -> List<Integer> {
 
 fn Affine.at(self, x: Integer) -> Integer { @scale.mul(x).add(@offset) }
 
+// Each step of a loop copies the total so far, which may be huge. So `sum` and `product` work out a
+// longer list by halves, and then no digit is copied more than a few dozen times.
+const most_terms_in_turn = 8
+const most_digits_in_turn = 64
+
+// The halves of a product with this many digits are worth a core each.
+const least_digits_to_share = 1 << 12
+
 fn sum(numbers: [Integer]) -> Integer {
+  decreases numbers.size
   claim result.value() == exact_sum(numbers)
+
+  if numbers.size > most_terms_in_turn {
+    half = numbers.size / 2
+    return sum(numbers[..half]).add(sum(numbers[half..]))
+  }
 
   var total = Integer.from_int(0)
   for number in numbers { total = total.add(number) }
@@ -275,7 +290,26 @@ fn sum(numbers: [Integer]) -> Integer {
 }
 
 fn product(numbers: [Integer]) -> Integer {
+  decreases numbers.size
   claim result.value() == exact_product(numbers)
+
+  if numbers.find_where(number => number.is_zero()) is some(at) {
+    proof product_splits(numbers, at)
+    return Integer.from_int(0)
+  }
+
+  digits = numbers.sum(number => number.magnitude.limbs.size)
+  if numbers.size > 2 and digits > most_digits_in_turn {
+    half = numbers.size / 2
+    (low, high) = if digits < least_digits_to_share {
+      (product(numbers[..half]), product(numbers[half..]))
+    } else {
+      parallel.both_complete(() => product(numbers[..half]), () => product(numbers[half..]))
+    }
+
+    proof product_splits(numbers, half - 1)
+    return low.mul(high)
+  }
 
   var total = Integer.from_int(1)
   for number in numbers { total = total.mul(number) }

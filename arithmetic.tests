@@ -109,6 +109,20 @@ test "a run's functions agree with the plain ones on children at the edges" {
   }
 }
 
+test "a sum or a product by halves is what it is one number at a time" {
+  edges = edge_integers().filter(number => not number.is_zero())
+  var numbers = List.filled_by(each(3, 8, 9, 17, 40, 2000), at => copy edges[7 * at % edges.size])
+  if each(false, true) { numbers[numbers.size - 2] = Integer.from_int(0) }
+
+  var total = Integer.from_int(0), factors = Integer.from_int(1)
+  for number in numbers {
+    total = total.add(number)
+    factors = factors.mul(number)
+  }
+
+  expect sum(numbers) == total and product(numbers) == factors
+}
+
 test "a cell with room set aside takes any integer, and then another" {
   var cells = Integer.blanks(1 << 16)
   edges = edge_integers()
