@@ -344,6 +344,23 @@ test "the outcomes of an update that was called off are refused, though the next
   expect integers(live) == "20 2 22"
 }
 
+test "with no update under way, a round can be asked for, and changes nothing" {
+  Formula { tree, three, four, .. } = Formula.new()
+  plan = Plan.new(tree.shape)
+  var live = LiveTree.new(Arithmetic {}, plan, tree.labels, id: 1)
+  live.start_update([(three, :add(5))])
+  late = all_outcomes(live)
+  live.call_off()
+  live.end_round([])
+  expect live.end_round(late) fails :from_another_round
+
+  live.start_update([])
+  live.run_round()
+  expect not live.is_updating() and integers(live, sum_product_root) == "7 14 -4"
+  live.update([(four, :add(7))])
+  expect integers(live, sum_product_root) == "10 20 -10"
+}
+
 // Calls the unwanted update off before each of its rounds. The next update then has to go just as
 // it does in a live tree that never saw the first.
 fn check_call_off(shape: Shape, unwanted: [(Size, Int)], next: [(Size, Int)]) {
