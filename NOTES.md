@@ -27,6 +27,7 @@ None.
 14. No label of an update that I called off shows in any later read, unless I give it again.
 15. If my operations are lawful, my program can be released with no proof of mine, whatever their
     types are and whatever they call. A wrong faster member is refused.
+16. With no update under way, asking a live tree for a round never panics, and changes nothing.
 
 ## Other rules
 - An empty tree has no rounds and no values. No round is ever empty.

@@ -433,14 +433,14 @@ test "any series of calls agrees with a plain list of labels" (
           for (node, label) in changes { next_labels[node] = label }
         }
       }
-      :run_round => if live.is_updating() {
+      :run_round => {
         late.extend(outcomes)
         live.run_round()
       }
-      :by_hand(seed) => if live.is_updating() {
+      :by_hand(seed) => {
         var rng = random.new(seed)
         late.extend(outcomes)
-        outcomes.push(live.work(rng.below(outcomes.size)))
+        if not outcomes.is_empty() { outcomes.push(live.work(rng.below(outcomes.size))) }
         rng.shuffle(edit outcomes)
         live.end_round(outcomes)
       }

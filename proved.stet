@@ -207,6 +207,25 @@ pub fn update_in_any_order<A: Algebra>(edit live: LiveTree<A>, order: [Size])
   live.end_round(outcomes)
 }
 
+// With no update under way, a caller asks for a round in both ways. Neither does any harm.
+pub fn ask_for_idle_rounds<A: Algebra>(edit live: LiveTree<A>) fails treefold.BadOutcomes {
+  require not live.is_updating()
+  claim never panics
+  claim succeeds and identical(live, old live) and live.jobs().is_empty()
+
+  live.run_round()
+  live.end_round([])
+}
+
+// Any outcome at all is still refused then.
+pub fn hand_back_when_idle<A: Algebra>(edit live: LiveTree<A>, take outcomes: List<LiveOutcome<A>>)
+    fails treefold.BadOutcomes {
+  require not live.is_updating()
+  claim fails == not (old outcomes).is_empty() and identical(live, old live)
+
+  live.end_round(outcomes)
+}
+
 // However deep the tree is, one new label is never refused, and takes few jobs.
 pub fn start_one_change<A: Algebra>(edit live: LiveTree<A>, node: Size, take label: A.Label)
     fails treefold.BadUpdate {
