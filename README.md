@@ -81,6 +81,8 @@ while live.is_updating() {
 - If a node is listed twice, the later label wins. An empty update has no rounds.
 - An update fails, and changes nothing, with `:under_way` if another isn't over, or else with
   `:unknown(node)` for the first node in the list that doesn't exist.
+- With no update under way, `jobs()` is empty. `run_round()` and `end_round([])` then succeed, and
+  change nothing.
 - `end_round` and the id work as a run's do, but the outcomes have a type of their own,
   `LiveOutcome`. One from an earlier update is `:from_another_round`, even if no update is under
   way. A copy of a live tree has the same id, so don't mix its outcomes with the original's.
@@ -202,12 +204,14 @@ your own operations, see also "With your own operations" below.
   exist, for the reason given above. `end_round` follows a run's rules, and always refuses an
   outcome from an earlier round or update, or from a live tree with another id. A refused call
   changes nothing.
+- **With no update under way,** `run_round()` and `end_round([])` succeed, never panic and change
+  nothing. Any outcome is refused.
 - **`from_parents`** refuses just the tables that aren't a forest. Otherwise each row gets a node of
   its own, with its label, and with its children in the order of their rows.
 
 ### Where the proofs stop
 - They cover the calls that return. That `fold`, a run, a live tree, `Plan.new` and `from_parents`
-  never panic or hang is only tested.
+  never panic or hang is otherwise only tested.
 - They assume Stet's own `std` and `big`, and that a parallel loop has a plain loop's result.
 - They don't cover the values if you mix the outcomes of two runs, or two live trees, that have the
   same id. That includes going back to a saved copy of a live tree, which may take the outcome of an
@@ -240,9 +244,7 @@ your own operations, see also "With your own operations" below.
 - A `max_plus` sum has to fit an i128, though no tree that fits in memory can overflow it.
 - A wrong node number, job index or number of labels panics, except as `add`, `from_parents` and an
   update refuse it.
-- So does asking for a round when there's none, as after calling off or an empty update. A live
-  tree's `jobs()` is then just empty. Its `end_round` refuses any outcome, but panics on an empty
-  list.
+- So does asking a run for a round once it's done.
 
 ## What's only tested
 - Which fault `add` names if there are several, which job `end_round` names if several are missing,

@@ -256,22 +256,25 @@ pub fn LiveTree.work(self, index: Size) -> LiveOutcome<A> {
 }
 
 // Records the outcomes of all of this round's jobs, and moves on, by the rules of `Run.end_round`.
-// An outcome of an earlier update is from another round, even if no update is under way now.
+// An outcome of an earlier update is from another round. With no update under way there are no
+// jobs, so any outcome is refused, and an empty list changes nothing.
 pub fn LiveTree.end_round(edit self, take outcomes: List<LiveOutcome<A>>) fails BadOutcomes {
-  require @is_updating() or not outcomes.is_empty()
   spec judged = as_of(old outcomes, old @round)
   claim succeeds == are_complete(judged, @id, (old self).jobs())
   claim if fails BadOutcomes(why) { is_fault(why, judged, @id, (old self).jobs()) }
-  claim if fails { identical(self, old self) } else { @is_a_round_past(old self) }
+  claim if succeeds and (old self).is_updating() {
+    @is_a_round_past(old self)
+  } else {
+    identical(self, old self)
+  }
+
   claim if (old self).is_sound() and (old outcomes).all(outcome => (old self).has_made(outcome)) {
     @is_sound()
   }
 
   plain = for_round(outcomes, @round)
   check_outcomes(plain, @id, @jobs())
-  prove @is_updating() by {
-    if not @is_updating() { prove not judged[0].is_for(@jobs()) }
-  }
+  if not @is_updating() { return }
 
   @memo.record(@rounds[0], plain)
   prove if (old outcomes).all(outcome => (old self).has_made(outcome)) {
@@ -284,11 +287,18 @@ pub fn LiveTree.end_round(edit self, take outcomes: List<LiveOutcome<A>>) fails 
   @next_round(proof_only(old self))
 }
 
-// Does the current round's jobs on all cores, and ends the round.
+// Does the current round's jobs on all cores, and ends the round. With no update under way, it does
+// nothing.
 pub fn LiveTree.run_round(edit self) {
-  require @is_updating()
-  claim @is_a_round_past(old self)
+  claim if (old self).is_updating() {
+    @is_a_round_past(old self)
+  } else {
+    identical(self, old self)
+  }
+
   claim if (old self).is_sound() { @is_sound() }
+
+  if not @is_updating() { return }
 
   @memo.run_round(@rounds[0])
   @next_round(proof_only(old self))

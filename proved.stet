@@ -197,23 +197,38 @@ pub fn read_after_requests<A: Algebra>(
 // that leaves no job out, the round is accepted.
 pub fn update_in_any_order<A: Algebra>(edit live: LiveTree<A>, order: [Size])
     fails treefold.BadOutcomes {
-  require live.is_updating(), order.all(index => index < live.jobs().size)
+  require order.all(index => index < live.jobs().size)
   claim succeeds == every index in 0..(old live).jobs().size { order.has(index) }
   claim live.comes_from(old live) and if (old live).is_sound() { live.is_sound() }
-  claim if fails { identical(live, old live) } else { live.is_a_round_past(old live) }
+  claim if succeeds and (old live).is_updating() {
+    live.is_a_round_past(old live)
+  } else {
+    identical(live, old live)
+  }
 
   outcomes = parallel.map(order, index => live.work(index))
   prove every at, given in outcomes { given.outcome.index == order[at] and live.has_made(given) }
   live.end_round(outcomes)
 }
 
-// With no update under way, a caller asks for a round in both ways. Neither does any harm.
-pub fn ask_for_idle_rounds<A: Algebra>(edit live: LiveTree<A>) fails treefold.BadOutcomes {
+// With no update under way, a caller has a round run. That returns, and changes nothing.
+pub proof fn run_an_idle_round<A: Copy + Algebra of Copy>(live: LiveTree<A>) {
+  require not live.is_updating()
+  claim after_a_round(live) returns _ and identical(after_a_round(live), live)
+}
+
+pub fn after_a_round<A: Copy + Algebra of Copy>(live: LiveTree<A>) -> LiveTree<A> {
+  var after = copy live
+  after.run_round()
+  after
+}
+
+// Or they hand back the outcomes of its jobs, of which there are none.
+pub fn end_an_idle_round<A: Algebra>(edit live: LiveTree<A>) fails treefold.BadOutcomes {
   require not live.is_updating()
   claim never panics
   claim succeeds and identical(live, old live) and live.jobs().is_empty()
 
-  live.run_round()
   live.end_round([])
 }
 
