@@ -361,6 +361,40 @@ test "with no update under way, a round can be asked for, and changes nothing" {
   expect integers(live, sum_product_root) == "10 20 -10"
 }
 
+// This is all that a caller can do so far.
+fn LiveTree.copy_with_id(take self, _id: Int) -> LiveTree<A> { self }
+
+test "a copy with another id refuses the outcome of an update that started after it was saved" {
+  plan = Plan.new(samples.large(:spine, 1))
+  var live = LiveTree.new(Arithmetic {}, plan, [:add(1)], id: 1), saved = live.copy_with_id(2)
+  live.start_update([(0, :add(100))])
+  late = all_outcomes(live)
+  saved.start_update([(0, :add(5))])
+  expect saved.end_round(late) fails :from_another_run
+  expect saved.label(0) == :add(1) and integers(saved, [0]) == "1"
+
+  finish(edit saved)
+  expect saved.label(0) == :add(5) and integers(saved, [0]) == "5"
+  live.end_round(late)
+  expect live.label(0) == :add(100) and integers(live, [0]) == "100"
+}
+
+test "a copy has the update that's under way, and goes its own way from there" {
+  Formula { tree, three, .. } = Formula.new()
+  plan = Plan.new(tree.shape)
+  var live = LiveTree.new(Arithmetic {}, plan, tree.labels, id: 1)
+  live.start_update([(three, :add(5))])
+  live.run_round()
+  var other = live.copy_with_id(2)
+  expect other.is_updating() and other.jobs() == live.jobs()
+  expect integers(other, sum_product_root) == "7 14 -4"
+
+  finish(edit other)
+  expect integers(other, sum_product_root) == "9 18 -8"
+  live.call_off()
+  expect integers(live, sum_product_root) == "7 14 -4"
+}
+
 // Calls the unwanted update off before each of its rounds. The next update then has to go just as
 // it does in a live tree that never saw the first.
 fn check_call_off(shape: Shape, unwanted: [(Size, Int)], next: [(Size, Int)]) {
