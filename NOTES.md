@@ -28,6 +28,7 @@ None.
 15. If my operations are lawful, my program can be released with no proof of mine, whatever their
     types are and whatever they call. A wrong faster member is refused.
 16. With no update under way, asking a live tree for a round never panics, and changes nothing.
+17. Nothing from a live tree can get into a copy that has another id, or the other way.
 
 ## Other rules
 - An empty tree has no rounds and no values. No round is ever empty.

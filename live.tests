@@ -502,6 +502,57 @@ test "any series of calls agrees with a plain list of labels" (
   }
 }
 
+// A live tree, its id, and the labels that it should have now and after its update.
+data Version { live: LiveTree<Spelling>, id: Int, labels: List<Int>, next_labels: List<Int> }
+
+// What a caller who keeps several versions may do with one of them.
+type Move = save | start(u8, Int) | end_round | call_off
+
+test "however copies are made, each takes just its own outcomes" (
+  steps: List<Growth>,
+  moves: List<(u8, Move)>,
+) {
+  shape = samples.grown(steps + [Growth { count: 2, is_reversed: false }])
+  plan = Plan.new(shape)
+  first = LiveTree.new(Spelling {}, plan, numbers(shape), id: 0)
+  var versions =
+    [Version { live: first, id: 0, labels: numbers(shape), next_labels: numbers(shape) }].list()
+  var made = List<(Int, LiveOutcome<Spelling>)>()
+  for (pick, move) in moves {
+    at = pick % versions.size
+    var own = copy versions[at]
+    match move {
+      :save => {
+        id = versions.size
+        versions.push(Version { ..own, live: own.live.copy_with_id(id), id })
+        expect versions[id].live.jobs() == own.live.jobs()
+      }
+      :start(node, label) => if not own.live.is_updating() {
+        own.live.start_update([(Size(node % shape.size()), label)])
+        own.next_labels[node % shape.size()] = label
+      }
+      :end_round => own.live.end_round(all_outcomes(own.live))
+      :call_off => if own.live.is_updating() {
+        own.live.call_off()
+        own.next_labels = own.labels
+      }
+    }
+
+    if not own.live.is_updating() { own.labels = own.next_labels }
+    for outcome in all_outcomes(own.live) { made.push((own.id, outcome)) }
+    versions[at] = own
+    for edit version in versions {
+      for (id, outcome) in made.last_items(8) {
+        if id != version.id {
+          expect version.live.end_round([outcome]) fails :from_another_run
+        }
+      }
+
+      check_reads(version.live, shape, version.labels)
+    }
+  }
+}
+
 // Each value and operation says how many calls have gone into it while calls were counted.
 data Counting { calls: Calls }
 type Calls = free | counted | forbidden
