@@ -85,7 +85,7 @@ while live.is_updating() {
   change nothing.
 - `end_round` and the id work as a run's do, but the outcomes have a type of their own,
   `LiveOutcome`. One from an earlier update is `:from_another_round`, even if no update is under
-  way. A copy of a live tree has the same id, so don't mix its outcomes with the original's.
+  way.
 
 Until an update's last round has ended, you can call it off:
 
@@ -97,6 +97,22 @@ live.call_off()  // It's as if that update had never been started, and the next 
 
 Updates that had finished stay. With none under way, `call_off` fails with `NotUpdating`, and
 changes nothing. If a worker still hands back an outcome of that update, it's `:from_another_round`.
+
+To undo updates that have finished, save a copy, and go back to it:
+
+```stet
+saved = live.copy_with_id(2)
+live.update([(sum, :add(100))])
+live = saved.copy_with_id(3)  // Take a new id each time, so that you can go back again.
+```
+
+The copy has the same labels and values, and any update that's under way, at the same round. The
+original is unchanged. If their ids differ, each refuses the other's outcomes as
+`:from_another_run`, so a job that was done before you copied has to be done again for the copy.
+
+**A plain copy keeps the id,** whether you write `copy live` or just assign it. If you go back to
+one, or reuse an id, it may take a late outcome of an update that you've left. The values can then
+be wrong with no error.
 
 ## Operations
 | Module | Labels | Values |
@@ -156,6 +172,7 @@ bench/ times other shapes and sizes.
 - **Calling off** calls none of your operations, and takes time in proportion to the update.
   On a million nodes, 1,000 updates of one label, each called off after a round, took 3 ms in all.
   Calling off a change of most of the labels took 0.12 s.
+- **A copy** takes time and memory in proportion to the tree, and shares the plan.
 - **A root's value** is just copied. Any other takes at most 5 calls for each binary digit, and
   those too may read a wide node's children. `values` takes at most one call for each node, on one
   core, and took 20 ms there.
@@ -204,6 +221,9 @@ your own operations, see also "With your own operations" below.
   exist, for the reason given above. `end_round` follows a run's rules, and always refuses an
   outcome from an earlier round or update, or from a live tree with another id. A refused call
   changes nothing.
+- **A copy** from `copy_with_id` has the id that you gave it, and is otherwise the same. So all that's
+  proved of a live tree holds for it. If the ids differ, neither it nor the original ever takes the
+  other's outcome, whatever you've asked of each since.
 - **With no update under way,** `run_round()` and `end_round([])` succeed, never panic and change
   nothing. Any outcome is refused.
 - **`from_parents`** refuses just the tables that aren't a forest. Otherwise each row gets a node of
@@ -214,8 +234,7 @@ your own operations, see also "With your own operations" below.
   never panic or hang is otherwise only tested.
 - They assume Stet's own `std` and `big`, and that a parallel loop has a plain loop's result.
 - They don't cover the values if you mix the outcomes of two runs, or two live trees, that have the
-  same id. That includes going back to a saved copy of a live tree, which may take the outcome of an
-  update that was started after you saved it.
+  same id. That includes going back to a plain copy of a live tree.
 - `from_parents` is proved for the label types that demo/, test/ and bench/ use. For another
   type, your `stet prove` does it if a claim of yours relies on it.
 

@@ -78,6 +78,18 @@ pub fn LiveTree.new(
   live
 }
 
+// Returns a copy that has this id, and the same labels, values and update under way. If the id is
+// new, neither takes the other's outcomes. The original stays as it is, and can still be used:
+// `take` only keeps the copy from borrowing it.
+pub fn LiveTree.copy_with_id(take self, id: Int) -> LiveTree<A> {
+  claim identical(result, LiveTree { ..self, id })
+  claim result.id() == id and identical(result.algebra(), @algebra()) and result.shape() == @shape()
+  claim identical(result.labels(), @labels()) and identical(result.next_labels(), @next_labels())
+  claim result.rounds_left() == @rounds_left() and result.is_sound() == @is_sound()
+
+  LiveTree { ..take self, id }
+}
+
 // The number of nodes.
 pub fn LiveTree.size(self) -> Size {
   claim result == @shape().size()

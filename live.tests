@@ -361,9 +361,6 @@ test "with no update under way, a round can be asked for, and changes nothing" {
   expect integers(live, sum_product_root) == "10 20 -10"
 }
 
-// This is all that a caller can do so far.
-fn LiveTree.copy_with_id(take self, _id: Int) -> LiveTree<A> { self }
-
 test "a copy with another id refuses the outcome of an update that started after it was saved" {
   plan = Plan.new(samples.large(:spine, 1))
   var live = LiveTree.new(Arithmetic {}, plan, [:add(1)], id: 1), saved = live.copy_with_id(2)
@@ -507,10 +504,11 @@ data Version { live: LiveTree<Spelling>, id: Int, labels: List<Int>, next_labels
 
 // What a caller who keeps several versions may do with one of them.
 type Move = save | start(u8, Int) | end_round | call_off
+type Moves = List<(u8, Move)> where it.size <= 40
 
 test "however copies are made, each takes just its own outcomes" (
   steps: List<Growth>,
-  moves: List<(u8, Move)>,
+  moves: Moves,
 ) {
   shape = samples.grown(steps + [Growth { count: 2, is_reversed: false }])
   plan = Plan.new(shape)

@@ -354,3 +354,26 @@ pub fn hand_to_another_live_tree<A: Algebra>(
   others.insert(place, maker.work(index))
   live.end_round(others)
 }
+
+// A caller copies a live tree under another id, and asks anything of each. Then an outcome of one
+// reaches the other, at any place among others. Nothing gets in, whichever way it goes.
+pub fn hand_between_copies<A: Copy + Algebra of Copy>(
+  edit live: LiveTree<A>,
+  id: Int,
+  take requests: [List<Request<A.Label>>; 2],
+  is_to_the_copy: Bool,
+  index: Size,
+  take others: List<LiveOutcome<A>>,
+  place: Size,
+) fails treefold.BadOutcomes {
+  claim if id != (old live).id() { fails }
+
+  var saved = live.copy_with_id(id)
+  make_requests(edit live, requests[0])
+  make_requests(edit saved, requests[1])
+  if is_to_the_copy {
+    hand_to_another_live_tree(live, index, edit saved, others, place)
+  } else {
+    hand_to_another_live_tree(saved, index, edit live, others, place)
+  }
+}

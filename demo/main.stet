@@ -74,6 +74,12 @@ fn show_live_line() {
   line.run_round()
   line.call_off()
   print_ends("after calling off a delay", line, stages)
+
+  // To undo updates that have finished, go back to a saved copy. Give it a new id each time.
+  saved = line.copy_with_id(2)
+  line.update([(stages[60_000].part, :plus(250_000))])
+  line = saved.copy_with_id(3)
+  print_ends("and after undoing one", line, stages)
 }
 
 fn print_ends(title: Str, line: LiveTree<MaxPlus>, stages: [Stage]) {

@@ -12,6 +12,7 @@ test "the demo prints its answers" {
     "with the late part on time, stages end: 59999 at 180000, 60000 at 180003, 99999 at 300000",
     "and with a slow first stage, stages end: 59999 at 180007, 60000 at 180010, 99999 at 300007",
     "after calling off a delay, stages end: 59999 at 180007, 60000 at 180010, 99999 at 300007",
+    "and after undoing one, stages end: 59999 at 180007, 60000 at 180010, 99999 at 300007",
     "<body><h1></h1><ul><li><a></a></li></ul><p></p></body>",
     "<body><h1></h1><ol><li><a></a></li></ol><hr></hr></body>",
   ]
