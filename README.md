@@ -142,6 +142,7 @@ A tree of n nodes takes at most 2n jobs, and planning is linear. `from_parents`,
 One job folds all of a node's children, so split a very wide node if you want it shared out.
 `arithmetic` doesn't need that. A wide node takes about as long as the same numbers along a spine,
 in any order: a product of a million leaves took 0.25 s either way. test/wide_nodes.stet times that.
+An update of a live tree that reaches a wide node still works it out from all of its children.
 
 How `fold` and `run_round` share a round among the cores depends on the operations.
 - **Your own** are taken to be costly, so a round of any size is shared out by jobs, with
@@ -221,11 +222,12 @@ your own operations, see also "With your own operations" below.
   exist, for the reason given above. `end_round` follows a run's rules, and always refuses an
   outcome from an earlier round or update, or from a live tree with another id. A refused call
   changes nothing.
-- **A copy** from `copy_with_id` has the id that you gave it, and is otherwise the same. So all that's
-  proved of a live tree holds for it. If the ids differ, neither it nor the original ever takes the
-  other's outcome, whatever you've asked of each since.
+- **A copy** from `copy_with_id` has the id that you gave it, and is otherwise the same. If the ids
+  differ, neither it nor the original ever takes the other's outcome, whatever you've asked of each
+  since.
 - **With no update under way,** `run_round()` and `end_round([])` succeed, never panic and change
-  nothing. Any outcome is refused.
+  nothing. Any outcome is refused. If your labels or operations can't be copied, it's only tested
+  that `run_round()` doesn't panic then.
 - **`from_parents`** refuses just the tables that aren't a forest. Otherwise each row gets a node of
   its own, with its label, and with its children in the order of their rows.
 
@@ -240,11 +242,10 @@ your own operations, see also "With your own operations" below.
 
 ### With your own operations
 - The proofs here are for the supplied operations, a sample type, and those in demo/, test/ and
-  bench/. For your types, your `stet prove` proves that plans, runs and live trees stay sound, and
-  any other rule above that a claim of yours relies on. That takes a few minutes the first time.
-- You write nothing for that, whatever your types are and whatever your operations call. No kind is
-  known whose release fails, but that's only tested. If yours fails on a claim in the package,
-  report it as a bug.
+  bench/. For your types, your `stet prove` proves that plans, runs and live trees stay well formed,
+  and any rule above that a claim of yours relies on. That takes a few minutes the first time.
+- Your program can be released with no proof of yours, whatever your types are and whatever your
+  operations call. That's only tested, but no kind of operations is known for which it fails.
 - A claim of your own about a live tree may not be proved if a Label holds a function. The program
   is released without that claim, or with it as a `tested claim`.
 - Nothing proves that your operations obey the laws. To do that yourself, import `is_lawful` from

@@ -192,6 +192,7 @@ test "a live tree can own labels that can't be copied" {
 
   live.start_update([(1, Token { number: 20 })])
   live.call_off()
+  live.run_round()
   expect live.label(1).number == 10 and live.values() == [1, 11, 12, 13, 14]
 }
 

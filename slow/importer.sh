@@ -12,8 +12,8 @@ cd "$project"
 stet new . tool empty >/dev/null
 stet add "$package" you/treefold >/dev/null
 rm -f src/main.tests
-for program in test/own_operations.stet test/any_operations.stet test/own_laws.stet demo/main.stet; do
-  sed 's|^import treefold|import you/treefold|' "$package/$program" >src/main.stet
+for program in test/own_operations test/any_operations test/own_laws demo/main; do
+  sed 's|^import treefold|import you/treefold|' "$package/$program.stet" >src/main.stet
   stet release
   out/main
 done
