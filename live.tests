@@ -618,3 +618,73 @@ test "nor does calling an update off" {
   live.call_off()
   expect not live.is_updating()
 }
+
+test "a live tree of an empty tree has no values, and takes only an empty update" {
+  plan = Plan.new(Shape.new())
+  var live = LiveTree.new(Arithmetic {}, plan, [], id: 1)
+  expect live.values().is_empty()
+  live.update([])
+  live.run_round()
+  expect live.update([(0, :add(1))]) fails :unknown(0)
+  expect live.copy_with_id(2).values().is_empty()
+}
+
+test "a node that's given the label that it already has counts as changed" {
+  plan = Plan.new(samples.large(:star, 3))
+  var live = LiveTree.new(Arithmetic {}, plan, one_plus_two, id: 1)
+  live.start_update([(0, :add(1))])
+  expect live.is_updating() and live.jobs().size == 1
+  expect live.start_update([(0, :add(1))]) fails :under_way
+  finish(edit live)
+  expect integers(live) == "1 2 3"
+}
+
+test "a copy under the same id takes the original's outcomes" {
+  plan = Plan.new(samples.large(:star, 3))
+  var live = LiveTree.new(Arithmetic {}, plan, one_plus_two, id: 1)
+  live.start_update([(0, :add(10))])
+  var twin = live.copy_with_id(1)
+  while live.is_updating() {
+    twin.end_round(all_outcomes(live))
+    live.run_round()
+  }
+
+  expect not twin.is_updating()
+  expect integers(live) == "10 2 12" and integers(twin) == "10 2 12"
+}
+
+test "after calling off, the first of a copy's outcomes and its own gives the reason" {
+  plan = Plan.new(samples.large(:star, 3))
+  var live = LiveTree.new(Arithmetic {}, plan, one_plus_two, id: 1)
+  live.start_update([(0, :add(10))])
+  (own, foreign) = (all_outcomes(live), all_outcomes(live.copy_with_id(2)))
+  live.call_off()
+  expect live.end_round(foreign + own) fails :from_another_run
+  expect live.end_round(own + foreign) fails :from_another_round
+  expect integers(live) == "1 2 3"
+}
+
+test "a max-plus value can leave minus infinity, and come back" {
+  var tree = Tree<max_plus.Operation>.new()
+  leaf = tree.add(:max)
+  task = tree.add(:plus(100), [leaf])
+  root = tree.add(:max, [task, tree.add(:plus(-4))])
+  plan = Plan.new(tree.shape)
+  var live = LiveTree.new(MaxPlus {}, plan, tree.labels, id: 1)
+  expect live.value(task) == :minus_infinity and live.value(root) == :finite(-4)
+  live.update([(leaf, :plus(1))])
+  expect live.value(task) == :finite(101) and live.value(root) == :finite(101)
+  live.update([(leaf, :max)])
+  expect live.value(task) == :minus_infinity and live.value(root) == :finite(-4)
+}
+
+test "a wide product follows one of its factors to zero, and below" {
+  plan = Plan.new(samples.large(:star, 101))
+  labels = List.filled(100, Operation.add(2)) + [Operation.multiply(1)]
+  var live = LiveTree.new(Arithmetic {}, plan, labels, id: 1)
+  expect integers(live, [100]) == "1267650600228229401496703205376"
+  live.update([(49, :add(0))])
+  expect integers(live, [100]) == "0"
+  live.update([(49, :add(-2))])
+  expect integers(live, [100]) == "-1267650600228229401496703205376"
+}
