@@ -8,6 +8,9 @@ import ./outcome { Slot }
 // A block has two to the power of this many nodes, so that an index into it fits a u16.
 internal type BlockBits = Int where 0 <= it <= 15
 
+// A user's run has blocks of 16,384 nodes. Only tests choose another size.
+internal const usual_block_bits: BlockBits = 14
+
 // A node's value is this operation of the source's value.
 internal data Pending<A: Algebra> { operation: A.Packed, source: Size }
 

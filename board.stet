@@ -102,13 +102,12 @@ spec fn Board.has_done(self, index: Int) -> Bool { @known().has_done(@jobs, inde
 
 internal spec fn Board.is_over(self) -> Bool { @known().is_over(@jobs, @slots()) }
 
-// A round is scattered if over a sixth of its jobs read a node that's more than a block away.
 internal fn Board.start_round(edit self, take jobs: [Job]) {
   claim @jobs == jobs and identical(@before, @slots()) and identical(@slots(), (old self).slots())
 
   @before = proof_only(@slots())
   @jobs = jobs
-  @is_scattered = @jobs.size >= @block_size() / 16 + 1 and 6 * @count_far_samples() > sample_count
+  @is_scattered = @looks_scattered()
 }
 
 internal inline fn Board.work(self, index: Size) -> Outcome<A> {

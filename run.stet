@@ -1,7 +1,7 @@
 // One evaluation of a plan, whose jobs the caller runs.
 
 import ./algebra { Algebra, is_fold, is_lawful }
-import ./block { BlockBits }
+import ./block { BlockBits, usual_block_bits }
 import ./board { Board }
 import ./job { Job }
 import ./known { Known, round_is_over }
@@ -43,7 +43,7 @@ pub fn Run.new(take algebra: A, plan: Plan, labels: [A.Label], id: Int) -> Run<A
     }
   }
 
-  Run.with_blocks(algebra, plan, labels, id, 14)
+  Run.with_blocks(algebra, plan, labels, id, usual_block_bits)
 }
 
 // With small blocks, tests can take every path on a small tree.

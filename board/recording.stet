@@ -1,4 +1,12 @@
-// Moves outcomes into their blocks.
+// Moves outcomes into their blocks. There are three ways, which differ in how the outcomes come.
+// - `record` takes them in any order, and uses one core. The other two leave their strays to it.
+// - `record_wave` takes a list for each block, as the paths that go by shares make them. A parallel
+//   loop gives each thread a list and its block.
+// - `record_in_order` takes one list in the order of the jobs, as a caller hands it back. Splitting
+//   that into a list for each block would move every outcome twice. So it's cut where it lies,
+//   along with the blocks, in halves.
+//
+// Both parallel ways come down to `record_block`.
 
 part of board
 
@@ -44,7 +52,7 @@ fn Board.record_wave(edit self, first: Int, take outcomes: List<List<Outcome<A>>
 
   spec made = outcomes
   block_size = @block_size()
-  record_each(edit outcomes, first, edit @blocks, edit @cells, block_size)
+  record_lists(edit outcomes, first, edit @blocks, edit @cells, block_size)
   proof sorts_out_wave(
     @known(),
     @jobs,
@@ -69,7 +77,7 @@ fn Board.record_wave(edit self, first: Int, take outcomes: List<List<Outcome<A>>
 }
 
 // Moves each list into its block on all cores, and leaves it with the strays.
-fn record_each<A: Algebra>(
+fn record_lists<A: Algebra>(
   edit outcomes: [List<Outcome<A>>],
   first: Int,
   edit blocks: [Block<A>],
@@ -140,13 +148,13 @@ internal fn Board.record_in_order(edit self, take outcomes: List<Outcome<A>>) {
   proved require are_news(outcomes)
   claim are_recorded((old self).slots(), old outcomes, @slots())
 
-  if 2 * outcomes.size < @block_size() { return @record(outcomes) }
+  if outcomes.size < @least_to_record_in_parallel() { return @record(outcomes) }
 
   spec made = outcomes
   shares = @shares()
   block_size = @block_size()
   strays =
-    record_blocks(edit outcomes, shares, edit @blocks, edit @cells, block_size, proof_only(0))
+    record_halves(edit outcomes, shares, edit @blocks, edit @cells, block_size, proof_only(0))
   proof blocks_are_recorded(made, strays, old @blocks, old @cells, @blocks, @cells, @block_bits)
   @record(strays)
 }
@@ -154,7 +162,7 @@ internal fn Board.record_in_order(edit self, take outcomes: List<Outcome<A>>) {
 // Moves the outcomes into their blocks on all cores, and returns the strays.
 //
 // `is_sound` isn't a `proved require`, since stet can't follow one through this parallel recursion.
-fn record_blocks<A: Algebra>(
+fn record_halves<A: Algebra>(
   edit outcomes: [Outcome<A>],
   shares: [Int],
   edit blocks: [Block<A>],
@@ -181,7 +189,7 @@ fn record_blocks<A: Algebra>(
     blocks.edit_split(half, (low_blocks, high_blocks) => {
       cells.edit_split(half * block_size, (low_cells, high_cells) => {
         parallel.both_complete(
-          () => record_blocks(
+          () => record_halves(
             edit low_outcomes,
             shares[..=half],
             edit low_blocks,
@@ -189,7 +197,7 @@ fn record_blocks<A: Algebra>(
             block_size,
             base,
           ),
-          () => record_blocks(
+          () => record_halves(
             edit high_outcomes,
             shares[half..],
             edit high_blocks,

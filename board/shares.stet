@@ -8,7 +8,7 @@ part of board
 // Where each block's share of the jobs starts, and lastly where they end.
 //
 // A sweep's jobs aren't sorted, but a binary search for a later block still can't end at an earlier
-// job. `record_blocks` relies on that, and would panic on shares that went backward.
+// job. `record_halves` relies on that, and would panic on shares that went backward.
 fn Board.shares(self) -> List<Int> {
   claim result.size == @blocks.size + 1 and result[0] == 0
   claim if every job in @jobs { job.node() < @labels.size } { result[@blocks.size] == @jobs.size }

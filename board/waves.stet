@@ -1,8 +1,8 @@
 // Runs a round a few blocks at a time. Each of those *waves* makes its outcomes, and records them.
+// So the outcomes stay in the cache, and reuse the same memory.
 
 part of board
 
-// A few blocks at a time, so that their outcomes stay in the cache and reuse the same memory.
 fn Board.run_by_waves(edit self, shares: [Int]) {
   proved require A.is_cheap
   proved require @is_at_start() and are_shares(shares, @blocks.size, @jobs.size)
@@ -13,9 +13,8 @@ fn Board.run_by_waves(edit self, shares: [Int]) {
     // The earlier blocks' shares are done, and the rest are as they were.
     invariant 0 <= first <= @blocks.size == shares.size - 1 and @has_done_before(shares[first])
 
-    width = shares[first..@blocks.size].partition_point(
-      start => start < shares[first] + 4 * @block_size()
-    )
+    width =
+      shares[first..@blocks.size].partition_point(start => start < shares[first] + @wave_size())
     @run_wave(first, shares[first..=first + width])
     first += width
   }
