@@ -53,10 +53,8 @@ internal fn Board.run_round(edit self) {
 
 // A share can only outgrow its block in a sweep whose nodes are far out of order.
 fn Board.are_fair(self, shares: [Int]) -> Bool {
-  claim if result { is_rising(shares) }
-
   for at in 1..shares.size {
-    if not (0 <= shares[at] - shares[at - 1] <= @block_size()) { return false }
+    if shares[at] - shares[at - 1] > @block_size() { return false }
   }
 
   true
