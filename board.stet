@@ -11,7 +11,7 @@ import ./algebra { Algebra }
 import ./block { Block, BlockBits }
 import ./job { Job }
 import ./known { Known, is_left_alone, job_is_ready, makes }
-import ./outcome { Outcome, Slot, are_news, are_recorded, comes_from, has_node, is_recorded }
+import ./outcome { Outcome, Slot, are_news, are_recorded, has_node, has_slot, is_recorded }
 import ./shape { Shape }
 import ./worker { Worker }
 

@@ -467,7 +467,7 @@ pub spec fn LiveTree.is_sound(self) -> Bool {
 pub spec fn LiveTree.has_made(self, given: LiveOutcome<A>) -> Bool {
   given.round == @round
     and given.outcome.is_good(@id, @jobs())
-    and @memo.snapshot().leads_to(step_of(@jobs()[given.outcome.index]), given.outcome.slot)
+    and @memo.snapshot().is_up_to_date(step_of(@jobs()[given.outcome.index]), given.outcome.slot)
 }
 
 // It has the same id, algebra and shape, and hasn't gone back to an earlier round.

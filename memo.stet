@@ -71,7 +71,7 @@ internal fn Memo.work(self, job: Job) -> Slot<A> {
 
   // These are apart, so that an importer only proves the second if a claim of theirs needs it.
   claim result.stage() == job.stage()
-  claim @snapshot().leads_to(step_of(job), result)
+  claim @snapshot().is_up_to_date(step_of(job), result)
 
   // The job reads only what has this step as its reader.
   prove is_wired(@wiring.shape, @wiring.steps, step_of(job))
@@ -86,7 +86,7 @@ internal fn Memo.work(self, job: Job) -> Slot<A> {
   }
 
   // Importers prove this again, and without the hint that takes a long search.
-  proof unfold @snapshot().leads_to(step_of(job), slot)
+  proof unfold @snapshot().is_up_to_date(step_of(job), slot)
   slot
 }
 

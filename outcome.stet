@@ -130,18 +130,14 @@ internal spec fn is_recorded<A: Algebra>(
   before: Slot<A>,
   after: Slot<A>,
 ) -> Bool {
-  if has_node(outcomes, node) {
-    comes_from(outcomes, node, after)
-  } else {
-    identical(after, before)
-  }
+  if has_node(outcomes, node) { has_slot(outcomes, node, after) } else { identical(after, before) }
 }
 
 internal spec fn has_node<A: Algebra>(outcomes: [Outcome<A>], node: Int) -> Bool {
   any outcome in outcomes { outcome.node == node }
 }
 
-internal spec fn comes_from<A: Algebra>(outcomes: [Outcome<A>], node: Int, slot: Slot<A>) -> Bool {
+internal spec fn has_slot<A: Algebra>(outcomes: [Outcome<A>], node: Int, slot: Slot<A>) -> Bool {
   any outcome in outcomes { outcome.node == node and identical(slot, outcome.slot) }
 }
 

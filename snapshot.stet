@@ -55,7 +55,7 @@ internal spec fn Snapshot.fits_inputs(self, step: Int, values: [A.Value]) -> Boo
 }
 
 // Whether the slot is right for the step, if its inputs are.
-internal spec fn Snapshot.leads_to(self, step: Int, slot: Slot<A>) -> Bool {
+internal spec fn Snapshot.is_up_to_date(self, step: Int, slot: Slot<A>) -> Bool {
   opaque
 
   every values: List<A.Value> {
@@ -68,7 +68,7 @@ internal spec fn Snapshot.is_settled(self, rounds: [List<Job>]) -> Bool {
   opaque
 
   @is_whole() and every step in 0..@size() {
-    @wiring.is_due(rounds, step) or @leads_to(step, @slots[step])
+    @wiring.is_due(rounds, step) or @is_up_to_date(step, @slots[step])
   }
 }
 
@@ -83,14 +83,14 @@ internal spec fn Snapshot.changes_only(self, jobs: [Job], after: Snapshot<A>) ->
 
 internal spec fn Snapshot.has_done(self, jobs: [Job], slots: [Slot<A>]) -> Bool {
   every job in jobs {
-    step_of(job) < slots.size and @leads_to(step_of(job), slots[step_of(job)])
+    step_of(job) < slots.size and @is_up_to_date(step_of(job), slots[step_of(job)])
   }
 }
 
 // Whether each outcome is what its job would make now.
 internal spec fn Snapshot.has_made(self, jobs: [Job], outcomes: [Outcome<A>]) -> Bool {
   every outcome in outcomes {
-    outcome.index < jobs.size and @leads_to(step_of(jobs[outcome.index]), outcome.slot)
+    outcome.index < jobs.size and @is_up_to_date(step_of(jobs[outcome.index]), outcome.slot)
   }
 }
 
@@ -103,7 +103,7 @@ internal spec fn Snapshot.has_recorded(
   every outcome in outcomes {
     outcome.index < jobs.size and {
       step = step_of(jobs[outcome.index])
-      step < slots.size and @leads_to(step, slots[step])
+      step < slots.size and @is_up_to_date(step, slots[step])
     }
   }
 }
@@ -126,7 +126,7 @@ proof fn stays_up_to_date<A: Algebra>(
   step: Int,
   slot: Slot<A>,
 ) {
-  require before.is_whole(), after.is_whole(), before.leads_to(step, slot)
+  require before.is_whole(), after.is_whole(), before.is_up_to_date(step, slot)
   require identical(after.algebra, before.algebra), after.wiring == before.wiring
   require every node, own in before.wiring.steps {
     (own.label_reader != step or identical(after.labels[node], before.labels[node]))
@@ -135,10 +135,10 @@ proof fn stays_up_to_date<A: Algebra>(
       }
   }
 
-  claim after.leads_to(step, slot)
+  claim after.is_up_to_date(step, slot)
 
-  unfold before.leads_to(step, slot)
-  unfold after.leads_to(step, slot)
+  unfold before.is_up_to_date(step, slot)
+  unfold after.is_up_to_date(step, slot)
 
   // Any values that fit the step's inputs now did so before.
   prove every values: List<A.Value> {
@@ -164,7 +164,7 @@ internal proof fn starts_rounds<A: Algebra>(
 
   prove every step in 0..after.size() {
     if before.is_settled([]) and not after.wiring.is_due(rounds, step) {
-      after.leads_to(step, after.slots[step])
+      after.is_up_to_date(step, after.slots[step])
     }
   } by {
     stays_up_to_date(before, after, step, before.slots[step])
@@ -190,7 +190,7 @@ internal proof fn ends_round<A: Algebra>(
     if before.is_settled(rounds)
         and before.has_done(rounds[0], after.slots)
         and not after.wiring.is_due(rounds[1..], step) {
-      after.leads_to(step, after.slots[step])
+      after.is_up_to_date(step, after.slots[step])
     }
   } by {
     stays_up_to_date(before, after, step, after.slots[step])
@@ -211,6 +211,6 @@ internal proof fn is_all_right<A: Algebra>(snapshot: Snapshot<A>, values: [A.Val
   prove every step, own in snapshot.wiring.steps {
     if own.round < rounds { snapshot.is_right(step, snapshot.slots[step], values) }
   } by {
-    unfold snapshot.leads_to(step, snapshot.slots[step])
+    unfold snapshot.is_up_to_date(step, snapshot.slots[step])
   }
 }

@@ -108,7 +108,7 @@ spec fn are_strays<A: Algebra>(
   end: Int,
   strays: [Outcome<A>],
 ) -> Bool {
-  (every stray in strays { comes_from(outcomes, stray.node, stray.slot) })
+  (every stray in strays { has_slot(outcomes, stray.node, stray.slot) })
     and every outcome in outcomes {
       start <= outcome.node < end or has_node(strays, outcome.node)
     }
@@ -122,7 +122,7 @@ spec fn is_moved<A: Algebra>(
   before: Slot<A>,
   after: Slot<A>,
 ) -> Bool {
-  comes_from(outcomes, node, after)
+  has_slot(outcomes, node, after)
     or (identical(after, before) and (has_node(strays, node) or not has_node(outcomes, node)))
 }
 
