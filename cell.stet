@@ -59,7 +59,7 @@ pub Optional<Value: Owned + Copy> is Cell<Value> {
   }
 }
 
-// The smallest block that the allocator gives out has room for this many digits.
+// The smallest allocation has room for this many digits.
 const spare_digits = 4
 
 // An integer is its own cell, so a run's list of them is already its result.

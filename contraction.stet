@@ -5,7 +5,7 @@
 
 part contraction/one_group
 part contraction/survey, contraction/pairing, contraction/listing, contraction/removal
-part proofs/contraction, proofs/blocks
+part proofs/contraction, proofs/sectors
 
 import parallel
 import ./bits {
@@ -17,8 +17,8 @@ import ./remains {
 }
 import ./shape { Shape }
 
-// A *group* is 64 nodes in a row, and a *block* is 64 groups. A thread takes a block at a time.
-const block_size = 64 * 64
+// A *group* is 64 nodes in a row, and a *sector* is 64 groups. A thread takes a sector at a time.
+const sector_size = 64 * 64
 
 // A bit for each node of a group. A *single* is a node that awaits just one other.
 data Group {
@@ -45,7 +45,7 @@ const most_to_rescan = 64
 // What's left of the tree.
 type Contraction {
   shape: read Shape,
-  // For each block, a bit for each group that has a remaining node. No pass looks at the others.
+  // For each sector, a bit for each group that has a remaining node. No pass looks at the others.
   live: List<u64>,
   groups: List<Group>,
   singles: Bits,
@@ -55,14 +55,14 @@ type Contraction {
   margins: List<Margins>,
 }
 
-// Where each block's share starts in the round's jobs and in its joins, and lastly where they end.
+// Where each sector's share starts in the round's jobs and in its joins, and lastly where they end.
 data Bounds { jobs: List<Int>, joins: List<Int> }
 
 // Returns the rounds that fold the tree up to its roots, followed by those of the reverse sweep.
 pub fn schedule(shape: Shape) -> List<List<Job>> {
   claim result == Remains.start(shape).rounds()
 
-  if shape.size() <= 64 { schedule_one_group(shape) } else { schedule_by_blocks(shape) }
+  if shape.size() <= 64 { schedule_one_group(shape) } else { schedule_by_sectors(shape) }
 }
 
 // `sweep` has a round for each one that had joins, in the same order.
@@ -74,7 +74,7 @@ fn with_sweep(take rounds: List<List<Job>>, take sweep: List<List<Job>>) -> List
   rounds
 }
 
-pub fn schedule_by_blocks(shape: Shape) -> List<List<Job>> {
+pub fn schedule_by_sectors(shape: Shape) -> List<List<Job>> {
   claim result == Remains.start(shape).rounds()
 
   var left = Contraction.new(shape), rounds = List<List<Job>>(), sweep = List<List<Job>>()

@@ -7,7 +7,7 @@ import ./samples { Family, Growth }
 fn check_plan(shape: Shape) {
   plan = Plan.new(shape)
   expect plan.rounds == plain_schedule(shape)
-  expect plan.rounds == contraction.schedule_by_blocks(shape)
+  expect plan.rounds == contraction.schedule_by_sectors(shape)
 
   var needs = List.filled_by(shape.size(), node => copy shape.children(node))
   var has_value = List.filled(shape.size(), false)
@@ -71,7 +71,7 @@ test "so does one that just fits a word, or just doesn't" {
   for size in 62..=66 { check_plan(samples.large(family, Size(size))) }
 }
 
-test "a tree of several blocks gets the plain version's rounds" {
+test "a tree of several sectors gets the plain version's rounds" {
   shape = samples.large(each(Family.all), 2 * 4096 + 1)
   expect Plan.new(shape).rounds == plain_schedule(shape)
 }

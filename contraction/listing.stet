@@ -8,10 +8,10 @@ fn Contraction.jobs(self, bounds: [Int], plain: ProofOnly<Remains>) -> List<Job>
     and are_bounds(plain, :busy, bounds, @live.size)
   claim result == plain.jobs()
 
-  proof lists_by_place(plain, :busy, @live.size * block_size)
+  proof lists_by_place(plain, :busy, @live.size * sector_size)
   var jobs = List.filled(bounds[bounds.size - 1], Job.finish(0))
-  parallel.parts(edit jobs, bounds, (block, edit own) => {
-    @list_block(block, edit own, true, plain)
+  parallel.parts(edit jobs, bounds, (sector, edit own) => {
+    @list_sector(sector, edit own, true, plain)
   })
 
   jobs
@@ -24,43 +24,43 @@ fn Contraction.recovery_jobs(self, bounds: [Int], plain: ProofOnly<Remains>) -> 
     and are_bounds(plain, :outer, bounds, @live.size)
   claim result == plain.recovery()
 
-  proof lists_by_place(plain, :outer, @live.size * block_size)
+  proof lists_by_place(plain, :outer, @live.size * sector_size)
   var jobs = List.filled(bounds[bounds.size - 1], Job.finish(0))
-  parallel.parts(edit jobs, bounds, (block, edit own) => {
-    @list_block(block, edit own, false, plain)
+  parallel.parts(edit jobs, bounds, (sector, edit own) => {
+    @list_sector(sector, edit own, false, plain)
   })
 
   jobs
 }
 
-// Writes a block's share of this round's jobs, or else of those that recover its skipped nodes.
-inline fn Contraction.list_block(
+// Writes a sector's share of this round's jobs, or else of those that recover its skipped nodes.
+inline fn Contraction.list_sector(
   self,
-  block: Int,
+  sector: Int,
   edit jobs: [Job],
   is_now: Bool,
   plain: ProofOnly<Remains>,
 ) {
   spec role = if is_now { Role.busy } else { Role.outer }
-  spec base = plain.count(role, block * block_size)
-  proved require @fits(plain) and @has_all_pairs(plain) and 0 <= block < @live.size
-  proved require jobs.size == in_block(plain, role, block, 64)
+  spec base = plain.count(role, sector * sector_size)
+  proved require @fits(plain) and @has_all_pairs(plain) and 0 <= sector < @live.size
+  proved require jobs.size == in_sector(plain, role, sector, 64)
   claim every place, job in jobs { job == job_at(plain, role, base + place) }
 
   var count = 0
-  proof skips_dead_groups(plain, role, block, @live[block])
-  each_bit(@live[block], at => {
-    invariant 0 <= count == in_block(plain, role, block, at)
+  proof skips_dead_groups(plain, role, sector, @live[sector])
+  each_bit(@live[sector], at => {
+    invariant 0 <= count == in_sector(plain, role, sector, at)
     invariant every place in 0..min(count, jobs.size) {
       jobs[place] == job_at(plain, role, base + place)
     }
 
-    proof opens_group(plain, @groups, 64 * block + at, plain.size())
-    group = @groups[64 * block + at]
+    proof opens_group(plain, @groups, 64 * sector + at, plain.size())
+    group = @groups[64 * sector + at]
     count += if is_now {
-      list_jobs(64 * block + at, group, @awaited, edit jobs[count..], plain)
+      list_jobs(64 * sector + at, group, @awaited, edit jobs[count..], plain)
     } else {
-      list_recovery(64 * block + at, group, @awaited, edit jobs[count..], plain)
+      list_recovery(64 * sector + at, group, @awaited, edit jobs[count..], plain)
     }
   })
 }

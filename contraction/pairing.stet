@@ -8,46 +8,53 @@ fn Contraction.find_stacked(edit self, plain: ProofOnly<Remains>) {
 
   proof single_bits(plain, @singles)
   edit groups = @groups[..]
-  parallel.each_index(@live.size, block => {
-    stack_block(block, @live[block], edit groups.chunk_up_to(block, 64), @singles, @awaited, plain)
+  parallel.each_index(@live.size, sector => {
+    stack_sector(
+      sector,
+      @live[sector],
+      edit groups.chunk_up_to(sector, 64),
+      @singles,
+      @awaited,
+      plain,
+    )
   })
 }
 
-// `groups` are the block's own.
-inline fn stack_block(
-  block: Int,
+// `groups` are the sector's own.
+inline fn stack_sector(
+  sector: Int,
   live: u64,
   edit groups: [Group],
   singles: Bits,
   awaited: [Size],
   plain: ProofOnly<Remains>,
 ) {
-  proved require 0 <= block
-    and marks_live(plain, live, block)
-    and groups.size == min(singles.words.size - 64 * block, 64)
+  proved require 0 <= sector
+    and marks_live(plain, live, sector)
+    and groups.size == min(singles.words.size - 64 * sector, 64)
   proved require has_singles(plain, singles) and knows_all(plain, awaited)
   proved require every at, group in groups {
     if has_bit(live, at) {
-      is_fresh(plain, 64 * block + at, group, singles.words[64 * block + at])
+      is_fresh(plain, 64 * sector + at, group, singles.words[64 * sector + at])
     }
   }
 
   claim every at, group in groups {
     if has_bit(live, at) {
-      is_fresh(plain, 64 * block + at, group, singles.words[64 * block + at])
-        and is_stacked(plain, 64 * block + at, group)
+      is_fresh(plain, 64 * sector + at, group, singles.words[64 * sector + at])
+        and is_stacked(plain, 64 * sector + at, group)
     }
   }
 
   each_bit(live, at => {
     invariant every other, group in groups {
       if has_bit(live, other) {
-        is_fresh(plain, 64 * block + other, group, singles.words[64 * block + other])
-          and (other >= at or is_stacked(plain, 64 * block + other, group))
+        is_fresh(plain, 64 * sector + other, group, singles.words[64 * sector + other])
+          and (other >= at or is_stacked(plain, 64 * sector + other, group))
       }
     }
 
-    stack_group(64 * block + at, edit groups[at], singles, awaited, plain)
+    stack_group(64 * sector + at, edit groups[at], singles, awaited, plain)
   })
 }
 
@@ -90,15 +97,15 @@ fn Contraction.pair_up(edit self, plain: ProofOnly<Remains>) -> Bounds {
     and are_bounds(plain, :outer, result.joins, @live.size)
 
   var bounds = Bounds { jobs: [0], joins: [0] }, leaves = 0, joins = 0
-  for block, live in @live {
-    invariant is_pairing(plain, @groups, block * block_size)
-    invariant leaves == plain.count(:leaf, block * block_size)
-      and joins == plain.count(:outer, block * block_size)
+  for sector, live in @live {
+    invariant is_pairing(plain, @groups, sector * sector_size)
+    invariant leaves == plain.count(:leaf, sector * sector_size)
+      and joins == plain.count(:outer, sector * sector_size)
 
-    (more_leaves, more_joins) = pair_up_block(edit @groups, block, live, @awaited, plain)
+    (more_leaves, more_joins) = pair_up_sector(edit @groups, sector, live, @awaited, plain)
     leaves += more_leaves
     joins += more_joins
-    proof remains.counts_add_up(plain, (block + 1) * block_size)
+    proof remains.counts_add_up(plain, (sector + 1) * sector_size)
     bounds.jobs.push(leaves + joins)
     bounds.joins.push(joins)
   }
@@ -106,47 +113,47 @@ fn Contraction.pair_up(edit self, plain: ProofOnly<Remains>) -> Bounds {
   bounds
 }
 
-// Returns how many leaves and joins the block has.
-inline fn pair_up_block(
+// Returns how many leaves and joins the sector has.
+inline fn pair_up_sector(
   edit groups: [Group],
-  block: Int,
+  sector: Int,
   live: u64,
   awaited: [Size],
   plain: ProofOnly<Remains>,
 ) -> (Int, Int) {
-  spec first = block * block_size
-  proved require 0 <= block and marks_live(plain, live, block) and knows_all(plain, awaited)
+  spec first = sector * sector_size
+  proved require 0 <= sector and marks_live(plain, live, sector) and knows_all(plain, awaited)
   proved require is_pairing(plain, groups, first)
-  claim is_pairing(plain, groups, first + block_size)
-  claim result.0 == in_block(plain, :leaf, block, 64)
-    and result.1 == in_block(plain, :outer, block, 64)
+  claim is_pairing(plain, groups, first + sector_size)
+  claim result.0 == in_sector(plain, :leaf, sector, 64)
+    and result.1 == in_sector(plain, :outer, sector, 64)
 
   var leaves = 0, joins = 0
   spec var done = 0
   proof {
-    skips_dead_groups(plain, :leaf, block, live)
-    skips_dead_groups(plain, :outer, block, live)
+    skips_dead_groups(plain, :leaf, sector, live)
+    skips_dead_groups(plain, :outer, sector, live)
   }
 
   each_bit(live, at => {
-    invariant leaves == in_block(plain, :leaf, block, done)
-      and joins == in_block(plain, :outer, block, done)
+    invariant leaves == in_sector(plain, :leaf, sector, done)
+      and joins == in_sector(plain, :outer, sector, done)
 
-    proof pairs_dead_groups(plain, groups, block, live, done, at)
-    pair_up_group(edit groups, 64 * block + at, awaited, plain)
+    proof pairs_dead_groups(plain, groups, sector, live, done, at)
+    pair_up_group(edit groups, 64 * sector + at, awaited, plain)
     proof {
-      places_in_group(plain, :leaf, groups[64 * block + at].leaves, 64 * block + at)
-      places_in_group(plain, :outer, groups[64 * block + at].outers, 64 * block + at)
-      prove in_block(plain, :leaf, block, at) == leaves
-        and in_block(plain, :outer, block, at) == joins
+      places_in_group(plain, :leaf, groups[64 * sector + at].leaves, 64 * sector + at)
+      places_in_group(plain, :outer, groups[64 * sector + at].outers, 64 * sector + at)
+      prove in_sector(plain, :leaf, sector, at) == leaves
+        and in_sector(plain, :outer, sector, at) == joins
     }
 
-    leaves += groups[64 * block + at].leaves.count_ones()
-    joins += groups[64 * block + at].outers.count_ones()
+    leaves += groups[64 * sector + at].leaves.count_ones()
+    joins += groups[64 * sector + at].outers.count_ones()
     spec done = at + 1
   })
 
-  proof pairs_dead_groups(plain, groups, block, live, done, 64)
+  proof pairs_dead_groups(plain, groups, sector, live, done, 64)
   (leaves, joins)
 }
 

@@ -18,7 +18,7 @@ fn Contraction.remove(
   proof {
     groups_are_paired(plain, @groups)
     round_keeps_margins(plain, @margins)
-    lists_by_place(plain, :busy, @live.size * block_size)
+    lists_by_place(plain, :busy, @live.size * sector_size)
     stays_dead(plain)
   }
 
@@ -26,56 +26,56 @@ fn Contraction.remove(
   edit groups = @groups[..]
   edit finished = @finished.words[..]
   edit awaited = @awaited[..]
-  parallel.each_index(bounds.size - 1, block => {
+  parallel.each_index(bounds.size - 1, sector => {
     invariant every other, word in live {
-      if other < block { marks_live(next, word, other) }
+      if other < sector { marks_live(next, word, other) }
     }
 
     invariant every other, word in live {
-      if other >= block { marks_live(plain, word, other) }
+      if other >= sector { marks_live(plain, word, other) }
     }
 
     invariant every at, group in groups {
-      if at < 64 * block and is_live(plain, at) { marks(next, group.remaining, :remaining, at) }
+      if at < 64 * sector and is_live(plain, at) { marks(next, group.remaining, :remaining, at) }
     }
 
     invariant every at, group in groups {
-      if at >= 64 * block and is_live(plain, at) { is_paired(plain, at, group) }
+      if at >= 64 * sector and is_live(plain, at) { is_paired(plain, at, group) }
     }
 
     invariant every at, word in finished {
-      if at < 64 * block { marks(next, word, :finished, at) }
+      if at < 64 * sector { marks(next, word, :finished, at) }
     }
 
     invariant every at, word in finished {
-      if at >= 64 * block { marks(plain, word, :finished, at) }
+      if at >= 64 * sector { marks(plain, word, :finished, at) }
     }
 
     invariant every node, own in awaited {
-      if node < block * block_size { knew(plain, node, own) }
+      if node < sector * sector_size { knew(plain, node, own) }
     }
 
     invariant every node, own in awaited {
-      if node >= block * block_size { knows(plain, node, own) }
+      if node >= sector * sector_size { knows(plain, node, own) }
     }
 
-    remove_block(
-      block,
+    remove_sector(
+      sector,
       jobs,
-      bounds[block],
-      edit live[block],
-      edit groups.chunk_up_to(block, 64),
-      edit finished.chunk_up_to(block, 64),
-      edit awaited.chunk_up_to(block, block_size),
+      bounds[sector],
+      edit live[sector],
+      edit groups.chunk_up_to(sector, 64),
+      edit finished.chunk_up_to(sector, 64),
+      edit awaited.chunk_up_to(sector, sector_size),
       plain,
       next,
     )
   })
 }
 
-// The block's jobs begin at `start`, and the other lists are its own parts.
-inline fn remove_block(
-  block: Int,
+// The sector's jobs begin at `start`, and the other lists are its own parts.
+inline fn remove_sector(
+  sector: Int,
   jobs: [Job],
   start: Int,
   edit live: u64,
@@ -85,50 +85,50 @@ inline fn remove_block(
   plain: ProofOnly<Remains>,
   next: ProofOnly<Remains>,
 ) {
-  spec first = block * block_size
+  spec first = sector * sector_size
   proved require next == plain.next()
-  proved require is_block(plain, block, live, groups.size, awaited.size)
+  proved require is_sector(plain, sector, live, groups.size, awaited.size)
     and finished.size == groups.size
   proved require lists_jobs(plain, jobs) and start == plain.count(:busy, first)
   proved require every at, group in groups {
-    if is_live(plain, 64 * block + at) { is_paired(plain, 64 * block + at, group) }
+    if is_live(plain, 64 * sector + at) { is_paired(plain, 64 * sector + at, group) }
   }
 
-  proved require every at, word in finished { marks(plain, word, :finished, 64 * block + at) }
+  proved require every at, word in finished { marks(plain, word, :finished, 64 * sector + at) }
   proved require every place, own in awaited { knows(plain, first + place, own) }
-  claim marks_live(next, live, block)
+  claim marks_live(next, live, sector)
   claim every at, group in groups {
-    if has_bit(old live, at) { marks(next, group.remaining, :remaining, 64 * block + at) }
+    if has_bit(old live, at) { marks(next, group.remaining, :remaining, 64 * sector + at) }
   }
 
-  claim every at, word in finished { marks(next, word, :finished, 64 * block + at) }
+  claim every at, word in finished { marks(next, word, :finished, 64 * sector + at) }
   claim every place, own in awaited { knew(plain, first + place, own) }
 
   was_live = live
   var count = start
-  proof skips_dead_groups(plain, :busy, block, was_live)
+  proof skips_dead_groups(plain, :busy, sector, was_live)
   each_bit(was_live, at => {
-    invariant count == start + in_block(plain, :busy, block, at)
+    invariant count == start + in_sector(plain, :busy, sector, at)
     invariant every other in 0..64 {
       has_bit(live, other)
-        == (has_bit(was_live, other) and (other >= at or is_live(next, 64 * block + other)))
+        == (has_bit(was_live, other) and (other >= at or is_live(next, 64 * sector + other)))
     }
 
     invariant every other, group in groups {
       if has_bit(was_live, other) {
         if other < at {
-          marks(next, group.remaining, :remaining, 64 * block + other)
+          marks(next, group.remaining, :remaining, 64 * sector + other)
         } else {
-          is_paired(plain, 64 * block + other, group)
+          is_paired(plain, 64 * sector + other, group)
         }
       }
     }
 
     invariant every other, word in finished {
       if other < at and has_bit(was_live, other) {
-        marks(next, word, :finished, 64 * block + other)
+        marks(next, word, :finished, 64 * sector + other)
       } else {
-        marks(plain, word, :finished, 64 * block + other)
+        marks(plain, word, :finished, 64 * sector + other)
       }
     }
 
@@ -141,7 +141,7 @@ inline fn remove_block(
     }
 
     count = remove_group(
-      64 * block + at,
+      64 * sector + at,
       jobs,
       count,
       edit groups[at],
@@ -154,10 +154,10 @@ inline fn remove_block(
   })
 
   proof {
-    dead_groups_are_empty(plain, block, was_live)
+    dead_groups_are_empty(plain, sector, was_live)
     stays_dead(plain)
-    prove every at, word in finished { marks(next, word, :finished, 64 * block + at) } by {
-      dead_group_finishes_nothing(plain, word, 64 * block + at)
+    prove every at, word in finished { marks(next, word, :finished, 64 * sector + at) } by {
+      dead_group_finishes_nothing(plain, word, 64 * sector + at)
     }
   }
 }

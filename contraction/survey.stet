@@ -8,7 +8,8 @@ fn Contraction.new(shape: Shape) -> Contraction {
   claim result.fits(plain) and result.is_surveyed(plain)
 
   (size, group_count) = (shape.size(), shape.size().ceil_div(64))
-  live = List.filled_by(size.ceil_div(block_size), block => lowest_bits(group_count - 64 * block))
+  live =
+    List.filled_by(size.ceil_div(sector_size), sector => lowest_bits(group_count - 64 * sector))
   var groups = List.filled(group_count, Group { remaining: 0 })
   var singles = List<u64>.filled(group_count, 0), awaited = List<Size>.filled(size, 0)
   parallel.each_index(group_count, at => {
@@ -81,49 +82,49 @@ fn Contraction.survey(edit self, was: ProofOnly<Remains>, plain: ProofOnly<Remai
   edit singles = @singles.words[..]
   edit awaited = @awaited[..]
   edit margins = @margins[..]
-  parallel.each_index(@live.size, block => {
+  parallel.each_index(@live.size, sector => {
     invariant every at, group in groups {
-      if at < 64 * block and is_live(plain, at) { is_fresh(plain, at, group, singles[at]) }
+      if at < 64 * sector and is_live(plain, at) { is_fresh(plain, at, group, singles[at]) }
     }
 
     invariant every at, group in groups {
-      if at >= 64 * block and is_live(plain, at) { marks(plain, group.remaining, :remaining, at) }
+      if at >= 64 * sector and is_live(plain, at) { marks(plain, group.remaining, :remaining, at) }
     }
 
     invariant every at, word in singles {
-      if at >= 64 * block and is_live(plain, at) { marks(was, word, :single, at) }
+      if at >= 64 * sector and is_live(plain, at) { marks(was, word, :single, at) }
     }
 
     invariant every node, own in awaited {
-      if node < block * block_size { knows(plain, node, own) }
+      if node < sector * sector_size { knows(plain, node, own) }
     }
 
     invariant every node, own in awaited {
-      if node >= block * block_size { knew(was, node, own) }
+      if node >= sector * sector_size { knew(was, node, own) }
     }
 
     invariant every node, own in margins { has_margins(plain, node, own) }
 
-    survey_block(
+    survey_sector(
       @shape,
       @finished,
-      block,
-      @live[block],
-      edit groups.chunk_up_to(block, 64),
-      edit singles.chunk_up_to(block, 64),
-      edit awaited.chunk_up_to(block, block_size),
-      edit margins.chunk_up_to(block, block_size),
+      sector,
+      @live[sector],
+      edit groups.chunk_up_to(sector, 64),
+      edit singles.chunk_up_to(sector, 64),
+      edit awaited.chunk_up_to(sector, sector_size),
+      edit margins.chunk_up_to(sector, sector_size),
       was,
       plain,
     )
   })
 }
 
-// The lists are the block's own parts.
-inline fn survey_block(
+// The lists are the sector's own parts.
+inline fn survey_sector(
   shape: Shape,
   finished: Bits,
-  block: Int,
+  sector: Int,
   live: u64,
   edit groups: [Group],
   edit singles: [u64],
@@ -132,25 +133,25 @@ inline fn survey_block(
   was: ProofOnly<Remains>,
   plain: ProofOnly<Remains>,
 ) {
-  spec first = block * block_size
+  spec first = sector * sector_size
   proved require follows(plain, was)
   proved require shape == plain.progress.shape and marks_finished(plain, finished.words)
-  proved require is_block(plain, block, live, groups.size, awaited.size)
+  proved require is_sector(plain, sector, live, groups.size, awaited.size)
   proved require singles.size == groups.size and margins.size == awaited.size
   proved require every at, group in groups {
-    if is_live(plain, 64 * block + at) {
-      marks(plain, group.remaining, :remaining, 64 * block + at)
+    if is_live(plain, 64 * sector + at) {
+      marks(plain, group.remaining, :remaining, 64 * sector + at)
     }
   }
 
   proved require every at, word in singles {
-    if is_live(plain, 64 * block + at) { marks(was, word, :single, 64 * block + at) }
+    if is_live(plain, 64 * sector + at) { marks(was, word, :single, 64 * sector + at) }
   }
 
   proved require every place, own in awaited { knew(was, first + place, own) }
   proved require every place, own in margins { has_margins(plain, first + place, own) }
   claim every at, group in groups {
-    if has_bit(live, at) { is_fresh(plain, 64 * block + at, group, singles[at]) }
+    if has_bit(live, at) { is_fresh(plain, 64 * sector + at, group, singles[at]) }
   }
 
   claim every place, own in awaited { knows(plain, first + place, own) }
@@ -161,7 +162,7 @@ inline fn survey_block(
     forks = groups[at].remaining & ~singles[at]
     if forks.count_ones() <= 16 {
       each_bit(forks, bit => {
-        shape.children(block * block_size + 64 * at + bit).prefetch(0)
+        shape.children(sector * sector_size + 64 * at + bit).prefetch(0)
         awaited.prefetch(64 * at + bit)
       })
     }
@@ -171,9 +172,9 @@ inline fn survey_block(
     invariant every other, group in groups {
       if has_bit(live, other) {
         if other < at {
-          is_fresh(plain, 64 * block + other, group, singles[other])
+          is_fresh(plain, 64 * sector + other, group, singles[other])
         } else {
-          is_stale(was, plain, 64 * block + other, group, singles[other])
+          is_stale(was, plain, 64 * sector + other, group, singles[other])
         }
       }
     }
@@ -191,7 +192,7 @@ inline fn survey_block(
     survey = survey_group(
       shape,
       finished,
-      64 * block + at,
+      64 * sector + at,
       groups[at],
       singles[at],
       edit awaited.chunk_up_to(at, 64),
@@ -202,7 +203,7 @@ inline fn survey_block(
     (groups[at], singles[at]) = (survey.group, survey.singles)
   })
 
-  proof dead_groups_are_empty(plain, block, live)
+  proof dead_groups_are_empty(plain, sector, live)
 }
 
 inline fn survey_group(

@@ -1,4 +1,4 @@
-// How the lists of a Contraction stand for the model in remains.stet, which is called `plain`.
+// How a Contraction's sectors stand for the model in remains.stet, which is called `plain`.
 
 part of contraction
 
@@ -17,10 +17,10 @@ spec fn is_live(plain: Remains, at: Int) -> Bool {
   any node in 64 * at..64 * at + 64 { plain.has(node) }
 }
 
-spec fn marks_live(plain: Remains, word: u64, block: Int) -> Bool {
+spec fn marks_live(plain: Remains, word: u64, sector: Int) -> Bool {
   opaque
 
-  every at in 0..64 { has_bit(word, at) == is_live(plain, 64 * block + at) }
+  every at in 0..64 { has_bit(word, at) == is_live(plain, 64 * sector + at) }
 }
 
 spec fn marks_finished(plain: Remains, words: [u64]) -> Bool {
@@ -28,11 +28,11 @@ spec fn marks_finished(plain: Remains, words: [u64]) -> Bool {
     and every at, word in words { marks(plain, word, :finished, at) }
 }
 
-spec fn is_block(plain: Remains, block: Int, live: u64, groups: Int, nodes: Int) -> Bool {
-  0 <= block
-    and marks_live(plain, live, block)
-    and groups == min((plain.size() + 63) / 64 - 64 * block, 64)
-    and nodes == min(plain.size() - block * block_size, block_size)
+spec fn is_sector(plain: Remains, sector: Int, live: u64, groups: Int, nodes: Int) -> Bool {
+  0 <= sector
+    and marks_live(plain, live, sector)
+    and groups == min((plain.size() + 63) / 64 - 64 * sector, 64)
+    and nodes == min(plain.size() - sector * sector_size, sector_size)
 }
 
 spec fn are_finished(plain: Remains, children: [Size], margins: Margins) -> Bool {
@@ -52,9 +52,9 @@ spec fn Contraction.fits(self, plain: Remains) -> Bool {
   @shape == plain.progress.shape
     and @awaited.size == @margins.size == plain.size()
     and @groups.size == @singles.words.size == (plain.size() + 63) / 64
-    and @live.size == (plain.size() + block_size - 1) / block_size
+    and @live.size == (plain.size() + sector_size - 1) / sector_size
     and marks_finished(plain, @finished.words)
-    and (every block, word in @live { marks_live(plain, word, block) })
+    and (every sector, word in @live { marks_live(plain, word, sector) })
     and every node, own in @margins { has_margins(plain, node, own) }
 }
 
@@ -147,22 +147,22 @@ proof fn word_tells_life(plain: Remains, word: u64, at: Int) {
   claim (word != 0) == is_live(plain, at)
 }
 
-proof fn dead_groups_are_empty(plain: Remains, block: Int, live: u64) {
-  require 0 <= block, marks_live(plain, live, block)
-  claim every place in 0..block_size {
-    has_bit(live, place / 64) or not plain.has(block * block_size + place)
+proof fn dead_groups_are_empty(plain: Remains, sector: Int, live: u64) {
+  require 0 <= sector, marks_live(plain, live, sector)
+  claim every place in 0..sector_size {
+    has_bit(live, place / 64) or not plain.has(sector * sector_size + place)
   }
 }
 
-// Some node that remains, if any block is live.
+// Some node that remains, if any sector is live.
 spec fn live_node(plain: Remains, live: [u64]) -> Int {
   require live.any(groups => groups != 0),
-    every block, word in live { marks_live(plain, word, block) }
+    every sector, word in live { marks_live(plain, word, sector) }
   claim plain.has(result)
 
-  block = live.find_where(groups => groups != 0) else 0
-  has_lowest_bit(live[block])
-  at = 64 * block + live[block].trailing_zeros()
+  sector = live.find_where(groups => groups != 0) else 0
+  has_lowest_bit(live[sector])
+  at = 64 * sector + live[sector].trailing_zeros()
   prove is_live(plain, at)
   unfold is_live(plain, at)
   nodes = range_list(0, plain.size())
@@ -174,18 +174,20 @@ spec fn live_node(plain: Remains, live: [u64]) -> Int {
 }
 
 proof fn none_is_live(plain: Remains, live: [u64]) {
-  require plain.size() <= live.size * block_size
-  require every block, word in live { word == 0 and marks_live(plain, word, block) }
+  require plain.size() <= live.size * sector_size
+  require every sector, word in live { word == 0 and marks_live(plain, word, sector) }
   claim every node in 0..plain.size() { not plain.has(node) } by {
-    prove not has_bit(live[node / block_size], node / 64 % 64)
+    prove not has_bit(live[node / sector_size], node / 64 % 64)
   }
 }
 
 proof fn starts_out(shape: Shape, live: [u64], finished: [u64], margins: [Margins]) {
   spec plain = Remains.start(shape)
 
-  require every block, word in live {
-    every at in 0..64 { has_bit(word, at) == (64 * (64 * block + at) < shape.size()) }
+  require every sector, word in live {
+    every at in 0..64 {
+      has_bit(word, at) == (64 * (64 * sector + at) < shape.size())
+    }
   }
 
   require finished.size == (shape.size() + 63) / 64, every word in finished { word == 0 }
@@ -194,10 +196,10 @@ proof fn starts_out(shape: Shape, live: [u64], finished: [u64], margins: [Margin
   claim marks_finished(plain, finished)
   claim every node, own in margins { has_margins(plain, node, own) }
 
-  claim every block, word in live {
-    every at in 0..64 { has_bit(word, at) == is_live(plain, 64 * block + at) }
+  claim every sector, word in live {
+    every at in 0..64 { has_bit(word, at) == is_live(plain, 64 * sector + at) }
   } by {
-    if 64 * (64 * block + at) < shape.size() { node_is_live(plain, 64 * (64 * block + at)) }
+    if 64 * (64 * sector + at) < shape.size() { node_is_live(plain, 64 * (64 * sector + at)) }
   }
 }
 
@@ -386,10 +388,10 @@ proof fn pairs_nothing(plain: Remains, groups: [Group], start: Int, end: Int) {
   claim is_pairing(plain, groups, end)
 }
 
-proof fn dead_range(plain: Remains, block: Int, live: u64, start: Int, end: Int) {
-  require 0 <= block, marks_live(plain, live, block), 0 <= start <= end <= 64
+proof fn dead_range(plain: Remains, sector: Int, live: u64, start: Int, end: Int) {
+  require 0 <= sector, marks_live(plain, live, sector), 0 <= start <= end <= 64
   require every at in start..end { not has_bit(live, at) }
-  claim every node in block * block_size + 64 * start..block * block_size + 64 * end {
+  claim every node in sector * sector_size + 64 * start..sector * sector_size + 64 * end {
     not plain.has(node)
   } by {
     node_is_live(plain, node)
@@ -399,17 +401,17 @@ proof fn dead_range(plain: Remains, block: Int, live: u64, start: Int, end: Int)
 proof fn pairs_dead_groups(
   plain: Remains,
   groups: [Group],
-  block: Int,
+  sector: Int,
   live: u64,
   start: Int,
   end: Int,
 ) {
-  require 0 <= block, marks_live(plain, live, block), 0 <= start <= end <= 64
+  require 0 <= sector, marks_live(plain, live, sector), 0 <= start <= end <= 64
   require every at in start..end { not has_bit(live, at) }
-  require is_pairing(plain, groups, block * block_size + 64 * start)
-  claim is_pairing(plain, groups, block * block_size + 64 * end)
+  require is_pairing(plain, groups, sector * sector_size + 64 * start)
+  claim is_pairing(plain, groups, sector * sector_size + 64 * end)
 
-  dead_range(plain, block, live, start, end)
+  dead_range(plain, sector, live, start, end)
 }
 
 proof fn pairs_a_node(plain: Remains, before: [Group], after: [Group], at: Int, bit: Int) {
@@ -506,29 +508,29 @@ proof fn pairs_a_chain(plain: Remains, before: [Group], after: [Group], at: Int,
 
 // Where the jobs go
 
-// Each block's nodes in this role start at its bound.
-spec fn are_bounds(plain: Remains, role: Role, bounds: [Int], blocks: Int) -> Bool {
-  bounds.size == blocks + 1
-    and every block, bound in bounds { bound == plain.count(role, block * block_size) }
+// Each sector's nodes in this role start at its bound.
+spec fn are_bounds(plain: Remains, role: Role, bounds: [Int], sectors: Int) -> Bool {
+  bounds.size == sectors + 1
+    and every sector, bound in bounds { bound == plain.count(role, sector * sector_size) }
 }
 
-// How many nodes play this role in the block's groups before `at`.
-spec fn in_block(plain: Remains, role: Role, block: Int, at: Int) -> Int {
-  plain.count(role, block * block_size + 64 * at) - plain.count(role, block * block_size)
+// How many nodes play this role in the sector's groups before `at`.
+spec fn in_sector(plain: Remains, role: Role, sector: Int, at: Int) -> Int {
+  plain.count(role, sector * sector_size + 64 * at) - plain.count(role, sector * sector_size)
 }
 
-proof fn skips_dead_groups(plain: Remains, role: Role, block: Int, live: u64) {
-  require 0 <= block, marks_live(plain, live, block), role is not :finished
-  claim in_block(plain, role, block, 0) == 0
+proof fn skips_dead_groups(plain: Remains, role: Role, sector: Int, live: u64) {
+  require 0 <= sector, marks_live(plain, live, sector), role is not :finished
+  claim in_sector(plain, role, sector, 0) == 0
   claim every end in 0..=64 {
     every start in 0..=end {
       if every at in start..end { not has_bit(live, at) } {
-        in_block(plain, role, block, end) == in_block(plain, role, block, start)
+        in_sector(plain, role, sector, end) == in_sector(plain, role, sector, start)
       }
     }
   } by {
-    dead_range(plain, block, live, start, end)
-    has_no_nodes(plain, role, block * block_size + 64 * start, block * block_size + 64 * end)
+    dead_range(plain, sector, live, start, end)
+    has_no_nodes(plain, role, sector * sector_size + 64 * start, sector * sector_size + 64 * end)
   }
 }
 
