@@ -132,6 +132,12 @@ internal inline fn Inputs.part(self, start: Int, end: Int) -> Inputs<C> {
   Inputs { cells: @cells, first: @first, nodes: @nodes[start..end] }
 }
 
+// The children before the awaited one, and those after it.
+internal inline fn Inputs.around(self, awaited: Size) -> (Inputs<C>, Inputs<C>) {
+  gap = @nodes.find(awaited) else panic("a node that has had no join awaits a child")
+  (@part(0, gap), @part(gap + 1, @nodes.size))
+}
+
 internal inline fn values_of<Value: Owned + Copy, C: Cell<Value>>(
   inputs: Inputs<C>,
 ) -> List<Value> {

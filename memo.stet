@@ -133,19 +133,18 @@ fn Memo.awaiting(
   if last_join is some(last) { return @operation(last) }
 
   children = @wiring.shape.children(node)
-  gap = children.find(awaited) else panic("a node that has had no join awaits a child")
-  (earlier, later) = (@inputs(children[..gap]), @inputs(children[gap + 1..]))
+  (earlier, later) = @inputs(children).around(awaited)
   operation = @algebra.partial_inputs(@labels[node], earlier, later)
   prove every values: List<A.Value> {
     if @snapshot().fits_inputs(step, values) {
       @algebra.gives(operation.unpacked(), values[awaited], values[node])
     }
   } by {
-    all = children.map(child => values[child])
-    has_inputs(self, step, children[..gap], values)
-    has_inputs(self, step, children[gap + 1..], values)
+    (all, gap) = (children.map(child => values[child]), earlier.size())
+    has_inputs(self, step, earlier.nodes, values)
+    has_inputs(self, step, later.nodes, values)
     prove @snapshot().is_folded_at(node, values)
-    prove surround(earlier, later, all, earlier.size()) and identical(all[gap], values[awaited])
+    prove surround(earlier, later, all, gap) and identical(all[gap], values[awaited])
   }
 
   operation

@@ -113,9 +113,7 @@ inline fn Worker.partial(self, node: Size, awaited: Size) -> A.Packed {
   }
 
   children = @shape.children(node)
-  var gap = 0
-  while children[gap] != awaited { gap += 1 }
-  (earlier, later) = (@inputs(children[..gap]), @inputs(children[gap + 1..]))
+  (earlier, later) = @inputs(children).around(awaited)
   operation = @algebra.partial_inputs(@labels[node], earlier, later)
   prove every values: List<A.Value> {
     if @is_fresh(node)
@@ -124,10 +122,10 @@ inline fn Worker.partial(self, node: Size, awaited: Size) -> A.Packed {
       @algebra.gives(operation.unpacked(), values[awaited], values[node])
     }
   } by {
-    all = children.map(child => values[child])
-    has_inputs(self, node, awaited, children[..gap], values)
-    has_inputs(self, node, awaited, children[gap + 1..], values)
-    prove surround(earlier, later, all, earlier.size()) and identical(all[gap], values[awaited])
+    (all, gap) = (children.map(child => values[child]), earlier.size())
+    has_inputs(self, node, awaited, earlier.nodes, values)
+    has_inputs(self, node, awaited, later.nodes, values)
+    prove surround(earlier, later, all, gap) and identical(all[gap], values[awaited])
   }
 
   operation
