@@ -361,7 +361,9 @@ spec fn exact_product(numbers: [Integer]) -> Int {
   exact_product(numbers[..numbers.size - 1]) * last.value()
 }
 
-// The laws of an Algebra.
+// These two state the laws just as a user reads them, with `apply` and `==`. No proof calls them,
+// but `obeys_the_laws` goes through this module's own `gives`, and these would catch a slip in
+// that.
 pub proof fn partial_is_lawful(label: Operation, children: [Integer], gap: Size) {
   require gap < children.size
 

@@ -86,6 +86,8 @@ inline fn Board.block_of(self, node: Size) -> read Block<A> { @blocks[node >> @b
 
 internal spec fn Board.slots(self) -> List<Slot<A>> { slots_of(@blocks, @cells, @block_bits) }
 
+// It's `inline` for importers: otherwise the prover can't tell that this copy of an algebra that
+// holds a function acts as the original does. See proofs/algebra.stet.
 internal inline spec fn Board.known(self) -> Known<A> {
   Known { algebra: @algebra, shape: @shape, labels: @labels, slots: @before }
 }

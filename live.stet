@@ -433,6 +433,8 @@ inline fn LiveTree.kept_operation(self, step: Size) -> read A.Packed {
 
 pub spec fn LiveTree.id(self) -> Int { @id }
 
+// It's `inline` for importers: otherwise the prover can't tell that this copy of an algebra that
+// holds a function acts as the original does. See proofs/algebra.stet.
 pub inline spec fn LiveTree.algebra(self) -> A { @memo.algebra }
 
 pub spec fn LiveTree.shape(self) -> Shape { @memo.wiring.shape }

@@ -229,7 +229,9 @@ spec fn is_at_most(low: Score, high: Score) -> Bool {
   if low is :finite(a) { high is :finite(b) and a <= b }
 }
 
-// The laws of an Algebra. They leave out sums that overflow an i128, which no tree can reach.
+// These two state the laws just as a user reads them, with `apply` and `==`. No proof calls them,
+// but `obeys_the_laws` goes through this module's own `gives`, and these would catch a slip in
+// that. They leave out sums that overflow an i128, which no tree can reach.
 pub proof fn partial_is_lawful(label: Operation, children: [Score], gap: Size) {
   require gap < children.size
 

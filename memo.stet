@@ -227,6 +227,8 @@ internal spec fn Memo.made_by(self, step: Int) -> Slot<A> {
   }
 }
 
+// It's `inline` for importers: otherwise the prover can't tell that this copy of an algebra that
+// holds a function acts as the original does. See proofs/algebra.stet.
 internal inline spec fn Memo.snapshot(self) -> Snapshot<A> {
   slots = range_list(0, @labels.size).map(step => @made_by(step))
   Snapshot { algebra: @algebra, wiring: @wiring, labels: @labels, slots }

@@ -217,6 +217,9 @@ pub proof fn run_an_idle_round<A: Copy + Algebra of Copy>(live: LiveTree<A>) {
   claim after_a_round(live) returns _ and identical(after_a_round(live), live)
 }
 
+// This lets the claim above make a call that edits, on a copy. A `claim never panics` on a plain
+// call, as below, can't be proved for `run_round`: the prover counts the panics of its parallel
+// loop even where that isn't reached.
 pub fn after_a_round<A: Copy + Algebra of Copy>(live: LiveTree<A>) -> LiveTree<A> {
   var after = copy live
   after.run_round()

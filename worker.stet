@@ -135,6 +135,8 @@ inline fn Worker.inputs(self, nodes: [Size]) -> Inputs<A.Cell> {
   Inputs { cells: @cells, first: @first, nodes }
 }
 
+// It's `inline` for importers: otherwise the prover can't tell that this copy of an algebra that
+// holds a function acts as the original does. See proofs/algebra.stet.
 internal inline spec fn Worker.known(self) -> Known<A> {
   Known { algebra: @algebra, shape: @shape, labels: @labels, slots: @before }
 }

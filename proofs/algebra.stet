@@ -1,6 +1,9 @@
 // Identical algebras do the same. The prover sees that by itself, unless an algebra is a small
 // record that holds a function, which it compares field by field. For the same reason, each spec
-// function that copies the algebra into a Known or a Snapshot is `inline`.
+// function that returns a copy of the algebra, alone or in a Known or a Snapshot, is `inline`.
+//
+// This project's proofs can pass where an importer's fail, so run slow/importer.sh after changing
+// any of that.
 
 part of algebra
 

@@ -79,14 +79,6 @@ pub proof fn keeps_lowest_bit(word: u64) {
   }
 }
 
-pub proof fn has_highest_bit(word: u64) {
-  require word != 0
-  claim has_bit(word, word.bit_width() - 1)
-  claim every bit in 0..64 {
-    if has_bit(word, bit) { bit < word.bit_width() }
-  }
-}
-
 pub proof fn counts_no_ones(word: u64, start: Int, end: Int) {
   require 0 <= start <= end, every bit in start..end { not has_bit(word, bit) }
   decreases end

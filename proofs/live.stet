@@ -3,6 +3,9 @@
 part of live
 
 // The memo as it was before any update that's under way.
+//
+// It's `inline` for importers: otherwise the prover can't tell that this copy of an algebra that
+// holds a function acts as the original does. See proofs/algebra.stet.
 inline spec fn LiveTree.shown(self) -> Snapshot<A> {
   slots = range_list(0, @size()).map(step => @old_slots.get(step) else @memo.made_by(step))
   Snapshot { ..@memo.snapshot(), labels: @labels(), slots }
