@@ -249,7 +249,7 @@ your own operations, see also "With your own operations" below.
 - A claim of your own about a live tree may not be proved if a Label holds a function. The program
   is released without that claim, or with it as a `tested claim`.
 - Nothing proves that your operations obey the laws. To do that yourself, import `is_lawful` from
-  `you/treefold/algebra`, as test/own_laws.stet does.
+  `you/treefold/algebra`, as test/importer_proving_laws.stet does.
 - The proofs need the two sides of each law to be `identical`, which is stricter than `==`: a Map or
   a Set has to be in the same order. Adding floats doesn't obey the laws, since it rounds.
 - The values are proved only if the ordinary fold wouldn't panic, and the `apply` in a law doesn't

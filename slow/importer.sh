@@ -1,7 +1,7 @@
 #!/bin/sh
 # Releases and runs each program that has operations of its own, as a project that imports the
 # package. Such a project proves the package's claims again at its own types, and a proof that
-# passes here can still fail there.
+# passes here can still fail there. Each program is copied alone, so it has to be one file.
 set -eu
 
 package=$(cd "$(dirname "$0")/.." && pwd)
@@ -12,8 +12,8 @@ cd "$project"
 stet new . tool empty >/dev/null
 stet add "$package" you/treefold >/dev/null
 rm -f src/main.tests
-for program in test/own_operations test/any_operations test/own_laws demo/main; do
-  sed 's|^import treefold|import you/treefold|' "$package/$program.stet" >src/main.stet
+for program in "$package"/test/importer_*.stet "$package/demo/main.stet"; do
+  sed 's|^import treefold|import you/treefold|' "$program" >src/main.stet
   stet release
   out/main
 done

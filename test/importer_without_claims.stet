@@ -1,5 +1,5 @@
-// A caller's own operations, written in the plain way and with no claim. A release proves some of
-// the package's claims again for them, so slow/importer.sh also releases this as a project.
+// An importer that makes no claim, and has ordinary operations of several kinds. Its release still
+// proves some of the package's claims again for them. slow/importer.sh releases it as a project.
 
 import big { Integer }
 import treefold { Algebra, LiveTree, Plan, Tree, fold }

@@ -1,5 +1,5 @@
-// Proves a caller's own operations lawful, and then takes the package's claims about values as far
-// as the caller's own functions. It has only the names that an importer can use.
+// An importer that proves its own operations lawful, and so can claim the plain fold's values with
+// no condition about laws. slow/importer.sh releases it as a project.
 
 import treefold { Algebra, LiveTree, Plan, Run, Tree }
 import treefold/algebra { is_fold, is_lawful }

@@ -1,5 +1,6 @@
-// The package's proofs mustn't depend on what a caller's types are, or on what their operations
-// call. So this relies on its claims about values for operations that the prover can't follow.
+// An importer that claims the plain fold's values if its operations are lawful, for operations that
+// the prover can't follow. The package's proofs mustn't depend on what a caller's types are, or on
+// what their operations call. slow/importer.sh releases it as a project.
 
 import big { Integer }
 import treefold { Algebra, LiveTree, Plan, Run, Tree }
