@@ -1,8 +1,8 @@
 import random
 import ./cell { Cell }
-import ./reference { plain_fold }
 import ./samples { Family, Growth }
 import ./treefold { Tree, fold }
+import ./support/plain { plain_fold }
 
 fn decimals(tree: Tree<Operation>) -> List<Text> {
   fold(Arithmetic {}, tree).map(value => value.decimal())

@@ -2,10 +2,11 @@ import parallel
 import random
 import ./arithmetic { Arithmetic, Operation }
 import ./max_plus { MaxPlus }
-import ./reference { Spelling, numbers, plain_fold }
+import ./reference { Spelling, numbers }
 import ./samples { Family, Growth }
 import ./shape { Shape }
 import ./tree { Tree }
+import ./support/plain { plain_fold }
 
 // Reads the tree in every way, and expects these labels and their plain fold.
 fn check_reads(live: LiveTree<Spelling>, shape: Shape, labels: [Int]) {

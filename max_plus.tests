@@ -1,6 +1,6 @@
-import ./reference { plain_fold }
 import ./samples { Family, Growth }
 import ./treefold { Tree, fold }
+import ./support/plain { plain_fold }
 
 fn scores(tree: Tree<Operation>) -> Text {
   fold(MaxPlus {}, tree).map(score => "{score}").join(" ")

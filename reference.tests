@@ -1,17 +1,7 @@
-// What the tests compare a run with.
+// Operations and labels for the tests to share, whose values show any mistake in a fold.
 
 import ./algebra { Algebra }
 import ./shape { Shape }
-
-// The ordinary bottom-up fold.
-pub fn plain_fold<A: Algebra>(algebra: A, shape: Shape, labels: [A.Label]) -> List<A.Value> {
-  var values = List<A.Value>()
-  for node, label in labels {
-    values.push(algebra.evaluate(label, shape.children(node).map(child => values[child])))
-  }
-
-  values
-}
 
 // Writes each subtree out in full, so that a child that's lost, repeated or moved always shows.
 pub data Spelling {}

@@ -2,9 +2,10 @@ import parallel
 import random
 import ./arithmetic { Arithmetic }
 import ./max_plus { MaxPlus, Score }
-import ./reference { CheapSpelling, Spelling, numbers, plain_fold }
+import ./reference { CheapSpelling, Spelling, numbers }
 import ./samples { Family, Growth }
 import ./shape { Shape }
+import ./support/plain { plain_fold }
 
 fn all_outcomes<A: Algebra>(run: Run<A>) -> List<Outcome<A>> {
   List.filled_by(run.jobs().size, index => run.work(index))

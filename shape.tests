@@ -1,7 +1,8 @@
 import ./plan { Plan }
-import ./reference { CheapSpelling, Spelling, numbers, plain_fold }
+import ./reference { CheapSpelling, Spelling, numbers }
 import ./run { Run }
 import ./samples { Family }
+import ./support/plain { plain_fold }
 
 // A real one would need over four billion nodes.
 test "a shape that outgrows its narrow numbers is still added to, planned and folded" {

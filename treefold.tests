@@ -1,5 +1,6 @@
-import ./reference { Spelling, numbers, plain_fold }
+import ./reference { Spelling, numbers }
 import ./samples { Growth }
+import ./support/plain { plain_fold }
 
 test "an empty tree has no values" { expect fold(Spelling {}, Tree<Int>.new()).is_empty() }
 

@@ -8,6 +8,7 @@
 import parallel
 import random
 import treefold { Algebra, LiveTree, Plan, Run, Tree }
+import /support/programs { wrapping_sum }
 
 const costly_nodes = 1000
 
@@ -26,10 +27,10 @@ Weights is Algebra {
   Value = u64
   Waiting = Unweighed
 
-  fn evaluate(self, steps: Size, children: [u64]) -> u64 { weight(steps) +% total(children) }
+  fn evaluate(self, steps: Size, children: [u64]) -> u64 { weight(steps) +% wrapping_sum(children) }
 
   fn partial(self, steps: Size, before: [u64], after: [u64]) -> Unweighed {
-    Unweighed { steps, rest: total(before) +% total(after) }
+    Unweighed { steps, rest: wrapping_sum(before) +% wrapping_sum(after) }
   }
 
   fn compose(self, outer: Unweighed, inner: Unweighed) -> Unweighed {
@@ -45,12 +46,6 @@ fn weight(steps: Size) -> u64 {
   var bits: u64 = 7
   for _ in 0..steps { bits = (bits ^ (bits >> 29)) *% 0x9e37_79b9_7f4a_7c15 }
   bits
-}
-
-fn total(numbers: [u64]) -> u64 {
-  var sum: u64 = 0
-  for number in numbers { sum = sum +% number }
-  sum
 }
 
 fn steps_at(node: Int, first_costly: Int) -> Size {

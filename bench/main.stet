@@ -9,6 +9,7 @@ import random
 import treefold { Algebra, Plan, Run, Tree }
 import treefold/arithmetic { Arithmetic }
 import treefold/max_plus { MaxPlus, Score }
+import /support/programs { shuffled_parents, size_argument }
 
 type Family = spine | comb | bushy
 
@@ -45,12 +46,9 @@ fn comb(size: Size) -> Tree<max_plus.Operation> {
 }
 
 // Each node hangs below a random earlier one, and the rows are shuffled.
-fn shuffled_parents(size: Size) -> List<Size?> {
-  var rng = random.new(1), rows = List.filled_by(size, row => Size(row))
-  rng.shuffle(edit rows)
-  var parents = List<Size?>.filled(size, none)
-  for at in 1..size { parents[rows[at]] = rows[rng.below(at)] }
-  parents
+fn bushy_table(size: Size) -> List<Size?> {
+  var rng = random.new(1)
+  shuffled_parents(size, 1, edit rng, (at, edit dice) => dice.below(at))
 }
 
 fn by_rounds<A: Algebra>(take algebra: A, plan: Plan, labels: [A.Label]) -> List<A.Value> {
@@ -102,7 +100,7 @@ fn build(family: Family, size: Size, edit watch: Stopwatch) -> Tree<max_plus.Ope
     :spine => spine(size)
     :comb => comb(size)
     :bushy => {
-      parents = shuffled_parents(size)
+      parents = bushy_table(size)
       labels = List.filled(size, max_plus.Operation.plus(1))
       watch.lap("table")
       Tree<max_plus.Operation>.from_parents(labels, parents).0
@@ -142,12 +140,7 @@ fn measure(family: Family, size: Size) {
 }
 
 fn main() -> u8 {
-  asked = if Env.args().first() is some(argument) { argument.to_int() } else { 5_000_000 }
-  size = Size.of(asked else -1) else {
-    Log.line("the argument is a number of nodes")
-    return 2
-  }
-
+  size = size_argument(5_000_000) else return 2
   for family in Family.all { measure(family, size) }
   0
 }

@@ -8,6 +8,7 @@ import random
 import treefold { Algebra, Plan, Run, Tree }
 import treefold/arithmetic { Arithmetic }
 import treefold/max_plus { MaxPlus, Operation }
+import /support/programs { shuffled_parents, wrapping_sum }
 
 // Adds up the labels, and scrambles them this many times to make each step costly.
 data Scramble { times: Size }
@@ -23,21 +24,15 @@ Scramble is Algebra {
   Value = u64
   Waiting = u64
 
-  fn evaluate(self, label: u64, children: [u64]) -> u64 { @weight(label) +% total(children) }
+  fn evaluate(self, label: u64, children: [u64]) -> u64 { @weight(label) +% wrapping_sum(children) }
 
   fn partial(self, label: u64, before: [u64], after: [u64]) -> u64 {
-    @weight(label) +% total(before) +% total(after)
+    @weight(label) +% wrapping_sum(before) +% wrapping_sum(after)
   }
 
   fn compose(self, outer: u64, inner: u64) -> u64 { outer +% inner }
 
   fn apply(self, waiting: u64, value: u64) -> u64 { waiting +% value }
-}
-
-fn total(numbers: [u64]) -> u64 {
-  var sum: u64 = 0
-  for number in numbers { sum = sum +% number }
-  sum
 }
 
 // Row r is below row `parent(r)`, which is a later one. The last row is the root.
@@ -72,14 +67,6 @@ fn tiny_trees() -> Text {
   "{sum}"
 }
 
-fn shuffled_spine(size: Size) -> List<Size?> {
-  var rng = random.new(1), rows = List.filled_by(size, row => Size(row))
-  rng.shuffle(edit rows)
-  var parents = List<Size?>.filled(size, none)
-  for at in 1..size { parents[rows[at]] = rows[at - 1] }
-  parents
-}
-
 fn backwards(tree: Tree<Operation>) -> Text {
   plan = Plan.new(tree.shape)
   var run = Run.new(MaxPlus {}, plan, tree.labels, id: 1)
@@ -102,7 +89,9 @@ fn main() {
   report("a thousand spines, braided", () => last_score(braid))
   report("the same, with outcomes in reverse", () => backwards(braid))
 
-  (labels, parents) = (List.filled(size, Operation.plus(1)), shuffled_spine(size))
+  var rng = random.new(1)
+  parents = shuffled_parents(size, 1, edit rng, (at, edit _) => at - 1)
+  labels = List.filled(size, Operation.plus(1))
   report("a spine from shuffled rows", () => {
     last_score(Tree<Operation>.from_parents(labels, parents).0)
   })
@@ -113,8 +102,11 @@ fn main() {
   })
 
   (long, short) = (tree_of(size, u64(7), row => row + 1), tree_of(200, u64(7), row => row + 1))
-  report("cheap operations of my own", () => "{total(treefold.fold(Scramble { times: 1 }, long))}")
+  report(
+    "cheap operations of my own",
+    () => "{wrapping_sum(treefold.fold(Scramble { times: 1 }, long))}",
+  )
   report("costly operations of my own", () => {
-    "{total(treefold.fold(Scramble { times: 1_000_000 }, short))}"
+    "{wrapping_sum(treefold.fold(Scramble { times: 1_000_000 }, short))}"
   })
 }

@@ -7,18 +7,16 @@ import random
 import treefold { Algebra, Plan, Run, Tree }
 import treefold/arithmetic { Arithmetic }
 import treefold/max_plus { MaxPlus }
+import /support/plain { plain_fold }
+import /support/programs { shuffled_parents }
 
 const size = 600_000
 
 // Each node hangs below a random earlier one, or else below the one just before it.
-fn shuffled_parents(chain_percent: Int, edit rng: random.Rng) -> List<Size?> {
-  var rows = List.filled_by(size, row => Size(row)), parents = List<Size?>.filled(size, none)
-  rng.shuffle(edit rows)
-  for at in 3..size {
-    parents[rows[at]] = rows[if rng.below(100) < chain_percent { at - 1 } else { rng.below(at) }]
-  }
-
-  parents
+fn forest_table(chain_percent: Int, edit rng: random.Rng) -> List<Size?> {
+  shuffled_parents(size, 3, edit rng, (at, edit dice) => {
+    if dice.below(100) < chain_percent { at - 1 } else { dice.below(at) }
+  })
 }
 
 fn has_the_rows(tree: Tree<Int>, nodes: [Size], parents: [Size?]) -> Bool {
@@ -62,17 +60,13 @@ fn refuses_a_cycle(take parents: List<Size?>, row: Size) -> Bool {
   false
 }
 
-fn folds_plainly<A: Algebra + Copy>(
+fn runs_match_plain_fold<A: Algebra + Copy>(
   algebra: A,
   plan: Plan,
   labels: [A.Label],
   are_same: fn([A.Value], [A.Value]) -> Bool,
 ) -> Bool {
-  var expected = List<A.Value>()
-  for node, label in labels {
-    expected.push(algebra.evaluate(label, plan.shape.children(node).map(child => expected[child])))
-  }
-
+  expected = plain_fold(algebra, plan.shape, labels)
   var own = Run.new(algebra, plan, labels, id: 1), callers = Run.new(algebra, plan, labels, id: 2)
   while not own.is_done() {
     if not refuses_a_gap(edit callers) or not refuses_another_run(edit callers, own) {
@@ -92,7 +86,7 @@ fn folds_plainly<A: Algebra + Copy>(
 fn main() -> u8 {
   var rng = random.new(1)
   for chain_percent in [0, 90] {
-    parents = shuffled_parents(chain_percent, edit rng)
+    parents = forest_table(chain_percent, edit rng)
     (tree, nodes) = Tree<Int>.from_parents(List.filled_by(size, row => row), parents)
     plan = Plan.new(tree.shape)
     scores =
@@ -107,8 +101,8 @@ fn main() -> u8 {
 
     if not has_the_rows(tree, nodes, parents)
         or not refuses_a_cycle(parents, size / 2)
-        or not folds_plainly(MaxPlus {}, plan, scores, (a, b) => a == b)
-        or not folds_plainly(Arithmetic {}, plan, sums, (a, b) => a == b) {
+        or not runs_match_plain_fold(MaxPlus {}, plan, scores, (a, b) => a == b)
+        or not runs_match_plain_fold(Arithmetic {}, plan, sums, (a, b) => a == b) {
       Log.line("something differs, with {chain_percent}% of the nodes in chains")
       return 1
     }

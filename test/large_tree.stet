@@ -1,8 +1,10 @@
 // Folds a long, thin tree on real threads, which the other tests don't get, and compares the values
 // and the time with the ordinary fold's. An argument sets the number of nodes.
 
-import treefold { Algebra, Plan, Run, Tree }
-import treefold/max_plus { MaxPlus, Operation, Score }
+import treefold { Plan, Run, Tree }
+import treefold/max_plus { MaxPlus, Operation }
+import /support/plain { plain_fold }
+import /support/programs { size_argument }
 
 fn comb(size: Int) -> Tree<Operation> {
   var tree = Tree<Operation>.new(), top = tree.add(:plus(0))
@@ -14,22 +16,8 @@ fn comb(size: Int) -> Tree<Operation> {
   tree
 }
 
-fn plain_fold(tree: Tree<Operation>) -> List<Score> {
-  var values = List<Score>()
-  for node, label in tree.labels {
-    values.push(MaxPlus {}.evaluate(label, tree.shape.children(node).map(child => values[child])))
-  }
-
-  values
-}
-
 fn main() -> u8 {
-  asked = if Env.args().first() is some(argument) { argument.to_int() } else { 2_000_000 }
-  size = asked else {
-    Log.line("the argument is a number of nodes")
-    return 2
-  }
-
+  size = size_argument(2_000_000) else return 2
   tree = comb(size)
   started = Clock.monotonic()
   plan = Plan.new(tree.shape)
@@ -38,7 +26,7 @@ fn main() -> u8 {
   while not run.is_done() { run.run_round() }
   values = run.into_values()
   ran = Clock.monotonic()
-  expected = plain_fold(tree)
+  expected = plain_fold(MaxPlus {}, tree.shape, tree.labels)
   folded = Clock.monotonic()
 
   Console.print("{values.size} nodes, {plan.rounds.size} rounds")

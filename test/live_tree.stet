@@ -7,6 +7,7 @@ import random
 import treefold { LiveTree, Plan, Tree }
 import treefold/arithmetic { Arithmetic }
 import treefold/max_plus { MaxPlus, Operation }
+import /support/programs { size_argument }
 
 // Does the jobs by hand, and returns how many there were.
 fn relabel(edit live: LiveTree<Arithmetic>, node: Size, label: arithmetic.Operation) -> Int {
@@ -131,13 +132,7 @@ fn keeps_up(name: Str, tree: Tree<Operation>, edit rng: random.Rng) -> Bool {
 }
 
 fn main() -> u8 {
-  asked = if Env.args().first() is some(argument) { argument.to_int() } else { 1_000_000 }
-  size = asked else 0
-  if size < 1000 {
-    Log.line("the argument is a number of nodes, 1000 or more")
-    return 2
-  }
-
+  size = size_argument(1_000_000, least: 1000) else return 2
   var rng = random.new(1)
   if not follows_a_spine()
       or not calls_off_on_a_spine()
