@@ -1,13 +1,14 @@
 // Generated series of calls, checked against plain lists of labels.
 
 import random
-import treefold { LiveOutcome, LiveTree, NotUpdating, Plan, Shape }
+import treefold { LiveOutcome, LiveTree, NotUpdating, Plan }
 import /reference { Spelling, numbers }
 import /samples { Growth }
 import ./helpers { all_outcomes, check_reads }
 
-// What a caller may do next. A node's number is taken modulo one more than the tree's size.
+// What a caller may do next with a live tree.
 type Action =
+  // A node's number is taken modulo one more than the tree's size, so it may be unknown.
   | start(List<(u8, Int)>)
   | run_round
   | by_hand(u64)
@@ -15,112 +16,121 @@ type Action =
   | add_late(u8)
   | call_off
 
+// A live tree, and what's expected of it.
+data Model {
+  plan: read Plan,
+  live: LiveTree<Spelling>,
+  id: Int,
+  // The labels that it should have now, and after any update that's under way.
+  labels: List<Int>,
+  next_labels: List<Int>,
+  // Its own outcomes, from rounds that have ended or been called off.
+  late: List<LiveOutcome<Spelling>> = [],
+}
+
+fn Model.new(plan: Plan, id: Int) -> Model {
+  labels = numbers(plan.shape)
+  live = LiveTree.new(Spelling {}, plan, labels, id)
+  Model { plan, live, id, labels, next_labels: labels }
+}
+
+fn Model.copy_with_id(take self, id: Int) -> Model {
+  live = @live.copy_with_id(id)
+  expect live.jobs() == @live.jobs()
+  Model { ..self, live, id, late: [] }
+}
+
+fn Model.check(self) { check_reads(@live, @plan.shape, @labels) }
+
+fn Model.start(edit self, picks: [(u8, Int)]) {
+  size = @labels.size
+  changes = picks.map(((pick, label)) => (Size(pick % (size + 1)), label))
+  if @live.is_updating() {
+    expect @live.start_update(changes) fails :under_way
+  } else if changes.any(change => change.0 == size) {
+    expect @live.start_update(changes) fails :unknown(node) and node == size
+  } else {
+    @live.start_update(changes)
+    expect @live.is_updating() == not changes.is_empty()
+    for (node, label) in changes { @next_labels[node] = label }
+  }
+}
+
+fn Model.act(edit self, action: Action) {
+  var outcomes = all_outcomes(@live)
+  match action {
+    :start(picks) => @start(picks)
+    :run_round => {
+      @late.extend(outcomes)
+      @live.run_round()
+    }
+    :by_hand(seed) => {
+      var rng = random.new(seed)
+      @late.extend(outcomes)
+      if not outcomes.is_empty() { outcomes.push(@live.work(rng.below(outcomes.size))) }
+      rng.shuffle(edit outcomes)
+      @live.end_round(outcomes)
+    }
+    :leave_out(pick) => if @live.is_updating() {
+      lost = pick % outcomes.size
+      _ = outcomes.remove(lost)
+      expect @live.end_round(outcomes) fails :missing(index) and index == lost
+    }
+    :add_late(pick) => if not @late.is_empty() {
+      outcomes.push(@late[pick % @late.size])
+      expect @live.end_round(outcomes) fails :from_another_round
+    }
+    :call_off => if @live.is_updating() {
+      @late.extend(outcomes)
+      @live.call_off()
+      expect not @live.is_updating()
+      @next_labels = @labels
+    } else {
+      expect @live.call_off() fails NotUpdating {}
+    }
+  }
+
+  if not @live.is_updating() { @labels = @next_labels }
+}
+
 test "any series of calls agrees with a plain list of labels" (
   steps: List<Growth>,
   actions: List<Action>,
 ) {
-  shape = samples.grown(steps)
-  plan = Plan.new(shape)
-  var labels = numbers(shape), next_labels = numbers(shape), late = List<LiveOutcome<Spelling>>()
-  var live = LiveTree.new(Spelling {}, plan, labels, id: 1)
+  plan = Plan.new(samples.grown(steps))
+  var model = Model.new(plan, id: 1)
   for action in actions {
-    var outcomes = all_outcomes(live)
-    match action {
-      :start(picks) => {
-        changes = picks.map(((pick, label)) => (Size(pick % (shape.size() + 1)), label))
-        if live.is_updating() {
-          expect live.start_update(changes) fails :under_way
-        } else if changes.any(change => change.0 == shape.size()) {
-          expect live.start_update(changes) fails :unknown(node) and node == shape.size()
-        } else {
-          live.start_update(changes)
-          expect live.is_updating() == not changes.is_empty()
-          for (node, label) in changes { next_labels[node] = label }
-        }
-      }
-      :run_round => {
-        late.extend(outcomes)
-        live.run_round()
-      }
-      :by_hand(seed) => {
-        var rng = random.new(seed)
-        late.extend(outcomes)
-        if not outcomes.is_empty() { outcomes.push(live.work(rng.below(outcomes.size))) }
-        rng.shuffle(edit outcomes)
-        live.end_round(outcomes)
-      }
-      :leave_out(pick) => if live.is_updating() {
-        lost = pick % outcomes.size
-        _ = outcomes.remove(lost)
-        expect live.end_round(outcomes) fails :missing(index) and index == lost
-      }
-      :add_late(pick) => if not late.is_empty() {
-        outcomes.push(late[pick % late.size])
-        expect live.end_round(outcomes) fails :from_another_round
-      }
-      :call_off => if live.is_updating() {
-        late.extend(outcomes)
-        live.call_off()
-        expect not live.is_updating()
-        next_labels = labels
-      } else {
-        expect live.call_off() fails NotUpdating {}
-      }
-    }
-
-    if not live.is_updating() { labels = next_labels }
-    check_reads(live, shape, labels)
+    model.act(action)
+    model.check()
   }
 }
 
-// A live tree, its id, and the labels that it should have now and after its update.
-data Version { live: LiveTree<Spelling>, id: Int, labels: List<Int>, next_labels: List<Int> }
-
-// What a caller who keeps several versions may do with one of them.
-type Move = save | start(u8, Int) | end_round | call_off
-type Moves = List<(u8, Move)> where it.size <= 40
+// A caller picks one of their copies, and acts on it. Then they may start changing one of its
+// labels, which keeps updates coming, and may save a copy of it.
+data Turn { pick: u8, action: Action, change: (u8, Int)?, is_saved: Bool }
+type Turns = List<Turn> where it.size <= 40
 
 test "however copies are made, each takes just its own outcomes" (
   steps: List<Growth>,
-  moves: Moves,
+  turns: Turns,
 ) {
-  shape = samples.grown(steps + [Growth { count: 2, is_reversed: false }])
-  plan = Plan.new(shape)
-  first = LiveTree.new(Spelling {}, plan, numbers(shape), id: 0)
-  var versions =
-    [Version { live: first, id: 0, labels: numbers(shape), next_labels: numbers(shape) }].list()
-  var made = List<(Int, LiveOutcome<Spelling>)>()
-  for (pick, move) in moves {
-    at = pick % versions.size
-    var own = copy versions[at]
-    match move {
-      :save => {
-        id = versions.size
-        versions.push(Version { ..own, live: own.live.copy_with_id(id), id })
-        expect versions[id].live.jobs() == own.live.jobs()
-      }
-      :start(node, label) => if not own.live.is_updating() {
-        own.live.start_update([(Size(node % shape.size()), label)])
-        own.next_labels[node % shape.size()] = label
-      }
-      :end_round => own.live.end_round(all_outcomes(own.live))
-      :call_off => if own.live.is_updating() {
-        own.live.call_off()
-        own.next_labels = own.labels
-      }
-    }
+  plan = Plan.new(samples.grown(steps + [Growth { count: 2, is_reversed: false }]))
+  var copies = [Model.new(plan, id: 0)].list(), made = List<(Int, LiveOutcome<Spelling>)>()
+  for turn in turns {
+    at = turn.pick % copies.size
+    copies[at].act(turn.action)
+    if turn.change is some(change) { copies[at].act(:start([change])) }
+    if turn.is_saved { copies.push(copies[at].copy_with_id(copies.size)) }
+    for outcome in all_outcomes(copies[at].live) { made.push((copies[at].id, outcome)) }
 
-    if not own.live.is_updating() { own.labels = own.next_labels }
-    for outcome in all_outcomes(own.live) { made.push((own.id, outcome)) }
-    versions[at] = own
-    for edit version in versions {
+    for edit model in copies {
       for (id, outcome) in made.last_items(8) {
-        if id != version.id {
-          expect version.live.end_round([outcome]) fails :from_another_run
+        if id != model.id {
+          expect model.live.end_round([outcome]) fails :from_another_run
         }
       }
 
-      check_reads(version.live, shape, version.labels)
+      model.check()
     }
   }
 }
