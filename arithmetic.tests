@@ -8,7 +8,7 @@ fn decimals(tree: Tree<Operation>) -> List<Text> {
   fold(Arithmetic {}, tree).map(value => value.decimal())
 }
 
-test "it works out 10 - 2 * (3 + 4) - 1" {
+test "arithmetic works out 10 - 2 * (3 + 4) - 1" {
   var tree = Tree<Operation>.new()
   ten = tree.add(:add(10))
   seven = tree.add(:add(0), [tree.add(:add(3)), tree.add(:add(4))])
@@ -38,7 +38,7 @@ test "huge factors above a zero don't overflow" {
   expect decimals(tree).all(value => value == "0")
 }
 
-test "a generated tree gets the plain fold's values" (
+test "a generated tree of arithmetic gets the plain fold's values" (
   steps: List<Growth>,
   first: Operation,
   others: List<Operation>,
@@ -47,13 +47,13 @@ test "a generated tree gets the plain fold's values" (
   expect fold(Arithmetic {}, tree) == plain_fold(Arithmetic {}, tree.shape, tree.labels)
 }
 
-test "a large tree gets the plain fold's values" {
+test "a large tree of arithmetic gets the plain fold's values" {
   labels = [Operation.add(7), :subtract, :multiply(-3), :add(-1), :subtract]
   tree = samples.labeled(samples.large(each(Family.all), 1000), labels)
   expect fold(Arithmetic {}, tree) == plain_fold(Arithmetic {}, tree.shape, tree.labels)
 }
 
-test "so does one whose numbers are at the edges of a word" {
+test "numbers at the edges of a word get the plain fold's values" {
   edges = [
     0,
     1,

@@ -21,13 +21,13 @@ test "minus infinity takes over a sum, and loses a maximum even to a negative nu
   expect scores(tree) == "-infinity -infinity -4 -4"
 }
 
-test "sums go past the range of an Int" {
+test "max-plus sums go past the range of an Int" {
   weight = each(Int.min_value(), Int.max_value())
   tree = samples.labeled(samples.large(:spine, 1000), [Operation.plus(weight)])
   expect fold(MaxPlus {}, tree)[999] == :finite(i128(weight) * 1000)
 }
 
-test "a generated tree gets the plain fold's values" (
+test "a generated max-plus tree gets the plain fold's values" (
   steps: List<Growth>,
   first: Operation,
   others: List<Operation>,
@@ -36,7 +36,7 @@ test "a generated tree gets the plain fold's values" (
   expect fold(MaxPlus {}, tree) == plain_fold(MaxPlus {}, tree.shape, tree.labels)
 }
 
-test "a large tree gets the plain fold's values" {
+test "a large max-plus tree gets the plain fold's values" {
   labels = [Operation.plus(7), :max, :plus(-30), :plus(11), :max, :plus(2)]
   tree = samples.labeled(samples.large(each(Family.all), 1000), labels)
   expect fold(MaxPlus {}, tree) == plain_fold(MaxPlus {}, tree.shape, tree.labels)

@@ -66,7 +66,7 @@ test "a generated forest has a sound plan" (steps: List<Growth>) {
 
 test "a large tree has a sound plan" { check_plan(samples.large(each(Family.all), 5000)) }
 
-test "so does one that just fits a word, or just doesn't" {
+test "a tree that just fits a word, or just doesn't, has a sound plan" {
   family = each(Family.all)
   for size in 62..=66 { check_plan(samples.large(family, Size(size))) }
 }
@@ -76,7 +76,10 @@ test "a tree of several sectors gets the plain version's rounds" {
   expect Plan.new(shape).rounds == plain_schedule(shape)
 }
 
-test "so does a spine, wherever the groups cut it" (lone_nodes: u8, length: u8) {
+test "a spine gets the plain version's rounds, wherever the groups cut it" (
+  lone_nodes: u8,
+  length: u8,
+) {
   var shape = Shape.new()
   for _ in 0..lone_nodes { _ = shape.add([]) }
   var top = shape.add([])

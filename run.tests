@@ -78,17 +78,20 @@ test "a generated forest gets the plain fold's values" (steps: List<Growth>, see
 
 test "a large tree gets the plain fold's values" { check_run(samples.large(each(Family.all), 600)) }
 
-test "a generated forest gets them in blocks of any size" (steps: List<Growth>, bits: u8) {
+test "a generated forest gets the plain fold's values in blocks of any size" (
+  steps: List<Growth>,
+  bits: u8,
+) {
   check_blocks(samples.grown(steps), bits % 4)
 }
 
-test "so does a large tree" {
+test "a large tree gets the plain fold's values in small blocks" {
   shape = samples.large(each(Family.all), 600)
   check_blocks(shape, 2)
   check_blocks(shape, 4)
 }
 
-test "so does one whose sweep goes from the last node to the first" {
+test "a sweep that goes from the last node to the first gets the plain fold's values in blocks" {
   var shape = Shape.new()
   inners = List.filled_by(40, _ => shape.add([shape.add([])]))
   for inner in reverse inners { _ = shape.add([inner]) }
@@ -197,7 +200,7 @@ test "another run's outcome is refused, and the run can go on with its own" {
   expect finish(run) == ["1", "2", "3"]
 }
 
-test "so is one from another tree, whose job looks the same" {
+test "an outcome from another tree's run is refused, though its job looks the same" {
   (plan, lone) = (Plan.new(samples.large(:star, 3)), Plan.new(samples.large(:spine, 1)))
   var run = Run.new(Arithmetic {}, plan, one_plus_two, id: 1)
   other = Run.new(Arithmetic {}, lone, hundreds[..1], id: -1)
@@ -214,7 +217,7 @@ test "another run's outcome is refused whether or not each job has a good one" {
   expect run.end_round([run.work(0)]) fails :missing(1)
 }
 
-test "the first bad outcome gives the reason" {
+test "a run's first bad outcome gives the reason for refusing a round" {
   plan = Plan.new(samples.large(:star, 3))
   var run = Run.new(Arithmetic {}, plan, one_plus_two, id: 1)
   (late, foreign) = (run.work(0), Run.new(Arithmetic {}, plan, hundreds, id: 2).work(0))
@@ -253,7 +256,7 @@ test "each pass of a parallel loop can make a run of its own" {
   expect values.all(own => own == ["1", "2", "3"])
 }
 
-test "a refusal says what's wrong" {
+test "a refused round says what's wrong" {
   expect "{BadOutcomes.missing(3)}" == "job 3 of this round has no outcome"
   expect "{BadOutcomes.from_another_round}" == "an outcome isn't from this round"
   expect "{BadOutcomes.from_another_run}" == "an outcome is from another run"

@@ -29,7 +29,7 @@ test "a child that's unknown, taken or listed twice is refused, and nothing chan
   expect tree.add("fine", [free, root]) == 3
 }
 
-test "a refusal names the child" {
+test "a refusal to add a node names the child" {
   expect "{BadChild.unknown(7)}" == "there is no node 7"
   expect "{BadChild.already_a_child(7)}" == "node 7 can only be a child once"
 }
@@ -98,7 +98,10 @@ test "every table of up to five rows is numbered as the plain version does it" {
   }
 }
 
-test "so is a generated table, good or bad" (picks: List<u8?>, is_sorted: Bool) {
+test "a generated table, good or bad, is numbered as the plain version does it" (
+  picks: List<u8?>,
+  is_sorted: Bool,
+) {
   // A parent before its row can't make a cycle. Any other may even be out of range.
   parents = List.filled_by(picks.size, row => {
     choices = if is_sorted { row } else { picks.size + 1 }
@@ -120,7 +123,7 @@ fn table_of(shape: Shape, is_shuffled: Bool) -> (List<Size>, List<Size?>) {
   (rows, parents)
 }
 
-test "so is a large table, shuffled or not, and with a cycle" {
+test "a large table, shuffled or not, is numbered or refused as the plain version does it" {
   var (rows, parents) = table_of(samples.large(each(Family.all), 1500), each(false, true))
   for least_share in [1, 1 << 14] { check_numbering(parents, Size(least_share)) }
   expect Tree<Size>.from_parents(rows, parents) == plain_from_parents(rows, parents)
@@ -132,7 +135,7 @@ test "so is a large table, shuffled or not, and with a cycle" {
 }
 
 // If the fast numbering wrongly gave up, from_parents would fall back, and only be slow.
-test "so is one that has several shares of the usual size" {
+test "a table with several shares of the usual size is numbered as the plain version does it" {
   (_, parents) = table_of(samples.large(each(Family.all), 40_000), true)
   check_numbering(parents, 1 << 14)
 }
