@@ -33,7 +33,7 @@ fn Board.shares(self) -> List<Int> {
 fn share_start(jobs: [Job], node: Int, low: Int, high: Int) -> Int {
   require 0 <= low <= high <= jobs.size
   decreases high - low
-  claim low <= result <= high
+  claim result == search_end(jobs, node, low, high)
   claim result == low or jobs[result - 1].node() < node
   claim result == high or jobs[result].node() >= node
 
@@ -47,11 +47,28 @@ fn share_start(jobs: [Job], node: Int, low: Int, high: Int) -> Int {
   }
 }
 
+// The same search, for the lemma below. One about `share_start` itself is proved here, but not in
+// every importer's release.
+spec fn search_end(jobs: [Job], node: Int, low: Int, high: Int) -> Int {
+  require 0 <= low <= high <= jobs.size
+  decreases high - low
+  claim low <= result <= high
+
+  if low == high { return low }
+
+  middle = low + (high - low) / 2
+  if jobs[middle].node() < node {
+    search_end(jobs, node, middle + 1, high)
+  } else {
+    search_end(jobs, node, low, middle)
+  }
+}
+
 // Two searches take the same steps until they part, and then the later node's goes up.
 proof fn starts_in_order(jobs: [Job], earlier: Int, later: Int, low: Int, high: Int) {
   require 0 <= low <= high <= jobs.size, earlier <= later
   decreases high - low
-  claim share_start(jobs, earlier, low, high) <= share_start(jobs, later, low, high)
+  claim search_end(jobs, earlier, low, high) <= search_end(jobs, later, low, high)
 
   if low == high { return }
 
